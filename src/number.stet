@@ -1,0 +1,45 @@
+// Decimal numbers of any length, read and written without rounding.
+import big { Integer }
+
+// The number `digits` / 10^`places`.
+pub data Number { digits: Integer, places: Size }
+
+// This is wider than any float's, and stops a few bytes from spelling a number that fills memory.
+const max_exponent = 400
+
+pub fn power_of_ten(exponent: Size) -> Integer { Integer.from_int(10).pow(exponent) }
+
+// Reads a number such as 12, -0.5, .25 or 1.5e-7.
+pub fn Number.parse(text: Str) -> Number? {
+  lowercase = text.lower_ascii()
+  (mantissa, exponent_text) = lowercase.cut('e')
+  exponent = if exponent_text is some(written) { try written.to_int() } else { 0 }
+  if not (-max_exponent <= exponent <= max_exponent) { return none }
+
+  (whole, after_point) = mantissa.cut('.')
+  fraction = after_point else ""
+  if not fraction.bytes.all(byte => byte.is_digit()) { return none }
+
+  digits = try Integer.parse_decimal("{whole}{fraction}")
+  places = fraction.size - exponent
+  if places < 0 {
+    return Number { digits: digits.mul(power_of_ten(-places)), places: 0 }
+  }
+
+  Number { digits, places }
+}
+
+// Returns this number as a count of units of 10^-`places`.
+pub fn Number.units(self, places: Size) -> Integer {
+  require places >= @places
+
+  @digits.mul(power_of_ten(places - @places))
+}
+
+// Writes every place, as in "-0.0500".
+pub fn Number.text(self) -> Text {
+  sign = if @digits.negative { "-" } else { "" }
+  padded = @digits.abs().decimal().pad_start(@places + 1, '0')
+  point = padded.size - @places
+  if @places == 0 { "{sign}{padded}" } else { "{sign}{padded[..point]}.{padded[point..]}" }
+}
