@@ -1,0 +1,142 @@
+// Decides exactly whether a triangle pokes through a limit.
+//
+// A limit is a ramp on each side of its lot line, and half a cone around each end. On any one of
+// those parts, a straight edge is furthest through at one of its ends, or at the one place where it
+// grazes the cone. A face is furthest through on an edge, or right above an end of the line. So a
+// few points settle it, and all of them are fractions, which need no rounding.
+import big { Integer }
+import ./geometry { Triangle, Vector, vector }
+import ./limit { Limit }
+
+// A triangle, measured from a lot line. Each Vector holds one measure of its three corners, so its
+// dot product with a point's weights measures that point. To avoid roots and fractions, distances
+// in plan are multiplied by the line's length, and heights by its square.
+type Frame {
+  along: Vector,     // along the line, from its start
+  past_end: Vector,  // along the line, from its end
+  across: Vector,    // at right angles to the line
+  height: Vector,    // above the start of the limit
+  climb: Integer,    // how much higher the limit starts at the line's end
+  // These make the squares of a height and of a distance equal, for a point that's on the limit.
+  height_factor: Integer,
+  distance_factor: Integer,
+}
+
+// One point of the triangle, with its measures.
+type Probe {
+  weights: Vector,
+  along: Integer,
+  past_end: Integer,
+  across: Integer,
+  beyond: Integer,  // along the line, from its nearest point
+  height: Integer,  // above the start of the limit at that nearest point
+}
+
+// Returns the weights of a point of the triangle that's more than `margin` above the limit, or none
+// if there's no such point.
+pub fn find(limit: Limit, triangle: Triangle, margin: Integer) -> Vector? {
+  frame = Frame(limit, triangle, margin)
+  a = frame.probe(vector(1, 0, 0))
+  b = frame.probe(vector(0, 1, 0))
+  c = frame.probe(vector(0, 0, 1))
+
+  frame.search_edge(a, b)
+    else frame.search_edge(b, c)
+    else frame.search_edge(c, a)
+    else frame.search_over_end(frame.along)
+    else frame.search_over_end(frame.past_end)
+}
+
+fn Frame.new(limit: Limit, triangle: Triangle, margin: Integer) -> Frame {
+  line = limit.to.minus(limit.from)
+  length_squared = line.plan_dot(line)
+  a = triangle.a.minus(limit.from)
+  b = triangle.b.minus(limit.from)
+  c = triangle.c.minus(limit.from)
+  along = Vector { x: line.plan_dot(a), y: line.plan_dot(b), z: line.plan_dot(c) }
+
+  Frame {
+    along,
+    past_end: each_minus(along, length_squared),
+    across: Vector { x: line.plan_cross(a), y: line.plan_cross(b), z: line.plan_cross(c) },
+    height: each_minus(Vector { x: a.z, y: b.z, z: c.z }, margin).times(length_squared),
+    climb: line.z,
+    height_factor: limit.slope.run.mul(limit.slope.run),
+    distance_factor: limit.slope.rise.mul(limit.slope.rise).mul(length_squared),
+  }
+}
+
+fn each_minus(measures: Vector, amount: Integer) -> Vector {
+  Vector { x: measures.x.sub(amount), y: measures.y.sub(amount), z: measures.z.sub(amount) }
+}
+
+fn Frame.probe(self, take weights: Vector) -> Probe {
+  along = @along.dot(weights)
+  past_end = @past_end.dot(weights)
+  across = @across.dot(weights)
+  beyond = if along.sign() < 0 {
+    along
+  } else if past_end.sign() > 0 {
+    past_end
+  } else {
+    Integer.from_int(0)
+  }
+
+  height = @height.dot(weights).sub(@climb.mul(along.sub(beyond)))
+  Probe { weights, along, past_end, across, beyond, height }
+}
+
+// For a probe and itself, this is positive if its height outweighs its distance from the line. For
+// two probes, it's the middle coefficient of the same quadratic along the edge between them.
+fn Frame.excess(self, p: Probe, q: Probe) -> Integer {
+  distances = p.across.mul(q.across).add(p.beyond.mul(q.beyond))
+  @height_factor.mul(p.height.mul(q.height)).sub(@distance_factor.mul(distances))
+}
+
+fn Frame.pokes(self, probe: Probe) -> Bool {
+  probe.height.sign() > 0 and @excess(probe, probe).sign() > 0
+}
+
+// An edge is cut where it passes from one part of the limit to another, and where it rises above
+// the limit's start, so this recurses three deep at most.
+fn Frame.search_edge(self, p: Probe, q: Probe) -> Vector? {
+  cut = zero_between(p, p.along, q, q.along)
+    else zero_between(p, p.past_end, q, q.past_end)
+    else zero_between(p, p.height, q, q.height)
+  weights = cut else return @search_piece(p, q)
+
+  middle = @probe(weights)
+  @search_edge(p, middle) else @search_edge(middle, q)
+}
+
+// Returns the weights of the point between two probes where a measure changes sign, if it does.
+fn zero_between(p: Probe, at_p: Integer, q: Probe, at_q: Integer) -> Vector? {
+  if at_p.sign() * at_q.sign() >= 0 { return none }
+  blend(at_q.abs(), p, at_p.abs(), q)
+}
+
+fn blend(share_of_p: Integer, p: Probe, share_of_q: Integer, q: Probe) -> Vector {
+  p.weights.times(share_of_p).plus(q.weights.times(share_of_q))
+}
+
+// Searches a piece of an edge that needs no more cuts.
+fn Frame.search_piece(self, p: Probe, q: Probe) -> Vector? {
+  if p.height.sign() <= 0 and q.height.sign() <= 0 { return none }
+  if @pokes(p) { return p.weights }
+  if @pokes(q) { return q.weights }
+
+  // Both ends are clear, so only the peak of the quadratic between them can poke through.
+  shared = @excess(p, q)
+  if shared.sign() <= 0 { return none }
+  @check(blend(shared.sub(@excess(q, q)), p, shared.sub(@excess(p, p)), q))
+}
+
+// Tries the point of the triangle that's right above one end of the line, if it has just one.
+fn Frame.search_over_end(self, from_end: Vector) -> Vector? {
+  weights = from_end.cross(@across)
+  @check(weights) else @check(weights.times(Integer.from_int(-1)))
+}
+
+fn Frame.check(self, weights: Vector) -> Vector? {
+  if weights.are_weights() and @pokes(@probe(weights)) { weights } else { none }
+}

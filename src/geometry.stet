@@ -1,0 +1,61 @@
+// Exact geometry. Lengths are whole numbers of a unit that's fine enough to hold all the input.
+import big { Integer }
+
+// A position or a direction. x and y are in plan, and z is up.
+pub data Vector { x: Integer, y: Integer, z: Integer }
+
+pub fn vector(x: Int, y: Int, z: Int) -> Vector {
+  Vector { x: Integer.from_int(x), y: Integer.from_int(y), z: Integer.from_int(z) }
+}
+
+pub fn Vector.plus(self, other: Vector) -> Vector {
+  Vector { x: @x.add(other.x), y: @y.add(other.y), z: @z.add(other.z) }
+}
+
+pub fn Vector.minus(self, other: Vector) -> Vector {
+  Vector { x: @x.sub(other.x), y: @y.sub(other.y), z: @z.sub(other.z) }
+}
+
+pub fn Vector.times(self, factor: Integer) -> Vector {
+  Vector { x: @x.mul(factor), y: @y.mul(factor), z: @z.mul(factor) }
+}
+
+pub fn Vector.plan_dot(self, other: Vector) -> Integer { @x.mul(other.x).add(@y.mul(other.y)) }
+
+// This is positive if `other` points to the left of this vector, seen from above.
+pub fn Vector.plan_cross(self, other: Vector) -> Integer { @x.mul(other.y).sub(@y.mul(other.x)) }
+
+pub fn Vector.dot(self, other: Vector) -> Integer { @plan_dot(other).add(@z.mul(other.z)) }
+
+pub fn Vector.cross(self, other: Vector) -> Vector {
+  Vector {
+    x: @y.mul(other.z).sub(@z.mul(other.y)),
+    y: @z.mul(other.x).sub(@x.mul(other.z)),
+    z: @plan_cross(other),
+  }
+}
+
+// The position `scaled` / `scale`, which needn't be a whole number of units.
+pub data Point { scaled: Vector, scale: Integer }
+
+// Its corners may be in line, or even the same.
+pub data Triangle { a: Vector, b: Vector, c: Vector }
+
+// Each point of a triangle is a weighted average of its corners. x, y and z weigh a, b and c.
+pub fn Triangle.at(self, weights: Vector) -> Point {
+  Point {
+    scaled: @a.times(weights.x).plus(@b.times(weights.y)).plus(@c.times(weights.z)),
+    scale: weights.x.add(weights.y).add(weights.z),
+  }
+}
+
+// Returns true if these weights give a point of the triangle, and not one outside it.
+pub fn Vector.are_weights(self) -> Bool {
+  signs = [@x.sign(), @y.sign(), @z.sign()]
+  signs[0] >= 0 and signs[1] >= 0 and signs[2] >= 0 and signs[0] + signs[1] + signs[2] > 0
+}
+
+expect vector(1, 2, 3).cross(vector(4, 5, 6)) == vector(-3, 6, -3)
+expect vector(1, 2, 3).dot(vector(4, 5, 6)) == Integer.from_int(32)
+expect vector(0, 2, 1).are_weights()
+expect not vector(0, 0, 0).are_weights() and not vector(3, -1, 3).are_weights()
