@@ -1,0 +1,91 @@
+// Closed outlines, seen from above, so z is ignored. The last corner joins the first.
+import ./geometry { Vector }
+
+// Returns 1 if c is to the left of the line from a to b, -1 if it's to the right, and 0 if it's on.
+fn turn(a: Vector, b: Vector, c: Vector) -> Int { b.minus(a).plan_cross(c.minus(a)).sign() }
+
+fn is_on_side(from: Vector, to: Vector, point: Vector) -> Bool {
+  turn(from, to, point) == 0 and from.minus(point).plan_dot(to.minus(point)).sign() <= 0
+}
+
+// Side i runs from corner i to the next. Returns two sides that cross or touch anywhere but at a
+// corner that joins them. An outline with none encloses one area.
+pub fn clashing_sides(corners: [Vector]) -> (Size, Size)? {
+  require corners.size >= 3
+
+  for second in 1..corners.size {
+    for first in 0..second {
+      if sides_clash(corners, first, second) { return (first, second) }
+    }
+  }
+
+  none
+}
+
+fn sides_clash(corners: [Vector], first: Size, second: Size) -> Bool {
+  a = corners[first]
+  b = corners[first + 1]
+  c = corners[second]
+  d = corners[(second + 1) % corners.size]
+  if second == first + 1 { return doubles_back(a, b, d) }
+  if first == 0 and second == corners.size - 1 { return doubles_back(c, a, b) }
+
+  sides_of_ab = turn(a, b, c) * turn(a, b, d)
+  if sides_of_ab > 0 { return false }
+  if sides_of_ab < 0 and turn(c, d, a) * turn(c, d, b) < 0 { return true }
+  is_on_side(a, b, c) or is_on_side(a, b, d) or is_on_side(c, d, a) or is_on_side(c, d, b)
+}
+
+fn doubles_back(before: Vector, corner: Vector, after: Vector) -> Bool {
+  is_on_side(before, corner, after) or is_on_side(corner, after, before)
+}
+
+// Cuts an outline that has no clashing sides into triangles, each given by its corners' indexes.
+pub fn triangulate(corners: [Vector]) -> List<[Size; 3]> {
+  require corners.size >= 3
+
+  winding = winding_of(corners)
+  var left = List.filled_by(corners.size, index => Size(index)), triangles = List<[Size; 3]>()
+  var at = 0, misses = 0
+  while left.size > 3 {
+    ear = [left[at], left[(at + 1) % left.size], left[(at + 2) % left.size]]
+    if is_ear(corners, left, ear, winding) {
+      triangles.push(ear)
+      _ = left.remove((at + 1) % left.size)
+      misses = 0
+    } else {
+      misses += 1
+      if misses > left.size {
+        panic("an outline that doesn't touch itself always has an ear")
+      }
+    }
+
+    at = (at + 1) % left.size
+  }
+
+  triangles + [[left[0], left[1], left[2]]]
+}
+
+// Returns 1 if the corners run counterclockwise, and -1 if they run clockwise.
+fn winding_of(corners: [Vector]) -> Int {
+  var twice_area = corners[corners.size - 1].plan_cross(corners[0])
+  for i in 1..corners.size {
+    twice_area = twice_area.add(corners[i - 1].plan_cross(corners[i]))
+  }
+
+  twice_area.sign()
+}
+
+// An ear is three corners in a row that turn inward, with no other corner in or on their triangle.
+fn is_ear(corners: [Vector], left: [Size], ear: [Size; 3], winding: Int) -> Bool {
+  a = corners[ear[0]]
+  b = corners[ear[1]]
+  c = corners[ear[2]]
+  turn(a, b, c) == winding and left.all(index => {
+    point = corners[index]
+    ear.has(index)
+      or turn(c, a, point) == -winding
+      or turn(a, b, point) == -winding
+      or turn(b, c, point) == -winding
+  })
+}
