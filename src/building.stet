@@ -1,0 +1,127 @@
+// Reads a building from a Wavefront OBJ file.
+import ./face
+import ./geometry { Triangle }
+import ./number { power_of_ten }
+import ./source { Mistake, Position, Statement }
+
+pub data Solid { name: Text, triangles: List<Triangle> } where triangles.size > 0
+
+// Its unit is 10^-`places`.
+pub data Building { places: Size, solids: List<Solid> } where solids.size > 0
+
+// `corners` are indexes of vertices.
+type Face { corners: List<Size>, written_on: Int }
+
+// The faces that follow one `o` or `g` line.
+type Part { name: Text, written_on: Int?, faces: List<Size> = [] }
+
+// Each face is listed both in an object and in a group, since exporters use either for a solid.
+type Draft { vertices: List<Position>, faces: List<Face>, objects: List<Part>, groups: List<Part> }
+
+const unnamed = "building"
+
+// The unit is fine enough for every vertex, and has at least `min_places` places.
+pub fn parse(file: Str, min_places: Size) -> Building {
+  start = Part { name: unnamed, written_on: none }
+  var draft = Draft { vertices: [], faces: [], objects: [start], groups: [start] }
+  source.each_statement(file, statement => draft.add(statement))
+  draft.finish(min_places)
+}
+
+fn Draft.add(edit self, statement: Statement) {
+  match statement.words[0] {
+    "v" => @vertices.push(parse_vertex(statement))
+    "f" => {
+      @objects[@objects.size - 1].faces.push(@faces.size)
+      @groups[@groups.size - 1].faces.push(@faces.size)
+      @faces.push(parse_face(statement, @vertices.size))
+    }
+    "o" => @objects.push(parse_part(statement))
+    "g" => @groups.push(parse_part(statement))
+    // These only say how a face looks.
+    "vt" | "vn" | "s" | "mtllib" | "usemtl" => {}
+    // Skipping anything else, such as a curved surface, could leave out a part that fails.
+    other => fail statement.mistake("can't check \"{other}\", since only flat faces are supported")
+  }
+}
+
+// A vertex may end with a weight, which only curves use, or with a color.
+fn parse_vertex(statement: Statement) -> Position {
+  words = statement.words
+  if words.size is not 4 | 5 | 7 { fail statement.mistake("expected `v X Y Z`") }
+  for extra in words[4..] { _ = statement.number(extra) }
+  statement.position(words[1], words[2], words[3])
+}
+
+fn parse_face(statement: Statement, vertex_count: Size) -> Face {
+  if statement.words.size < 4 {
+    fail statement.mistake("a face needs at least three corners")
+  }
+
+  var corners = List<Size>()
+  for word in statement.words[1..] {
+    corners.push(
+      vertex_index(word, vertex_count)
+        else fail statement.mistake("\"{word}\" isn't the number of a vertex above this line")
+    )
+  }
+
+  Face { corners, written_on: statement.line }
+}
+
+// Vertices count from 1, or back from the latest, which is -1. A texture or a normal may follow a
+// /.
+fn vertex_index(word: Str, vertex_count: Size) -> Size? {
+  number = try word.cut('/').0.to_int()
+  if number == 0 or number < -vertex_count or number > vertex_count { return none }
+  if number > 0 { number - 1 } else { vertex_count + number }
+}
+
+// The name is the rest of the line, even past a #, so that "wing #1" and "wing #2" stay apart.
+fn parse_part(statement: Statement) -> Part {
+  name = statement.text.trim()[1..].trim()
+  Part { name: if name.is_empty() { unnamed } else { name }, written_on: statement.line }
+}
+
+// Returns each solid's faces. Parts with the same name are one solid.
+fn Draft.faces_by_solid(self) -> Map<Text, List<Size>> {
+  var solids = Map<Text, List<Size>>()
+  for part in if @objects.size > 1 { @objects[..] } else { @groups[..] } {
+    if not part.faces.is_empty() { solids.get_or_insert(part.name, []).extend(part.faces) }
+  }
+
+  // Exporters write empty groups, but an empty object is a solid that would go unchecked.
+  if @objects[1..].first_where(object => not solids.has(object.name)) is some(empty) {
+    fail Mistake { line: empty.written_on, message: "\"{empty.name}\" has no faces" }
+  }
+
+  if solids.is_empty() {
+    fail Mistake { line: none, message: "the building has no faces" }
+  }
+
+  solids
+}
+
+fn Draft.finish(self, min_places: Size) -> Building {
+  var places = min_places
+  for vertex in @vertices { places = max(places, vertex.places()) }
+  vertices = @vertices.map(vertex => vertex.units(places))
+  one = power_of_ten(places)
+
+  var solids = List<Solid>()
+  for name, indexes in @faces_by_solid() {
+    var triangles = List<Triangle>()
+    for index in indexes {
+      written = @faces[index]
+      pieces = face.triangles(written.corners.map(corner => vertices[corner]), one) catch flaw {
+        fail Mistake { line: written.written_on, message: flaw.message }
+      }
+
+      triangles.append(pieces)
+    }
+
+    solids.push(Solid { name, triangles })
+  }
+
+  Building { places, solids }
+}

@@ -1,0 +1,44 @@
+import ./geometry { vector }
+
+const square = "v 0 0 1\nv 1 0 1\nv 1 1 1\nv 0 1 1\n"
+
+// Lists each solid's name and its number of triangles.
+fn summary(statements: Str) -> Text {
+  building = parse(square + statements, 0) catch mistake {
+    return "{mistake.line else 0}: {mistake.message}"
+  }
+
+  building.solids.map(solid => "{solid.name}={solid.triangles.size}").join(", ")
+}
+
+test "an exporter's file is read exactly" {
+  file = "\u{feff}# Exported\r\nmtllib a.mtl\r\nv 1 2 3 1\r\nv -1.5 0 1e-2 0.5 0.5 0.5\r\n"
+    + "v 0 0 0\r\nvt 0 0\r\nvn 0 0 1\r\nusemtl tile\r\ns off\r\nf 1/1/1 2//1 -1 # roof\r\n"
+  triangle = Triangle { a: vector(100, 200, 300), b: vector(-150, 0, 1), c: vector(0, 0, 0) }
+  expect parse(file, 1)
+    == Building { places: 2, solids: [Solid { name: "building", triangles: [triangle] }] }
+  expect parse(file, 4).places == 4
+}
+
+test "objects name the solids, or groups do if there are none" {
+  expect summary("f 1 2 3\no wing #1\nf 1 2 3 4\no wing #2\nf 1 2 3")
+    == "building=1, wing #1=2, wing #2=1"
+  expect summary("o house\ng roof\nf 1 2 3\ng wall\nf 1 2 3") == "house=2"
+  expect summary("g default\ng a\nf 1 2 3\ng b\nf 1 2 3\ng a\nf 1 2 3") == "a=2, b=1"
+}
+
+test "a mistake says where it is" {
+  expect summary("") == "0: the building has no faces"
+  expect summary("o shed\no house\nf 1 2 3") == "5: \"shed\" has no faces"
+  expect summary(each("v 1 2", "v 1 2 3 4 5")) == "5: expected `v X Y Z`"
+  expect summary("v 1 2 nan") == "5: expected a number, but found \"nan\""
+  expect summary("f 1 2") == "5: a face needs at least three corners"
+  expect summary("surf 0 1") == "5: can't check \"surf\", since only flat faces are supported"
+  expect summary("\nf 1 3 2 4") == "6: {face.Flaw.tangled.message}"
+  expect summary("v 0 1 2\nf 1 2 3 5") == "6: {face.Flaw.warped.message}"
+}
+
+test "a face can only use vertices that exist" {
+  word = each("0", "5", "-5", "x", "/1", "-9223372036854775808")
+  expect summary("f 1 2 {word}") == "5: \"{word}\" isn't the number of a vertex above this line"
+}
