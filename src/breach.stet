@@ -128,7 +128,11 @@ fn Frame.search_piece(self, p: Probe, q: Probe) -> Vector? {
   // Both ends are clear, so only the peak of the quadratic between them can poke through.
   shared = @excess(p, q)
   if shared.sign() <= 0 { return none }
-  @check(blend(shared.sub(@excess(q, q)), p, shared.sub(@excess(p, p)), q))
+  p_total = p.weights.sum()
+  q_total = q.weights.sum()
+  share_of_p = shared.mul(q_total).sub(@excess(q, q).mul(p_total))
+  share_of_q = shared.mul(p_total).sub(@excess(p, p).mul(q_total))
+  @check(blend(share_of_p, p, share_of_q, q))
 }
 
 // Tries the point of the triangle that's right above one end of the line, if it has just one.

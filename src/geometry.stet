@@ -20,6 +20,8 @@ pub fn Vector.times(self, factor: Integer) -> Vector {
   Vector { x: @x.mul(factor), y: @y.mul(factor), z: @z.mul(factor) }
 }
 
+pub fn Vector.sum(self) -> Integer { @x.add(@y).add(@z) }
+
 pub fn Vector.plan_dot(self, other: Vector) -> Integer { @x.mul(other.x).add(@y.mul(other.y)) }
 
 // This is positive if `other` points to the left of this vector, seen from above.
@@ -45,7 +47,7 @@ pub data Triangle { a: Vector, b: Vector, c: Vector }
 pub fn Triangle.at(self, weights: Vector) -> Point {
   Point {
     scaled: @a.times(weights.x).plus(@b.times(weights.y)).plus(@c.times(weights.z)),
-    scale: weights.x.add(weights.y).add(weights.z),
+    scale: weights.sum(),
   }
 }
 

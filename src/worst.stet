@@ -13,6 +13,9 @@ pub data Depth { steps: Integer, weights: Vector }
 // `limit` and `triangle` are indexes. Among equals, they're the first.
 pub data Worst { depth: Depth, limit: Size, triangle: Size }
 
+// Touching a limit is allowed.
+pub fn Worst.passes(self) -> Bool { @depth.steps.sign() <= 0 }
+
 pub fn find(limits: [Limit], triangles: [Triangle], step: Integer) -> Worst {
   require limits.size > 0, triangles.size > 0, step.sign() > 0
 

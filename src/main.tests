@@ -1,0 +1,108 @@
+// These tests run the real main on a simulated machine.
+import server/scenarios { CommandResult, run_command, write_file }
+
+const bent_lot: [u8] = embed "../examples/bent.lot"
+const house: [u8] = embed "../examples/house.obj"
+
+fn with_tool(scene: fn()) {
+  scenarios.run(main, autostart: false, () => {
+    write_file("lot", bent_lot)
+    write_file("house", house)
+    scene()
+  })
+}
+
+fn check_building(file: Str) -> CommandResult {
+  write_file("building", file)
+  run_command("lot building")
+}
+
+test "a roof fails beside an inward bend" with scenarios {
+  // The wall's top is 6.5 above the ground at the bend, and the limit there is 3 + sqrt(8).
+  expected = """
+    FAIL house
+      greatest penetration  0.6716
+      at                    x 10.0000, y 10.0000, z 107.0000
+      lot line              neighbor south
+
+    PASS shed
+      least clearance       3.4666
+      at                    x 26.0000, y 8.0000, z 104.0000
+      lot line              east
+
+    Solids that fail: 1 of 2.
+    Figures are within 0.0001 of the true ones, on the safe side.
+
+    """
+
+  with_tool(() => {
+    expect run_command("lot house") == CommandResult { exit_code: 1, stdout: expected }
+  })
+}
+
+test "each corner of that roof passes by itself" with scenarios {
+  with_tool(() => {
+    expect check_building("v 4 4 107\nv 16 4 107\nv 4 16 107\nf 1 1 1\nf 2 2 2\nf 3 3 3").exit_code
+      == 0
+  })
+}
+
+test "the verdict is exact, far below the tolerance" with scenarios {
+  // 103.5 + sqrt(8) = 106.32842712474619009760337...
+  (height, exit_code, line) = each(
+    ("106.32842712474619009760", 0, "least clearance       0.0000"),
+    ("106.32842712474619009761", 1, "greatest penetration  0.0001"),
+  )
+
+  with_tool(() => {
+    result = check_building("v 4 4 {height}\nv 16 4 {height}\nv 4 16 {height}\nf 1 2 3")
+    expect result.exit_code == exit_code and result.stdout.contains(line)
+  })
+}
+
+test "a roof that's built right on a limit passes, whole or split" with scenarios {
+  vertices = "v 14 11.9 103.6\nv 20 11.9 103.6\nv 20 9.3 106.2\nv 14 9.3 106.2\nv 17.1 10.7 104.8\n"
+  faces = each("f 1 2 3 4", "f 1 2 4\nf 2 3 4", "f 1 2 5\nf 2 3 5\nf 3 4 1 5")
+  with_tool(() => {
+    result = check_building(vertices + faces)
+    expect result.exit_code == 0 and result.stdout.contains("least clearance       0.0000")
+  })
+}
+
+test "a file that can't be used gets no verdict" with scenarios {
+  with_tool(() => {
+    expect run_command("lot x")
+      == CommandResult { exit_code: 2, stderr: "daylight: x: no such file or folder\n" }
+    expect run_command("house lot") == CommandResult {
+      exit_code: 2,
+      stderr: "daylight: house:3: expected `corner X Y ground HEIGHT`\n",
+    }
+
+    expect check_building("")
+      == CommandResult { exit_code: 2, stderr: "daylight: building: the building has no faces\n" }
+    expect run_command("lot").exit_code == 2
+  })
+}
+
+test "a name can't put control characters in the report" with scenarios {
+  with_tool(() => {
+    result = check_building("o a\u{1b}[1Gb\nv 5 5 200\nf 1 1 1")
+    expect result.stdout.starts_with("FAIL a\u{fffd}[1Gb\n")
+  })
+}
+
+// Changes one byte of a valid file, or cuts the file short there.
+fn damaged(file: [u8], position: u16, new_byte: u8?) -> Text {
+  var bytes = copy file
+  index = Int(position) % bytes.size
+  if new_byte is some(byte) { bytes[index] = byte } else { bytes.truncate(index) }
+  bytes.utf8_lossy()
+}
+
+test "damaged files don't crash or hang the program" (is_lot: Bool, at: u16, new_byte: u8?) {
+  lot_text = if is_lot { damaged(bent_lot, at, new_byte) } else { bent_lot.utf8_lossy() }
+  building_text = if is_lot { house.utf8_lossy() } else { damaged(house, at, new_byte) }
+  site = lot.parse(lot_text) catch _ { return }
+  proposal = building.parse(building_text, max(report.places, site.places())) catch _ { return }
+  expect report.check(site, proposal).text.contains("Solids that fail")
+}
