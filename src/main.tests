@@ -69,6 +69,16 @@ test "a roof that's built right on a limit passes, whole or split" with scenario
   })
 }
 
+test "a solid outside the lot is checked, with a warning" with scenarios {
+  (corner, is_outside) = each(("20 20", true), ("20 12", false))
+  faces = each("f 1 1 2", "f 1 2 1", "f 2 1 1")
+  with_tool(() => {
+    result = check_building("v 5 5 101\nv {corner} 101\n{faces}")
+    expect result.exit_code == 0
+    expect result.stdout.contains("has a corner outside the lot") == is_outside
+  })
+}
+
 test "a file that can't be used gets no verdict" with scenarios {
   with_tool(() => {
     expect run_command("lot x")

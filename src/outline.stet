@@ -40,6 +40,25 @@ fn doubles_back(before: Vector, corner: Vector, after: Vector) -> Bool {
   is_on_side(before, corner, after) or is_on_side(corner, after, before)
 }
 
+// Returns true if the point is inside the outline or on it.
+pub fn contains(corners: [Vector], point: Vector) -> Bool {
+  var is_inside = false
+  for i, from in corners {
+    to = corners[(i + 1) % corners.size]
+    (from_side, to_side) = (from.y.compare(point.y), to.y.compare(point.y))
+    if from_side * to_side > 0 { continue }
+    if is_on_side(from, to, point) { return true }
+
+    // Count the sides that a ray to the east crosses.
+    is_rising = to_side > 0
+    if (from_side > 0) != is_rising and (turn(from, to, point) > 0) == is_rising {
+      is_inside = not is_inside
+    }
+  }
+
+  is_inside
+}
+
 // Cuts an outline that has no clashing sides into triangles, each given by its corners' indexes.
 pub fn triangulate(corners: [Vector]) -> List<[Size; 3]> {
   require corners.size >= 3

@@ -59,3 +59,16 @@ test "the triangles cover the outline once, and nothing else" (
     }
   }
 }
+
+test "an outline contains what's inside it or on it" (cells: [(Cell, Cell); 6], x: Cell, y: Cell) {
+  corners = grown_outline(cells)
+  is_on = corners.has((x, y)) or List.filled_by(corners.size, i => i).any(i => {
+    ((x0, y0), (x1, y1)) = (corners[i], corners[(i + 1) % corners.size])
+    (x1 - x0) * (y - y0) == (y1 - y0) * (x - x0)
+      and min(x0, x1) <= x <= max(x0, x1)
+      and min(y0, y1) <= y <= max(y0, y1)
+  })
+
+  expect contains(outline(corners), vector(x, y, 0))
+    == (is_on or model_contains(corners, F64(x), F64(y)))
+}

@@ -1,10 +1,11 @@
 // Checks each solid against the lot, and words the result.
 import big { Integer }
 import printf
-import ./building { Building }
-import ./geometry { Point }
+import ./building { Building, Solid }
+import ./geometry { Point, Vector }
 import ./lot { Lot }
 import ./number { Number, power_of_ten }
+import ./outline
 import ./worst
 
 // Figures have this many decimal places, so the tolerance is 0.0001.
@@ -17,6 +18,7 @@ pub fn check(site: Lot, proposal: Building) -> Report {
   require proposal.places >= max(places, site.places())
 
   limits = site.limits(proposal.places)
+  boundary = site.corners(proposal.places)
   step = power_of_ten(proposal.places - places)
   var text = "", failures = 0
   for solid in proposal.solids {
@@ -33,12 +35,25 @@ pub fn check(site: Lot, proposal: Building) -> Report {
     text.add(row(label, figure(found.depth.steps.abs())))
     text.add(row("at", location(solid.triangles[found.triangle].at(found.depth.weights), step)))
     text.add(row("lot line", printf.replace_control_chars(site.name(found.limit))))
+    if has_corner_outside(solid, boundary) {
+      text.add(row("warning", "has a corner outside the lot"))
+    }
+
     text.add("\n")
   }
 
   text.add("Solids that fail: {failures} of {proposal.solids.size}.\n")
   text.add("Figures are within {figure(Integer.from_int(1))} of the true ones, on the safe side.\n")
   Report { text, passes: failures == 0 }
+}
+
+// A building that's drawn from the wrong origin is far from every line, and so it passes easily.
+fn has_corner_outside(solid: Solid, boundary: [Vector]) -> Bool {
+  solid.triangles.any(triangle => {
+    not (outline.contains(boundary, triangle.a)
+      and outline.contains(boundary, triangle.b)
+      and outline.contains(boundary, triangle.c))
+  })
 }
 
 fn row(label: Str, value: Str) -> Text { "  {label.pad_end(22)}{value}\n" }
