@@ -1,6 +1,6 @@
 // Reads a building from a Wavefront OBJ file.
 import ./face
-import ./geometry { Triangle }
+import ./geometry { Triangle, Vector }
 import ./number { power_of_ten }
 import ./source { Mistake, Position, Statement }
 
@@ -8,6 +8,9 @@ pub data Solid { name: Text, triangles: List<Triangle> } where triangles.size > 
 
 // Its unit is 10^-`places`.
 pub data Building { places: Size, solids: List<Solid> } where solids.size > 0
+
+// Which of the file's axes points up.
+pub type Up = y | z
 
 // `corners` are indexes of vertices.
 type Face { corners: List<Size>, written_on: Int }
@@ -21,11 +24,11 @@ type Draft { vertices: List<Position>, faces: List<Face>, objects: List<Part>, g
 const unnamed = "building"
 
 // The unit is fine enough for every vertex, and has at least `min_places` places.
-pub fn parse(file: Str, min_places: Size) -> Building {
+pub fn parse(file: Str, min_places: Size, up: Up = :z) -> Building {
   start = Part { name: unnamed, written_on: none }
   var draft = Draft { vertices: [], faces: [], objects: [start], groups: [start] }
   source.each_statement(file, statement => draft.add(statement))
-  draft.finish(min_places)
+  draft.finish(min_places, up)
 }
 
 fn Draft.add(edit self, statement: Statement) {
@@ -102,10 +105,17 @@ fn Draft.faces_by_solid(self) -> Map<Text, List<Size>> {
   solids
 }
 
-fn Draft.finish(self, min_places: Size) -> Building {
+fn upright(vertex: Vector, up: Up) -> Vector {
+  match up {
+    :y => Vector { x: vertex.x, y: vertex.z.neg(), z: vertex.y }
+    :z => vertex
+  }
+}
+
+fn Draft.finish(self, min_places: Size, up: Up) -> Building {
   var places = min_places
   for vertex in @vertices { places = max(places, vertex.places()) }
-  vertices = @vertices.map(vertex => vertex.units(places))
+  vertices = @vertices.map(vertex => upright(vertex.units(places), up))
   one = power_of_ten(places)
 
   var solids = List<Solid>()

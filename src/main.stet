@@ -1,4 +1,4 @@
-// daylight LOT BUILDING
+// daylight [--up y] LOT BUILDING
 import cli
 import io
 import system
@@ -10,11 +10,12 @@ import ./source { Mistake }
 // Checks a building against the daylight planes that rise from its lot's lines.
 // Exits with 0 if every solid passes, 1 if any fails, and 2 if a file can't be used.
 data Options {
-  lot: cli.File,       // the lot's corners and lines
-  building: cli.File,  // the solids, as a Wavefront OBJ file
+  lot: cli.File,         // the lot's corners and lines
+  building: cli.File,    // the solids, as a Wavefront OBJ file
+  up: building.Up = :z,  // the axis that points up in BUILDING
 }
 
-Options is cli.Cli { lot as "LOT", building as "BUILDING" }
+Options is cli.Cli { lot as "LOT", building as "BUILDING", up as "--up" }
 
 type BadFile { message: Text }
 
@@ -31,7 +32,7 @@ fn load<T: Owned>(file: cli.File, parse: fn(Str) -> T fails Mistake) -> T {
 fn check(options: Options) -> Report {
   site = load(options.lot, text => lot.parse(text))
   places = max(report.places, site.places())
-  report.check(site, load(options.building, text => building.parse(text, places)))
+  report.check(site, load(options.building, text => building.parse(text, places, options.up)))
 }
 
 fn main() -> u8 {

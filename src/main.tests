@@ -79,6 +79,15 @@ test "a solid outside the lot is checked, with a warning" with scenarios {
   })
 }
 
+test "a file with y up gives the same report" with scenarios {
+  with_tool(() => {
+    upright = check_building("v 4 4 107\nv 16 4 107\nv 5 16 108\nf 1 2 3")
+    write_file("turned", "v 4 107 -4\nv 16 107 -4\nv 5 108 -16\nf 1 2 3")
+    expect upright.exit_code == 1
+    expect run_command("--up y lot turned") == upright
+  })
+}
+
 test "a file that can't be used gets no verdict" with scenarios {
   with_tool(() => {
     expect run_command("lot x")
