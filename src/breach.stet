@@ -4,7 +4,10 @@
 // those parts, a straight edge is furthest through at one of its ends, or at the one place where it
 // grazes the cone. A face is furthest through on an edge, or right above an end of the line. So a
 // few points settle it, and all of them are fractions, which need no rounding.
+part proofs/edges
+
 import big { Integer }
+import ./exact { Triple }
 import ./geometry { Triangle, Vector, vector }
 import ./limit { Limit }
 
@@ -21,6 +24,10 @@ type Frame {
   height_factor: Integer,
   distance_factor: Integer,
 }
+  claim @height_factor.value() >= 0 and @distance_factor.value() >= 0
+  claim @along.x.value() >= @past_end.x.value()
+    and @along.y.value() >= @past_end.y.value()
+    and @along.z.value() >= @past_end.z.value()
 
 // One point of the triangle, with its measures.
 type Probe {
@@ -71,9 +78,16 @@ fn each_minus(measures: Vector, amount: Integer) -> Vector {
 }
 
 fn Frame.probe(self, take weights: Vector) -> Probe {
+  proved require weights.value().are_weights()
+  claim @measures(result) and result.weights.value() == (old weights).value()
+
+  proof @along_is_ahead(weights.value())
+
   along = @along.dot(weights)
   past_end = @past_end.dot(weights)
   across = @across.dot(weights)
+  prove along.value() == @along_at(weights.value())
+    and past_end.value() == @past_end_at(weights.value())
   beyond = if along.sign() < 0 {
     along
   } else if past_end.sign() > 0 {
@@ -82,6 +96,7 @@ fn Frame.probe(self, take weights: Vector) -> Probe {
     Integer.from_int(0)
   }
 
+  prove beyond.value() == @beyond_at(weights.value())
   height = @height.dot(weights).sub(@climb.mul(along.sub(beyond)))
   Probe { weights, along, past_end, across, beyond, height }
 }
@@ -89,38 +104,66 @@ fn Frame.probe(self, take weights: Vector) -> Probe {
 // For a probe and itself, this is positive if its height outweighs its distance from the line. For
 // two probes, it's the middle coefficient of the same quadratic along the edge between them.
 fn Frame.excess(self, p: Probe, q: Probe) -> Integer {
+  proved require @measures(p) and @measures(q)
+  claim result.value() == @excess_at(p.weights.value(), q.weights.value())
+
   distances = p.across.mul(q.across).add(p.beyond.mul(q.beyond))
   @height_factor.mul(p.height.mul(q.height)).sub(@distance_factor.mul(distances))
 }
 
 fn Frame.pokes(self, probe: Probe) -> Bool {
+  proved require @measures(probe)
+  claim result == @pokes_at(probe.weights.value())
+
   probe.height.sign() > 0 and @excess(probe, probe).sign() > 0
 }
 
 // An edge is cut where it passes from one part of the limit to another, and where it rises above
 // the limit's start, so this recurses three deep at most.
 fn Frame.search_edge(self, p: Probe, q: Probe) -> Vector? {
-  cut = zero_between(p, p.along, q, q.along)
-    else zero_between(p, p.past_end, q, q.past_end)
-    else zero_between(p, p.height, q, q.height)
-  weights = cut else return @search_piece(p, q)
+  proved require @measures(p) and @measures(q)
+  claim if result is some(found) { @is_breach(found.value()) }
+  claim if result is none { @is_clear_between(p.weights.value(), q.weights.value()) }
 
-  middle = @probe(weights)
+  cut = zero_between(p.along, q.along)
+    else zero_between(p.past_end, q.past_end)
+    else zero_between(p.height, q.height)
+  (share_of_p, share_of_q) = cut else return @search_piece(p, q)
+
+  proof mix_is_weights(share_of_p.value(), p.weights.value(), share_of_q.value(), q.weights.value())
+  proof @halves_are_enough(
+    share_of_p.value(),
+    p.weights.value(),
+    share_of_q.value(),
+    q.weights.value(),
+  )
+  middle = @probe(blend(share_of_p, p, share_of_q, q))
   @search_edge(p, middle) else @search_edge(middle, q)
 }
 
-// Returns the weights of the point between two probes where a measure changes sign, if it does.
-fn zero_between(p: Probe, at_p: Integer, q: Probe, at_q: Integer) -> Vector? {
+// If a measure changes sign between two points, returns their shares in the point where it's zero.
+fn zero_between(at_p: Integer, at_q: Integer) -> (Integer, Integer)? {
+  claim (result is none) == have_one_sign(at_p.value(), at_q.value())
+  claim if result is some((a, b)) { a.value() > 0 and b.value() > 0 }
+
   if at_p.sign() * at_q.sign() >= 0 { return none }
-  blend(at_q.abs(), p, at_p.abs(), q)
+  (at_q.abs(), at_p.abs())
 }
 
 fn blend(share_of_p: Integer, p: Probe, share_of_q: Integer, q: Probe) -> Vector {
+  claim result.value()
+    == mix(share_of_p.value(), p.weights.value(), share_of_q.value(), q.weights.value())
+
   p.weights.times(share_of_p).plus(q.weights.times(share_of_q))
 }
 
 // Searches a piece of an edge that needs no more cuts.
 fn Frame.search_piece(self, p: Probe, q: Probe) -> Vector? {
+  proved require @measures(p) and @measures(q) and @is_piece(p.weights.value(), q.weights.value())
+  claim if result is some(found) { @is_breach(found.value()) }
+  claim if result is none { @is_clear_between(p.weights.value(), q.weights.value()) }
+
+  proof @piece_is_settled(p.weights.value(), q.weights.value())
   if p.height.sign() <= 0 and q.height.sign() <= 0 { return none }
   if @pokes(p) { return p.weights }
   if @pokes(q) { return q.weights }
@@ -142,5 +185,8 @@ fn Frame.search_over_end(self, from_end: Vector) -> Vector? {
 }
 
 fn Frame.check(self, weights: Vector) -> Vector? {
+  claim (result is not none) == @is_breach(weights.value())
+  claim if result is some(found) { found.value() == weights.value() }
+
   if weights.are_weights() and @pokes(@probe(weights)) { weights } else { none }
 }

@@ -1,0 +1,29 @@
+// Vectors and points as claims speak of them, with whole numbers that have no limit.
+
+pub spec data Triple { x: Int, y: Int, z: Int }
+
+// The position `scaled` / `scale`.
+pub spec data Place { scaled: Triple, scale: Int }
+
+pub spec fn Triple.plus(self, other: Triple) -> Triple {
+  Triple { x: @x + other.x, y: @y + other.y, z: @z + other.z }
+}
+
+pub spec fn Triple.minus(self, other: Triple) -> Triple {
+  Triple { x: @x - other.x, y: @y - other.y, z: @z - other.z }
+}
+
+pub spec fn Triple.times(self, factor: Int) -> Triple {
+  Triple { x: @x * factor, y: @y * factor, z: @z * factor }
+}
+
+pub spec fn Triple.sum(self) -> Int { @x + @y + @z }
+pub spec fn Triple.plan_dot(self, other: Triple) -> Int { @x * other.x + @y * other.y }
+pub spec fn Triple.plan_cross(self, other: Triple) -> Int { @x * other.y - @y * other.x }
+pub spec fn Triple.dot(self, other: Triple) -> Int { @x * other.x + @y * other.y + @z * other.z }
+
+pub spec fn Triple.cross(self, other: Triple) -> Triple {
+  Triple { x: @y * other.z - @z * other.y, y: @z * other.x - @x * other.z, z: @plan_cross(other) }
+}
+
+pub spec fn Triple.are_weights(self) -> Bool { @x >= 0 and @y >= 0 and @z >= 0 and @sum() > 0 }
