@@ -4,7 +4,7 @@
 // those parts, a straight edge is furthest through at one of its ends, or at the one place where it
 // grazes the cone. A face is furthest through on an edge, or right above an end of the line. So a
 // few points settle it, and all of them are fractions, which need no rounding.
-part proofs/edges
+part proofs/edges, proofs/faces
 
 import big { Integer }
 import ./exact { Triple }
@@ -24,7 +24,7 @@ type Frame {
   height_factor: Integer,
   distance_factor: Integer,
 }
-  claim @height_factor.value() >= 0 and @distance_factor.value() >= 0
+  claim @height_factor.value() > 0 and @distance_factor.value() >= 0
   claim @along.x.value() >= @past_end.x.value()
     and @along.y.value() >= @past_end.y.value()
     and @along.z.value() >= @past_end.z.value()
@@ -42,16 +42,7 @@ type Probe {
 // Returns the weights of a point of the triangle that's more than `margin` above the limit, or none
 // if there's no such point.
 pub fn find(limit: Limit, triangle: Triangle, margin: Integer) -> Vector? {
-  frame = Frame(limit, triangle, margin)
-  a = frame.probe(vector(1, 0, 0))
-  b = frame.probe(vector(0, 1, 0))
-  c = frame.probe(vector(0, 0, 1))
-
-  frame.search_edge(a, b)
-    else frame.search_edge(b, c)
-    else frame.search_edge(c, a)
-    else frame.search_over_end(frame.along)
-    else frame.search_over_end(frame.past_end)
+  Frame(limit, triangle, margin).search()
 }
 
 fn Frame.new(limit: Limit, triangle: Triangle, margin: Integer) -> Frame {
@@ -118,6 +109,24 @@ fn Frame.pokes(self, probe: Probe) -> Bool {
   probe.height.sign() > 0 and @excess(probe, probe).sign() > 0
 }
 
+fn Frame.search(self) -> Vector? {
+  claim if result is some(found) { @is_breach(found.value()) }
+  claim if result is none {
+    every point: Triple { not @is_breach(point) }
+  }
+
+  a = @probe(vector(1, 0, 0))
+  b = @probe(vector(0, 1, 0))
+  c = @probe(vector(0, 0, 1))
+
+  proof @edges_and_ends_are_enough()
+  @search_edge(a, b)
+    else @search_edge(b, c)
+    else @search_edge(c, a)
+    else @search_over_end(@along)
+    else @search_over_end(@past_end)
+}
+
 // An edge is cut where it passes from one part of the limit to another, and where it rises above
 // the limit's start, so this recurses three deep at most.
 fn Frame.search_edge(self, p: Probe, q: Probe) -> Vector? {
@@ -180,6 +189,9 @@ fn Frame.search_piece(self, p: Probe, q: Probe) -> Vector? {
 
 // Tries the point of the triangle that's right above one end of the line, if it has just one.
 fn Frame.search_over_end(self, from_end: Vector) -> Vector? {
+  claim if result is some(found) { @is_breach(found.value()) }
+  claim if result is none { @is_clear_over(from_end) }
+
   weights = from_end.cross(@across)
   @check(weights) else @check(weights.times(Integer.from_int(-1)))
 }
