@@ -4,12 +4,12 @@
 // those parts, a straight edge is furthest through at one of its ends, or at the one place where it
 // grazes the cone. A face is furthest through on an edge, or right above an end of the line. So a
 // few points settle it, and all of them are fractions, which need no rounding.
-part proofs/edges, proofs/faces
+part proofs/edges, proofs/faces, proofs/frames
 
 import big { Integer }
 import ./exact { Triple }
 import ./geometry { Triangle, Vector, vector }
-import ./limit { Limit }
+import ./limit { Limit, Slope, gap_squared, nearest_part }
 
 // A triangle, measured from a lot line. Each Vector holds one measure of its three corners, so its
 // dot product with a point's weights measures that point. To avoid roots and fractions, distances
@@ -42,10 +42,17 @@ type Probe {
 // Returns the weights of a point of the triangle that's more than `margin` above the limit, or none
 // if there's no such point.
 pub fn find(limit: Limit, triangle: Triangle, margin: Integer) -> Vector? {
-  Frame(limit, triangle, margin).search()
+  claim if result is some(found) { limit.is_poked_at(triangle, found.value(), margin.value()) }
+  claim if result is none { limit.clears(triangle, margin.value()) }
+
+  frame = Frame(limit, triangle, margin)
+  proof frame.follows_the_rule(limit, triangle, margin.value())
+  frame.search()
 }
 
 fn Frame.new(limit: Limit, triangle: Triangle, margin: Integer) -> Frame {
+  claim result.describes(limit, triangle, margin.value())
+
   line = limit.to.minus(limit.from)
   length_squared = line.plan_dot(line)
   a = triangle.a.minus(limit.from)
@@ -65,6 +72,8 @@ fn Frame.new(limit: Limit, triangle: Triangle, margin: Integer) -> Frame {
 }
 
 fn each_minus(measures: Vector, amount: Integer) -> Vector {
+  claim result.value() == all_minus(measures.value(), amount.value())
+
   Vector { x: measures.x.sub(amount), y: measures.y.sub(amount), z: measures.z.sub(amount) }
 }
 

@@ -40,6 +40,8 @@ pub spec fn Slope.is_exceeded_over(
 pub spec fn nearest_part(along: Int, whole: Int) -> Int { min(max(along, 0), whole) }
 
 pub spec fn Slope.is_exceeded_by(self, height: Int, distance_squared: Int) -> Bool {
+  opaque
+
   rise = @rise.value()
   run = @run.value()
   height > 0 and run * run * (height * height) > rise * rise * distance_squared
