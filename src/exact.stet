@@ -5,6 +5,10 @@ pub spec data Triple { x: Int, y: Int, z: Int }
 // The position `scaled` / `scale`.
 pub spec data Place { scaled: Triple, scale: Int }
 
+pub spec fn Place.is_at(self, other: Place) -> Bool {
+  @scaled.times(other.scale) == other.scaled.times(@scale)
+}
+
 pub spec fn Triple.plus(self, other: Triple) -> Triple {
   Triple { x: @x + other.x, y: @y + other.y, z: @z + other.z }
 }

@@ -1,4 +1,6 @@
 // The height limit that rises from one lot line.
+part proofs/rule
+
 import big { Integer }
 import ./exact { Place, Triple }
 import ./geometry { Triangle, Vector }
@@ -68,111 +70,4 @@ pub spec fn gap_squared(line: Triple, offset: Triple, factor: Int, part: Int) ->
 
   gap = offset.times(factor).minus(line.times(part))
   gap.plan_dot(gap)
-}
-
-// No point of a line is nearer to a place than the one that the rule picks. The line runs from the
-// origin, and the rival point is `rival` / (`whole` * `finer`) of the way along it.
-pub proof fn nearest_is_nearest(line: Triple, offset: Triple, whole: Int, rival: Int, finer: Int) {
-  require finer > 0, 0 <= rival <= whole * finer
-
-  spec factor = line.plan_dot(line) * finer
-  spec part = nearest_part(line.plan_dot(offset), whole) * finer
-  claim gap_squared(line, offset, factor, part) <= gap_squared(line, offset, factor, rival)
-
-  along = line.plan_dot(offset)
-  clamped_is_nearest(along * finer, whole * finer, part, rival)
-  gap_grows(line.plan_dot(line), along, finer, part, rival)
-}
-
-proof fn clamped_is_nearest(along: Int, whole: Int, part: Int, rival: Int) {
-  require 0 <= rival <= whole, part == nearest_part(along, whole)
-
-  claim (part - along) * (part - along) <= (rival - along) * (rival - along)
-
-  product_grows(-along, -along, rival - along, rival - along)
-  product_grows(along - whole, along - whole, along - rival, along - rival)
-}
-
-proof fn gap_grows(line: Int, along: Int, finer: Int, near: Int, far: Int) {
-  require line >= 0
-  require (near - along * finer) * (near - along * finer)
-    <= (far - along * finer) * (far - along * finer)
-
-  claim near * near * line - 2 * (line * finer) * near * along
-    <= far * far * line - 2 * (line * finer) * far * along
-
-  mul_monotonic(
-    (near - along * finer) * (near - along * finer),
-    (far - along * finer) * (far - along * finer),
-    line,
-  )
-}
-
-pub proof fn Limit.clears_larger_margin(self, triangle: Triangle, margin: Int, larger: Int) {
-  require @clears(triangle, margin), margin <= larger
-
-  claim @clears(triangle, larger)
-
-  prove every weights: Triple { not @is_poked_at(triangle, weights, larger) } by {
-    prove not @is_poked_at(triangle, weights, margin)
-    @exceeds_smaller_margin(triangle.place(weights), margin, larger)
-  }
-}
-
-proof fn Limit.exceeds_smaller_margin(self, place: Place, margin: Int, larger: Int) {
-  claim if place.scale > 0 and margin <= larger and @is_exceeded_at(place, larger) {
-    @is_exceeded_at(place, margin)
-  }
-
-  if place.scale <= 0 or margin > larger { return }
-  offset = place.scaled.minus(@from.value().times(place.scale))
-  @slope.exceeds_smaller_margin(
-    @to.value().minus(@from.value()),
-    offset,
-    place.scale,
-    margin,
-    larger,
-  )
-}
-
-proof fn Slope.exceeds_smaller_margin(
-  self,
-  line: Triple,
-  offset: Triple,
-  scale: Int,
-  margin: Int,
-  larger: Int,
-) {
-  require scale > 0, margin <= larger
-
-  claim if @is_exceeded_over(line, offset, scale, larger) {
-    @is_exceeded_over(line, offset, scale, margin)
-  }
-
-  length_squared = line.plan_dot(line)
-  whole = length_squared * scale
-  part = nearest_part(line.plan_dot(offset), whole)
-  height = offset.z * length_squared - line.z * part
-  prove length_squared >= 0
-  mul_nonnegative(length_squared, scale)
-  mul_monotonic(margin, larger, whole)
-  @exceeded_by_higher(
-    height - larger * whole,
-    height - margin * whole,
-    gap_squared(line, offset, length_squared, part),
-  )
-}
-
-proof fn Slope.exceeded_by_higher(self, height: Int, higher: Int, distance_squared: Int) {
-  require height <= higher
-
-  claim if @is_exceeded_by(height, distance_squared) { @is_exceeded_by(higher, distance_squared) }
-
-  product_grows(height, height, higher, higher)
-  product_grows(
-    @run.value() * @run.value(),
-    height * height,
-    @run.value() * @run.value(),
-    higher * higher,
-  )
 }

@@ -5,6 +5,7 @@ part proofs/surfaces
 
 import big { Integer }
 import ./breach
+import ./exact { Place, Triple }
 import ./geometry { Triangle, Vector }
 import ./limit { Limit }
 
@@ -78,6 +79,44 @@ pub fn find(limits: [Limit], triangles: [Triangle], step: Integer) -> Worst {
 
   proof sign_is_verdict(limits, triangles, step.value(), worst)
   worst
+}
+
+// Two sets of triangles with the same points, such as a face and its pieces, get the same answer.
+pub proof fn splitting_changes_nothing(
+  limits: [Limit],
+  whole: [Triangle],
+  pieces: [Triangle],
+  step: Integer,
+) {
+  require limits.size > 0, whole.size > 0, pieces.size > 0, step.sign() > 0
+  require covers(whole, pieces), covers(pieces, whole)
+
+  spec before = find(limits, whole, step)
+  spec after = find(limits, pieces, step)
+  claim after.passes() == before.passes()
+    and after.depth.steps.value() == before.depth.steps.value()
+
+  covered_is_clear(limits, whole, pieces, before.depth.steps.value() * step.value())
+  covered_is_clear(limits, pieces, whole, after.depth.steps.value() * step.value())
+  reaches_at_most(limits, pieces, step.value(), after, before.depth.steps.value())
+  reaches_at_most(limits, whole, step.value(), before, after.depth.steps.value())
+}
+
+// Every point of `others` is a point of `triangles`.
+pub spec fn covers(triangles: [Triangle], others: [Triangle]) -> Bool {
+  every other in others {
+    every weights: Triple {
+      if weights.are_weights() { has_place(triangles, other.place(weights)) }
+    }
+  }
+}
+
+pub spec fn has_place(triangles: [Triangle], place: Place) -> Bool {
+  any triangle in triangles {
+    any weights: Triple {
+      weights.are_weights() and triangle.place(weights).is_at(place)
+    }
+  }
 }
 
 fn deeper_than(limit: Limit, triangle: Triangle, step: Integer, steps: Integer) -> Depth? {

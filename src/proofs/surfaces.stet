@@ -56,3 +56,36 @@ proof fn sign_is_verdict(limits: [Limit], triangles: [Triangle], step: Int, wors
 
   if is_clear(limits, triangles, 0) { reaches_at_most(limits, triangles, step, worst, 0) }
 }
+
+proof fn place_is_clear(limit: Limit, triangles: [Triangle], place: Place, margin: Int) {
+  require clears_all(limit, triangles, margin), has_place(triangles, place), place.scale > 0
+
+  claim not limit.is_exceeded_at(place, margin)
+
+  prove every triangle in triangles {
+    every weights: Triple {
+      if weights.are_weights() and triangle.place(weights).is_at(place) {
+        not limit.is_exceeded_at(place, margin)
+      }
+    }
+  } by {
+    prove not limit.is_poked_at(triangle, weights, margin)
+    limit.ignores_spelling(triangle.place(weights), place, margin)
+  }
+}
+
+proof fn covered_is_clear(limits: [Limit], triangles: [Triangle], others: [Triangle], margin: Int) {
+  require is_clear(limits, triangles, margin), covers(triangles, others)
+
+  claim is_clear(limits, others, margin)
+
+  prove every limit in limits {
+    every other in others { limit.clears(other, margin) }
+  } by {
+    prove every weights: Triple {
+      if weights.are_weights() { not limit.is_poked_at(other, weights, margin) }
+    } by {
+      place_is_clear(limit, triangles, other.place(weights), margin)
+    }
+  }
+}
