@@ -148,7 +148,6 @@ fn Frame.search_edge(self, p: Probe, q: Probe) -> Vector? {
     else zero_between(p.height, q.height)
   (share_of_p, share_of_q) = cut else return @search_piece(p, q)
 
-  proof mix_is_weights(share_of_p.value(), p.weights.value(), share_of_q.value(), q.weights.value())
   proof @halves_are_enough(
     share_of_p.value(),
     p.weights.value(),

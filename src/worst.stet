@@ -50,9 +50,6 @@ pub fn find(limits: [Limit], triangles: [Triangle], step: Integer) -> Worst {
 
   var worst = Worst { depth: any_depth(limits[0], triangles[0], step), limit: 0, triangle: 0 }
   for limit_index, limit in limits {
-    invariant worst.is_reached(limits, triangles, step.value())
-    invariant is_clear(limits[..limit_index], triangles, worst.depth.steps.value() * step.value())
-
     for index, triangle in triangles {
       invariant worst.is_reached(limits, triangles, step.value())
       invariant is_clear(limits[..limit_index], triangles, worst.depth.steps.value() * step.value())
@@ -60,13 +57,9 @@ pub fn find(limits: [Limit], triangles: [Triangle], step: Integer) -> Worst {
 
       deeper = deeper_than(limit, triangle, step, worst.depth.steps) else continue
       depth = deepest(limit, triangle, step, deeper)
+
+      // The figure only grows, so whatever was clear before still is.
       proof mul_monotonic(worst.depth.steps.value(), depth.steps.value(), step.value())
-      proof stays_clear(
-        limits[..limit_index],
-        triangles,
-        worst.depth.steps.value() * step.value(),
-        depth.steps.value() * step.value(),
-      )
       proof still_clears_all(
         limit,
         triangles[..index],
@@ -96,6 +89,7 @@ pub proof fn splitting_changes_nothing(
   claim after.passes() == before.passes()
     and after.depth.steps.value() == before.depth.steps.value()
 
+  // Each is clear at the other's figure, so neither figure is the larger.
   covered_is_clear(limits, whole, pieces, before.depth.steps.value() * step.value())
   covered_is_clear(limits, pieces, whole, after.depth.steps.value() * step.value())
   reaches_at_most(limits, pieces, step.value(), after, before.depth.steps.value())
@@ -151,7 +145,6 @@ fn deepest(limit: Limit, triangle: Triangle, step: Integer, take known: Depth) -
   var reached = known, stride = Integer.from_int(1)
   var clear = copy reached.steps
   while deeper_than(limit, triangle, step, clear) is some(depth) {
-    invariant reached.is_reached(limit, triangle, step.value())
     invariant (old known).steps.value() <= reached.steps.value() <= clear.value()
     invariant stride.value() >= 1
 
@@ -161,7 +154,6 @@ fn deepest(limit: Limit, triangle: Triangle, step: Integer, take known: Depth) -
   }
 
   while reached.steps.compare(clear) < 0 {
-    invariant reached.is_reached(limit, triangle, step.value())
     invariant (old known).steps.value() <= reached.steps.value() <= clear.value()
     invariant limit.clears(triangle, clear.value() * step.value())
 

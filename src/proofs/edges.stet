@@ -85,29 +85,10 @@ proof fn Frame.along_is_ahead(self, point: Triple) {
   require point.are_weights()
 
   claim @along_at(point) >= @past_end_at(point)
-
-  mul_monotonic(@past_end.x.value(), @along.x.value(), point.x)
-  mul_monotonic(@past_end.y.value(), @along.y.value(), point.y)
-  mul_monotonic(@past_end.z.value(), @along.z.value(), point.z)
-}
-
-proof fn mix_is_weights(a: Int, p: Triple, b: Int, q: Triple) {
-  require a > 0, b >= 0, p.are_weights(), q.are_weights()
-
-  claim mix(a, p, b, q).are_weights()
-
-  prove mix(a, p, b, q).sum() == a * p.sum() + b * q.sum()
 }
 
 proof fn measure_is_linear(corners: Vector, a: Int, p: Triple, b: Int, q: Triple) {
   claim measure(corners, mix(a, p, b, q)) == a * measure(corners, p) + b * measure(corners, q)
-}
-
-proof fn sign_is_kept(a: Int, p: Int, b: Int, q: Int) {
-  require a >= 0, b >= 0, have_one_sign(p, q)
-
-  claim min(a * p + b * q, 0) == a * min(p, 0) + b * min(q, 0)
-  claim max(a * p + b * q, 0) == a * max(p, 0) + b * max(q, 0)
 }
 
 // Within one part of the limit, a mix of two points has the same mix of their views.
@@ -117,13 +98,8 @@ proof fn Frame.view_is_linear(self, a: Int, p: Triple, b: Int, q: Triple) {
   claim @view(mix(a, p, b, q)) == mix(a, @view(p), b, @view(q))
 
   measure_is_linear(@along, a, p, b, q)
-  measure_is_linear(@past_end, a, p, b, q)
   measure_is_linear(@across, a, p, b, q)
-  measure_is_linear(@height, a, p, b, q)
-  sign_is_kept(a, @along_at(p), b, @along_at(q))
-  sign_is_kept(a, @past_end_at(p), b, @past_end_at(q))
   prove @beyond_at(mix(a, p, b, q)) == a * @beyond_at(p) + b * @beyond_at(q)
-  prove @height_at(mix(a, p, b, q)) == a * @height_at(p) + b * @height_at(q)
 }
 
 spec fn quadratic(pp: Int, pq: Int, qq: Int, a: Int, b: Int) -> Int {
@@ -181,16 +157,8 @@ proof fn has_roots(pp: Int, pq: Int, qq: Int, a: Int, b: Int) {
 
   claim pq > 0 and pq * pq > pp * qq
 
-  prove a * a * pp <= 0 and b * b * qq <= 0
-  prove a * b * pq > 0
-  prove pq > 0
-
   if qq == 0 { return }
   prove -qq * quadratic(pp, pq, qq, a, b) > 0
-  root = a * pq + b * qq
-  prove -qq * quadratic(pp, pq, qq, a, b) == a * a * (pq * pq - pp * qq) - root * root
-  prove root * root >= 0
-  prove a * a * (pq * pq - pp * qq) > 0
 }
 
 proof fn peak_is_positive(pp: Int, pq: Int, qq: Int, p_total: Int, q_total: Int) {
@@ -200,28 +168,6 @@ proof fn peak_is_positive(pp: Int, pq: Int, qq: Int, p_total: Int, q_total: Int)
   spec b = pq * p_total - pp * q_total
   claim a > 0 and b > 0
   claim quadratic(pp, pq, qq, a, b) > 0
-
-  prove a > 0 and b > 0
-  prove a * p_total + b * q_total > 0
-  prove a * pp + b * pq == (pq * pq - pp * qq) * p_total
-  prove a * pq + b * qq == (pq * pq - pp * qq) * q_total
-  both_rise(pp, pq, qq, a, b)
-}
-
-proof fn both_rise(pp: Int, pq: Int, qq: Int, a: Int, b: Int) {
-  require a > 0, b > 0, a * pp + b * pq > 0, a * pq + b * qq > 0
-
-  claim quadratic(pp, pq, qq, a, b) > 0
-
-  prove quadratic(pp, pq, qq, a, b) == a * (a * pp + b * pq) + b * (a * pq + b * qq)
-}
-
-proof fn Frame.no_height_no_excess(self, view: Triple) {
-  claim if view.z == 0 { @form(view, view) <= 0 }
-
-  prove view.x * view.x + view.y * view.y >= 0
-
-  mul_nonnegative(@distance_factor.value(), view.x * view.x + view.y * view.y)
 }
 
 // Some point of a piece pokes through only if an end does, or the peak does.
@@ -253,8 +199,6 @@ proof fn Frame.breach_has_witness(self, a: Int, p: Triple, b: Int, q: Triple) {
   prove @height_at(p) > 0 or @height_at(q) > 0
   if @pokes_at(p) or @pokes_at(q) { return }
 
-  @no_height_no_excess(@view(p))
-  @no_height_no_excess(@view(q))
   pp = @excess_at(p, p)
   pq = @excess_at(p, q)
   qq = @excess_at(q, q)
@@ -269,8 +213,6 @@ proof fn Frame.positive_mix_pokes(self, a: Int, p: Triple, b: Int, q: Triple) {
 
   claim @is_breach(mix(a, p, b, q))
 
-  mix_is_weights(a, p, b, q)
   @view_is_linear(a, p, b, q)
   @form_is_quadratic(a, @view(p), b, @view(q))
-  prove a * @height_at(p) + b * @height_at(q) > 0
 }

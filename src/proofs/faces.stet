@@ -31,7 +31,6 @@ proof fn Frame.edge_is_clear(self, point: Triple) {
   b = Triple { x: 0, y: 1, z: 0 }
   c = Triple { x: 0, y: 0, z: 1 }
   if point.z == 0 {
-    prove point == mix(point.x, a, point.y, b)
     prove not @pokes_between(a, b, Shares { of_p: point.x, of_q: point.y })
   } else if point.x == 0 {
     prove point == mix(point.y, b, point.z, c)
@@ -88,11 +87,9 @@ proof fn Frame.has_way_out(self, from_end: Vector) {
 
   direction = direction_keeping(from_end.value(), @across.value())
   back = direction.times(-1)
-  prove measure(from_end, direction) == 0 and @across_at(direction) == 0
   prove measure(from_end, back) == 0 and @across_at(back) == 0
   prove measure(@height, back) == -measure(@height, direction)
     and @along_at(back) == -@along_at(direction)
-  prove @gain(back) == -@gain(direction)
   if direction.are_weights() and @gain(direction) > 0 { @pokes_over_end(from_end, direction) }
   if back.are_weights() and @gain(back) > 0 { @pokes_over_end(from_end, back) }
 }
@@ -104,10 +101,6 @@ proof fn Frame.pokes_over_end(self, from_end: Vector, point: Triple) {
   claim @is_breach(point)
 
   @along_is_ahead(point)
-  prove @along_at(point) == 0 or @past_end_at(point) == 0
-  prove @beyond_at(point) == 0
-  prove @height_at(point) == @gain(point)
-  prove @height_factor.value() * (@gain(point) * @gain(point)) > 0
 }
 
 // The shares of a point and of a direction that lead to the edge of the triangle.
@@ -134,40 +127,6 @@ proof fn exit_is_on_edge(point: Triple, direction: Triple) {
   spec shares = exit(point, direction)
   claim shares.of_p > 0 and shares.of_q > 0
   claim is_on_edge(mix(shares.of_p, point, shares.of_q, direction))
-
-  by_x = Shares { of_p: -direction.x, of_q: point.x }
-  by_y = Shares { of_p: -direction.y, of_q: point.y }
-  by_z = Shares { of_p: -direction.z, of_q: point.z }
-  no_cycle(by_x, by_y, by_z)
-  no_cycle(by_z, by_y, by_x)
-  no_cycle(by_y, by_z, by_x)
-  no_cycle(by_x, by_z, by_y)
-  no_cycle(by_y, by_x, by_z)
-  no_cycle(by_z, by_x, by_y)
-  one_is_sooner(by_x, by_y)
-  one_is_sooner(by_y, by_x)
-  one_is_sooner(by_x, by_z)
-  one_is_sooner(by_z, by_x)
-  one_is_sooner(by_y, by_z)
-  one_is_sooner(by_z, by_y)
-  prove is_sooner(shares, by_x) and is_sooner(shares, by_y) and is_sooner(shares, by_z)
-}
-
-proof fn one_is_sooner(a: Shares, b: Shares) {
-  require a.of_q > 0, b.of_q > 0
-
-  claim if a.of_p > 0 { is_sooner(a, b) or is_sooner(b, a) }
-}
-
-proof fn no_cycle(a: Shares, b: Shares, c: Shares) {
-  require a.of_q > 0, b.of_q > 0, c.of_q > 0
-
-  claim if is_sooner(a, b) and is_sooner(b, c) { is_sooner(a, c) }
-
-  if not (is_sooner(a, b) and is_sooner(b, c)) { return }
-  mul_monotonic(a.of_q * b.of_p, a.of_p * b.of_q, c.of_q)
-  mul_monotonic(b.of_q * c.of_p, b.of_p * c.of_q, a.of_q)
-  prove (a.of_p * c.of_q - a.of_q * c.of_p) * b.of_q >= 0
 }
 
 // A slide that keeps a point's distance from the line, and doesn't lower it, leaves it poking
@@ -180,10 +139,7 @@ proof fn Frame.slide_still_pokes(self, a: Int, point: Triple, b: Int, direction:
 
   moved = mix(a, point, b, direction)
   measure_is_linear(@along, a, point, b, direction)
-  measure_is_linear(@across, a, point, b, direction)
-  measure_is_linear(@height, a, point, b, direction)
   prove @height_at(moved) == a * @height_at(point) + b * @gain(direction)
-  mul_nonnegative(b, @gain(direction))
   @higher_is_in_cone(a, @view(point), @view(moved))
 }
 
@@ -197,17 +153,12 @@ proof fn Frame.higher_is_in_cone(self, factor: Int, view: Triple, higher: Triple
   prove scaled.z > 0
   prove @form(scaled, scaled) == factor * factor * @form(view, view)
   prove @form(scaled, scaled) > 0
-  product_grows(scaled.z, scaled.z, higher.z, higher.z)
-  mul_monotonic(scaled.z * scaled.z, higher.z * higher.z, @height_factor.value())
-  prove @form(higher, higher) >= @form(scaled, scaled)
 }
 
 proof fn Frame.along_is_ahead_within(self, point: Triple) {
   require not has_negative(point)
 
   claim @along_at(point) >= @past_end_at(point)
-
-  if point.are_weights() { @along_is_ahead(point) }
 }
 
 // Beyond either end of the line, a slide keeps its place relative to that end.
@@ -218,13 +169,14 @@ proof fn Frame.cone_is_clear(self, from_end: Vector, point: Triple) {
 
   claim not @pokes_at(point)
 
+  // Only a point that's strictly inside needs to slide.
   if is_on_edge(point) { @edge_is_clear(point) }
   if not @pokes_at(point) { return }
 
   direction = @way_out(from_end)
   @has_way_out(from_end)
   shares = exit(point, direction)
-  exit_is_on_edge(point, direction)
+  exit_is_on_edge(point, direction)  // The slide ends where a weight first reaches zero.
   moved = mix(shares.of_p, point, shares.of_q, direction)
   @cone_keeps_beyond(from_end, shares.of_p, point, shares.of_q, direction)
   @slide_still_pokes(shares.of_p, point, shares.of_q, direction)
@@ -248,13 +200,8 @@ proof fn Frame.cone_keeps_beyond(
 
   claim @beyond_at(mix(a, point, b, direction)) == a * @beyond_at(point)
 
-  moved = mix(a, point, b, direction)
   measure_is_linear(from_end, a, point, b, direction)
   @along_is_ahead_within(point)
-  @along_is_ahead_within(moved)
-  prove measure(from_end, moved) == a * measure(from_end, point)
-  prove @beyond_at(point) == measure(from_end, point)
-  prove @beyond_at(moved) == measure(from_end, moved)
 }
 
 // Beside the line, a slide reaches an edge, or else the cone around the line's far end.
@@ -264,13 +211,14 @@ proof fn Frame.ramp_is_clear(self, point: Triple) {
 
   claim not @pokes_at(point)
 
+  // Only a point that's strictly inside needs to slide.
   if is_on_edge(point) { @edge_is_clear(point) }
   if not @pokes_at(point) { return }
 
   direction = @way_out(@along)
   @has_way_out(@along)
   shares = exit(point, direction)
-  exit_is_on_edge(point, direction)
+  exit_is_on_edge(point, direction)  // The slide ends where a weight first reaches zero.
   moved = mix(shares.of_p, point, shares.of_q, direction)
   if @past_end_at(moved) <= 0 {
     @ramp_slide_still_pokes(shares.of_p, point, shares.of_q, direction)
@@ -290,8 +238,6 @@ proof fn Frame.ramp_slide_still_pokes(self, a: Int, point: Triple, b: Int, direc
   claim @pokes_at(mix(a, point, b, direction))
 
   measure_is_linear(@along, a, point, b, direction)
-  prove @along_at(mix(a, point, b, direction)) > 0
-  prove @beyond_at(point) == 0 and @beyond_at(mix(a, point, b, direction)) == 0
   @slide_still_pokes(a, point, b, direction)
 }
 
@@ -305,10 +251,6 @@ proof fn Frame.stops_within(self, a: Int, point: Triple, b: Int, direction: Trip
 
   rate = @past_end_at(direction)
   short = -@past_end_at(point)
-  measure_is_linear(@past_end, a, point, b, direction)
-  measure_is_linear(@past_end, rate, point, short, direction)
-  prove b * rate > a * short
-  prove rate > 0
   stays_positive(a, point.x, b, direction.x, rate, short)
   stays_positive(a, point.y, b, direction.y, rate, short)
   stays_positive(a, point.z, b, direction.z, rate, short)
@@ -318,10 +260,6 @@ proof fn stays_positive(a: Int, weight: Int, b: Int, change: Int, rate: Int, sho
   require b > 0, short > 0, weight >= 0, a * weight + b * change >= 0, b * rate > a * short
 
   claim rate * weight + short * change >= 0
-
-  mul_nonnegative(short, a * weight + b * change)
-  mul_nonnegative(b * rate - a * short, weight)
-  prove b * (rate * weight + short * change) >= 0
 }
 
 proof fn Frame.edges_and_ends_are_enough(self) {

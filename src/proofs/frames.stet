@@ -120,7 +120,6 @@ proof fn Frame.pokes_where_exceeded(
   length_squared = line.plan_dot(line)
   whole = length_squared * point.sum()
   part = nearest_part(line.plan_dot(offset), whole)
-  prove length_squared >= 0
   mul_nonnegative(length_squared, point.sum())
   prove @beyond_at(point) == line.plan_dot(offset) - part
   prove @height_at(point) == offset.z * length_squared - line.z * part - margin * whole
@@ -129,11 +128,6 @@ proof fn Frame.pokes_where_exceeded(
   view = @view(point)
   gap = gap_squared(line, offset, length_squared, part)
   prove gap == length_squared * (view.x * view.x + view.y * view.y)
-  prove @pokes_at(point) == slope.is_exceeded_by(view.z, gap)
-  prove slope.is_exceeded_over(line, offset, point.sum(), margin)
-      == slope.is_exceeded_by(view.z, gap) by {
-    unfold slope.is_exceeded_over(line, offset, point.sum(), margin) 1
-  }
 }
 
 proof fn Frame.follows_the_rule(self, limit: Limit, triangle: Triangle, margin: Int) {

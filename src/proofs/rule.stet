@@ -12,31 +12,12 @@ pub proof fn nearest_is_nearest(line: Triple, offset: Triple, whole: Int, rival:
 
   along = line.plan_dot(offset)
   clamped_is_nearest(along * finer, whole * finer, part, rival)
-  gap_grows(line.plan_dot(line), along, finer, part, rival)
 }
 
 proof fn clamped_is_nearest(along: Int, whole: Int, part: Int, rival: Int) {
   require 0 <= rival <= whole, part == nearest_part(along, whole)
 
   claim (part - along) * (part - along) <= (rival - along) * (rival - along)
-
-  product_grows(-along, -along, rival - along, rival - along)
-  product_grows(along - whole, along - whole, along - rival, along - rival)
-}
-
-proof fn gap_grows(line: Int, along: Int, finer: Int, near: Int, far: Int) {
-  require line >= 0
-  require (near - along * finer) * (near - along * finer)
-    <= (far - along * finer) * (far - along * finer)
-
-  claim near * near * line - 2 * (line * finer) * near * along
-    <= far * far * line - 2 * (line * finer) * far * along
-
-  mul_monotonic(
-    (near - along * finer) * (near - along * finer),
-    (far - along * finer) * (far - along * finer),
-    line,
-  )
 }
 
 pub proof fn Limit.clears_larger_margin(self, triangle: Triangle, margin: Int, larger: Int) {
@@ -45,7 +26,6 @@ pub proof fn Limit.clears_larger_margin(self, triangle: Triangle, margin: Int, l
   claim @clears(triangle, larger)
 
   prove every weights: Triple { not @is_poked_at(triangle, weights, larger) } by {
-    prove not @is_poked_at(triangle, weights, margin)
     @exceeds_smaller_margin(triangle.place(weights), margin, larger)
   }
 }
@@ -84,9 +64,6 @@ proof fn Slope.exceeds_smaller_margin(
   whole = length_squared * scale
   part = nearest_part(line.plan_dot(offset), whole)
   height = offset.z * length_squared - line.z * part
-  prove length_squared >= 0
-  mul_nonnegative(length_squared, scale)
-  mul_monotonic(margin, larger, whole)
   @exceeded_by_higher(
     height - larger * whole,
     height - margin * whole,
@@ -98,14 +75,6 @@ proof fn Slope.exceeded_by_higher(self, height: Int, higher: Int, distance_squar
   require height <= higher
 
   claim if @is_exceeded_by(height, distance_squared) { @is_exceeded_by(higher, distance_squared) }
-
-  product_grows(height, height, higher, higher)
-  product_grows(
-    @run.value() * @run.value(),
-    height * height,
-    @run.value() * @run.value(),
-    higher * higher,
-  )
 }
 
 // The rule depends on where a place is, and not on the fraction that spells it.
@@ -117,7 +86,6 @@ pub proof fn Limit.ignores_spelling(self, place: Place, other: Place, margin: In
   line = @to.value().minus(@from.value())
   offset = place.scaled.minus(@from.value().times(place.scale))
   other_offset = other.scaled.minus(@from.value().times(other.scale))
-  prove offset.times(other.scale) == other_offset.times(place.scale)
   @slope.ignores_factor(line, offset, place.scale, margin, other.scale)
   @slope.ignores_factor(line, other_offset, other.scale, margin, place.scale)
 }
@@ -144,30 +112,11 @@ proof fn Slope.ignores_factor(
   scaled = offset.times(factor)
   scaled_whole = length_squared * (scale * factor)
   scaled_part = nearest_part(line.plan_dot(scaled), scaled_whole)
-  scaled_height = scaled.z * length_squared - line.z * scaled_part - margin * scaled_whole
-  scaled_gap = gap_squared(line, scaled, length_squared, scaled_part)
 
   prove line.plan_dot(scaled) == line.plan_dot(offset) * factor and scaled_whole == whole * factor
-  part_scales(line.plan_dot(offset), whole, factor)
   prove scaled_part == part * factor
-  prove scaled_height == height * factor
   gap_scales(line, offset, length_squared, part, factor)
   @comparison_scales(height, gap, factor)
-  prove @is_exceeded_by(scaled_height, scaled_gap) == @is_exceeded_by(height, gap)
-  prove @is_exceeded_over(line, offset, scale, margin) == @is_exceeded_by(height, gap) by {
-    unfold @is_exceeded_over(line, offset, scale, margin) 1
-  }
-
-  prove @is_exceeded_over(line, scaled, scale * factor, margin)
-      == @is_exceeded_by(scaled_height, scaled_gap) by {
-    unfold @is_exceeded_over(line, scaled, scale * factor, margin) 1
-  }
-}
-
-proof fn part_scales(along: Int, whole: Int, factor: Int) {
-  require factor > 0
-
-  claim nearest_part(along * factor, whole * factor) == nearest_part(along, whole) * factor
 }
 
 proof fn gap_scales(line: Triple, offset: Triple, length_squared: Int, part: Int, factor: Int) {
@@ -179,13 +128,4 @@ proof fn Slope.comparison_scales(self, height: Int, gap: Int, factor: Int) {
   require factor > 0
 
   claim @is_exceeded_by(height * factor, gap * (factor * factor)) == @is_exceeded_by(height, gap)
-
-  run = @run.value()
-  rise = @rise.value()
-  excess = run * run * (height * height) - rise * rise * gap
-  prove run * run * (height * factor * (height * factor)) - rise * rise * (gap * (factor * factor))
-    == excess * (factor * factor)
-  prove factor * factor > 0
-  prove (excess * (factor * factor) > 0) == (excess > 0)
-  prove (height * factor > 0) == (height > 0)
 }

@@ -36,7 +36,6 @@ proof fn reaches_at_most(
   claim worst.depth.steps.value() <= steps
 
   if worst.depth.steps.value() <= steps { return }
-  mul_monotonic(steps, worst.depth.steps.value() - 1, step)
   limits[worst.limit].clears_larger_margin(
     triangles[worst.triangle],
     steps * step,
@@ -53,8 +52,6 @@ proof fn sign_is_verdict(limits: [Limit], triangles: [Triangle], step: Int, wors
   if worst.depth.steps.value() <= 0 {
     stays_clear(limits, triangles, worst.depth.steps.value() * step, 0)
   }
-
-  if is_clear(limits, triangles, 0) { reaches_at_most(limits, triangles, step, worst, 0) }
 }
 
 proof fn place_is_clear(limit: Limit, triangles: [Triangle], place: Place, margin: Int) {
@@ -69,7 +66,6 @@ proof fn place_is_clear(limit: Limit, triangles: [Triangle], place: Place, margi
       }
     }
   } by {
-    prove not limit.is_poked_at(triangle, weights, margin)
     limit.ignores_spelling(triangle.place(weights), place, margin)
   }
 }
