@@ -12,3 +12,18 @@
 4. The place that's reported is on the solid, and pokes through the named line's limit by that much.
 5. Splitting a face into smaller pieces never changes the verdict.
 6. A file that's malformed gets an error that says where, and never a verdict.
+
+## Other rules
+- If several lot lines give the same figure, as two often do at an inward bend, the first in the lot file is named.
+- The place is a point whose penetration is within the tolerance of the greatest. Its coordinates are rounded to four places. If many points qualify, splitting a face may change which is shown.
+- A face that's slightly out of flat has no one surface, and is checked as triangles between its own corners. Splitting it along other diagonals, or at rounded points, makes a slightly different roof.
+- A solid needn't be closed, and its faces may meet anywhere or point either way. Only the faces that are listed are checked.
+- A face with no area is checked as a line or a point. A face that touches itself, such as one with a bridge to a hole, is refused.
+- OBJ statements that could hold other geometry, such as curves, loose lines and points, are refused and not skipped. So are continued lines, an object with no faces, and a building with none.
+- Objects or groups with the same name are one solid, and faces with no name are the solid "building". A name runs to the end of its line, even past a `#`.
+- With `--up y`, the file's (x, y, z) is the lot's (x, -z, y), and the report uses the lot's axes.
+- A solid with a corner outside the lot gets a warning, which doesn't change its verdict.
+- A lot is refused if its lines cross or touch, a corner is repeated, two lines share a name, or a start or a slope is negative.
+- A slope that's a bare number is refused, since 45 could be an angle or a ratio.
+- An angle other than 0 or 45 degrees has no exact ratio. Its ratio is lowered by about a part in 10^13 and cut to 15 places, so rounding never lets a roof pass, and the figures are for that ratio.
+- A number may have up to 5,000 digits, and an exponent from -400 to 400.
