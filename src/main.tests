@@ -1,5 +1,9 @@
 // These tests run the real main on a simulated machine.
+import random
+import vectors { vec3 }
 import server/scenarios { CommandResult, run_command, write_file }
+import ./model { Spot }
+import ./sketch { Line, Panel }
 
 const bent_lot: [u8] = embed "../examples/bent.lot"
 const house: [u8] = embed "../examples/house.obj"
@@ -124,4 +128,90 @@ test "damaged files don't crash or hang the program" (is_lot: Bool, at: u16, new
   site = lot.parse(lot_text) catch _ { return }
   proposal = building.parse(building_text, max(report.places, site.places())) catch _ { return }
   expect report.check(site, proposal).text.contains("Solids that fail")
+}
+
+// One solid's part of a report. `penetration` is negative for a clearance.
+data Entry { name: Text, passes: Bool, penetration: F64, at: Spot, line: Size }
+
+fn read_entry(text: Str) -> Entry? {
+  rows = text.lines()
+  passes = rows[0].starts_with("PASS ")
+  label = if passes { "  least clearance" } else { "  greatest penetration" }
+  figure = try (try rows[1].strip_prefix(label)).trim().to_float()
+  ["at", "x", x, "y", y, "z", z] = rows[2].replace(",", "").words().list() else return none
+  ["lot", "line", "side", line] = rows[3].words().list() else return none
+  if figure < 0.0 or (figure == 0.0 and not passes) { return none }
+  Entry {
+    name: try rows[0].strip_prefix(if passes { "PASS " } else { "FAIL " }),
+    passes,
+    penetration: if passes { -figure } else { figure },
+    at: vec3(try x.to_float(), try y.to_float(), try z.to_float()),
+    line: try line.to_int(),
+  }
+}
+
+// Runs the program, and checks that its total and its exit code agree with its entries.
+fn entries_for(lines: [Line], building_file: Str, is_y_up: Bool = false) -> List<Entry> {
+  write_file("drawn", sketch.lot_file(lines))
+  write_file("building", building_file)
+  result = run_command(if is_y_up { "--up y drawn building" } else { "drawn building" })
+  expect result.stderr == ""
+
+  blocks = result.stdout.split_text("\n\n").list()
+  entries = blocks[..blocks.size - 1].map(block => read_entry(block) else panic("it's unreadable"))
+  failures = entries.count(entry => not entry.passes)
+  expect blocks[entries.size].starts_with("Solids that fail: {failures} of {entries.size}.\n")
+  expect result.exit_code == min(failures, 1)
+  entries
+}
+
+fn expect_true_of(entry: Entry, lines: [Line], panels: [Panel]) {
+  by_line = List.filled_by(lines.size, index => {
+    panels.map(panel => panel.greatest(lines, index)).max() else panic("a solid has faces")
+  })
+
+  // The floats are good to about 1e-8.
+  greatest = by_line.max() else panic("a lot has lines")
+  expect greatest - 1e-7 < entry.penetration < greatest + 0.0001 + 1e-7
+  expect by_line[entry.line] > entry.penetration - 0.0001 - 1e-7
+  expect by_line[..entry.line].all(other => other < entry.penetration - 0.0001 + 1e-7)
+
+  // Rounding moves the place by up to 0.00005 on each axis, and no limit here is steeper than 5.
+  expect panels.any(panel => panel.distance(entry.at) < 0.00009)
+  expect (sketch.penetration(lines, entry.line, entry.at) - entry.penetration).abs() < 0.0005
+}
+
+test "the report on drawn files agrees with the model" (seed: u64, is_y_up: Bool) with scenarios {
+  set_time_limit(120s)
+  var rng = random.new(seed)
+  lines = sketch.draw_lot(edit rng)
+  panels = List.filled_by(1 + rng.below(4), _ => sketch.draw_panel(edit rng))
+  file = sketch.building_file(edit rng, panels, is_y_up)
+  with_tool(() => {
+    entries = entries_for(lines, file, is_y_up)
+    expect entries.map(entry => entry.name) == Set.of(panels.map(panel => panel.solid)).keys()
+    for entry in entries {
+      expect_true_of(entry, lines, panels.filter(panel => panel.solid == entry.name))
+    }
+  })
+}
+
+test "splitting a drawn face changes no verdict, figure or line" (seed: u64) with scenarios {
+  set_time_limit(120s)
+  var rng = random.new(seed), panel = sketch.draw_panel(edit rng)
+  lines = sketch.draw_lot(edit rng)
+
+  // Bring the face to within 0.00002 of the limits, where the verdict is the easiest to change.
+  greatest = List.filled_by(lines.size, index => panel.greatest(lines, index)).max()
+  lift = (greatest else panic("a lot has lines")) * F64(sketch.one)
+  panel.origin.z += rng.below(3) - 1 - (lift.round().to_int() else panic("it's small"))
+
+  pieces = panel.pieces(edit rng)
+  whole_file = sketch.building_file(edit rng, [panel], false)
+  split_file = sketch.building_file(edit rng, pieces, false)
+  with_tool(() => {
+    (whole, split) = (entries_for(lines, whole_file), entries_for(lines, split_file))
+    expect_true_of(whole[0], lines, [panel])
+    expect split == [Entry { ..whole[0], at: split[0].at }]
+  })
 }

@@ -45,6 +45,18 @@ pub fn sampled_penetration(limit: Limit, triangle: Triangle) -> F64 {
   greatest
 }
 
+// Counts the sides that a ray to the east crosses.
+pub fn contains(corners: [(Int, Int)], x: F64, y: F64) -> Bool {
+  var is_inside = false
+  for i, (x0, y0) in corners {
+    (x1, y1) = corners[(i + 1) % corners.size]
+    if (F64(y0) > y) == (F64(y1) > y) { continue }
+    if x < F64(x0) + (y - F64(y0)) * F64(x1 - x0) / F64(y1 - y0) { is_inside = not is_inside }
+  }
+
+  is_inside
+}
+
 // With so few values, shapes often touch, line up or collapse.
 pub type Small = Int where -6 <= it <= 6
 pub type Rise = Int where 0 <= it <= 4

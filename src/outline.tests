@@ -1,4 +1,5 @@
 import ./geometry { vector }
+import ./model
 
 type Cell = Int where 0 <= it <= 4
 
@@ -14,18 +15,6 @@ test "sides clash if they cross, touch, double back or have no length" {
   expect clashing_sides(outline([(0, 0), (4, 0), (2, 0), (2, 4)])) == (0, 1)
   expect clashing_sides(outline([(0, 0), (4, 0), (4, 0), (2, 4)])) == (0, 1)
   expect clashing_sides(outline([(0, 0), (2, 0), (4, 0)])) == (0, 2)
-}
-
-// Counts the sides that a ray to the east crosses.
-fn model_contains(corners: [(Int, Int)], x: F64, y: F64) -> Bool {
-  var is_inside = false
-  for i, (x0, y0) in corners {
-    (x1, y1) = corners[(i + 1) % corners.size]
-    if (F64(y0) > y) == (F64(y1) > y) { continue }
-    if x < F64(x0) + (y - F64(y0)) * F64(x1 - x0) / F64(y1 - y0) { is_inside = not is_inside }
-  }
-
-  is_inside
 }
 
 // Inserts each cell wherever it first fits, which makes bent outlines with many corners in line.
@@ -54,8 +43,8 @@ test "the triangles cover the outline once, and nothing else" (
   for column in 0..16 {
     for row in 0..16 {
       (x, y) = (F64(column) / 4.0 + 0.1031, F64(row) / 4.0 + 0.0573)
-      covers = triangles.count(triangle => model_contains(triangle, x, y))
-      expect covers == if model_contains(corners, x, y) { 1 } else { 0 }
+      covers = triangles.count(triangle => model.contains(triangle, x, y))
+      expect covers == if model.contains(corners, x, y) { 1 } else { 0 }
     }
   }
 }
@@ -70,5 +59,5 @@ test "an outline contains what's inside it or on it" (cells: [(Cell, Cell); 6], 
   })
 
   expect contains(outline(corners), vector(x, y, 0))
-    == (is_on or model_contains(corners, F64(x), F64(y)))
+    == (is_on or model.contains(corners, F64(x), F64(y)))
 }
