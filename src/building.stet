@@ -1,10 +1,14 @@
 // Reads a building from a Wavefront OBJ file.
-import ./face
+import ./face { Face }
 import ./geometry { Triangle, Vector }
 import ./number { power_of_ten }
 import ./source { Mistake, Position, Statement }
 
-pub data Solid { name: Text, triangles: List<Triangle> } where triangles.size > 0
+pub data Solid { name: Text, faces: List<Face> } where faces.size > 0
+
+pub fn Solid.triangles(self) -> List<Triangle> {
+  @faces.flat_map(each_face => each_face.triangles())
+}
 
 // Its unit is 10^-`places`.
 pub data Building { places: Size, solids: List<Solid> } where solids.size > 0
@@ -13,13 +17,18 @@ pub data Building { places: Size, solids: List<Solid> } where solids.size > 0
 pub type Up = y | z
 
 // `corners` are indexes of vertices.
-type Face { corners: List<Size>, written_on: Int }
+type WrittenFace { corners: List<Size>, written_on: Int }
 
 // The faces that follow one `o` or `g` line.
 type Part { name: Text, written_on: Int?, faces: List<Size> = [] }
 
 // Each face is listed both in an object and in a group, since exporters use either for a solid.
-type Draft { vertices: List<Position>, faces: List<Face>, objects: List<Part>, groups: List<Part> }
+type Draft {
+  vertices: List<Position>,
+  faces: List<WrittenFace>,
+  objects: List<Part>,
+  groups: List<Part>,
+}
 
 const unnamed = "building"
 
@@ -56,7 +65,7 @@ fn parse_vertex(statement: Statement) -> Position {
   statement.position(words[1], words[2], words[3])
 }
 
-fn parse_face(statement: Statement, vertex_count: Size) -> Face {
+fn parse_face(statement: Statement, vertex_count: Size) -> WrittenFace {
   if statement.words.size < 4 {
     fail statement.mistake("a face needs at least three corners")
   }
@@ -69,7 +78,7 @@ fn parse_face(statement: Statement, vertex_count: Size) -> Face {
     )
   }
 
-  Face { corners, written_on: statement.line }
+  WrittenFace { corners, written_on: statement.line }
 }
 
 // Vertices count from 1, or back from the latest, which is -1. A texture or a normal may follow a
@@ -120,17 +129,18 @@ fn Draft.finish(self, min_places: Size, up: Up) -> Building {
 
   var solids = List<Solid>()
   for name, indexes in @faces_by_solid() {
-    var triangles = List<Triangle>()
+    var faces = List<Face>()
     for index in indexes {
       written = @faces[index]
-      pieces = face.triangles(written.corners.map(corner => vertices[corner]), one) catch flaw {
+      corners = written.corners.map(corner => vertices[corner])
+      cut = Face(corners, one, written.written_on) catch flaw {
         fail Mistake { line: written.written_on, message: flaw.message }
       }
 
-      triangles.append(pieces)
+      faces.push(cut)
     }
 
-    solids.push(Solid { name, triangles })
+    solids.push(Solid { name, faces })
   }
 
   Building { places, solids }

@@ -8,15 +8,16 @@ fn summary(statements: Str) -> Text {
     return "{mistake.line else 0}: {mistake.message}"
   }
 
-  building.solids.map(solid => "{solid.name}={solid.triangles.size}").join(", ")
+  building.solids.map(solid => "{solid.name}={solid.triangles().size}").join(", ")
 }
 
 test "an exporter's file is read exactly" {
   file = "\u{feff}# Exported\r\nmtllib a.mtl\r\nv 1 2 3 1\r\nv -1.5 0 1e-2 0.5 0.5 0.5\r\n"
     + "v 0 0 0\r\nvt 0 0\r\nvn 0 0 1\r\nusemtl tile\r\ns off\r\nf 1/1/1 2//1 -1 # roof\r\n"
   triangle = Triangle { a: vector(100, 200, 300), b: vector(-150, 0, 1), c: vector(0, 0, 0) }
-  expect parse(file, 1)
-    == Building { places: 2, solids: [Solid { name: "building", triangles: [triangle] }] }
+  building = parse(file, 1)
+  expect building.places == 2
+  expect building.solids.map(solid => (solid.name, solid.triangles())) == [("building", [triangle])]
   expect parse(file, 4).places == 4
 }
 

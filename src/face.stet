@@ -1,7 +1,7 @@
 // Turns a flat face, which may have inward bends, into triangles between its own corners.
 import big { Integer }
 import ./geometry { Triangle, Vector, vector }
-import ./outline
+import ./outline { Ear }
 
 pub table Flaw | message: Str {
   warped       | "this face isn't flat to within 0.001, so split it into triangles"
@@ -12,16 +12,19 @@ pub table Flaw | message: Str {
 // of 1.
 const flatness = 1000
 
+// `written_on` is its line in the file, and `ears` are the triangles that it's cut into.
+pub type Face { pub readonly written_on: Int, pub readonly corners: List<Vector>, ears: List<Ear> }
+
 // `one` is the number of units in a length of 1.
-pub fn triangles(written: [Vector], one: Integer) -> List<Triangle> {
+pub fn Face.new(written: [Vector], one: Integer, written_on: Int) -> Face {
   require written.size >= 3
 
-  if written.size == 3 { return fan(written) }
+  if written.size == 3 { return fan(written, written_on) }
 
   var corners = copy written
   corners.dedup()
   if corners.last() == corners.first() { _ = corners.pop() }
-  if is_in_line(corners) { return fan(written) }
+  if is_in_line(corners) { return fan(written, written_on) }
 
   normal = normal_of(corners)
   if normal == vector(0, 0, 0) { fail Flaw.tangled }
@@ -29,17 +32,16 @@ pub fn triangles(written: [Vector], one: Integer) -> List<Triangle> {
 
   facing = corners.map(corner => seen_along(normal, corner))
   if outline.clashing_sides(facing) is not none { fail Flaw.tangled }
-  outline.triangulate(facing)
-    .map(ear => Triangle { a: corners[ear[0]], b: corners[ear[1]], c: corners[ear[2]] })
+  Face { written_on, corners, ears: outline.triangulate(facing) }
+}
+
+pub fn Face.triangles(self) -> List<Triangle> {
+  @ears.map(ear => Triangle { a: @corners[ear[0]], b: @corners[ear[1]], c: @corners[ear[2]] })
 }
 
 // A face with no area is kept, since its edges can still poke through.
-fn fan(corners: [Vector]) -> List<Triangle> {
-  List.filled_by(corners.size - 2, i => Triangle {
-    a: corners[0],
-    b: corners[i + 1],
-    c: corners[i + 2],
-  })
+fn fan(corners: [Vector], written_on: Int) -> Face {
+  Face { written_on, corners, ears: List.filled_by(corners.size - 2, i => [0, i + 1, i + 2]) }
 }
 
 // The first two corners have to differ.

@@ -1,7 +1,7 @@
 import ./model
 
 fn cut(corners: [(Int, Int, Int)]) -> List<Triangle> {
-  triangles(corners.map(((x, y, z)) => vector(x, y, z)), Integer.from_int(10_000))
+  Face(corners.map(((x, y, z)) => vector(x, y, z)), Integer.from_int(10_000), 1).triangles()
 }
 
 fn area(pieces: [Triangle]) -> F64 {

@@ -1,6 +1,9 @@
 // Closed outlines, seen from above, so z is ignored. The last corner joins the first.
 import ./geometry { Vector }
 
+// A triangle between three of an outline's corners, given by their indexes.
+pub type Ear = [Size; 3]
+
 // Returns 1 if c is to the left of the line from a to b, -1 if it's to the right, and 0 if it's on.
 fn turn(a: Vector, b: Vector, c: Vector) -> Int { b.minus(a).plan_cross(c.minus(a)).sign() }
 
@@ -59,12 +62,12 @@ pub fn contains(corners: [Vector], point: Vector) -> Bool {
   is_inside
 }
 
-// Cuts an outline that has no clashing sides into triangles, each given by its corners' indexes.
-pub fn triangulate(corners: [Vector]) -> List<[Size; 3]> {
+// Cuts an outline that has no clashing sides into triangles.
+pub fn triangulate(corners: [Vector]) -> List<Ear> {
   require corners.size >= 3
 
   winding = winding_of(corners)
-  var left = List.filled_by(corners.size, index => Size(index)), triangles = List<[Size; 3]>()
+  var left = List.filled_by(corners.size, index => Size(index)), triangles = List<Ear>()
   var at = 0, misses = 0
   while left.size > 3 {
     ear = [left[at], left[(at + 1) % left.size], left[(at + 2) % left.size]]
@@ -96,7 +99,7 @@ fn winding_of(corners: [Vector]) -> Int {
 }
 
 // An ear is three corners in a row that turn inward, with no other corner in or on their triangle.
-fn is_ear(corners: [Vector], left: [Size], ear: [Size; 3], winding: Int) -> Bool {
+fn is_ear(corners: [Vector], left: [Size], ear: Ear, winding: Int) -> Bool {
   a = corners[ear[0]]
   b = corners[ear[1]]
   c = corners[ear[2]]

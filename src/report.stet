@@ -22,7 +22,8 @@ pub fn check(site: Lot, proposal: Building) -> Report {
   step = power_of_ten(proposal.places - places)
   var text = "", failures = 0
   for solid in proposal.solids {
-    found = worst.find(limits, solid.triangles, step)
+    triangles = solid.triangles()
+    found = worst.find(limits, triangles, step)
     if not found.passes() { failures += 1 }
 
     (verdict, label) = if found.passes() {
@@ -33,7 +34,7 @@ pub fn check(site: Lot, proposal: Building) -> Report {
 
     text.add("{verdict} {printf.replace_control_chars(solid.name)}\n")
     text.add(row(label, figure(found.depth.steps.abs())))
-    text.add(row("at", location(solid.triangles[found.triangle].at(found.depth.weights), step)))
+    text.add(row("at", location(triangles[found.triangle].at(found.depth.weights), step)))
     text.add(row("lot line", printf.replace_control_chars(site.name(found.limit))))
     if has_corner_outside(solid, boundary) {
       text.add(row("warning", "has a corner outside the lot"))
@@ -49,11 +50,7 @@ pub fn check(site: Lot, proposal: Building) -> Report {
 
 // A building that's drawn from the wrong origin is far from every line, and so it passes easily.
 fn has_corner_outside(solid: Solid, boundary: [Vector]) -> Bool {
-  solid.triangles.any(triangle => {
-    not (outline.contains(boundary, triangle.a)
-      and outline.contains(boundary, triangle.b)
-      and outline.contains(boundary, triangle.c))
-  })
+  solid.faces.any(face => face.corners.any(corner => not outline.contains(boundary, corner)))
 }
 
 fn row(label: Str, value: Str) -> Text { "  {label.pad_end(22)}{value}\n" }
