@@ -4,6 +4,7 @@
 - **How high is the ground between two corners?** The spec gives it only at the corners. We take it to run straight along each lot line, and a limit starts above the nearest point of that line.
 - **Does a roof that just touches a limit pass?** Yes. Only a point that's strictly above one fails.
 - **What about a part that overhangs the lot?** The spec's rule doesn't mention sides, so the same limits apply there, rising with the distance from each line.
+- **Where is a face that's slightly out of flat?** It has a different surface for each *cut*, which is a way of splitting it into triangles between its corners. A solid gets a verdict only if all its cuts agree. Otherwise no verdict could keep rules 1, 2 and 5, so the face is refused.
 
 ## What must always hold
 1. A roof that pokes through anywhere fails, however slightly, and even if all its corners pass.
@@ -16,7 +17,7 @@
 ## Other rules
 - If several lot lines give the same figure, as two often do at an inward bend, the first in the lot file is named.
 - The place is a point whose penetration is within the tolerance of the greatest. Its coordinates are rounded to four places. If many points qualify, splitting a face may change which is shown.
-- A face that's slightly out of flat has no one surface, and is checked as triangles between its own corners. Splitting it along other diagonals, or at rounded points, makes a slightly different roof.
+- Splitting a face at points that aren't exactly on it, such as rounded ones, makes a slightly different roof.
 - A solid needn't be closed, and its faces may meet anywhere or point either way. Only the faces that are listed are checked.
 - A face with no area is checked as a line or a point. A face that touches itself, such as one with a bridge to a hole, is refused.
 - OBJ statements that could hold other geometry, such as curves, loose lines and points, are refused and not skipped. So are continued lines, an object with no faces, and a building with none.

@@ -66,6 +66,17 @@ pub fn Vector.cross(self, other: Vector) -> Vector {
   }
 }
 
+pub type Axis = x | y | z
+
+// Turns the vector so that `axis` is its z.
+pub fn Vector.seen_along(self, axis: Axis) -> Vector {
+  match axis {
+    :x => Vector { x: @y, y: @z, z: @x }
+    :y => Vector { x: @z, y: @x, z: @y }
+    :z => self
+  }
+}
+
 // The position `scaled` / `scale`, which needn't be a whole number of units.
 pub data Point { scaled: Vector, scale: Integer }
 

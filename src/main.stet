@@ -19,20 +19,27 @@ Options is cli.Cli { lot as "LOT", building as "BUILDING", up as "--up" }
 
 type BadFile { message: Text }
 
-fn load<T: Owned>(file: cli.File, parse: fn(Str) -> T fails Mistake) -> T {
+fn read(file: cli.File) -> Text {
   bytes = io.read(file.path()) catch e { fail BadFile { message: "{e.unquoted()}" } }
 
   // Exporters write names and comments in various encodings, which can't affect a verdict.
-  parse(bytes.utf8_lossy()) catch mistake {
-    place = if mistake.line is some(line) { "{file.text()}:{line}" } else { "{file.text()}" }
-    fail BadFile { message: "{place}: {mistake.message}" }
-  }
+  bytes.utf8_lossy()
+}
+
+fn located(file: cli.File, mistake: Mistake) -> BadFile {
+  place = if mistake.line is some(line) { "{file.text()}:{line}" } else { "{file.text()}" }
+  BadFile { message: "{place}: {mistake.message}" }
 }
 
 fn check(options: Options) -> Report {
-  site = load(options.lot, text => lot.parse(text))
+  site = lot.parse(read(options.lot)) catch Mistake(mistake) { fail located(options.lot, mistake) }
   places = max(report.places, site.places())
-  report.check(site, load(options.building, text => building.parse(text, places, options.up)))
+  {
+    proposal = building.parse(read(options.building), places, options.up)
+    report.check(site, proposal)
+  } catch Mistake(mistake) {
+    fail located(options.building, mistake)
+  }
 }
 
 fn main() -> u8 {

@@ -73,6 +73,54 @@ test "a roof that's built right on a limit passes, whole or split" with scenario
   })
 }
 
+// The limit is 3 at the inward bend, and rises from there in every direction.
+const sloping_lot = """
+  corner 0 0 ground 0
+  line south start 50 slope 1:1
+  corner 40 0 ground 0
+  line east start 50 slope 1:1
+  corner 40 20 ground 5
+  line bend south start 3 slope 1:1
+  corner 20 20 ground 0
+  line bend west start 3 slope 1:1
+  corner 20 40 ground 5
+  line north start 50 slope 1:1
+  corner 0 40 ground 0
+  line west start 50 slope 1:1
+  """
+
+// Over the bend, the diagonal from corner 1 to 3 is at `high`, and the other is at `low`.
+fn check_saddle(high: Str, low: Str, faces: Str) -> CommandResult {
+  write_file("lot", sloping_lot)
+  check_building("v 19 19 {high}\nv 21 19 {low}\nv 21 21 {high}\nv 19 21 {low}\n{faces}")
+}
+
+test "a face gets no verdict if that depends on how it's cut" with scenarios {
+  whole = each("f 1 2 3 4", "f 2 3 4 1", "f 4 3 2 1", "f 3 2 1 4")
+  with_tool(() => {
+    expect check_saddle("3.0004", "2.9996", "f 1 2 3\nf 1 3 4").exit_code == 1
+    expect check_saddle("3.0004", "2.9996", "f 2 3 4\nf 2 4 1").exit_code == 0
+    expect check_saddle("3.0004", "2.9996", whole) == CommandResult {
+      exit_code: 2,
+      stderr: "daylight: building:5: this face isn't flat, and passes or fails by how it's cut, "
+        + "so split it into triangles\n",
+    }
+  })
+}
+
+test "a face that's out of flat gets the verdict that all its cuts have" with scenarios {
+  whole = each("f 1 2 3 4", "f 2 3 4 1")
+  with_tool(() => {
+    expect check_saddle("3", "2.9992", whole).exit_code == 0
+    expect check_saddle("3.0008", "3.000000001", whole).exit_code == 1
+
+    // Another face settles it, but only for its own solid.
+    spike = "v 20 20 3.0001\nf 5 5 5"
+    expect check_saddle("3.0004", "2.9996", "{whole}\n{spike}").exit_code == 1
+    expect check_saddle("3.0004", "2.9996", "{whole}\no other\n{spike}").exit_code == 2
+  })
+}
+
 test "a solid outside the lot is checked, with a warning" with scenarios {
   (corner, is_outside) = each(("20 20", true), ("20 12", false))
   faces = each("f 1 1 2", "f 1 2 1", "f 2 1 1")
@@ -127,7 +175,8 @@ test "damaged files don't crash or hang the program" (is_lot: Bool, at: u16, new
   building_text = if is_lot { house.utf8_lossy() } else { damaged(house, at, new_byte) }
   site = lot.parse(lot_text) catch _ { return }
   proposal = building.parse(building_text, max(report.places, site.places())) catch _ { return }
-  expect report.check(site, proposal).text.contains("Solids that fail")
+  outcome = report.check(site, proposal) catch _ { return }
+  expect outcome.text.contains("Solids that fail")
 }
 
 // One solid's part of a report. `penetration` is negative for a clearance.

@@ -9,6 +9,12 @@ const max_exponent = 400
 
 pub fn power_of_ten(exponent: Size) -> Integer { Integer.from_int(10).pow(exponent) }
 
+pub fn quotient_rounded_up(dividend: Integer, divisor: Integer) -> Integer {
+  require divisor.sign() > 0
+
+  dividend.div_rounded(divisor, :ceiling) else panic("the divisor isn't zero")
+}
+
 // Reads a number such as 12, -0.5, .25 or 1.5e-7.
 pub fn Number.parse(text: Str) -> Number? {
   lowercase = text.lower_ascii()

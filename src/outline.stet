@@ -5,7 +5,7 @@ import ./geometry { Vector }
 pub type Ear = [Size; 3]
 
 // Returns 1 if c is to the left of the line from a to b, -1 if it's to the right, and 0 if it's on.
-fn turn(a: Vector, b: Vector, c: Vector) -> Int { b.minus(a).plan_cross(c.minus(a)).sign() }
+pub fn turn(a: Vector, b: Vector, c: Vector) -> Int { b.minus(a).plan_cross(c.minus(a)).sign() }
 
 fn is_on_side(from: Vector, to: Vector, point: Vector) -> Bool {
   turn(from, to, point) == 0 and from.minus(point).plan_dot(to.minus(point)).sign() <= 0
@@ -89,7 +89,7 @@ pub fn triangulate(corners: [Vector]) -> List<Ear> {
 }
 
 // Returns 1 if the corners run counterclockwise, and -1 if they run clockwise.
-fn winding_of(corners: [Vector]) -> Int {
+pub fn winding_of(corners: [Vector]) -> Int {
   var twice_area = corners[corners.size - 1].plan_cross(corners[0])
   for i in 1..corners.size {
     twice_area = twice_area.add(corners[i - 1].plan_cross(corners[i]))

@@ -2,10 +2,13 @@
 import big { Integer }
 import printf
 import ./building { Building, Solid }
+import ./cuts
+import ./face { Flaw }
 import ./geometry { Point, Vector }
 import ./lot { Lot }
 import ./number { Number, power_of_ten }
 import ./outline
+import ./source { Mistake }
 import ./worst
 
 // Figures have this many decimal places, so the tolerance is 0.0001.
@@ -24,6 +27,10 @@ pub fn check(site: Lot, proposal: Building) -> Report {
   for solid in proposal.solids {
     triangles = solid.triangles()
     found = worst.find(limits, triangles, step)
+    if cuts.deciding_face(limits, solid.faces, found.depth.steps, step) is some(index) {
+      fail Mistake { line: solid.faces[index].written_on, message: Flaw.undecided.message }
+    }
+
     if not found.passes() { failures += 1 }
 
     (verdict, label) = if found.passes() {

@@ -1,0 +1,111 @@
+// A face that's slightly out of flat makes a different surface for each way of cutting it into
+// triangles between its corners. The search sees one of those cuts. If another would change a
+// solid's verdict, neither verdict is safe, since splitting the face would change it.
+import big { Integer }
+import ./breach
+import ./face { Face, Warp }
+import ./geometry { Triangle }
+import ./limit { Limit }
+import ./number { quotient_rounded_up }
+import ./outline
+
+// Whether some cut passes, and whether some cut fails. Neither is true if there's no cut.
+data Outcomes { can_pass: Bool, can_fail: Bool }
+
+// The most that another cut of these faces could change their penetration by.
+pub fn leeway(limits: [Limit], faces: [Face]) -> Integer {
+  var for_roofs = Integer.from_int(0), for_walls = Integer.from_int(0)
+  for face in faces {
+    warp = face.warp else continue
+    edit deepest = if warp.axis == :z { for_roofs } else { for_walls }
+    deepest = larger(deepest, warp.depth)
+  }
+
+  // A wall's cuts are side by side, so they're under different parts of a limit.
+  if for_walls.is_zero() { return for_roofs }
+  var most = for_roofs
+  for limit in limits { most = larger(most, for_walls.mul(steepness(limit))) }
+  most
+}
+
+// The most that a limit rises for each 1 in plan, by its slope and the ground's, rounded up.
+fn steepness(limit: Limit) -> Integer {
+  line = limit.to.minus(limit.from)
+  ground = quotient_rounded_up(line.z.abs(), larger(line.x.abs(), line.y.abs()))
+  ground.add(quotient_rounded_up(limit.slope.rise, limit.slope.run))
+}
+
+fn larger(a: Integer, b: Integer) -> Integer {
+  if a.compare(b) >= 0 { a } else { b }
+}
+
+// Returns the index of a face whose cut decides the solid's verdict. As the faces are cut now, its
+// penetration is more than `steps` - 1 steps, and no more than `steps`.
+pub fn deciding_face(limits: [Limit], faces: [Face], steps: Integer, step: Integer) -> Size? {
+  slack = leeway(limits, faces)
+  if slack.is_zero() { return none }
+  if steps.mul(step).add(slack).sign() <= 0 { return none }
+  if steps.sub_int(1).mul(step).compare(slack) >= 0 { return none }
+
+  var deciding: Size? = none
+  for index, face in faces {
+    outcomes = outcomes_of(limits, face)
+    if not outcomes.can_pass { return none }
+    if outcomes.can_fail { deciding = deciding else index }
+  }
+
+  deciding
+}
+
+fn outcomes_of(limits: [Limit], face: Face) -> Outcomes {
+  slack = leeway(limits, [face])
+  triangles = face.triangles()
+  near = limits.filter(limit => {
+    triangles.any(triangle => breach.find(limit, triangle, slack.neg()) is not none)
+  })
+
+  if near.is_empty() { return Outcomes { can_pass: true, can_fail: false } }
+  if face.warp is some(warp) and not triangles.any(triangle => pokes(near, triangle, slack)) {
+    return outcomes_of_every_cut(near, face, warp)
+  }
+
+  Outcomes { can_pass: false, can_fail: true }
+}
+
+fn pokes(limits: [Limit], triangle: Triangle, margin: Integer) -> Bool {
+  limits.any(limit => breach.find(limit, triangle, margin) is not none)
+}
+
+// The time grows with the cube of the number of corners, so this is the last resort.
+//
+// `between[first][last]` is for the piece that has those corners and the ones between them. Each of
+// its cuts is a triangle on those two, and a cut of the piece on either side. If all the triangles
+// turn the same way as the outline, none can leave it or overlap another.
+fn outcomes_of_every_cut(limits: [Limit], face: Face, warp: Warp) -> Outcomes {
+  corners = face.corners
+  facing = corners.map(corner => corner.seen_along(warp.axis))
+  winding = outline.winding_of(facing)
+  var between = List.filled_by(corners.size, first => {
+    List.filled_by(corners.size, last => Outcomes { can_pass: last == first + 1, can_fail: false })
+  })
+
+  for last in 2..corners.size {
+    for first in reverse 0..last - 1 {
+      for tip in first + 1..last {
+        (before, after) = (between[first][tip], between[tip][last])
+        if not (before.has_cut() and after.has_cut()) { continue }
+        if outline.turn(facing[first], facing[tip], facing[last]) != winding { continue }
+
+        triangle = Triangle { a: corners[first], b: corners[tip], c: corners[last] }
+        is_through = pokes(limits, triangle, Integer.from_int(0))
+        edit piece = between[first][last]
+        if before.can_pass and after.can_pass and not is_through { piece.can_pass = true }
+        if before.can_fail or after.can_fail or is_through { piece.can_fail = true }
+      }
+    }
+  }
+
+  between[0][corners.size - 1]
+}
+
+fn Outcomes.has_cut(self) -> Bool { @can_pass or @can_fail }
