@@ -40,7 +40,7 @@ Use the same unit, origin and height datum in both. Numbers are decimals, such a
 
 A face may have any number of corners, and inward bends. One that crosses itself, or is more than 0.001 out of flat, is refused with its line number.
 
-A face that's slightly out of flat, as rounding leaves many, makes a different surface for each way of cutting it into triangles between its corners. If a solid would pass with one cut and fail with another, that face is refused too. Split it into triangles, to say which you mean.
+A face that's slightly out of flat, as rounding leaves many, makes a different surface for each way of cutting it into triangles between its corners. If a solid would pass with one cut and fail with another, that face is refused too. Split it into triangles, to say which you mean. The figure and the place are for one cut. If another could change the figure by 0.0001 or more, a warning says by how much.
 
 The time grows with faces times lot lines. 50,000 four-sided faces on a lot with 20 lines take about 8 seconds.
 

@@ -121,6 +121,20 @@ test "a face that's out of flat gets the verdict that all its cuts have" with sc
   })
 }
 
+test "a warning says how much another cut could change the figure, if that's a step or more"
+    with scenarios {
+  warning = "  warning               has a face that isn't flat, so the figure may be"
+  with_tool(() => {
+    expect check_saddle("4.0004", "3.9996", "f 2 3 4 1").stdout
+      .contains("{warning} 0.0008 further off\n")
+    expect check_saddle("4.00011", "4", "f 1 2 3 4").stdout
+      .contains("{warning} 0.0002 further off\n")
+    expect check_saddle("4.0001", "4", "f 1 2 3 4").stdout
+      .contains("{warning} 0.0001 further off\n")
+    expect not check_saddle("4.00009", "4", "f 1 2 3 4").stdout.contains(warning)
+  })
+}
+
 test "a solid outside the lot is checked, with a warning" with scenarios {
   (corner, is_outside) = each(("20 20", true), ("20 12", false))
   faces = each("f 1 1 2", "f 1 2 1", "f 2 1 1")

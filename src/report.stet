@@ -6,7 +6,7 @@ import ./cuts
 import ./face { Flaw }
 import ./geometry { Point, Vector }
 import ./lot { Lot }
-import ./number { Number, power_of_ten }
+import ./number { Number, power_of_ten, quotient_rounded_up }
 import ./outline
 import ./source { Mistake }
 import ./worst
@@ -45,6 +45,14 @@ pub fn check(site: Lot, proposal: Building) -> Report {
     text.add(row("lot line", printf.replace_control_chars(site.name(found.limit))))
     if has_corner_outside(solid, boundary) {
       text.add(row("warning", "has a corner outside the lot"))
+    }
+
+    leeway = cuts.leeway(limits, solid.faces)
+    if leeway.compare(step) >= 0 {
+      most = figure(quotient_rounded_up(leeway, step))
+      text.add(
+        row("warning", "has a face that isn't flat, so the figure may be {most} further off")
+      )
     }
 
     text.add("\n")
