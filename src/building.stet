@@ -36,11 +36,15 @@ const unnamed = "building"
 pub fn parse(file: Str, min_places: Size, up: Up = :z) -> Building {
   start = Part { name: unnamed, written_on: none }
   var draft = Draft { vertices: [], faces: [], objects: [start], groups: [start] }
-  source.each_statement(file, statement => draft.add(statement))
+  for statement in source.statements(file) { draft.add(statement) }
   draft.finish(min_places, up)
 }
 
 fn Draft.add(edit self, statement: Statement) {
+  if statement.words[statement.words.size - 1].ends_with("\\") {
+    fail statement.mistake("a line can't be continued with \\")
+  }
+
   match statement.words[0] {
     "v" => @vertices.push(parse_vertex(statement))
     "f" => {

@@ -39,6 +39,14 @@ test "a mistake says where it is" {
   expect summary("v 0 1 2\nf 1 2 3 5") == "6: {face.Flaw.warped.message}"
 }
 
+test "a face can't hide behind a carriage return, or in a continued line" {
+  before = each("# roof", "s off", "o house")
+  expect summary("f 1 2 3\n{before}\rf 1 3 4") == "6: a carriage return needs a line feed after it"
+  expect summary("{each("s off", "g a", "f 1 2 3")} \\\nf 1 2 3")
+    == "5: a line can't be continued with \\"
+  expect summary("# C:\\\r\r\nf 1 2 3") == "building=1"
+}
+
 test "a face can only use vertices that exist" {
   word = each("0", "5", "-5", "x", "/1", "-9223372036854775808")
   expect summary("f 1 2 {word}") == "5: \"{word}\" isn't the number of a vertex above this line"

@@ -19,7 +19,7 @@ const max_degrees = 89
 
 pub fn parse(file: Str) -> Lot {
   var lines = List<LotLine>(), corner: Position? = none, last_line = 0
-  source.each_statement(file, statement => {
+  for statement in source.statements(file) {
     last_line = statement.line
     if corner.take() is some(from) {
       line = parse_line(statement, from)
@@ -31,7 +31,7 @@ pub fn parse(file: Str) -> Lot {
     } else {
       corner = parse_corner(statement)
     }
-  })
+  }
 
   if corner is not none {
     fail Mistake { line: last_line, message: "this corner needs a line" }

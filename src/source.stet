@@ -8,13 +8,21 @@ pub data Mistake { line: Int?, message: Text }
 // `words` stops at a comment, which begins with a word that begins with #.
 pub data Statement { line: Int, text: Str, words: List<Str> }
 
-// Calls `handle` for each line that isn't blank or just a comment.
-pub fn each_statement<E>(file: Str, handle: fn(Statement) fails E) {
+// Returns the lines that aren't blank or just a comment.
+pub fn statements(file: Str) -> List<Statement> {
+  var found = List<Statement>()
   for index, text in file.lines() {
+    // An editor shows what follows one as a new line, so a face could hide behind a comment.
+    if text.trim().has('\r') {
+      fail Mistake { line: index + 1, message: "a carriage return needs a line feed after it" }
+    }
+
     var words = text.words().list()
     if words.find_where(word => word.starts_with("#")) is some(comment) { words.truncate(comment) }
-    if not words.is_empty() { handle(Statement { line: index + 1, text, words }) }
+    if not words.is_empty() { found.push(Statement { line: index + 1, text, words }) }
   }
+
+  found
 }
 
 pub fn Statement.mistake(self, take message: Text) -> Mistake { Mistake { line: @line, message } }
