@@ -3,6 +3,7 @@
 //     corner 0 0 ground 100.5
 //     line south side start 10 slope 45deg
 import big { Integer }
+import ./exact { Triple }
 import ./geometry { Vector }
 import ./limit { Limit, Slope }
 import ./number { Number, power_of_ten }
@@ -18,8 +19,19 @@ pub type Lot { lines: List<LotLine> } where lines.size >= 3
 const max_degrees = 89
 
 pub fn parse(file: Str) -> Lot {
+  claim if succeeds {
+    source.statements(file) returns written and result.is_written_as(written)
+  }
+
+  statements = source.statements(file)
   var lines = List<LotLine>(), corner: Position? = none, last_line = 0
-  for statement in source.statements(file) {
+  for at, statement in statements {
+    invariant at == 2 * lines.size + if corner is none { 0 } else { 1 }
+    invariant if corner is some(from) { is_corner(statements[at - 1], from) }
+    invariant every i, line in lines {
+      is_corner(statements[2 * i], line.corner) and is_line(statements[2 * i + 1], line)
+    }
+
     last_line = statement.line
     if corner.take() is some(from) {
       line = parse_line(statement, from)
@@ -52,13 +64,40 @@ pub fn parse(file: Str) -> Lot {
   lot
 }
 
+// The lot has each corner that's written, with the line that's written after it, and no others.
+pub spec fn Lot.is_written_as(self, statements: [Statement]) -> Bool {
+  statements.size == 2 * @lines.size and every i, line in @lines {
+    is_corner(statements[2 * i], line.corner) and is_line(statements[2 * i + 1], line)
+  }
+}
+
+spec fn is_corner(statement: Statement, corner: Position) -> Bool {
+  opaque
+  words = statement.words
+  words.size == 5 and words[0] == "corner" and corner.is_spelled(words[1], words[2], words[4])
+}
+
+spec fn is_line(statement: Statement, line: LotLine) -> Bool {
+  opaque
+  (words, size) = (statement.words, statement.words.size)
+  size >= 6
+    and words[0] == "line"
+    and line.name == words[1..size - 4].join(" ")
+    and Number.parse(words[size - 3]) == line.start
+    and (parse_ratio(words[size - 1]) else parse_angle(words[size - 1])) == line.slope
+}
+
 fn parse_corner(statement: Statement) -> Position {
+  claim if succeeds { is_corner(statement, result) }
+
   ["corner", x, y, "ground", z] =
     statement.words else fail statement.mistake("expected `corner X Y ground HEIGHT`")
   statement.position(x, y, z)
 }
 
 fn parse_line(statement: Statement, take corner: Position) -> LotLine {
+  claim if succeeds { is_line(statement, result) and result.corner == old corner }
+
   words = statement.words
   if words.size < 6 or words[0] != "line" { fail expected_line(statement) }
   ["start", start_text, "slope", slope_text] =
@@ -84,7 +123,16 @@ fn expected_line(statement: Statement) -> Mistake {
   statement.mistake("expected `line NAME start HEIGHT slope SLOPE`")
 }
 
+spec fn is_ratio(text: Str, slope: Slope) -> Bool {
+  (rise_text, some(run_text)) = text.cut(':') else return false
+  (some(rise), some(run)) = (Number.parse(rise_text), Number.parse(run_text)) else return false
+  places = max(rise.places, run.places)
+  slope.rise.value() == rise.in_units(places) and slope.run.value() == run.in_units(places)
+}
+
 fn parse_ratio(text: Str) -> Slope? {
+  claim if result is some(slope) { is_ratio(text, slope) }
+
   (rise_text, run_text) = text.cut(':')
   rise = try Number.parse(rise_text)
   run = try Number.parse(try run_text)
@@ -121,10 +169,27 @@ pub fn Lot.places(self) -> Size {
 
 // Here and in `limits`, the unit is 10^-`places`.
 pub fn Lot.corners(self, places: Size) -> List<Vector> {
+  claim result.size == @lines.size
+  claim every i, line in @lines { result[i].value() == line.corner.in_units(places) }
+
   @lines.map(line => line.corner.units(places))
 }
 
+// Each line has a limit with its slope, which begins its `start` above the ground at its own corner
+// and at the next. The last line leads back to the first corner.
+pub spec fn Lot.has_limits(self, limits: [Limit], places: Size) -> Bool {
+  limits.size == @lines.size and every i, line in @lines {
+    next = if i + 1 < @lines.size { @lines[i + 1] } else { @lines[0] }
+    up = Triple { x: 0, y: 0, z: line.start.in_units(places) }
+    limits[i].from.value() == line.corner.in_units(places).plus(up)
+      and limits[i].to.value() == next.corner.in_units(places).plus(up)
+      and limits[i].slope == line.slope
+  }
+}
+
 pub fn Lot.limits(self, places: Size) -> List<Limit> {
+  claim @has_limits(result, places)
+
   corners = @corners(places)
   List.filled_by(corners.size, index => {
     line = @lines[index]

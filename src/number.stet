@@ -7,7 +7,18 @@ pub data Number { digits: Integer, places: Size }
 // This is wider than any float's, and stops a few bytes from spelling a number that fills memory.
 const max_exponent = 400
 
-pub fn power_of_ten(exponent: Size) -> Integer { Integer.from_int(10).pow(exponent) }
+pub fn power_of_ten(exponent: Size) -> Integer {
+  claim result.value() == Int(10).power(exponent) and result.value() > 0
+
+  proof powers_agree(exponent)
+  Integer.from_int(10).pow(exponent)
+}
+
+proof fn powers_agree(exponent: Size) {
+  claim big.power(10, exponent) == Int(10).power(exponent)
+
+  if exponent > 0 { powers_agree(exponent - 1) }
+}
 
 pub fn quotient_rounded_up(dividend: Integer, divisor: Integer) -> Integer {
   require divisor.sign() > 0
@@ -38,8 +49,23 @@ pub fn Number.parse(text: Str) -> Number? {
 // Returns this number as a count of units of 10^-`places`.
 pub fn Number.units(self, places: Size) -> Integer {
   require places >= @places
+  claim result.value() == @in_units(places)
 
   @digits.mul(power_of_ten(places - @places))
+}
+
+pub spec fn Number.in_units(self, places: Size) -> Int {
+  opaque
+  @digits.value() * Int(10).power(max(places - @places, 0))
+}
+
+// A finer unit holds a number exactly: the two fractions are equal.
+pub proof fn Number.units_are_exact(self, places: Size) {
+  require places >= @places
+
+  claim @in_units(places) * Int(10).power(@places) == @digits.value() * Int(10).power(places)
+
+  power_of_sum(10, places - @places, @places)
 }
 
 // Writes every place, as in "-0.0500".

@@ -1,4 +1,5 @@
 // What the two input formats share: a statement on each line, positions, and mistakes.
+import ./exact { Triple }
 import ./geometry { Vector }
 import ./number { Number }
 
@@ -10,24 +11,60 @@ pub data Statement { line: Int, text: Str, words: List<Str> }
 
 // Returns the lines that aren't blank or just a comment.
 pub fn statements(file: Str) -> List<Statement> {
+  claim if succeeds { are_statements_of(result, file.lines()) }
+
+  lines = file.lines()
   var found = List<Statement>()
-  for index, text in file.lines() {
+  for index, text in lines {
+    invariant are_statements_of(found, lines[..index])
+
     // An editor shows what follows one as a new line, so a face could hide behind a comment.
     if text.trim().has('\r') {
       fail Mistake { line: index + 1, message: "a carriage return needs a line feed after it" }
     }
 
-    var words = text.words().list()
-    if words.find_where(word => word.starts_with("#")) is some(comment) { words.truncate(comment) }
+    words = words_of(text)
     if not words.is_empty() { found.push(Statement { line: index + 1, text, words }) }
   }
 
   found
 }
 
+// Each line that has a word is there once, in order, with its number.
+pub spec fn are_statements_of(found: [Statement], lines: [Str]) -> Bool {
+  (every statement in found {
+    1 <= statement.line <= lines.size
+      and statement.text == lines[statement.line - 1]
+      and statement.words == spoken(statement.text)
+      and statement.words.size > 0
+  })
+    and (every i in 1..found.size { found[i - 1].line < found[i].line })
+    and every index, text in lines {
+      spoken(text).size == 0 or found.any(statement => statement.line == index + 1)
+    }
+}
+
+// The words before the first that begins with #.
+pub spec fn spoken(text: Str) -> [[u8]] {
+  opaque
+
+  words = text.word_list()
+  words[..words.find_where(word => word.starts_with("#")) else words.size]
+}
+
+fn words_of(text: Str) -> List<Str> {
+  claim result == spoken(text)
+
+  var words = text.words().list()
+  if words.find_where(word => word.starts_with("#")) is some(comment) { words.truncate(comment) }
+  words
+}
+
 pub fn Statement.mistake(self, take message: Text) -> Mistake { Mistake { line: @line, message } }
 
 pub fn Statement.number(self, word: Str) -> Number {
+  claim if succeeds { Number.parse(word) == result }
+
   Number.parse(word) else fail @mistake("expected a number, but found \"{word}\"")
 }
 
@@ -35,12 +72,24 @@ pub fn Statement.number(self, word: Str) -> Number {
 pub data Position { x: Number, y: Number, z: Number }
 
 pub fn Statement.position(self, x: Str, y: Str, z: Str) -> Position {
+  claim if succeeds { result.is_spelled(x, y, z) }
+
   Position { x: @number(x), y: @number(y), z: @number(z) }
+}
+
+pub spec fn Position.is_spelled(self, x: Str, y: Str, z: Str) -> Bool {
+  Number.parse(x) == @x and Number.parse(y) == @y and Number.parse(z) == @z
+}
+
+pub spec fn Position.in_units(self, places: Size) -> Triple {
+  Triple { x: @x.in_units(places), y: @y.in_units(places), z: @z.in_units(places) }
 }
 
 // The number of decimal places that it takes to hold this position.
 pub fn Position.places(self) -> Size { max(@x.places, max(@y.places, @z.places)) }
 
 pub fn Position.units(self, places: Size) -> Vector {
+  claim result.value() == @in_units(places)
+
   Vector { x: @x.units(places), y: @y.units(places), z: @z.units(places) }
 }
