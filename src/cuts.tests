@@ -1,5 +1,6 @@
 import random { Rng }
-import ./geometry { Axis, Vector, vector }
+import ./exact { Axis }
+import ./geometry { Vector, vector }
 import ./model
 import ./sketch { Ring }
 import ./worst

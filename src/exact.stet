@@ -1,5 +1,7 @@
 // Vectors and points as claims speak of them, with whole numbers that have no limit.
 
+pub type Axis = x | y | z
+
 pub spec data Triple { x: Int, y: Int, z: Int }
 
 // The position `scaled` / `scale`.
@@ -28,6 +30,15 @@ pub spec fn Triple.dot(self, other: Triple) -> Int { @x * other.x + @y * other.y
 
 pub spec fn Triple.cross(self, other: Triple) -> Triple {
   Triple { x: @y * other.z - @z * other.y, y: @z * other.x - @x * other.z, z: @plan_cross(other) }
+}
+
+// Turns it so that `axis` is its z.
+pub spec fn Triple.seen_along(self, axis: Axis) -> Triple {
+  match axis {
+    :x => Triple { x: @y, y: @z, z: @x }
+    :y => Triple { x: @z, y: @x, z: @y }
+    :z => self
+  }
 }
 
 pub spec fn Triple.are_weights(self) -> Bool { @x >= 0 and @y >= 0 and @z >= 0 and @sum() > 0 }

@@ -1,6 +1,7 @@
 // Turns a flat face, which may have inward bends, into triangles between its own corners.
 import big { Integer }
-import ./geometry { Axis, Triangle, Vector, vector }
+import ./exact { Axis }
+import ./geometry { Triangle, Vector, vector }
 import ./number { quotient_rounded_up }
 import ./outline { Ear }
 

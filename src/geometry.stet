@@ -1,6 +1,6 @@
 // Exact geometry. Lengths are whole numbers of a unit that's fine enough to hold all the input.
 import big { Integer }
-import ./exact { Place, Triple }
+import ./exact { Axis, Place, Triple }
 
 // A position or a direction. x and y are in plan, and z is up.
 pub data Vector { x: Integer, y: Integer, z: Integer }
@@ -66,10 +66,10 @@ pub fn Vector.cross(self, other: Vector) -> Vector {
   }
 }
 
-pub type Axis = x | y | z
-
 // Turns the vector so that `axis` is its z.
 pub fn Vector.seen_along(self, axis: Axis) -> Vector {
+  claim result.value() == @value().seen_along(axis)
+
   match axis {
     :x => Vector { x: @y, y: @z, z: @x }
     :y => Vector { x: @z, y: @x, z: @y }
@@ -93,6 +93,14 @@ pub spec fn Triangle.place(self, weights: Triple) -> Place {
       .plus(@b.value().times(weights.y))
       .plus(@c.value().times(weights.z)),
     scale: weights.sum(),
+  }
+}
+
+pub spec fn has_place(triangles: [Triangle], place: Place) -> Bool {
+  any triangle in triangles {
+    any weights: Triple {
+      weights.are_weights() and triangle.place(weights).is_at(place)
+    }
   }
 }
 

@@ -6,7 +6,7 @@ part proofs/surfaces
 import big { Integer }
 import ./breach
 import ./exact { Place, Triple }
-import ./geometry { Triangle, Vector }
+import ./geometry { Triangle, Vector, has_place }
 import ./limit { Limit }
 
 // The point at `weights` is more than `steps` - 1 steps above a limit. If it's below, `steps` is
@@ -101,14 +101,6 @@ pub spec fn covers(triangles: [Triangle], others: [Triangle]) -> Bool {
   every other in others {
     every weights: Triple {
       if weights.are_weights() { has_place(triangles, other.place(weights)) }
-    }
-  }
-}
-
-pub spec fn has_place(triangles: [Triangle], place: Place) -> Bool {
-  any triangle in triangles {
-    any weights: Triple {
-      weights.are_weights() and triangle.place(weights).is_at(place)
     }
   }
 }
