@@ -4,6 +4,7 @@ import ./exact { Axis }
 import ./geometry { Triangle, Vector, vector }
 import ./number { quotient_rounded_up }
 import ./outline { Ear }
+import ./region { is_cut_into, is_partly_cut }
 
 pub table Flaw | message: Str {
   warped       | "this face isn't flat to within 0.001, so split it into triangles"
@@ -26,16 +27,20 @@ pub type Face {
   pub readonly warp: Warp?,
   ears: List<Ear>,
 }
+  claim @ears.size > 0 and outline.are_within(@ears, @corners.size)
+
+pub spec fn Face.surface(self) -> [Triangle] { outline.triangles_of(@corners, @ears) }
 
 // `one` is the number of units in a length of 1.
 pub fn Face.new(written: [Vector], one: Integer, written_on: Int) -> Face {
   require written.size >= 3
+  claim if succeeds {
+    result.written_on == written_on and is_cut_into(written, result.surface())
+  }
 
   if written.size == 3 { return fan(written, written_on) }
 
-  var corners = copy written
-  corners.dedup()
-  if corners.last() == corners.first() { _ = corners.pop() }
+  corners = without_repeats(written)
   if is_in_line(corners) { return fan(written, written_on) }
 
   normal = normal_of(corners)
@@ -45,21 +50,43 @@ pub fn Face.new(written: [Vector], one: Integer, written_on: Int) -> Face {
 
   facing = corners.map(corner => corner.seen_along(axis))
   if outline.clashing_sides(facing) is not none { fail Flaw.tangled }
-  Face { written_on, corners, warp, ears: outline.triangulate(facing) }
+  ears = outline.triangulate(corners, axis)
+  proof region.cut_what_is_left(written, corners, outline.triangles_of(corners, ears))
+  Face { written_on, corners, warp, ears }
 }
 
 pub fn Face.triangles(self) -> List<Triangle> {
+  claim result == @surface()
+
   @ears.map(ear => Triangle { a: @corners[ear[0]], b: @corners[ear[1]], c: @corners[ear[2]] })
+}
+
+// Leaves out each corner that's the same as the next.
+fn without_repeats(written: [Vector]) -> List<Vector> {
+  claim is_partly_cut(written, [], result)
+
+  var corners = copy written
+  proof region.start_cutting(written)
+  for i in reverse 0..written.size {
+    invariant i <= corners.size and is_partly_cut(written, [], corners)
+
+    if corners.size > 1 and corners[i] == corners[if i + 1 == corners.size { 0 } else { i + 1 }] {
+      proof region.drop_repeat(written, corners, i)
+      _ = corners.remove(i)
+    }
+  }
+
+  corners
 }
 
 // A face with no area is kept, since its edges can still poke through.
 fn fan(corners: [Vector], written_on: Int) -> Face {
-  Face {
-    written_on,
-    corners,
-    warp: none,
-    ears: List.filled_by(corners.size - 2, i => [0, i + 1, i + 2]),
-  }
+  require corners.size >= 3
+  claim result.written_on == written_on and is_cut_into(corners, result.surface())
+
+  ears: List<Ear> = List.filled_by(corners.size - 2, i => [0, i + 1, i + 2])
+  proof region.fan_is_cut(corners, outline.triangles_of(corners, ears))
+  Face { written_on, corners, warp: none, ears }
 }
 
 // The first two corners have to differ.

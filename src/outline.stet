@@ -1,8 +1,20 @@
 // Closed outlines, seen from above, so z is ignored. The last corner joins the first.
-import ./geometry { Vector }
+import ./exact { Axis }
+import ./geometry { Triangle, Vector }
+import ./region { is_cut_into, is_partly_cut }
 
 // A triangle between three of an outline's corners, given by their indexes.
 pub type Ear = [Size; 3]
+
+pub spec fn are_within(ears: [Ear], size: Int) -> Bool {
+  every ear in ears { ear[0] < size and ear[1] < size and ear[2] < size }
+}
+
+pub spec fn triangles_of(corners: [Vector], ears: [Ear]) -> [Triangle] {
+  require are_within(ears, corners.size)
+
+  ears.map(ear => Triangle { a: corners[ear[0]], b: corners[ear[1]], c: corners[ear[2]] })
+}
 
 // Returns 1 if c is to the left of the line from a to b, -1 if it's to the right, and 0 if it's on.
 pub fn turn(a: Vector, b: Vector, c: Vector) -> Int { b.minus(a).plan_cross(c.minus(a)).sign() }
@@ -62,18 +74,34 @@ pub fn contains(corners: [Vector], point: Vector) -> Bool {
   is_inside
 }
 
-// Cuts an outline that has no clashing sides into triangles.
-pub fn triangulate(corners: [Vector]) -> List<Ear> {
+// Cuts an outline into triangles. Seen along `axis`, it mustn't have clashing sides.
+pub fn triangulate(corners: [Vector], axis: Axis = :z) -> List<Ear> {
   require corners.size >= 3
+  claim result.size > 0 and are_within(result, corners.size)
+  claim is_cut_into(corners, triangles_of(corners, result))
 
-  winding = winding_of(corners)
+  facing = corners.map(corner => corner.seen_along(axis))
+  winding = winding_of(facing)
   var left = List.filled_by(corners.size, index => Size(index)), triangles = List<Ear>()
   var at = 0, misses = 0
+  spec var ring = corners
+  proof region.start_cutting(corners)
   while left.size > 3 {
-    ear = [left[at], left[(at + 1) % left.size], left[(at + 2) % left.size]]
-    if is_ear(corners, left, ear, winding) {
+    invariant 0 <= at < left.size and ring.size == left.size >= 3
+    invariant every i, index in left { index < corners.size and ring[i] == corners[index] }
+    invariant are_within(triangles, corners.size)
+    invariant is_partly_cut(corners, triangles_of(corners, triangles), ring)
+
+    tip = (at + 1) % left.size
+    ear = [left[at], left[tip], left[(tip + 1) % left.size]]
+    if is_ear(facing, left, ear, winding) {
+      prove region.before(tip, left.size) == at
+        and region.after(tip, left.size) == (tip + 1) % left.size
+      proof region.cut_ear(corners, triangles_of(corners, triangles), ring, tip)
+      proof one_more_ear(corners, triangles, ear)
+      spec ring = ring.without(tip)
       triangles.push(ear)
-      _ = left.remove((at + 1) % left.size)
+      _ = left.remove(tip)
       misses = 0
     } else {
       misses += 1
@@ -85,7 +113,19 @@ pub fn triangulate(corners: [Vector]) -> List<Ear> {
     at = (at + 1) % left.size
   }
 
-  triangles + [[left[0], left[1], left[2]]]
+  last = [left[0], left[1], left[2]]
+  proof region.cut_last(corners, triangles_of(corners, triangles), ring)
+  proof one_more_ear(corners, triangles, last)
+  triangles + [last]
+}
+
+pub proof fn one_more_ear(corners: [Vector], ears: [Ear], ear: Ear) {
+  require are_within(ears, corners.size), are_within([ear], corners.size)
+
+  claim are_within(ears + [ear], corners.size)
+  claim triangles_of(corners, ears + [ear])
+    == triangles_of(corners, ears)
+      + [Triangle { a: corners[ear[0]], b: corners[ear[1]], c: corners[ear[2]] }]
 }
 
 // Returns 1 if the corners run counterclockwise, and -1 if they run clockwise.

@@ -126,14 +126,14 @@ proof fn weights_give_place(triangle: Triangle, weights: Triple, found: Place, p
 }
 
 proof fn corner_is_on_side(from: Vector, to: Vector, place: Place) {
-  claim if is_on_side(from, from, place) { is_on_side(from, to, place) }
+  claim if is_on_side(to, to, place) { is_on_side(from, to, place) }
 
-  point = Triangle { a: from, b: from, c: from }
+  point = Triangle { a: to, b: to, c: to }
   side = Triangle { a: from, b: to, c: to }
   prove every w: Triple {
     if w.are_weights() and point.place(w).is_at(place) { has_place([side], place) }
   } by {
-    weights_give_place(side, Triple { x: w.sum(), y: 0, z: 0 }, point.place(w), place)
+    weights_give_place(side, Triple { x: 0, y: w.sum(), z: 0 }, point.place(w), place)
   }
 }
 
@@ -209,7 +209,7 @@ pub proof fn cut_last(corners: [Vector], triangles: [Triangle], left: [Vector]) 
 
 pub proof fn drop_repeat(corners: [Vector], left: [Vector], i: Int) {
   require is_partly_cut(corners, [], left), 0 <= i < left.size, left.size >= 2
-  require left[i] == left[before(i, left.size)]
+  require left[i] == left[after(i, left.size)]
 
   claim is_partly_cut(corners, [], left.without(i))
 
@@ -227,7 +227,7 @@ pub proof fn drop_repeat(corners: [Vector], left: [Vector], i: Int) {
 
   prove every sight: Sight { sight.winding(corners) == sight.winding(left.without(i)) } by {
     sight.winding_without(left, i)
-    sight.crossing_reverses(ear.a, ear.a)
+    sight.crossing_reverses(ear.c, ear.c)
     sight.crossing_reverses(ear.a, ear.c)
   }
 }
@@ -246,4 +246,39 @@ pub proof fn cut_what_is_left(corners: [Vector], left: [Vector], triangles: [Tri
   prove has_corners(corners, triangles, [])
   prove has_sides(corners, triangles, [])
   prove has_windings(corners, triangles, [])
+}
+
+pub spec fn is_fan(corners: [Vector], triangles: [Triangle]) -> Bool {
+  triangles.size == corners.size - 2 and every i, triangle in triangles {
+    triangle == Triangle { a: corners[0], b: corners[i + 1], c: corners[i + 2] }
+  }
+}
+
+pub proof fn fan_is_cut(corners: [Vector], triangles: [Triangle]) {
+  require corners.size >= 3, is_fan(corners, triangles)
+
+  claim is_cut_into(corners, triangles)
+
+  last = triangles.size - 1
+  fan_is_partly_cut(corners, triangles, last)
+  cut_last(corners, triangles[..last], [corners[0]] + corners[last + 1..])
+  prove triangles[..last] + [triangles[last]] == triangles
+}
+
+proof fn fan_is_partly_cut(corners: [Vector], triangles: [Triangle], count: Int) {
+  require is_fan(corners, triangles), 0 <= count < triangles.size
+
+  spec left = [corners[0]] + corners[count + 1..]
+  claim is_partly_cut(corners, triangles[..count], left)
+
+  if count == 0 {
+    start_cutting(corners)
+    prove left == corners and triangles[..count] == []
+  } else {
+    wider = [corners[0]] + corners[count..]
+    fan_is_partly_cut(corners, triangles, count - 1)
+    cut_ear(corners, triangles[..count - 1], wider, 1)
+    prove wider.without(1) == left
+    prove triangles[..count - 1] + [ear_at(wider, 1)] == triangles[..count]
+  }
 }
