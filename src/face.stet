@@ -4,7 +4,7 @@ import ./exact { Axis }
 import ./geometry { Triangle, Vector, vector }
 import ./number { quotient_rounded_up }
 import ./outline { Ear }
-import ./region { is_cut_into, is_partly_cut }
+import ./region { is_cut_into, is_partly_cut, turn_alike }
 
 pub table Flaw | message: Str {
   warped       | "this face isn't flat to within 0.001, so split it into triangles"
@@ -36,6 +36,15 @@ pub fn Face.new(written: [Vector], one: Integer, written_on: Int) -> Face {
   require written.size >= 3
   claim if succeeds {
     result.written_on == written_on and is_cut_into(written, result.surface())
+  }
+
+  // The triangles add nothing to a face that has any area. See `region.cut_stays_inside`.
+  claim if succeeds and written.size == 3 {
+    result.surface() == [Triangle { a: written[0], b: written[1], c: written[2] }]
+  }
+
+  claim if succeeds and written.size > 3 and not is_in_line(without_repeats(written)) {
+    any axis: Axis { turn_alike(result.surface(), axis) }
   }
 
   if written.size == 3 { return fan(written, written_on) }
@@ -83,6 +92,7 @@ fn without_repeats(written: [Vector]) -> List<Vector> {
 fn fan(corners: [Vector], written_on: Int) -> Face {
   require corners.size >= 3
   claim result.written_on == written_on and is_cut_into(corners, result.surface())
+  claim region.is_fan(corners, result.surface())
 
   ears: List<Ear> = List.filled_by(corners.size - 2, i => [0, i + 1, i + 2])
   proof region.fan_is_cut(corners, outline.triangles_of(corners, ears))

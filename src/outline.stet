@@ -1,7 +1,7 @@
 // Closed outlines, seen from above, so z is ignored. The last corner joins the first.
 import ./exact { Axis }
 import ./geometry { Triangle, Vector }
-import ./region { is_cut_into, is_partly_cut }
+import ./region { is_cut_into, is_partly_cut, turn_alike }
 
 // A triangle between three of an outline's corners, given by their indexes.
 pub type Ear = [Size; 3]
@@ -17,7 +17,11 @@ pub spec fn triangles_of(corners: [Vector], ears: [Ear]) -> [Triangle] {
 }
 
 // Returns 1 if c is to the left of the line from a to b, -1 if it's to the right, and 0 if it's on.
-pub fn turn(a: Vector, b: Vector, c: Vector) -> Int { b.minus(a).plan_cross(c.minus(a)).sign() }
+pub fn turn(a: Vector, b: Vector, c: Vector) -> Int {
+  claim result == region.plan_area(a.value(), b.value(), c.value()).sign()
+
+  b.minus(a).plan_cross(c.minus(a)).sign()
+}
 
 fn is_on_side(from: Vector, to: Vector, point: Vector) -> Bool {
   turn(from, to, point) == 0 and from.minus(point).plan_dot(to.minus(point)).sign() <= 0
@@ -79,6 +83,7 @@ pub fn triangulate(corners: [Vector], axis: Axis = :z) -> List<Ear> {
   require corners.size >= 3
   claim result.size > 0 and are_within(result, corners.size)
   claim is_cut_into(corners, triangles_of(corners, result))
+  claim turn_alike(triangles_of(corners, result), axis)
 
   facing = corners.map(corner => corner.seen_along(axis))
   winding = winding_of(facing)
@@ -91,6 +96,9 @@ pub fn triangulate(corners: [Vector], axis: Axis = :z) -> List<Ear> {
     invariant every i, index in left { index < corners.size and ring[i] == corners[index] }
     invariant are_within(triangles, corners.size)
     invariant is_partly_cut(corners, triangles_of(corners, triangles), ring)
+    invariant every done in triangles_of(corners, triangles) {
+      region.area(done, axis).sign() == winding
+    }
 
     tip = (at + 1) % left.size
     ear = [left[at], left[tip], left[(tip + 1) % left.size]]
@@ -114,8 +122,20 @@ pub fn triangulate(corners: [Vector], axis: Axis = :z) -> List<Ear> {
   }
 
   last = [left[0], left[1], left[2]]
+  if winding == 0 or turn(facing[last[0]], facing[last[1]], facing[last[2]]) != winding {
+    panic("what's left after the ears turns the same way as they do")
+  }
+
   proof region.cut_last(corners, triangles_of(corners, triangles), ring)
   proof one_more_ear(corners, triangles, last)
+  spec final = Triangle { a: corners[last[0]], b: corners[last[1]], c: corners[last[2]] }
+  prove region.area(final, axis)
+    == region.plan_area(facing[last[0]].value(), facing[last[1]].value(), facing[last[2]].value())
+  prove region.area(final, axis).sign() == winding
+  prove every done in triangles_of(corners, triangles + [last]) {
+    region.area(done, axis).sign() == winding
+  }
+
   triangles + [last]
 }
 
@@ -140,6 +160,10 @@ pub fn winding_of(corners: [Vector]) -> Int {
 
 // An ear is three corners in a row that turn inward, with no other corner in or on their triangle.
 fn is_ear(corners: [Vector], left: [Size], ear: Ear, winding: Int) -> Bool {
+  claim if result {
+    turn(corners[ear[0]], corners[ear[1]], corners[ear[2]]) == winding
+  }
+
   a = corners[ear[0]]
   b = corners[ear[1]]
   c = corners[ear[2]]

@@ -147,3 +147,39 @@ pub proof fn cut_covers_face(corners: [Vector], triangles: [Triangle], place: Pl
     sight.inside_is_on(triangles[at])
   }
 }
+
+// Twice a triangle's area, seen along an axis. It's negative if the corners run clockwise.
+pub spec fn area(triangle: Triangle, axis: Axis) -> Int {
+  Triangle { a, b, c } = triangle
+  plan_area(a.value().seen_along(axis), b.value().seen_along(axis), c.value().seen_along(axis))
+}
+
+pub spec fn plan_area(a: Triple, b: Triple, c: Triple) -> Int {
+  opaque
+  b.minus(a).plan_cross(c.minus(a))
+}
+
+pub spec fn turn_alike(triangles: [Triangle], axis: Axis) -> Bool {
+  (every triangle in triangles { area(triangle, axis) > 0 })
+    or every triangle in triangles { area(triangle, axis) < 0 }
+}
+
+// If a cut's triangles all turn the same way, the inside of each is inside the face's outline.
+pub proof fn cut_stays_inside(
+  corners: [Vector],
+  triangles: [Triangle],
+  axis: Axis,
+  index: Size,
+  weights: Triple,
+) {
+  require is_cut_into(corners, triangles), turn_alike(triangles, axis), index < triangles.size
+  require weights.x > 0, weights.y > 0, weights.z > 0
+
+  spec sight = Sight { axis, place: triangles[index].place(weights) }
+  claim sight.winding(corners) != 0
+
+  prove has_windings(corners, triangles, [])
+  prove sight.winding(corners) == sight.around_all(triangles)
+  goes_around_its_inside(triangles[index], axis, weights)
+  sight.windings_add_up(triangles, index)
+}
