@@ -1,12 +1,19 @@
 // Reads a building from a Wavefront OBJ file.
+part proofs/drafts
+
+import ./exact { Triple }
 import ./face { Face }
 import ./geometry { Triangle, Vector }
-import ./number { power_of_ten }
+import ./number { Number, power_of_ten }
 import ./source { Mistake, Position, Statement }
 
 pub data Solid { name: Text, faces: List<Face> } where faces.size > 0
 
+pub spec fn Solid.surface(self) -> [Triangle] { @faces.flat_map(face => face.surface()) }
+
 pub fn Solid.triangles(self) -> List<Triangle> {
+  claim result == @surface()
+
   @faces.flat_map(each_face => each_face.triangles())
 }
 
@@ -17,105 +24,205 @@ pub data Building { places: Size, solids: List<Solid> } where solids.size > 0
 pub type Up = y | z
 
 // `corners` are indexes of vertices.
-type WrittenFace { corners: List<Size>, written_on: Int }
+type WrittenFace { solid: Text, corners: List<Size>, written_on: Int }
 
-// The faces that follow one `o` or `g` line.
-type Part { name: Text, written_on: Int?, faces: List<Size> = [] }
+// An `o` line.
+type Object { name: Text, written_on: Int }
 
-// Each face is listed both in an object and in a group, since exporters use either for a solid.
-type Draft {
-  vertices: List<Position>,
-  faces: List<WrittenFace>,
-  objects: List<Part>,
-  groups: List<Part>,
-}
+type Draft { vertices: List<Position>, faces: List<WrittenFace>, objects: List<Object> }
 
 const unnamed = "building"
 
 // The unit is fine enough for every vertex, and has at least `min_places` places.
 pub fn parse(file: Str, min_places: Size, up: Up = :z) -> Building {
-  start = Part { name: unnamed, written_on: none }
-  var draft = Draft { vertices: [], faces: [], objects: [start], groups: [start] }
-  for statement in source.statements(file) { draft.add(statement) }
-  draft.finish(min_places, up)
+  claim if succeeds { result.places >= min_places }
+  claim if succeeds {
+    source.statements(file) returns written and result.is_written_as(written, up)
+  }
+
+  statements = source.statements(file)
+  draft = read_draft(statements)
+  building = draft.finish(min_places, up)
+  proof draft.gives_what_is_written(statements, building, up)
+  building
 }
 
-fn Draft.add(edit self, statement: Statement) {
-  if statement.words[statement.words.size - 1].ends_with("\\") {
-    fail statement.mistake("a line can't be continued with \\")
+// Each face that's written is in the solid that it's written for, and no solid has any other.
+pub spec fn Building.is_written_as(self, statements: [Statement], up: Up) -> Bool {
+  @has_distinct_names()
+    and (every at, statement in statements {
+      if statement.is_a("f") {
+        any solid in @solids {
+          any face in solid.faces { is_face_at(solid.name, face, statements, at, @places, up) }
+        }
+      }
+    })
+    and every solid in @solids {
+      every face in solid.faces {
+        any at in 0..statements.size { is_face_at(solid.name, face, statements, at, @places, up) }
+      }
+    }
+}
+
+pub spec fn Building.has_distinct_names(self) -> Bool {
+  every i in 0..@solids.size {
+    every j in 0..i { @solids[i].name != @solids[j].name }
+  }
+}
+
+// The statement `at` is a face of this solid, and its words name the vertices at this face's
+// corners.
+pub spec fn is_face_at(
+  solid: Text,
+  face: Face,
+  statements: [Statement],
+  at: Int,
+  places: Size,
+  up: Up,
+) -> Bool {
+  opaque
+  if not (0 <= at < statements.size) { return false }
+  statement = statements[at]
+  vertices = vertices_in(statements[..at])
+  statement.is_a("f")
+    and solid == solid_after(statements[..at], solid_keyword(statements))
+    and face.written_on == statement.line
+    and face.written.size == statement.words.size - 1
+    and every i, corner in face.written {
+      index = named_vertex(statement.words[i + 1], vertices.size)
+      0 <= index < vertices.size and is_vertex(vertices[index], corner, places, up)
+    }
+}
+
+spec fn vertices_in(statements: [Statement]) -> [Statement] {
+  statements.filter(statement => statement.is_a("v"))
+}
+
+// Vertices count from 1, or back from the latest, which is -1.
+spec fn named_vertex(word: Str, count: Int) -> Int {
+  opaque
+  number = parsed_int(word.cut('/').0) else return -1
+  if number > 0 { number - 1 } else { count + number }
+}
+
+spec fn is_vertex(statement: Statement, corner: Vector, places: Size, up: Up) -> Bool {
+  opaque
+  [_, x_text, y_text, z_text, ..] = statement.words else return false
+  (some(x), some(y), some(z)) =
+    (Number.parse(x_text), Number.parse(y_text), Number.parse(z_text)) else return false
+  Position { x, y, z }.places() <= places
+    and corner.value() == match up {
+      :y => Triple { x: x.in_units(places), y: -z.in_units(places), z: y.in_units(places) }
+      :z => Triple { x: x.in_units(places), y: y.in_units(places), z: z.in_units(places) }
+    }
+}
+
+// Objects are the solids, or groups are if there are none.
+spec fn solid_keyword(statements: [Statement]) -> Str {
+  if statements.any(statement => statement.is_a("o")) { "o" } else { "g" }
+}
+
+spec fn solid_after(earlier: [Statement], keyword: Str) -> [u8] {
+  last = earlier.last() else return unnamed
+  if not last.is_a(keyword) { return solid_after(earlier[..earlier.size - 1], keyword) }
+  written_name(last)
+}
+
+spec fn written_name(statement: Statement) -> [u8] {
+  opaque
+  line = statement.text.trim()
+  name = line[min(1, line.size)..].trim()
+  if name.size == 0 { unnamed.bytes } else { name }
+}
+
+fn read_draft(statements: [Statement]) -> Draft {
+  claim if succeeds { result.has_read(statements, statements.size) }
+
+  keyword = if statements.any(statement => statement.is_a("o")) { "o" } else { "g" }
+  var draft = Draft { vertices: [], faces: [], objects: [] }, solid: Text = unnamed
+  for at, statement in statements {
+    invariant solid == solid_after(statements[..at], keyword)
+    invariant draft.has_read(statements, at)
+
+    if statement.words[statement.words.size - 1].ends_with("\\") {
+      fail statement.mistake("a line can't be continued with \\")
+    }
+
+    spec before = draft
+    if statement.is_a(keyword) { solid = name_in(statement) }
+    match statement.words[0] {
+      "v" => draft.vertices.push(parse_vertex(statement))
+      "f" => {
+        corners = parse_corners(statement, draft.vertices.size)
+        draft.faces.push(WrittenFace { solid, corners, written_on: statement.line })
+        prove draft.faces[draft.faces.size - 1].is_at(statements, at)
+      }
+      "o" => draft.objects.push(Object { name: name_in(statement), written_on: statement.line })
+      // Groups were handled above, and the rest only say how a face looks.
+      "g" | "vt" | "vn" | "s" | "mtllib" | "usemtl" => {}
+      // Skipping anything else, such as a curved surface, could leave out a part that fails.
+      other =>
+        fail statement.mistake("can't check \"{other}\", since only flat faces are supported")
+    }
+
+    prove statements[..at + 1] == statements[..at] + [statement]
+    prove statements[..at + 1][..at] == statements[..at]
+    prove every i, face in before.faces { draft.faces[i] == face }
   }
 
-  match statement.words[0] {
-    "v" => @vertices.push(parse_vertex(statement))
-    "f" => {
-      @objects[@objects.size - 1].faces.push(@faces.size)
-      @groups[@groups.size - 1].faces.push(@faces.size)
-      @faces.push(parse_face(statement, @vertices.size))
-    }
-    "o" => @objects.push(parse_part(statement))
-    "g" => @groups.push(parse_part(statement))
-    // These only say how a face looks.
-    "vt" | "vn" | "s" | "mtllib" | "usemtl" => {}
-    // Skipping anything else, such as a curved surface, could leave out a part that fails.
-    other => fail statement.mistake("can't check \"{other}\", since only flat faces are supported")
-  }
+  draft
 }
 
 // A vertex may end with a weight, which only curves use, or with a color.
 fn parse_vertex(statement: Statement) -> Position {
+  claim if succeeds { spells(statement, result) }
+
   words = statement.words
   if words.size is not 4 | 5 | 7 { fail statement.mistake("expected `v X Y Z`") }
   for extra in words[4..] { _ = statement.number(extra) }
   statement.position(words[1], words[2], words[3])
 }
 
-fn parse_face(statement: Statement, vertex_count: Size) -> WrittenFace {
+fn parse_corners(statement: Statement, vertex_count: Size) -> List<Size> {
+  claim if succeeds { names_corners(statement, result, vertex_count) }
+
   if statement.words.size < 4 {
     fail statement.mistake("a face needs at least three corners")
   }
 
   var corners = List<Size>()
-  for word in statement.words[1..] {
+  for at, word in statement.words[1..] {
+    invariant corners.size == at
+    invariant every i, corner in corners {
+      corner < vertex_count and corner == named_vertex(statement.words[i + 1], vertex_count)
+    }
+
     corners.push(
       vertex_index(word, vertex_count)
         else fail statement.mistake("\"{word}\" isn't the number of a vertex above this line")
     )
   }
 
-  WrittenFace { corners, written_on: statement.line }
+  corners
 }
 
-// Vertices count from 1, or back from the latest, which is -1. A texture or a normal may follow a
-// /.
+// A texture or a normal may follow a slash.
 fn vertex_index(word: Str, vertex_count: Size) -> Size? {
+  claim if result is some(index) {
+    index < vertex_count and index == named_vertex(word, vertex_count)
+  }
+
   number = try word.cut('/').0.to_int()
   if number == 0 or number < -vertex_count or number > vertex_count { return none }
   if number > 0 { number - 1 } else { vertex_count + number }
 }
 
 // The name is the rest of the line, even past a #, so that "wing #1" and "wing #2" stay apart.
-fn parse_part(statement: Statement) -> Part {
+fn name_in(statement: Statement) -> Text {
+  claim result == written_name(statement)
+
   name = statement.text.trim()[1..].trim()
-  Part { name: if name.is_empty() { unnamed } else { name }, written_on: statement.line }
-}
-
-// Returns each solid's faces. Parts with the same name are one solid.
-fn Draft.faces_by_solid(self) -> Map<Text, List<Size>> {
-  var solids = Map<Text, List<Size>>()
-  for part in if @objects.size > 1 { @objects[..] } else { @groups[..] } {
-    if not part.faces.is_empty() { solids.get_or_insert(part.name, []).extend(part.faces) }
-  }
-
-  // Exporters write empty groups, but an empty object is a solid that would go unchecked.
-  if @objects[1..].first_where(object => not solids.has(object.name)) is some(empty) {
-    fail Mistake { line: empty.written_on, message: "\"{empty.name}\" has no faces" }
-  }
-
-  if solids.is_empty() {
-    fail Mistake { line: none, message: "the building has no faces" }
-  }
-
-  solids
+  if name.is_empty() { unnamed } else { name }
 }
 
 fn upright(vertex: Vector, up: Up) -> Vector {
@@ -126,26 +233,53 @@ fn upright(vertex: Vector, up: Up) -> Vector {
 }
 
 fn Draft.finish(self, min_places: Size, up: Up) -> Building {
+  claim if succeeds { result.places >= min_places and @gives(result, up) }
+
   var places = min_places
-  for vertex in @vertices { places = max(places, vertex.places()) }
-  vertices = @vertices.map(vertex => upright(vertex.units(places), up))
-  one = power_of_ten(places)
+  for at, vertex in @vertices {
+    invariant places >= min_places and every done in @vertices[..at] { done.places() <= places }
 
-  var solids = List<Solid>()
-  for name, indexes in @faces_by_solid() {
-    var faces = List<Face>()
-    for index in indexes {
-      written = @faces[index]
-      corners = written.corners.map(corner => vertices[corner])
-      cut = Face(corners, one, written.written_on) catch flaw {
-        fail Mistake { line: written.written_on, message: flaw.message }
-      }
-
-      faces.push(cut)
-    }
-
-    solids.push(Solid { name, faces })
+    places = max(places, vertex.places())
   }
 
-  Building { places, solids }
+  vertices = @vertices.map(vertex => upright(vertex.units(places), up))
+  prove every i, vertex in vertices { is_placed(@vertices[i], vertex, places, up) }
+  one = power_of_ten(places)
+
+  var solids = Map<Text, List<Face>>()
+  for at, written in @faces {
+    invariant every done in @faces[..at] {
+      solids.get(done.solid) is some(faces)
+        and any face in faces { done.gives(face, @vertices, places, up) }
+    }
+
+    invariant every name, faces in solids {
+      every face in faces {
+        any done in @faces {
+          done.solid == name and done.gives(face, @vertices, places, up)
+        }
+      }
+    }
+
+    corners = written.corners.map(corner => vertices[corner])
+    cut = Face(corners, one, written.written_on) catch flaw {
+      fail Mistake { line: written.written_on, message: flaw.message }
+    }
+
+    prove written.gives(cut, @vertices, places, up)
+    solids.get_or_insert(written.solid, []).push(cut)
+  }
+
+  // Exporters write empty groups, but an empty object is a solid that would go unchecked.
+  if @objects.first_where(object => not solids.has(object.name)) is some(empty) {
+    fail Mistake { line: empty.written_on, message: "\"{empty.name}\" has no faces" }
+  }
+
+  if solids.is_empty() {
+    fail Mistake { line: none, message: "the building has no faces" }
+  }
+
+  var listed = List<Solid>()
+  for name, faces in take solids { listed.push(Solid { name, faces }) }
+  Building { places, solids: listed }
 }

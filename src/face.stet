@@ -23,11 +23,13 @@ pub data Warp { axis: Axis, depth: Integer }
 // `written_on` is its line in the file, and `ears` are the triangles that it's cut into.
 pub type Face {
   pub readonly written_on: Int,
+  pub readonly written: ProofOnly<List<Vector>>,  // its corners, with any repeats
   pub readonly corners: List<Vector>,
   pub readonly warp: Warp?,
   ears: List<Ear>,
 }
   claim @ears.size > 0 and outline.are_within(@ears, @corners.size)
+  claim is_cut_into(@written, outline.triangles_of(@corners, @ears))
 
 pub spec fn Face.surface(self) -> [Triangle] { outline.triangles_of(@corners, @ears) }
 
@@ -35,7 +37,7 @@ pub spec fn Face.surface(self) -> [Triangle] { outline.triangles_of(@corners, @e
 pub fn Face.new(written: [Vector], one: Integer, written_on: Int) -> Face {
   require written.size >= 3
   claim if succeeds {
-    result.written_on == written_on and is_cut_into(written, result.surface())
+    result.written_on == written_on and result.written == written
   }
 
   // The triangles add nothing to a face that has any area. See `region.cut_stays_inside`.
@@ -61,7 +63,7 @@ pub fn Face.new(written: [Vector], one: Integer, written_on: Int) -> Face {
   if outline.clashing_sides(facing) is not none { fail Flaw.tangled }
   ears = outline.triangulate(corners, axis)
   proof region.cut_what_is_left(written, corners, outline.triangles_of(corners, ears))
-  Face { written_on, corners, warp, ears }
+  Face { written_on, written: proof_only(written), corners, warp, ears }
 }
 
 pub fn Face.triangles(self) -> List<Triangle> {
@@ -91,12 +93,12 @@ fn without_repeats(written: [Vector]) -> List<Vector> {
 // A face with no area is kept, since its edges can still poke through.
 fn fan(corners: [Vector], written_on: Int) -> Face {
   require corners.size >= 3
-  claim result.written_on == written_on and is_cut_into(corners, result.surface())
+  claim result.written_on == written_on and result.written == corners
   claim region.is_fan(corners, result.surface())
 
   ears: List<Ear> = List.filled_by(corners.size - 2, i => [0, i + 1, i + 2])
   proof region.fan_is_cut(corners, outline.triangles_of(corners, ears))
-  Face { written_on, corners, warp: none, ears }
+  Face { written_on, written: proof_only(corners), corners, warp: none, ears }
 }
 
 // The first two corners have to differ.

@@ -60,6 +60,8 @@ fn words_of(text: Str) -> List<Str> {
   words
 }
 
+pub fn Statement.is_a(self, keyword: Str) -> Bool { @words.size > 0 and @words[0] == keyword }
+
 pub fn Statement.mistake(self, take message: Text) -> Mistake { Mistake { line: @line, message } }
 
 pub fn Statement.number(self, word: Str) -> Number {

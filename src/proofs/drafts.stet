@@ -1,0 +1,134 @@
+// How a Draft stands between a file's statements and its Building.
+part of building
+
+spec fn spells(statement: Statement, vertex: Position) -> Bool {
+  opaque
+  words = statement.words
+  words.size >= 4 and vertex.is_spelled(words[1], words[2], words[3])
+}
+
+spec fn names_corners(statement: Statement, corners: [Size], count: Int) -> Bool {
+  corners.size == statement.words.size - 1 and every i, corner in corners {
+    corner < count and corner == named_vertex(statement.words[i + 1], count)
+  }
+}
+
+spec fn WrittenFace.is_at(self, statements: [Statement], at: Int) -> Bool {
+  opaque
+  0 <= at < statements.size
+    and statements[at].is_a("f")
+    and @solid == solid_after(statements[..at], solid_keyword(statements))
+    and @written_on == statements[at].line
+    and names_corners(statements[at], @corners, vertices_in(statements[..at]).size)
+}
+
+// It has the vertices and the faces of the first `count` statements.
+spec fn Draft.has_read(self, statements: [Statement], count: Int) -> Bool {
+  if not (0 <= count <= statements.size) { return false }
+  written = vertices_in(statements[..count])
+  @vertices.size == written.size
+    and (every i, vertex in @vertices { spells(written[i], vertex) })
+    and (every at in 0..count {
+      if statements[at].is_a("f") {
+        any face in @faces { face.is_at(statements, at) }
+      }
+    })
+    and every face in @faces {
+      any at in 0..statements.size { face.is_at(statements, at) }
+    }
+}
+
+spec fn is_placed(vertex: Position, corner: Vector, places: Size, up: Up) -> Bool {
+  opaque
+  Triple { x, y, z } = vertex.in_units(places)
+  vertex.places() <= places
+    and corner.value() == match up {
+      :y => Triple { x, y: -z, z: y }
+      :z => Triple { x, y, z }
+    }
+}
+
+spec fn WrittenFace.gives(self, face: Face, vertices: [Position], places: Size, up: Up) -> Bool {
+  opaque
+  face.written_on == @written_on
+    and face.written.size == @corners.size
+    and every i, index in @corners {
+      index < vertices.size and is_placed(vertices[index], face.written[i], places, up)
+    }
+}
+
+spec fn Draft.gives(self, building: Building, up: Up) -> Bool {
+  building.has_distinct_names()
+    and (every written in @faces {
+      any solid in building.solids {
+        solid.name == written.solid
+          and any face in solid.faces { written.gives(face, @vertices, building.places, up) }
+      }
+    })
+    and every solid in building.solids {
+      every face in solid.faces {
+        any written in @faces {
+          written.solid == solid.name and written.gives(face, @vertices, building.places, up)
+        }
+      }
+    }
+}
+
+proof fn placed_is_vertex(
+  statement: Statement,
+  vertex: Position,
+  corner: Vector,
+  places: Size,
+  up: Up,
+) {
+  require spells(statement, vertex), is_placed(vertex, corner, places, up)
+
+  claim is_vertex(statement, corner, places, up)
+}
+
+proof fn Draft.face_is_written(
+  self,
+  statements: [Statement],
+  at: Int,
+  written: WrittenFace,
+  face: Face,
+  places: Size,
+  up: Up,
+) {
+  require @has_read(statements, statements.size)
+
+  claim if written.is_at(statements, at) and written.gives(face, @vertices, places, up) {
+    is_face_at(written.solid, face, statements, at, places, up)
+  }
+
+  if not (written.is_at(statements, at) and written.gives(face, @vertices, places, up)) { return }
+  earlier = vertices_in(statements[..at])
+  prove statements == statements[..at] + statements[at..]
+    and statements[..statements.size] == statements
+  prove vertices_in(statements) == earlier + vertices_in(statements[at..])
+  prove every i, corner in face.written {
+    index = named_vertex(statements[at].words[i + 1], earlier.size)
+    0 <= index < earlier.size and is_vertex(earlier[index], corner, places, up)
+  } by {
+    k = written.corners[i]
+    placed_is_vertex(earlier[k], @vertices[k], corner, places, up)
+  }
+}
+
+proof fn Draft.gives_what_is_written(self, statements: [Statement], building: Building, up: Up) {
+  require @has_read(statements, statements.size), @gives(building, up)
+
+  claim building.is_written_as(statements, up)
+
+  prove every written in @faces {
+    every face: Face {
+      every at in 0..statements.size {
+        if written.is_at(statements, at) and written.gives(face, @vertices, building.places, up) {
+          is_face_at(written.solid, face, statements, at, building.places, up)
+        }
+      }
+    }
+  } by {
+    @face_is_written(statements, at, written, face, building.places, up)
+  }
+}
