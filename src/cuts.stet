@@ -14,6 +14,8 @@ data Outcomes { can_pass: Bool, can_fail: Bool }
 
 // The most that another cut of these faces could change their penetration by.
 pub fn leeway(limits: [Limit], faces: [Face]) -> Integer {
+  claim if every face in faces { face.warp is none } { result.value() == 0 }
+
   var for_roofs = Integer.from_int(0), for_walls = Integer.from_int(0)
   for face in faces {
     warp = face.warp else continue
@@ -42,6 +44,8 @@ fn larger(a: Integer, b: Integer) -> Integer {
 // Returns the index of a face whose cut decides the solid's verdict. As the faces are cut now, its
 // penetration is more than `steps` - 1 steps, and no more than `steps`.
 pub fn deciding_face(limits: [Limit], faces: [Face], steps: Integer, step: Integer) -> Size? {
+  claim if every face in faces { face.warp is none } { result is none }
+
   slack = leeway(limits, faces)
   if slack.is_zero() { return none }
   if steps.mul(step).add(slack).sign() <= 0 { return none }

@@ -159,6 +159,10 @@ fn parse_angle(text: Str) -> Slope? {
   Slope { rise: Integer.from_float(rise) else panic("it's finite"), run: power_of_ten(15) }
 }
 
+pub spec fn Lot.has_line(self, index: Size, name: Text) -> Bool {
+  index < @lines.size and @lines[index].name == name
+}
+
 pub fn Lot.name(self, line: Size) -> Str { @lines[line].name }
 
 // The number of decimal places that it takes to hold every length.

@@ -48,6 +48,6 @@ fn main() -> u8 {
     return io.report(2, "daylight: {system.unquoted_line(bad.message)}")
   }
 
-  io.write_stdout(outcome.text) catch e { return io.report(3, "daylight: output was lost: {e}") }
-  if outcome.passes { 0 } else { 1 }
+  io.write_stdout(outcome.text()) catch e { return io.report(3, "daylight: output was lost: {e}") }
+  if outcome.failures() == 0 { 0 } else { 1 }
 }

@@ -190,7 +190,7 @@ test "damaged files don't crash or hang the program" (is_lot: Bool, at: u16, new
   site = lot.parse(lot_text) catch _ { return }
   proposal = building.parse(building_text, max(report.places, site.places())) catch _ { return }
   outcome = report.check(site, proposal) catch _ { return }
-  expect outcome.text.contains("Solids that fail")
+  expect outcome.text().contains("Solids that fail")
 }
 
 // One solid's part of a report. `penetration` is negative for a clearance.

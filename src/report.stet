@@ -2,82 +2,86 @@
 import big { Integer }
 import printf
 import ./building { Building, Solid }
-import ./cuts
-import ./face { Flaw }
-import ./geometry { Point, Vector }
+import ./limit { Limit }
 import ./lot { Lot }
-import ./number { Number, power_of_ten, quotient_rounded_up }
-import ./outline
-import ./source { Mistake }
-import ./worst
+import ./number { Number, power_of_ten }
+import ./verdict { Verdict }
 
 // Figures have this many decimal places, so the tolerance is 0.0001.
 pub const places = 4
 
-pub data Report { text: Text, passes: Bool }
+pub data Entry { solid: Text, line: Text, verdict: Verdict }
+pub data Report { entries: List<Entry> }
+
+// It has an entry for each solid, in order, with the solid's name and that of the line responsible.
+pub spec fn Report.is_true_of(self, site: Lot, limits: [Limit], proposal: Building) -> Bool {
+  @entries.size == proposal.solids.size and every i, entry in @entries {
+    entry.is_true_of(proposal.solids[i], site, limits, Int(10).power(max(proposal.places - 4, 0)))
+  }
+}
+
+pub spec fn Entry.is_true_of(self, solid: Solid, site: Lot, limits: [Limit], step: Int) -> Bool {
+  @solid == solid.name
+    and site.has_line(@verdict.line, @line)
+    and @verdict.is_true_of(solid, limits, step)
+}
 
 // The building's unit has to be fine enough for the lot and for the report.
 pub fn check(site: Lot, proposal: Building) -> Report {
   require proposal.places >= max(places, site.places())
+  claim if succeeds {
+    result.is_true_of(site, site.limits(proposal.places), proposal)
+  }
 
   limits = site.limits(proposal.places)
   boundary = site.corners(proposal.places)
   step = power_of_ten(proposal.places - places)
-  var text = "", failures = 0
-  for solid in proposal.solids {
-    triangles = solid.triangles()
-    found = worst.find(limits, triangles, step)
-    if cuts.deciding_face(limits, solid.faces, found.depth.steps, step) is some(index) {
-      fail Mistake { line: solid.faces[index].written_on, message: Flaw.undecided.message }
+  var entries = List<Entry>()
+  for at, solid in proposal.solids {
+    invariant entries.size == at
+    invariant every i, entry in entries {
+      entry.is_true_of(proposal.solids[i], site, limits, step.value())
     }
 
-    if not found.passes() { failures += 1 }
-
-    (verdict, label) = if found.passes() {
-      ("PASS", "least clearance")
-    } else {
-      ("FAIL", "greatest penetration")
-    }
-
-    text.add("{verdict} {printf.replace_control_chars(solid.name)}\n")
-    text.add(row(label, figure(found.depth.steps.abs())))
-    text.add(row("at", location(triangles[found.triangle].at(found.depth.weights), step)))
-    text.add(row("lot line", printf.replace_control_chars(site.name(found.limit))))
-    if has_corner_outside(solid, boundary) {
-      text.add(row("warning", "has a corner outside the lot"))
-    }
-
-    leeway = cuts.leeway(limits, solid.faces)
-    if leeway.compare(step) >= 0 {
-      most = figure(quotient_rounded_up(leeway, step))
-      text.add(
-        row("warning", "has a face that isn't flat, so the figure may be {most} further off")
-      )
-    }
-
-    text.add("\n")
+    found = verdict.judge(solid, limits, boundary, step)
+    entries.push(Entry { solid: solid.name, line: site.name(found.line), verdict: found })
   }
 
-  text.add("Solids that fail: {failures} of {proposal.solids.size}.\n")
-  text.add("Figures are within {figure(Integer.from_int(1))} of the true ones, on the safe side.\n")
-  Report { text, passes: failures == 0 }
+  Report { entries }
 }
 
-// A building that's drawn from the wrong origin is far from every line, and so it passes easily.
-fn has_corner_outside(solid: Solid, boundary: [Vector]) -> Bool {
-  solid.faces.any(face => face.corners.any(corner => not outline.contains(boundary, corner)))
+pub fn Report.failures(self) -> Size { @entries.count(entry => not entry.verdict.passes) }
+
+pub fn Report.text(self) -> Text {
+  var text = ""
+  for entry in @entries { text.add(entry.text()) }
+  text.add("Solids that fail: {@failures()} of {@entries.size}.\n")
+  text.add("Figures are within {figure(Integer.from_int(1))} of the true ones, on the safe side.\n")
+  text
+}
+
+fn Entry.text(self) -> Text {
+  Verdict { passes, penetration, place, has_corner_outside, leeway, .. } = @verdict
+  (word, label) = if passes {
+    ("PASS", "least clearance")
+  } else {
+    ("FAIL", "greatest penetration")
+  }
+
+  var text = "{word} {printf.replace_control_chars(@solid)}\n"
+  text.add(row(label, figure(penetration.abs())))
+  text.add(row("at", "x {figure(place.x)}, y {figure(place.y)}, z {figure(place.z)}"))
+  text.add(row("lot line", printf.replace_control_chars(@line)))
+  if has_corner_outside { text.add(row("warning", "has a corner outside the lot")) }
+  if leeway is some(most) {
+    text.add(
+      row("warning", "has a face that isn't flat, so the figure may be {figure(most)} further off")
+    )
+  }
+
+  text + "\n"
 }
 
 fn row(label: Str, value: Str) -> Text { "  {label.pad_end(22)}{value}\n" }
 
 fn figure(steps: Integer) -> Text { Number { digits: steps, places }.text() }
-
-fn location(point: Point, step: Integer) -> Text {
-  divisor = point.scale.mul(step)
-  "x {rounded(point.scaled.x, divisor)}, y {rounded(point.scaled.y, divisor)}, "
-    + "z {rounded(point.scaled.z, divisor)}"
-}
-
-fn rounded(dividend: Integer, divisor: Integer) -> Text {
-  figure(dividend.div_rounded(divisor, :half_even) else panic("a point's weights aren't all zero"))
-}

@@ -54,7 +54,7 @@ proof fn sign_is_verdict(limits: [Limit], triangles: [Triangle], step: Int, wors
   }
 }
 
-proof fn place_is_clear(limit: Limit, triangles: [Triangle], place: Place, margin: Int) {
+pub proof fn place_is_clear(limit: Limit, triangles: [Triangle], place: Place, margin: Int) {
   require clears_all(limit, triangles, margin), has_place(triangles, place), place.scale > 0
 
   claim not limit.is_exceeded_at(place, margin)
