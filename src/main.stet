@@ -20,6 +20,10 @@ Options is cli.Cli { lot as "LOT", building as "BUILDING", up as "--up" }
 type BadFile { message: Text }
 
 fn read(file: cli.File) -> Text {
+  claim if succeeds {
+    any io.read(path, _) returned bytes { path == file.path() and result == bytes.utf8_lossy() }
+  }
+
   bytes = io.read(file.path()) catch e { fail BadFile { message: "{e.unquoted()}" } }
 
   // Exporters write names and comments in various encodings, which can't affect a verdict.
@@ -32,6 +36,17 @@ fn located(file: cli.File, mistake: Mistake) -> BadFile {
 }
 
 fn check(options: Options) -> Report {
+  claim if succeeds {
+    any read(lot_file) returned lot_text {
+      lot_file == options.lot and any read(building_file) returned building_text {
+        building_file == options.building
+          and lot.parse(lot_text) returns site
+          and building.parse(building_text, max(4, site.places()), options.up) returns proposal
+          and result.is_true_of(site, site.limits(proposal.places), proposal)
+      }
+    }
+  }
+
   site = lot.parse(read(options.lot)) catch Mistake(mistake) { fail located(options.lot, mistake) }
   places = max(report.places, site.places())
   {
@@ -43,6 +58,24 @@ fn check(options: Options) -> Report {
 }
 
 fn main() -> u8 {
+  claim before check(checked) {
+    any cli.read<Options>(_, _, _, _, _) returned asked { checked == asked }
+  }
+
+  claim if cli.read<Options> returned _ { check.calls.size == 1 }
+
+  // Unless output is lost, it prints the report, and exits with 0 exactly when every solid passes.
+  claim every check(_) returned outcome {
+    result == 3
+      or (io.printed() == outcome.wording()
+        and result == if outcome.entries.all(entry => entry.verdict.passes) { 0 } else { 1 })
+  }
+
+  claim if check returned _ { (result == 3) == (io.write_stdout failed _) }
+
+  // A file that can't be used gets no verdict.
+  claim if check failed _ { result == 2 and io.write_stdout never called }
+
   options = cli.read<Options>("daylight") catch e { return cli.report(e) }
   outcome = check(options) catch bad {
     return io.report(2, "daylight: {system.unquoted_line(bad.message)}")

@@ -70,8 +70,27 @@ pub proof fn Number.units_are_exact(self, places: Size) {
 
 // Writes every place, as in "-0.0500".
 pub fn Number.text(self) -> Text {
+  claim if @places > 0 { result == with_point(@digits.value(), @places) }
+
   sign = if @digits.negative { "-" } else { "" }
   padded = @digits.abs().decimal().pad_start(@places + 1, '0')
+  proof digits_are_chars(@digits.value().abs())
+  prove padded == zero_padded(@digits.value().abs(), @places + 1)
   point = padded.size - @places
   if @places == 0 { "{sign}{padded}" } else { "{sign}{padded[..point]}.{padded[point..]}" }
+}
+
+pub spec fn with_point(number: Int, places: Size) -> [u8] {
+  opaque
+  digits = zero_padded(number.abs(), places + 1)
+  point = digits.size - places
+  (if number < 0 { "-" } else { "" }) + digits[..point] + "." + digits[point..]
+}
+
+proof fn digits_are_chars(number: Int) {
+  require number >= 0
+
+  claim signed_decimal(number).char_count() == signed_decimal(number).size
+
+  if number >= 10 { digits_are_chars(number / 10) }
 }

@@ -1,4 +1,6 @@
 // Checks each solid against the lot, and words the result.
+part proofs/figures
+
 import big { Integer }
 import printf
 import ./building { Building, Solid }
@@ -52,15 +54,85 @@ pub fn check(site: Lot, proposal: Building) -> Report {
 
 pub fn Report.failures(self) -> Size { @entries.count(entry => not entry.verdict.passes) }
 
+// The report, as README.md shows it.
+pub spec fn Report.wording(self) -> [u8] {
+  failing = @entries.count(entry => not entry.verdict.passes)
+  @entries.flat_map(entry => entry.wording())
+    + "Solids that fail: "
+    + signed_decimal(failing)
+    + " of "
+    + signed_decimal(@entries.size)
+    + ".\n"
+    + "Figures are within "
+    + shown(1)
+    + " of the true ones, on the safe side.\n"
+}
+
+pub spec fn Entry.wording(self) -> [u8] {
+  opaque
+  (steps, place) = (@verdict.penetration.value(), @verdict.place.value())
+  name = printf.replace_control_chars(@solid)
+  heading = if @verdict.passes {
+    "PASS " + name + "\n" + row_wording("least clearance", shown(steps.abs()))
+  } else {
+    "FAIL " + name + "\n" + row_wording("greatest penetration", shown(steps.abs()))
+  }
+
+  heading
+    + row_wording("at", "x " + shown(place.x) + ", y " + shown(place.y) + ", z " + shown(place.z))
+    + row_wording("lot line", printf.replace_control_chars(@line))
+    + @warnings()
+    + "\n"
+}
+
+pub spec fn Entry.warnings(self) -> [u8] {
+  var rows: [u8] = []
+  if @verdict.has_corner_outside {
+    rows += row_wording("warning", "has a corner outside the lot")
+  }
+
+  most = @verdict.leeway else return rows
+  rows + row_wording(
+    "warning",
+    "has a face that isn't flat, so the figure may be " + shown(most.value()) + " further off",
+  )
+}
+
+// A number of steps, as a length.
+pub spec fn shown(steps: Int) -> [u8] {
+  opaque
+  size = steps.abs()
+  (if steps < 0 { "-" } else { "" })
+    + signed_decimal(size / 10_000)
+    + "."
+    + [digit(size / 1000), digit(size / 100), digit(size / 10), digit(size)]
+}
+
+pub spec fn digit(whole: Int) -> u8 { u8('0' + whole.floor_mod(10)) }
+
+pub spec fn row_wording(label: [u8], value: [u8]) -> [u8] {
+  opaque
+  "  " + label.pad_end(22, ' ') + value + "\n"
+}
+
 pub fn Report.text(self) -> Text {
+  claim result == @wording()
+
   var text = ""
-  for entry in @entries { text.add(entry.text()) }
+  for at, entry in @entries {
+    invariant text == @entries[..at].flat_map(done => done.wording())
+
+    text.add(entry.text())
+  }
+
   text.add("Solids that fail: {@failures()} of {@entries.size}.\n")
   text.add("Figures are within {figure(Integer.from_int(1))} of the true ones, on the safe side.\n")
   text
 }
 
 fn Entry.text(self) -> Text {
+  claim result == @wording()
+
   Verdict { passes, penetration, place, has_corner_outside, leeway, .. } = @verdict
   (word, label) = if passes {
     ("PASS", "least clearance")
@@ -82,6 +154,15 @@ fn Entry.text(self) -> Text {
   text + "\n"
 }
 
-fn row(label: Str, value: Str) -> Text { "  {label.pad_end(22)}{value}\n" }
+fn row(label: Str, value: Str) -> Text {
+  claim result == row_wording(label, value)
 
-fn figure(steps: Integer) -> Text { Number { digits: steps, places }.text() }
+  "  {label.pad_end(22)}{value}\n"
+}
+
+fn figure(steps: Integer) -> Text {
+  claim result == shown(steps.value())
+
+  proof four_places(steps.value())
+  Number { digits: steps, places }.text()
+}
