@@ -32,7 +32,7 @@ test "a mistake says where it is" {
   expect summary("") == "0: the building has no faces"
   expect summary("o shed\no house\nf 1 2 3") == "5: \"shed\" has no faces"
   expect summary(each("v 1 2", "v 1 2 3 4 5")) == "5: expected `v X Y Z`"
-  expect summary("v 1 2 nan") == "5: expected a number, but found \"nan\""
+  expect summary(each("v 1 2 nan", "v 1 2 3 nan")) == "5: expected a number, but found \"nan\""
   expect summary("f 1 2") == "5: a face needs at least three corners"
   expect summary("surf 0 1") == "5: can't check \"surf\", since only flat faces are supported"
   expect summary("\nf 1 3 2 4") == "6: {face.Flaw.tangled.message}"

@@ -88,6 +88,7 @@ test "a wall's leeway grows with the slopes of the limit and of the ground" {
   gentle = Limit { from: vector(0, 0, 0), to: vector(0, 10, 0), slope: model.slope(1, 2) }
   steep = Limit { from: vector(0, 0, 0), to: vector(0, -10, -25), slope: model.slope(9, 2) }
 
-  expect leeway([steep], [roof]) == Integer.from_int(8)
+  flatter = Face([vector(-900, -900, 4)] + saddle[1..], Integer.from_int(10_000), 3)
+  expect leeway([steep], [flatter, roof, flatter]) == Integer.from_int(8)
   expect leeway([gentle, steep, gentle], [wall, roof]) == Integer.from_int(8 * (3 + 5))
 }

@@ -36,6 +36,34 @@ test "an angle's ratio is just below the true one" {
   expect slope.rise.to_int() is some(rise) and exact - exact / 1_000_000_000_000 < rise <= exact
 }
 
+// The sine and the cosine, times 10^30, by their series.
+fn sine_and_cosine(half_degrees: Int) -> (Integer, Integer) {
+  pi = Integer.parse_decimal("3141592653589793238462643383280") else panic("it's a number")
+  var term = power_of_ten(30), sums = [Integer.from_int(0), Integer.from_int(0)]
+  for n in 0..40 {
+    sums[n % 2] = if n % 4 < 2 { sums[n % 2].add(term) } else { sums[n % 2].sub(term) }
+    divisor = power_of_ten(30).mul_int(360 * (n + 1))
+    term = number.quotient_rounded_up(term.mul(pi).mul_int(half_degrees), divisor)
+  }
+
+  (sums[1], sums[0])
+}
+
+test "no angle's ratio is above the true one, or far below it" {
+  for half_degrees in 1..=2 * max_degrees {
+    slope = parse_angle("{5 * half_degrees}e-1deg") else panic("it's valid")
+    if half_degrees == 90 {
+      expect slope.rise == slope.run
+      continue
+    }
+
+    (sine, cosine) = sine_and_cosine(half_degrees)
+    shortfall = sine.mul(slope.run).sub(cosine.mul(slope.rise))
+    expect shortfall.sign() > 0
+    expect shortfall.mul(power_of_ten(13)).compare(sine.mul(slope.run).mul_int(3)) < 0
+  }
+}
+
 test "a slope is refused if it's unclear, falls or is upright" {
   slope = each("45", "1", "-1:1", "1:0", "1:-1", "1:", "1:2:3", "-1deg", "89.01deg", "deg", "50%")
   expect parse(sample.replace("1.5:12", slope)) fails Mistake { line: 6, .. }

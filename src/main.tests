@@ -114,10 +114,24 @@ test "a face that's out of flat gets the verdict that all its cuts have" with sc
     expect check_saddle("3", "2.9992", whole).exit_code == 0
     expect check_saddle("3.0008", "3.000000001", whole).exit_code == 1
 
+    // Of two faces that could each decide it, the first is named.
+    expect check_saddle("3.0004", "2.9996", "f 2 3 4\n{whole}\n{whole}").stderr
+      .contains("building:6:")
+
     // Another face settles it, but only for its own solid.
     spike = "v 20 20 3.0001\nf 5 5 5"
     expect check_saddle("3.0004", "2.9996", "{whole}\n{spike}").exit_code == 1
     expect check_saddle("3.0004", "2.9996", "{whole}\no other\n{spike}").exit_code == 2
+  })
+}
+
+test "a cut fails if it's through any one of the limits that it's near" with scenarios {
+  // The second limit at the bend is higher, and neither cut reaches it.
+  whole = each("f 1 2 3 4", "f 2 3 4 1")
+  with_tool(() => {
+    write_file("lot", sloping_lot.replace("bend west start 3", "bend west start 3.0004"))
+    vertices = "v 19 19 3.0004\nv 21 19 2.9999\nv 21 21 3.0004\nv 19 21 2.9999\n"
+    expect check_building(vertices + whole).stderr.contains("passes or fails by how it's cut")
   })
 }
 
@@ -137,7 +151,7 @@ test "a warning says how much another cut could change the figure, if that's a s
 
 test "a solid outside the lot is checked, with a warning" with scenarios {
   (corner, is_outside) = each(("20 20", true), ("20 12", false))
-  faces = each("f 1 1 2", "f 1 2 1", "f 2 1 1")
+  faces = each("f 1 1 2", "f 1 2 1", "f 2 1 1", "f 1 1 1\nf 2 2 2")
   with_tool(() => {
     result = check_building("v 5 5 101\nv {corner} 101\n{faces}")
     expect result.exit_code == 0

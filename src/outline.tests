@@ -1,3 +1,4 @@
+import random
 import ./geometry { vector }
 import ./model
 
@@ -15,6 +16,29 @@ test "sides clash if they cross, touch, double back or have no length" {
   expect clashing_sides(outline([(0, 0), (4, 0), (2, 0), (2, 4)])) == (0, 1)
   expect clashing_sides(outline([(0, 0), (4, 0), (4, 0), (2, 4)])) == (0, 1)
   expect clashing_sides(outline([(0, 0), (2, 0), (4, 0)])) == (0, 2)
+}
+
+// Two sides share a point only if they share one of these, since a crossing of two sides that are
+// at most 2 by 2 is a whole number of 840ths along each.
+fn points_on(corners: [(Int, Int)], side: Size) -> Set<(Int, Int)> {
+  ((x0, y0), (x1, y1)) = (corners[side], corners[(side + 1) % corners.size])
+  Set.of(List.filled_by(841, i => (840 * x0 + i * (x1 - x0), 840 * y0 + i * (y1 - y0))))
+}
+
+test "two sides clash exactly when they share more than a corner that joins them" (seed: u64) {
+  set_time_limit(120s)
+  var rng = random.new(seed)
+  corners = List.filled_by(3 + rng.below(4), _ => (rng.below(3), rng.below(3)))
+  sides = List.filled_by(corners.size, side => points_on(corners, side))
+  for second in 1..corners.size {
+    for first in 0..second {
+      shared_points = sides[first].intersection(sides[second]).size
+      are_joined = second - first == 1 or second - first == corners.size - 1
+      has_no_length = sides[first].size == 1 or sides[second].size == 1
+      expect sides_clash(outline(corners), first, second)
+        == if are_joined { shared_points > 1 or has_no_length } else { shared_points > 0 }
+    }
+  }
 }
 
 // Inserts each cell wherever it first fits, which makes bent outlines with many corners in line.

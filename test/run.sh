@@ -59,5 +59,24 @@ for pieces in 1 160; do
   expect_text out 'x 500037.0000, y 4000036.0000, z 8.0000'
 done
 
+# A tilted disc with 1,000 corners, which rounding leaves out of flat. Trying each way to cut it
+# would take far too long, and isn't needed, since it's well clear.
+awk 'BEGIN {
+  for (i = 0; i < 1000; i++) {
+    angle = i * 8 * atan2(1, 1) / 1000
+    printf "v %.6f %.6f %.6f\n", 500020 + 9 * cos(angle), 4000020 + 9 * sin(angle), 5 + cos(angle + 1)
+  }
+  printf "f"
+  for (i = 1; i <= 1000; i++) printf " %d", i
+  print ""
+}' > disc.obj
+expect_exit 0 lot disc.obj
+
+if [ -w /dev/full ]; then
+  code=0
+  "$PROGRAM" lot disc.obj > /dev/full 2> err || code=$?
+  [ "$code" = 3 ] || { echo "expected exit code 3 for a lost report, but got $code"; exit 1; }
+fi
+
 expect_exit 2 lot missing
 expect_text err 'no such file or folder'
