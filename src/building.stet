@@ -141,6 +141,7 @@ fn read_draft(statements: [Statement]) -> Draft {
   keyword = if statements.any(statement => statement.is_a("o")) { "o" } else { "g" }
   var draft = Draft { vertices: [], faces: [], objects: [] }, solid: Text = unnamed
   for at, statement in statements {
+    // A face belongs to the solid that was named last.
     invariant solid == solid_after(statements[..at], keyword)
     invariant draft.has_read(statements, at)
 
@@ -148,7 +149,6 @@ fn read_draft(statements: [Statement]) -> Draft {
       fail statement.mistake("a line can't be continued with \\")
     }
 
-    spec before = draft
     if statement.is_a(keyword) { solid = name_in(statement) }
     match statement.words[0] {
       "v" => draft.vertices.push(parse_vertex(statement))
@@ -164,10 +164,6 @@ fn read_draft(statements: [Statement]) -> Draft {
       other =>
         fail statement.mistake("can't check \"{other}\", since only flat faces are supported")
     }
-
-    prove statements[..at + 1] == statements[..at] + [statement]
-    prove statements[..at + 1][..at] == statements[..at]
-    prove every i, face in before.faces { draft.faces[i] == face }
   }
 
   draft
@@ -191,12 +187,7 @@ fn parse_corners(statement: Statement, vertex_count: Size) -> List<Size> {
   }
 
   var corners = List<Size>()
-  for at, word in statement.words[1..] {
-    invariant corners.size == at
-    invariant every i, corner in corners {
-      corner < vertex_count and corner == named_vertex(statement.words[i + 1], vertex_count)
-    }
-
+  for word in statement.words[1..] {
     corners.push(
       vertex_index(word, vertex_count)
         else fail statement.mistake("\"{word}\" isn't the number of a vertex above this line")

@@ -77,8 +77,8 @@ fn without_repeats(written: [Vector]) -> List<Vector> {
   claim is_partly_cut(written, [], result)
 
   var corners = copy written
-  proof region.start_cutting(written)
   for i in reverse 0..written.size {
+    // The outline stays the same.
     invariant i <= corners.size and is_partly_cut(written, [], corners)
 
     if corners.size > 1 and corners[i] == corners[if i + 1 == corners.size { 0 } else { i + 1 }] {

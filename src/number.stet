@@ -75,7 +75,6 @@ pub fn Number.text(self) -> Text {
   sign = if @digits.negative { "-" } else { "" }
   padded = @digits.abs().decimal().pad_start(@places + 1, '0')
   proof digits_are_chars(@digits.value().abs())
-  prove padded == zero_padded(@digits.value().abs(), @places + 1)
   point = padded.size - @places
   if @places == 0 { "{sign}{padded}" } else { "{sign}{padded[..point]}.{padded[point..]}" }
 }

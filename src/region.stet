@@ -134,7 +134,6 @@ pub proof fn cut_covers_face(corners: [Vector], triangles: [Triangle], place: Pl
 
   claim has_place(triangles, place)
 
-  prove has_sides(corners, triangles, []) and not is_on_outline([], place)
   prove has_corners(corners, triangles, []) and has_windings(corners, triangles, [])
 
   if is_on_outline(corners, place) { return }
@@ -142,7 +141,6 @@ pub proof fn cut_covers_face(corners: [Vector], triangles: [Triangle], place: Pl
     if Sight { axis, place }.winding(corners) != 0 { has_place(triangles, place) }
   } by {
     sight = Sight { axis, place }
-    prove sight.around_all(triangles) != 0
     at = sight.first_around(triangles)
     sight.inside_is_on(triangles[at])
   }
@@ -179,7 +177,6 @@ pub proof fn cut_stays_inside(
   claim sight.winding(corners) != 0
 
   prove has_windings(corners, triangles, [])
-  prove sight.winding(corners) == sight.around_all(triangles)
   goes_around_its_inside(triangles[index], axis, weights)
   sight.windings_add_up(triangles, index)
 }

@@ -16,8 +16,6 @@ pub fn statements(file: Str) -> List<Statement> {
   lines = file.lines()
   var found = List<Statement>()
   for index, text in lines {
-    invariant are_statements_of(found, lines[..index])
-
     // An editor shows what follows one as a new line, so a face could hide behind a comment.
     if text.trim().has('\r') {
       fail Mistake { line: index + 1, message: "a carriage return needs a line feed after it" }

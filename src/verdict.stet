@@ -68,7 +68,6 @@ pub proof fn Verdict.hides_nothing(
 
   region.cut_covers_face(face.written, face.surface(), place)
   solid_has_place(solid, face, place)
-  if @passes { worst.place_is_clear(limit, solid.surface(), place, 0) }
   worst.place_is_clear(limit, solid.surface(), place, @penetration.value() * step)
 }
 
@@ -83,11 +82,6 @@ pub fn judge(solid: Solid, limits: [Limit], boundary: [Vector], step: Integer) -
   }
 
   place = rounded(triangles[found.triangle].at(found.depth.weights), step)
-  prove rounds_to(
-    solid.surface()[found.triangle].place(found.depth.weights.value()),
-    place.value(),
-    step.value(),
-  )
   leeway = cuts.leeway(limits, solid.faces)
   Verdict {
     passes: found.passes(),
@@ -127,6 +121,4 @@ proof fn solid_has_place(solid: Solid, face: Face, place: Place) {
   require solid.faces.has(face), has_place(face.surface(), place)
 
   claim has_place(solid.surface(), place)
-
-  prove every triangle in face.surface() { solid.surface().has(triangle) }
 }

@@ -103,9 +103,6 @@ proof fn Draft.face_is_written(
 
   if not (written.is_at(statements, at) and written.gives(face, @vertices, places, up)) { return }
   earlier = vertices_in(statements[..at])
-  prove statements == statements[..at] + statements[at..]
-    and statements[..statements.size] == statements
-  prove vertices_in(statements) == earlier + vertices_in(statements[at..])
   prove every i, corner in face.written {
     index = named_vertex(statements[at].words[i + 1], earlier.size)
     0 <= index < earlier.size and is_vertex(earlier[index], corner, places, up)

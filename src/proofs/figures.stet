@@ -15,7 +15,4 @@ proof fn four_places(steps: Int) {
   last_digit(size / 10, 3)
   last_digit(size / 100, 2)
   last_digit(size / 1000, 1)
-  prove zero_padded(size, 5)
-    == signed_decimal(size / 10_000)
-      + [digit(size / 1000), digit(size / 100), digit(size / 10), digit(size)]
 }

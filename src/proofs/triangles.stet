@@ -31,7 +31,6 @@ proof fn winding_gives_weights(a: Triple, b: Triple, c: Triple) {
   claim if winding > 0 { balance(a, b, c).are_weights() }
   claim if winding < 0 { balance(a, b, c).times(-1).are_weights() }
 
-  balance_cancels(a, b, c)
   signs_give_weights(Triple { x: a.y, y: b.y, z: c.y }, balance(a, b, c))
 }
 
@@ -88,7 +87,6 @@ proof fn Sight.inside_is_on(self, triangle: Triangle) {
   found = if @around(triangle) > 0 { balance(p, q, r) } else { balance(p, q, r).times(-1) }
   prove blend(found, p, q, r) == Triple { x: 0, y: 0, z: 0 }
   balanced_is_at(triangle, @place, found)
-  prove found.are_weights() and triangle.place(found).is_at(@place)
 }
 
 proof fn Sight.sees_corner(self, corner: Vector) {
@@ -132,10 +130,8 @@ proof fn Sight.windings_add_up(self, triangles: [Triangle], index: Size) {
 
   if area(triangles[index], @axis) > 0 {
     prove every triangle in triangles { @around(triangle) >= 0 } by { @winds_as_it_turns(triangle) }
-    prove @around_all(triangles) >= @around(triangles[index])
   } else {
     prove every triangle in triangles { @around(triangle) <= 0 } by { @winds_as_it_turns(triangle) }
-    prove @around_all(triangles) <= @around(triangles[index])
   }
 }
 
@@ -147,7 +143,6 @@ proof fn goes_around_its_inside(triangle: Triangle, axis: Axis, weights: Triple)
 
   (a, b, c) = (sight.seen(triangle.a), sight.seen(triangle.b), sight.seen(triangle.c))
   balance_is_weights(triangle, axis, weights)
-  balance_cancels(a, b, c)
   one_sign_winds(a, b, c, weights, weights.sum() * area(triangle, axis))
 }
 
@@ -182,8 +177,6 @@ proof fn one_sign_winds(a: Triple, b: Triple, c: Triple, weights: Triple, factor
 
   claim ray_crossing(a, b) + ray_crossing(b, c) + ray_crossing(c, a) != 0
 
-  balance_cancels(a, b, c)
-  prove a.y != 0 or b.y != 0
   signs_wind(Triple { x: a.y, y: b.y, z: c.y }, balance(a, b, c))
 }
 

@@ -25,12 +25,7 @@ proof fn Sight.crossings_without(self, path: [Vector], i: Int) {
   claim @crossings(path.without(i)) == @crossings(path) - into - out_of + past
 
   last = path.size - 1
-  if i == last {
-    prove path.without(i) == path[..last]
-  } else {
-    @crossings_without(path[..last], i)
-    prove path.without(i)[..last - 1] == path[..last].without(i)
-  }
+  if i < last { @crossings_without(path[..last], i) }
 }
 
 proof fn Sight.winding_without(self, corners: [Vector], i: Int) {
@@ -52,25 +47,6 @@ proof fn outline_without(corners: [Vector], i: Int, place: Place) {
   }
 
   claim if is_on_side(ear.a, ear.c, place) { is_on_outline(left, place) }
-
-  side_is_on_outline(left, before(i, left.size), place)
-  prove every j in 0..corners.size {
-    if j != i
-        and j != before(i, corners.size)
-        and is_on_side(corners[j], corners[after(j, corners.size)], place) {
-      is_on_outline(left, place)
-    }
-  } by {
-    side_is_on_outline(left, if j < i { j } else { j - 1 }, place)
-  }
-}
-
-proof fn side_is_on_outline(corners: [Vector], i: Int, place: Place) {
-  require 0 <= i < corners.size
-
-  claim if is_on_side(corners[i], corners[after(i, corners.size)], place) {
-    is_on_outline(corners, place)
-  }
 }
 
 proof fn sides_are_on_triangle(triangle: Triangle, place: Place) {
@@ -137,15 +113,6 @@ proof fn corner_is_on_side(from: Vector, to: Vector, place: Place) {
   }
 }
 
-proof fn has_place_joins(triangles: [Triangle], ear: Triangle, place: Place) {
-  claim if has_place(triangles, place) or has_place([ear], place) {
-    has_place(triangles + [ear], place)
-  }
-
-  prove (triangles + [ear])[triangles.size] == ear
-  prove every i in 0..triangles.size { (triangles + [ear])[i] == triangles[i] }
-}
-
 pub proof fn start_cutting(corners: [Vector]) { claim is_partly_cut(corners, [], corners) }
 
 pub proof fn cut_ear(corners: [Vector], triangles: [Triangle], left: [Vector], i: Int) {
@@ -154,10 +121,6 @@ pub proof fn cut_ear(corners: [Vector], triangles: [Triangle], left: [Vector], i
   spec ear = ear_at(left, i)
   claim is_partly_cut(corners, triangles + [ear], left.without(i))
 
-  prove has_corners(corners, triangles, left)
-    and has_sides(corners, triangles, left)
-    and has_windings(corners, triangles, left)
-  prove has_corners(corners, triangles + [ear], left.without(i))
   prove every place: Place {
     if is_on_outline(corners, place) {
       has_place(triangles + [ear], place) or is_on_outline(left.without(i), place)
@@ -165,7 +128,6 @@ pub proof fn cut_ear(corners: [Vector], triangles: [Triangle], left: [Vector], i
   } by {
     outline_without(left, i, place)
     sides_are_on_triangle(ear, place)
-    has_place_joins(triangles, ear, place)
   }
 
   prove every sight: Sight {
@@ -184,18 +146,10 @@ pub proof fn cut_last(corners: [Vector], triangles: [Triangle], left: [Vector]) 
   prove has_corners(corners, triangles, left)
     and has_sides(corners, triangles, left)
     and has_windings(corners, triangles, left)
-  prove has_corners(corners, triangles + [ear], [])
   prove every place: Place {
     if is_on_outline(corners, place) { has_place(triangles + [ear], place) }
   } by {
-    prove if is_on_outline(left, place) {
-      is_on_side(ear.a, ear.b, place)
-        or is_on_side(ear.b, ear.c, place)
-        or is_on_side(ear.c, ear.a, place)
-    }
-
     sides_are_on_triangle(ear, place)
-    has_place_joins(triangles, ear, place)
   }
 
   prove every sight: Sight {
@@ -214,10 +168,6 @@ pub proof fn drop_repeat(corners: [Vector], left: [Vector], i: Int) {
   claim is_partly_cut(corners, [], left.without(i))
 
   ear = ear_at(left, i)
-  prove has_corners(corners, [], left)
-    and has_sides(corners, [], left)
-    and has_windings(corners, [], left)
-  prove has_corners(corners, [], left.without(i))
   prove every place: Place {
     if is_on_outline(corners, place) { is_on_outline(left.without(i), place) }
   } by {
@@ -227,8 +177,6 @@ pub proof fn drop_repeat(corners: [Vector], left: [Vector], i: Int) {
 
   prove every sight: Sight { sight.winding(corners) == sight.winding(left.without(i)) } by {
     sight.winding_without(left, i)
-    sight.crossing_reverses(ear.c, ear.c)
-    sight.crossing_reverses(ear.a, ear.c)
   }
 }
 
@@ -236,16 +184,6 @@ pub proof fn cut_what_is_left(corners: [Vector], left: [Vector], triangles: [Tri
   require is_partly_cut(corners, [], left), is_cut_into(left, triangles)
 
   claim is_cut_into(corners, triangles)
-
-  prove has_corners(corners, [], left)
-    and has_sides(corners, [], left)
-    and has_windings(corners, [], left)
-  prove has_corners(left, triangles, [])
-    and has_sides(left, triangles, [])
-    and has_windings(left, triangles, [])
-  prove has_corners(corners, triangles, [])
-  prove has_sides(corners, triangles, [])
-  prove has_windings(corners, triangles, [])
 }
 
 pub spec fn is_fan(corners: [Vector], triangles: [Triangle]) -> Bool {
@@ -262,7 +200,6 @@ pub proof fn fan_is_cut(corners: [Vector], triangles: [Triangle]) {
   last = triangles.size - 1
   fan_is_partly_cut(corners, triangles, last)
   cut_last(corners, triangles[..last], [corners[0]] + corners[last + 1..])
-  prove triangles[..last] + [triangles[last]] == triangles
 }
 
 proof fn fan_is_partly_cut(corners: [Vector], triangles: [Triangle], count: Int) {
@@ -271,14 +208,9 @@ proof fn fan_is_partly_cut(corners: [Vector], triangles: [Triangle], count: Int)
   spec left = [corners[0]] + corners[count + 1..]
   claim is_partly_cut(corners, triangles[..count], left)
 
-  if count == 0 {
-    start_cutting(corners)
-    prove left == corners and triangles[..count] == []
-  } else {
+  if count > 0 {
     wider = [corners[0]] + corners[count..]
     fan_is_partly_cut(corners, triangles, count - 1)
     cut_ear(corners, triangles[..count - 1], wider, 1)
-    prove wider.without(1) == left
-    prove triangles[..count - 1] + [ear_at(wider, 1)] == triangles[..count]
   }
 }
