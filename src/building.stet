@@ -135,8 +135,23 @@ spec fn written_name(statement: Statement) -> [u8] {
   if name.size == 0 { unnamed.bytes } else { name }
 }
 
+spec fn is_about_looks(statement: Statement) -> Bool {
+  ["vt", "vn", "s", "mtllib", "usemtl"].any(keyword => statement.is_a(keyword))
+}
+
 fn read_draft(statements: [Statement]) -> Draft {
   claim if succeeds { result.has_read(statements, statements.size) }
+
+  // Nothing that could hold other geometry is skipped.
+  claim if succeeds {
+    every statement in statements {
+      statement.is_a("v")
+        or statement.is_a("f")
+        or statement.is_a("o")
+        or statement.is_a("g")
+        or is_about_looks(statement)
+    }
+  }
 
   keyword = if statements.any(statement => statement.is_a("o")) { "o" } else { "g" }
   var draft = Draft { vertices: [], faces: [], objects: [] }, solid: Text = unnamed
