@@ -42,15 +42,25 @@ A face may have any number of corners, and inward bends. One that crosses itself
 
 A face that's slightly out of flat, as rounding leaves many, makes a different surface for each way of cutting it into triangles between its corners. If a solid would pass with one cut and fail with another, that face is refused too. Split it into triangles, to say which you mean. The figure and the place are for one cut. If another could change the figure by 0.0001 or more, a warning says by how much.
 
-The time grows with faces times lot lines. 50,000 four-sided faces on a lot with 20 lines take about 8 seconds.
+The time grows with faces times lot lines. 50,000 four-sided faces on a lot with 20 lines take about 8 seconds. If a face is out of flat, and so near a limit that its cut could matter, its time grows with the cube of its corners: about half a second for 100.
 
 ## What's proved, and what's tested
-The search uses whole numbers of any size, so nothing in it is rounded. For any limits and any triangles, it's **proved** that when the search finishes:
-- A solid fails if any point of any triangle is above any limit, and passes otherwise.
-- No point is further above a limit than the figure that's found.
-- The point that's found is on the solid, and is above the named line's limit by that figure, to within the tolerance.
-- Two sets of triangles that have the same points, such as a face and its pieces, get the same verdict and the same figure.
+The program uses whole numbers of any size, so nothing is rounded until the report. Whenever it gives a report, these are **proved**:
+- **The limits are the lot file's.** Each line has one, which begins at its start above the ground at both its corners, and rises by its RISE:RUN. The lot and the building are measured in one unit, which holds every number exactly.
+- **Every face in the file is searched,** in the solid that it's written for, with the vertices that it names. No solid has any other face, and no curve or loose line is skipped.
+- **A face's triangles cover it.** They have every point of its sides, and if it's flat, every point inside it. The inside of each triangle is inside the face's outline, if the face has any area. That last part relies on a check, made on every call, that the last triangle turns the same way as the rest.
+- **A solid fails if any point of its triangles is above any limit,** and passes otherwise. No point is further above than the figure. So no point of a flat face is above a limit while its solid passes.
+- **The place** is a point of those triangles, rounded to four places. That point is above the named line's limit by the figure, to within the tolerance.
+- **Splitting changes nothing.** Two sets of triangles with the same points get the same verdict and figure.
+- **What's printed is what was found:** PASS or FAIL, the figure, the place, the line and the number that fail. The exit code is 0 if all pass and 1 if not, unless the report can't be written. A file that's refused gives 2, and no report.
 
-The rule that those proofs use is `Limit.is_exceeded_at`, in src/limit.stet.
+The proofs take the rule from `Limit.is_exceeded_at` in src/limit.stet, and a face's points from `is_on_face` in src/region.stet. They don't say that a report is ever given.
 
-These are **only tested**: reading the two files and refusing malformed ones, turning the lot into limits and an angle into a ratio, cutting faces into triangles, which line is named in a tie, the warning about corners outside the lot, printing the report and choosing the exit code, and that the search finishes. The search is also compared with a plain model, on generated shapes.
+These are **only tested**:
+- That valid files are accepted, that malformed ones are refused with the right line, and that the program finishes without a panic. That includes telling whether an outline touches itself, and whether a face is flat.
+- Reading a number from its digits, and turning an angle into a ratio. Every half degree is compared with an exact series.
+- That a face and its pieces get triangles with just the same points, and that the triangles of a face with no area stay on it.
+- Faces that are out of flat. The proofs cover their sides and the one cut that's searched. That they're refused exactly when another cut would change the verdict, and how far it could move the figure, is compared with trying every cut.
+- Which line is named in a tie, and when a warning is given.
+
+Drawn lots and buildings, with faces of up to ten corners, also go through the whole program. Each report is compared with a separate model, and a face's report with that of its pieces.
