@@ -47,6 +47,17 @@ test "a face can't hide behind a carriage return, or in a continued line" {
   expect summary("# C:\\\r\r\nf 1 2 3") == "building=1"
 }
 
+test "a corner or a face can't hide in text that isn't needed" {
+  corner = each("3/3\u{a0}4/4", "3/3,4/4", "3//14//1", "3/x")
+  expect summary("f 1 2 {corner}") == "5: \"{corner}\" isn't the number of a vertex above this line"
+  expect summary("f 1 2 3\nvn 0 0 1f 1 3 4") == "6: \"vn\" has too many values"
+  expect summary("f 1 2 3\n# roof\u{2028}f 1 3 4") == "6: a line has to end with LF or CR LF"
+
+  // A crash or a broken download leaves zeros in place of the rest of a file.
+  expect summary("f 1//1 2//1 3//\u{0}\u{0}\u{0}\u{0}")
+    == "5: this line has a zero byte, so the file is damaged or isn't plain text"
+}
+
 test "a face can only use vertices that exist" {
   word = each("0", "5", "-5", "x", "/1", "-9223372036854775808")
   expect summary("f 1 2 {word}") == "5: \"{word}\" isn't the number of a vertex above this line"
