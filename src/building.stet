@@ -135,8 +135,11 @@ spec fn written_name(statement: Statement) -> [u8] {
   if name.size == 0 { unnamed.bytes } else { name }
 }
 
+// It names a material, or else has too few words to hold a face or a vertex as well.
 spec fn is_about_looks(statement: Statement) -> Bool {
-  ["vt", "vn", "s", "mtllib", "usemtl"].any(keyword => statement.is_a(keyword))
+  statement.is_a("mtllib")
+    or statement.is_a("usemtl")
+    or (statement.words.size <= 4 and ["vt", "vn", "s"].any(keyword => statement.is_a(keyword)))
 }
 
 fn read_draft(statements: [Statement]) -> Draft {

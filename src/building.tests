@@ -58,6 +58,57 @@ test "a corner or a face can't hide in text that isn't needed" {
     == "5: this line has a zero byte, so the file is damaged or isn't plain text"
 }
 
+// Each face is still a face without its last corner, so that losing one could go unnoticed.
+const exported = """
+  v 0 0 1
+  v 1 0 1
+  v 1 1 1
+  v 0 1 1
+  v -1 1 1
+  v -1 0 1
+  vt 0 0
+  f 1/1/1 2/1/1 3/1/1 4/1/1
+  vn 0 0 1
+  f 1//1 3//1 4//1 5//1
+  s off
+  f 1 4 5 6
+  """
+
+// What an editor may show as the end of a line, and the zero that a crash leaves.
+const stray_breaks: List<Text> = ["\r", "\u{b}", "\u{c}", "\u{85}", "\u{2028}", "\u{2029}", "\u{0}"]
+
+fn expect_refused_or_same(whole: Str, at: Size, damage: Str, rest: Str) {
+  building = parse("{whole[..at]}{damage}{rest}", 0) catch mistake {
+    expect mistake.line == whole[..at].count("\n") + 1
+    return
+  }
+
+  expect building.solids.map(solid => solid.triangles())
+    == parse(whole, 0).solids.map(solid => solid.triangles())
+}
+
+test "a file with any one gap damaged is refused at that line, or loses nothing" {
+  damage = each(stray_breaks + ["", " ", ",", ";", "\u{a0}"])
+  for at, byte in exported.bytes {
+    if byte.is_space() {
+      expect_refused_or_same(exported, at, damage, exported[at + 1..])
+    }
+  }
+}
+
+test "nothing is lost behind a stray break or zeros, even in a name or a comment" {
+  whole = "{exported}\n{each("# a", "o a", "g a", "usemtl a", "mtllib a")}\nf 2 3 4"
+  stray = each(stray_breaks)
+  for at, byte in whole.bytes {
+    if byte == '\n' { expect_refused_or_same(whole, at, stray, whole[at + 1..]) }
+    expect_refused_or_same(whole, at, "\u{0}".repeat(whole.size - at), "")
+  }
+}
+
+test "a sloppy texture or normal is no reason to refuse a face" {
+  expect summary("vt 0\nvt 0 0 0\nvn nan -1.#IND nan\ns\nf 1/ 2// 3/-1/ 4/0/9") == "building=2"
+}
+
 test "a face can only use vertices that exist" {
   word = each("0", "5", "-5", "x", "/1", "-9223372036854775808")
   expect summary("f 1 2 {word}") == "5: \"{word}\" isn't the number of a vertex above this line"
