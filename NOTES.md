@@ -21,7 +21,8 @@
 - A solid needn't be closed, and its faces may meet anywhere or point either way. Only the faces that are listed are checked.
 - A face with no area is checked as a line or a point. A face that touches itself, such as one with a bridge to a hole, is refused.
 - OBJ statements that could hold other geometry, such as curves, loose lines and points, are refused and not skipped. So are continued lines, an object with no faces, and a building with none.
-- A line ends with LF or CR LF. In either file, a carriage return in the middle of a line is refused.
+- A line ends with LF or CR LF. In either file, any other kind of line break in the middle of a line is refused, and so is a zero byte.
+- Textures and normals are ignored, unless they could hide something. A corner may have only two whole numbers after its slashes, and a `vt`, `vn` or `s` only three values.
 - Objects or groups with the same name are one solid, and faces with no name are the solid "building". A name runs to the end of its line, even past a `#`.
 - With `--up y`, the file's (x, y, z) is the lot's (x, -z, y), and the report uses the lot's axes.
 - A solid with a corner outside the lot gets a warning, which doesn't change its verdict.

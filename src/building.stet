@@ -177,7 +177,10 @@ fn read_draft(statements: [Statement]) -> Draft {
       }
       "o" => draft.objects.push(Object { name: name_in(statement), written_on: statement.line })
       // Groups were handled above, and the rest only say how a face looks.
-      "g" | "vt" | "vn" | "s" | "mtllib" | "usemtl" => {}
+      "g" | "mtllib" | "usemtl" => {}
+      "vt" | "vn" | "s" => if statement.words.size > 4 {
+        fail statement.mistake("\"{statement.words[0]}\" has too many values")
+      }
       // Skipping anything else, such as a curved surface, could leave out a part that fails.
       other =>
         fail statement.mistake("can't check \"{other}\", since only flat faces are supported")
@@ -215,11 +218,15 @@ fn parse_corners(statement: Statement, vertex_count: Size) -> List<Size> {
   corners
 }
 
-// A texture or a normal may follow a slash.
+// The numbers of a texture and a normal may follow, as in 3/1/2 or 3//2. Anything else there could
+// be another corner.
 fn vertex_index(word: Str, vertex_count: Size) -> Size? {
   claim if result is some(index) {
     index < vertex_count and index == named_vertex(word, vertex_count)
   }
+
+  if word.count("/") > 2 { return none }
+  if not word.split('/').all(part => part.is_empty() or part.to_int() is not none) { return none }
 
   number = try word.cut('/').0.to_int()
   if number == 0 or number < -vertex_count or number > vertex_count { return none }

@@ -16,9 +16,8 @@ pub fn statements(file: Str) -> List<Statement> {
   lines = file.lines()
   var found = List<Statement>()
   for index, text in lines {
-    // An editor shows what follows one as a new line, so a face could hide behind a comment.
-    if text.trim().has('\r') {
-      fail Mistake { line: index + 1, message: "a carriage return needs a line feed after it" }
+    for char in text.trim().chars {
+      if objection_to(char) is some(message) { fail Mistake { line: index + 1, message } }
     }
 
     words = words_of(text)
@@ -26,6 +25,18 @@ pub fn statements(file: Str) -> List<Statement> {
   }
 
   found
+}
+
+// A face could hide behind any of these, even in a comment or a name. An editor may show what
+// follows a stray break as a new line, and zeros are what a crash leaves in place of the rest of a
+// file.
+fn objection_to(char: Char) -> Str? {
+  match char {
+    '\r' => "a carriage return needs a line feed after it"
+    '\u{b}' | '\u{c}' | '\u{85}' | '\u{2028}' | '\u{2029}' => "a line has to end with LF or CR LF"
+    '\u{0}' => "this line has a zero byte, so the file is damaged or isn't plain text"
+    else => none
+  }
 }
 
 // Each line that has a word is there once, in order, with its number.
