@@ -108,6 +108,17 @@ test "a face gets no verdict if that depends on how it's cut" with scenarios {
   })
 }
 
+test "a cut along a straight side counts too" with scenarios {
+  // In plan, corner 2 is halfway from 1 to 3, and 5 from the bend, where the limit is 8.
+  vertices = "v 13 19 8.0003\nv 17 16 7.9997\nv 21 13 8.0003\nv 14 12 8\n"
+  with_tool(() => {
+    write_file("lot", sloping_lot)
+    expect check_building(vertices + "f 1 2 3\nf 1 3 4").exit_code == 1
+    expect check_building(vertices + "f 1 2 4\nf 2 3 4").exit_code == 0
+    expect check_building(vertices + "f 1 2 3 4").stderr.contains("passes or fails by how it's cut")
+  })
+}
+
 test "a face that's out of flat gets the verdict that all its cuts have" with scenarios {
   whole = each("f 1 2 3 4", "f 2 3 4 1")
   with_tool(() => {
