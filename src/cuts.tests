@@ -5,24 +5,30 @@ import ./model
 import ./sketch { Ring }
 import ./worst
 
-// Every way to cut a ring, found by trying each diagonal that runs inside it.
-fn every_cut(ring: Ring) -> List<List<Ring>> {
-  if ring.size == 3 { return [[ring]] }
+// Every way to join a ring's corners into triangles, even ones that leave it or overlap.
+fn every_joining(ring: [(Int, Int)]) -> List<List<Ring>> {
+  if ring.size == 2 { return [[]] }
   var found = List<List<Ring>>()
-  for from in 0..ring.size {
-    for to in from + 2..ring.size {
-      (near, far) = sketch.halves(ring, from, to) else continue
-      if near.size > 3 and far.size > 3 { continue }  // Every cut has a triangle at its rim.
-      for a in every_cut(near) {
-        for b in every_cut(far) {
-          found.push_unique((a + b).map(piece => piece.sorted()).sorted())
-        }
-      }
+  for tip in 1..ring.size - 1 {
+    triangle: Ring = [ring[0], ring[tip], ring[ring.size - 1]]
+    for before in every_joining(ring[..tip + 1]) {
+      for after in every_joining(ring[tip..]) { found.push(before + after + [triangle]) }
     }
   }
 
   found
 }
+
+// The pieces of a cut add up to the whole, though some may have no area.
+fn every_cut(ring: Ring) -> List<List<Ring>> {
+  every_joining(ring).filter(pieces => {
+    pieces.sum(piece => sketch.twice_area(piece).abs()) == sketch.twice_area(ring).abs()
+  })
+}
+
+expect every_cut([(0, 0), (2, 0), (2, 2), (0, 2)]).size == 2
+expect every_cut([(0, 0), (2, 1), (4, 0), (2, 4)]).size == 1
+expect every_cut([(0, 0), (2, 0), (4, 0), (2, 4)]).size == 2
 
 // A nearly flat face with its middle at the origin, which is 10,000 units to each step of `ring`.
 fn draw_corners(edit rng: Rng, ring: Ring, axis: Axis) -> Map<(Int, Int), Vector> {

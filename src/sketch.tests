@@ -103,7 +103,7 @@ pub fn Panel.corners(self) -> List<Mark> {
   })
 }
 
-fn twice_area(ring: [(Int, Int)]) -> Int {
+pub fn twice_area(ring: [(Int, Int)]) -> Int {
   var total = 0
   for i, (u, v) in ring {
     (next_u, next_v) = ring[(i + 1) % ring.size]
@@ -114,7 +114,7 @@ fn twice_area(ring: [(Int, Int)]) -> Int {
 }
 
 // Returns the two pieces on either side of a diagonal, or none if it doesn't run inside the ring.
-pub fn halves(ring: [(Int, Int)], from: Size, to: Size) -> (Ring, Ring)? {
+fn halves(ring: [(Int, Int)], from: Size, to: Size) -> (Ring, Ring)? {
   (near, far) = (copy ring[from..to + 1], ring[to..] + ring[..from + 1])
   if not (is_simple(near) and is_simple(far)) { return none }
   if twice_area(near).sign() != twice_area(far).sign() { return none }
