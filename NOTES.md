@@ -4,7 +4,7 @@
 - **How high is the ground between two corners?** The spec gives it only at the corners. We take it to run straight along each lot line, and a limit starts above the nearest point of that line.
 - **Does a roof that just touches a limit pass?** Yes. Only a point that's strictly above one fails.
 - **What about a part that overhangs the lot?** The spec's rule doesn't mention sides, so the same limits apply there, rising with the distance from each line.
-- **Where is a face that's slightly out of flat?** It has a different surface for each *cut*, which is a way of splitting it into triangles between its corners. A solid gets a verdict only if all its cuts agree. Otherwise no verdict could keep rules 1, 2 and 5, so the face is refused. Rules 3 and 4 are about the one cut that's searched.
+- **Where is a face that's slightly out of flat?** It has a different surface for each *cut*, which is a way of splitting it into triangles between its corners. Seen along the axis that the face most nearly faces, they have to stay inside it, but may be slivers with no area. A solid gets a verdict only if all its cuts agree. Otherwise no verdict could keep rules 1, 2 and 5, so the face is refused. Rules 3 and 4 are about the one cut that's searched.
 
 ## What must always hold
 1. A roof that pokes through anywhere fails, however slightly, and even if all its corners pass.

@@ -83,8 +83,9 @@ fn pokes(limits: [Limit], triangle: Triangle, margin: Integer) -> Bool {
 // The time grows with the cube of the number of corners, so this is the last resort.
 //
 // `between[first][last]` is for the piece that has those corners and the ones between them. Each of
-// its cuts is a triangle on those two, and a cut of the piece on either side. If all the triangles
-// turn the same way as the outline, none can leave it or overlap another.
+// its cuts is a triangle on those two, and a cut of the piece on either side. If no triangle turns
+// against the outline, none can leave it or overlap another. One that doesn't turn at all is a
+// sliver, such as a fan leaves along a straight side.
 fn outcomes_of_every_cut(limits: [Limit], face: Face, warp: Warp) -> Outcomes {
   corners = face.corners
   facing = corners.map(corner => corner.seen_along(warp.axis))
@@ -98,7 +99,7 @@ fn outcomes_of_every_cut(limits: [Limit], face: Face, warp: Warp) -> Outcomes {
       for tip in first + 1..last {
         (before, after) = (between[first][tip], between[tip][last])
         if not (before.has_cut() and after.has_cut()) { continue }
-        if outline.turn(facing[first], facing[tip], facing[last]) != winding { continue }
+        if outline.turn(facing[first], facing[tip], facing[last]) == -winding { continue }
 
         triangle = Triangle { a: corners[first], b: corners[tip], c: corners[last] }
         is_through = pokes(limits, triangle, Integer.from_int(0))
