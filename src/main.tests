@@ -201,6 +201,24 @@ test "a name can't put control characters in the report" with scenarios {
   })
 }
 
+test "names that aren't UTF-8 stay apart" with scenarios {
+  // These are two Russian words of three letters each, as Windows writes them.
+  (first, second): ([u8; 3], [u8; 3]) = ([0xe4, 0xee, 0xec], [0xf1, 0xe0, 0xe4])
+  vertices = "v 5 5 101\nv 5 5 200\n"
+  with_tool(() => {
+    write_file("two", concat([vertices, "o ", first, "\nf 1 1 1\no ", second, "\nf 2 2 2"]))
+    printed = run_command("lot two").stdout
+    expect printed.contains(`PASS \x{e4}\x{ee}\x{ec}`)
+      and printed.contains(`FAIL \x{f1}\x{e0}\x{e4}`)
+
+    write_file("empty", concat([vertices, "o ", first, "\nf 1 1 1\no ", second]))
+    expect run_command("lot empty").stderr.contains("has no faces")
+
+    write_file("lot", bent_lot.replace("street", first).replace("east", second))
+    expect run_command("lot house").stdout.contains(`lot line              \x{f1}\x{e0}\x{e4}`)
+  })
+}
+
 // Changes one byte of a valid file, or cuts the file short there.
 fn damaged(file: [u8], position: u16, new_byte: u8?) -> Text {
   var bytes = copy file
