@@ -20,8 +20,11 @@ Options is cli.Cli { lot as "LOT", building as "BUILDING", up as "--up" }
 type BadFile { message: Text }
 
 fn read(file: cli.File) -> Text {
+  // The text loses none of the file's bytes.
   claim if succeeds {
-    any io.read(path, _) returned bytes { path == file.path() and result == bytes.utf8_lossy() }
+    any io.read(path, _) returned bytes {
+      path == file.path() and system.encode_file_name(result) == bytes
+    }
   }
 
   bytes = io.read(file.path()) catch e { fail BadFile { message: "{e.unquoted()}" } }

@@ -219,6 +219,26 @@ test "names that aren't UTF-8 stay apart" with scenarios {
   })
 }
 
+test "each byte of a name tells its solid from the others, and is safe to print" with scenarios {
+  // These begin a plain name, a character of UTF-8, one in Latin-1, and what looks like an escape.
+  starts: List<List<u8>> = [['a'], [0xd0], [0xe4], concat([`\x{e4}`])]
+  var file = concat(["v 5 5 101\n"]), count = 0
+  for start in starts {
+    for code in 1..256 {
+      if code is 10..=13 { continue }  // A line can't hold these.
+      file.extend(concat(["o ", start, [u8(code)], ".\nf 1 1 1\n"]))
+      count += 1
+    }
+  }
+
+  with_tool(() => {
+    write_file("named", file)
+    rows = run_command("lot named").stdout.lines().map(row => copy row)
+    expect Set.of(rows.filter(row => row.starts_with("PASS "))).size == count
+    expect rows.all(row => not row.chars.any(char => char.is_unsafe_to_print()))
+  })
+}
+
 // Changes one byte of a valid file, or cuts the file short there.
 fn damaged(file: [u8], position: u16, new_byte: u8?) -> Text {
   var bytes = copy file
