@@ -24,6 +24,7 @@
 - A line ends with LF or CR LF. In either file, any other kind of line break in the middle of a line is refused, and so is a zero byte.
 - Textures and normals are ignored, unless they could hide something. A corner may have only two whole numbers after its slashes, and a `vt`, `vn` or `s` only three values.
 - Objects or groups with the same name are one solid, and faces with no name are the solid "building". A name runs to the end of its line, even past a `#`.
+- Names are compared byte for byte. The report shows a control character in one as an escape such as `\u{1b}`, and a byte that isn't UTF-8 as one such as `\x{e4}`.
 - With `--up y`, the file's (x, y, z) is the lot's (x, -z, y), and the report uses the lot's axes.
 - A solid with a corner outside the lot gets a warning, which doesn't change its verdict.
 - A lot is refused if its lines cross or touch, a corner is repeated, two lines share a name, or a start or a slope is negative.

@@ -29,8 +29,9 @@ fn read(file: cli.File) -> Text {
 
   bytes = io.read(file.path()) catch e { fail BadFile { message: "{e.unquoted()}" } }
 
-  // Exporters write names and comments in various encodings, which can't affect a verdict.
-  bytes.utf8_lossy()
+  // Exporters write names in various encodings. This escapes any byte that isn't UTF-8, so that
+  // different names stay different.
+  system.decode_file_name(bytes)
 }
 
 fn located(file: cli.File, mistake: Mistake) -> BadFile {

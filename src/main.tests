@@ -197,7 +197,7 @@ test "a file that can't be used gets no verdict" with scenarios {
 test "a name can't put control characters in the report" with scenarios {
   with_tool(() => {
     result = check_building("o a\u{1b}[1Gb\nv 5 5 200\nf 1 1 1")
-    expect result.stdout.starts_with("FAIL a\u{fffd}[1Gb\n")
+    expect result.stdout.starts_with(`FAIL a\u{1b}[1Gb` + "\n")
   })
 }
 

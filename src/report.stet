@@ -2,7 +2,7 @@
 part proofs/figures
 
 import big { Integer }
-import printf
+import error
 import ./building { Building, Solid }
 import ./limit { Limit }
 import ./lot { Lot }
@@ -68,7 +68,7 @@ pub spec fn Report.wording(self) -> [u8] {
 pub spec fn Entry.wording(self) -> [u8] {
   opaque
   (steps, place) = (@verdict.penetration.value(), @verdict.place.value())
-  name = printf.replace_control_chars(@solid)
+  name = printable(@solid)
   heading = if @verdict.passes {
     "PASS " + name + "\n" + row_wording("least clearance", shown(steps.abs()))
   } else {
@@ -77,7 +77,7 @@ pub spec fn Entry.wording(self) -> [u8] {
 
   heading
     + row_wording("at", "x " + shown(place.x) + ", y " + shown(place.y) + ", z " + shown(place.z))
-    + row_wording("lot line", printf.replace_control_chars(@line))
+    + row_wording("lot line", printable(@line))
     + @warnings()
     + "\n"
 }
@@ -137,10 +137,10 @@ fn Entry.text(self) -> Text {
     ("FAIL", "greatest penetration")
   }
 
-  var text = "{word} {printf.replace_control_chars(@solid)}\n"
+  var text = "{word} {printable(@solid)}\n"
   text.add(row(label, figure(penetration.abs())))
   text.add(row("at", "x {figure(place.x)}, y {figure(place.y)}, z {figure(place.z)}"))
-  text.add(row("lot line", printf.replace_control_chars(@line)))
+  text.add(row("lot line", printable(@line)))
   if has_corner_outside { text.add(row("warning", "has a corner outside the lot")) }
   if leeway is some(most) {
     text.add(
@@ -150,6 +150,9 @@ fn Entry.text(self) -> Text {
 
   text + "\n"
 }
+
+// Escapes what a terminal can't safely show, so that different names still look different.
+fn printable(name: Str) -> Text { error.printable(name, Int.max_value()) }
 
 fn row(label: Str, value: Str) -> Text {
   claim result == row_wording(label, value)
