@@ -42,7 +42,7 @@ A face may have any number of corners, and inward bends. One that crosses itself
 
 A face that's slightly out of flat, as rounding leaves many, makes a different surface for each way of cutting it into triangles between its corners. If a solid would pass with one cut and fail with another, that face is refused too. Split it into triangles, to say which you mean. The figure and the place are for one cut. If another could change the figure by 0.0001 or more, a warning says by how much.
 
-The time grows with faces times lot lines. 50,000 four-sided faces on a lot with 20 lines take about 8 seconds. If a face is out of flat, and so near a limit that its cut could matter, its time grows with the cube of its corners: about half a second for 100.
+The time grows with faces times lot lines. 50,000 four-sided faces on a lot with 20 lines take about 8 seconds. A face that's out of flat, and so near a limit that its cut could matter, takes about 3 seconds for 1,000 corners. If it's also right above a corner of the lot, it takes that long for 200, and eight times as long for twice as many.
 
 ## What's proved, and what's tested
 The program uses whole numbers of any size, so nothing is rounded until the report. Whenever it gives a report, these are **proved**:

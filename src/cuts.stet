@@ -4,7 +4,7 @@
 import big { Integer }
 import ./breach
 import ./face { Face, Warp }
-import ./geometry { Triangle }
+import ./geometry { Triangle, Vector }
 import ./limit { Limit }
 import ./number { quotient_rounded_up }
 import ./outline
@@ -80,37 +80,70 @@ fn pokes(limits: [Limit], triangle: Triangle, margin: Integer) -> Bool {
   limits.any(limit => breach.find(limit, triangle, margin) is not none)
 }
 
-// The time grows with the cube of the number of corners, so this is the last resort.
+// The part of a face that has two of its corners and those between them, closed by a chord.
+// `crossings` counts how that chord crosses a ray from each end of the limits.
+data Piece { outcomes: Outcomes, crossings: Int }
+
+// `between[first][last]` is the piece with those corners. Each of its cuts is a triangle on its
+// chord, and a cut of the piece on either side. If no triangle turns against the outline, none can
+// leave it or overlap another. One that doesn't turn at all is a sliver, such as a fan leaves along
+// a straight side.
 //
-// `between[first][last]` is for the piece that has those corners and the ones between them. Each of
-// its cuts is a triangle on those two, and a cut of the piece on either side. If no triangle turns
-// against the outline, none can leave it or overlap another. One that doesn't turn at all is a
-// sliver, such as a fan leaves along a straight side.
+// There are far too many triangles to search. But one can only poke through on a side, or right
+// above an end of a lot line, as src/breach.stet explains. So each chord is searched, and a
+// triangle only if its sides go around an end.
 fn outcomes_of_every_cut(limits: [Limit], face: Face, warp: Warp) -> Outcomes {
   corners = face.corners
   facing = corners.map(corner => corner.seen_along(warp.axis))
   winding = outline.winding_of(facing)
-  var between = List.filled_by(corners.size, first => {
-    List.filled_by(corners.size, last => Outcomes { can_pass: last == first + 1, can_fail: false })
-  })
+  ends = limits.flat_map(limit => [limit.from, limit.to])
+  no_cut = Outcomes { can_pass: false, can_fail: false }
+  var between =
+    List.filled(corners.size, List.filled(corners.size, Piece { outcomes: no_cut, crossings: 0 }))
 
-  for last in 2..corners.size {
-    for first in reverse 0..last - 1 {
+  for last in 1..corners.size {
+    for first in reverse 0..last {
+      (a, c) = (corners[first], corners[last])
+      chord = outcomes_of_triangle(limits, a, c, c)
+      crossings = ends.sum(end => outline.crossing(a, c, end))
+      var outcomes = if last == first + 1 { chord } else { no_cut }
       for tip in first + 1..last {
         (before, after) = (between[first][tip], between[tip][last])
-        if not (before.has_cut() and after.has_cut()) { continue }
-        if outline.turn(facing[first], facing[tip], facing[last]) == -winding { continue }
+        if not (before.outcomes.has_cut() and after.outcomes.has_cut()) { continue }
 
-        triangle = Triangle { a: corners[first], b: corners[tip], c: corners[last] }
-        is_through = pokes(limits, triangle, Integer.from_int(0))
-        edit piece = between[first][last]
-        if before.can_pass and after.can_pass and not is_through { piece.can_pass = true }
-        if before.can_fail or after.can_fail or is_through { piece.can_fail = true }
+        middle = if before.crossings + after.crossings == crossings {
+          chord
+        } else {
+          outcomes_of_triangle(limits, a, corners[tip], c)
+        }
+
+        // The turn is slow to find, so wait until it matters.
+        more = outcomes.either(middle.both(before.outcomes).both(after.outcomes))
+        if more != outcomes and outline.turn(facing[first], facing[tip], facing[last]) != -winding {
+          outcomes = more
+        }
       }
+
+      between[first][last] = Piece { outcomes, crossings }
     }
   }
 
-  between[0][corners.size - 1]
+  between[0][corners.size - 1].outcomes
+}
+
+fn outcomes_of_triangle(limits: [Limit], a: Vector, b: Vector, c: Vector) -> Outcomes {
+  is_through = pokes(limits, Triangle { a, b, c }, Integer.from_int(0))
+  Outcomes { can_pass: not is_through, can_fail: is_through }
 }
 
 fn Outcomes.has_cut(self) -> Bool { @can_pass or @can_fail }
+
+// For two parts that are side by side.
+fn Outcomes.both(self, other: Outcomes) -> Outcomes {
+  Outcomes { can_pass: @can_pass and other.can_pass, can_fail: @can_fail or other.can_fail }
+}
+
+// For two ways of cutting one part.
+fn Outcomes.either(self, other: Outcomes) -> Outcomes {
+  Outcomes { can_pass: @can_pass or other.can_pass, can_fail: @can_fail or other.can_fail }
+}

@@ -1,6 +1,6 @@
 import random { Rng }
 import ./exact { Axis }
-import ./geometry { Vector, vector }
+import ./geometry { vector }
 import ./model
 import ./sketch { Ring }
 import ./worst

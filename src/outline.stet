@@ -61,21 +61,24 @@ fn doubles_back(before: Vector, corner: Vector, after: Vector) -> Bool {
 
 // Returns true if the point is inside the outline or on it.
 pub fn contains(corners: [Vector], point: Vector) -> Bool {
-  var is_inside = false
+  var crossings = 0
   for i, from in corners {
     to = corners[(i + 1) % corners.size]
-    (from_side, to_side) = (from.y.compare(point.y), to.y.compare(point.y))
-    if from_side * to_side > 0 { continue }
+    if from.y.compare(point.y) * to.y.compare(point.y) > 0 { continue }
     if is_on_side(from, to, point) { return true }
-
-    // Count the sides that a ray to the east crosses.
-    is_rising = to_side > 0
-    if (from_side > 0) != is_rising and (turn(from, to, point) > 0) == is_rising {
-      is_inside = not is_inside
-    }
+    crossings += crossing(from, to, point)
   }
 
-  is_inside
+  crossings != 0
+}
+
+// Returns 1 if a side rises across a ray to the east of the point, -1 if it falls across it, and
+// otherwise 0. For an outline that goes around the point, they don't add up to 0.
+pub fn crossing(from: Vector, to: Vector, point: Vector) -> Int {
+  is_rising = to.y.compare(point.y) > 0
+  if (from.y.compare(point.y) > 0) == is_rising { return 0 }
+  direction = if is_rising { 1 } else { -1 }
+  if turn(from, to, point) == direction { direction } else { 0 }
 }
 
 // Cuts an outline into triangles. Seen along `axis`, it mustn't have clashing sides.

@@ -1,6 +1,6 @@
 #!/bin/sh
 # Runs the built program, $PROGRAM, on faces that have many corners, are out of flat by rounding, and
-# are so near a limit that their cuts have to be compared. Each takes a second or two.
+# are so near a limit that their cuts have to be compared. Each takes a few seconds at most.
 set -eu
 
 cat > lot <<'END'
