@@ -3,8 +3,11 @@
 ## Open questions about the spec
 - **How high is the ground between two corners?** The spec gives it only at the corners. We take it to run straight along each lot line, and a limit starts above the nearest point of that line.
 - **Does a roof that just touches a limit pass?** Yes. Only a point that's strictly above one fails.
-- **What about a part that overhangs the lot?** The spec's rule doesn't mention sides, so the same limits apply there, rising with the distance from each line.
+- **What about a part that overhangs the lot?** The spec's rule doesn't mention sides, so the same limits apply there, rising with the distance from each line. Only a corner outside the lot gets a warning, so a side can cross a neighbor's land, at an inward bend, without one.
+- **Should a file that may be cut short be refused?** OBJ has no mark for its end, so if what's left is well formed, it's checked as it stands. Vertices that no face uses could be taken as a sign, but they're ignored.
 - **Where is a face that's slightly out of flat?** It has a different surface for each *cut*, which is a way of splitting it into triangles between its corners. Seen along the axis that the face most nearly faces, they have to stay inside it, but may be slivers with no area. A solid gets a verdict only if all its cuts agree. Otherwise no verdict could keep rules 1, 2 and 5, so the face is refused. Rules 3 and 4 are about the one cut that's searched.
+- **Which cut's figure should such a face get?** It gets one cut's, which can depend on the corner that's written first. Another cut may be up to 0.0001 worse with no warning, or more with one, though the report ends with "on the safe side". Giving the worst cut's figure would end that, but would be slower.
+- **Are two objects with one name two solids?** We take them as one, which fails if either does. So a part that passes gets no verdict of its own.
 
 ## What must always hold
 1. A roof that pokes through anywhere fails, however slightly, and even if all its corners pass.
