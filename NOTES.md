@@ -1,23 +1,31 @@
 # Notes
 
 ## Open questions about the spec
-- **How high is the ground between two corners?** The spec gives it only at the corners. We take it to run straight along each lot line, and a limit starts above the nearest point of that line.
-- **Does a roof that just touches a limit pass?** Yes. Only a point that's strictly above one fails.
-- **What about a part that overhangs the lot?** The spec's rule doesn't mention sides, so the same limits apply there, rising with the distance from each line. Only a corner outside the lot gets a warning, so a side can cross a neighbor's land, at an inward bend, without one.
-- **Should a file that may be cut short be refused?** OBJ has no mark for its end, so if what's left is well formed, it's checked as it stands. Vertices that no face uses could be taken as a sign, but they're ignored.
-- **Where is a face that's slightly out of flat?** It has a different surface for each *cut*, which is a way of splitting it into triangles between its corners. Seen along the axis that the face most nearly faces, they have to stay inside it, but may be slivers with no area. A solid gets a verdict only if all its cuts agree. Otherwise no verdict could keep rules 1, 2 and 5, so the face is refused. Rules 3 and 4 are about the one cut that's searched.
-- **Which cut's figure should such a face get?** It gets one cut's, which can depend on the corner that's written first. Another cut may be up to 0.0001 worse with no warning, or more with one, though the report ends with "on the safe side". Giving the worst cut's figure would end that, but would be slower.
-- **Are two objects with one name two solids?** We take them as one, which fails if either does. So a part that passes gets no verdict of its own.
+- **Is a repeated `on` a mistake?** The ticket refuses a solid that's covered twice "at the later `solid`", and here there's none. So naming a line twice in one allowance is the same as naming it once. Naming a solid twice there is refused.
+- **Which cut's stretches should an out-of-flat face get?** It gets those of the cut that's searched, as it does its figure. Another cut's may differ with no warning, though never by enough to change a verdict.
 
 ## What must always hold
-1. A roof that pokes through anywhere fails, however slightly, and even if all its corners pass.
+1. A solid that pokes through anywhere is never PASS, however slightly, and even if all its corners pass. It's ALLOWED only within both of an allowance's limits on every line that it pokes through, and otherwise fails.
 2. A roof that pokes through nowhere passes.
 3. The penetration that's reported is never less than the true one, and is less than 0.0001 more.
 4. The place that's reported is on the solid, and pokes through the named line's limit by that much.
-5. Splitting a face into smaller pieces never changes the verdict.
+5. Splitting a face into smaller pieces, or reordering the solids, never changes a verdict.
 6. A file that's malformed gets an error that says where, and never a verdict.
+7. A solid's stretches on a line hold every one of its points that's above that limit.
 
 ## Other rules
+- An allowance has a height, a length, the solids that it covers, and the lines that it covers them on, or else all lines. Either number may be `any`.
+- A solid's stretches on a line are the positions along it of all its points above that line's limit. Their ends are rounded outward to four places, and those that then touch are joined. An allowance's length used is the total of its solids' stretches, joined likewise, whatever their verdicts.
+- ALLOWED has FAIL's rows, but doesn't count as failing. A solid that an allowance names gets a row for each line that it pokes through, with any reasons for failing there. `--lines` gives other solids those rows, without reasons.
+- An allowance is refused if it has a negative number, a repeated name, no solid or a name that matches nothing, or covers a solid on a line where it's already covered. So is a `solid` or `on` before any allowance, and a corner or a line after one.
+- An out-of-flat face is refused if its cut could change a verdict by height or by length.
+- A stretch may have no length, as for a wall that's square to the line. It's still listed, and is within a length of 0.
+- A `solid` line can't have a comment, since its name runs to the end. An `allowance` or an `on` can, and its name's words may be spaced in any way, as a line's may.
+- A `solid` that matches nothing is only reported once the building file has been read without a mistake.
+- The ground runs straight along each lot line, and a limit starts above the nearest point of that line.
+- A part that overhangs the lot has the same limits, rising with the distance from each line. A side can cross a neighbor's land, at an inward bend, without a warning.
+- A building file that's cut short is checked as it stands, if what's left is well formed. Vertices that no face uses are ignored.
+- A face that's slightly out of flat has a different surface for each *cut*, which is a way of splitting it into triangles between its corners. Seen along the axis that the face most nearly faces, they have to stay inside it, but may be slivers with no area. A solid gets a verdict only if all cuts agree. Rules 3, 4 and 7 are about the one cut that's searched, which can depend on the corner that's written first.
 - If several lot lines give the same figure, as two often do at an inward bend, the first in the lot file is named.
 - The place is a point whose penetration is within the tolerance of the greatest. Its coordinates are rounded to four places. If many points qualify, splitting a face may change which is shown.
 - Splitting a face at points that aren't exactly on it, such as rounded ones, makes a slightly different roof.
