@@ -6,7 +6,7 @@ import ./breach
 import ./face { Face, Warp }
 import ./geometry { Triangle, Vector }
 import ./limit { Limit }
-import ./number { quotient_rounded_up }
+import ./number { larger, quotient_rounded_up }
 import ./outline
 
 // Whether some cut passes, and whether some cut fails. Neither is true if there's no cut.
@@ -35,10 +35,6 @@ fn steepness(limit: Limit) -> Integer {
   line = limit.to.minus(limit.from)
   ground = quotient_rounded_up(line.z.abs(), larger(line.x.abs(), line.y.abs()))
   ground.add(quotient_rounded_up(limit.slope.rise, limit.slope.run))
-}
-
-fn larger(a: Integer, b: Integer) -> Integer {
-  if a.compare(b) >= 0 { a } else { b }
 }
 
 // Returns the index of a face whose cut decides the solid's verdict. As the faces are cut now, its

@@ -4,6 +4,7 @@ import big { Integer }
 import vectors { Vec3, vec3 }
 import ./geometry { Point, Triangle, Vector, vector }
 import ./limit { Limit, Slope }
+import ./stretch { Stretch }
 
 pub type Spot = Vec3<F64>
 
@@ -80,4 +81,8 @@ pub fn SmallLimit.scaled(self, unit: Int) -> Limit {
 
 pub fn slope(rise: Int, run: Int) -> Slope {
   Slope { rise: Integer.from_int(rise), run: Integer.from_int(run) }
+}
+
+pub fn steps(from: Int, to: Int) -> Stretch {
+  Stretch { from: Integer.from_int(from), to: Integer.from_int(to) }
 }

@@ -26,6 +26,14 @@ pub fn quotient_rounded_up(dividend: Integer, divisor: Integer) -> Integer {
   dividend.div_rounded(divisor, :ceiling) else panic("the divisor isn't zero")
 }
 
+pub fn larger(a: Integer, b: Integer) -> Integer {
+  if a.compare(b) >= 0 { a } else { b }
+}
+
+pub fn smaller(a: Integer, b: Integer) -> Integer {
+  if a.compare(b) <= 0 { a } else { b }
+}
+
 // Reads a number such as 12, -0.5, .25 or 1.5e-7.
 pub fn Number.parse(text: Str) -> Number? {
   lowercase = text.lower_ascii()
