@@ -4,12 +4,14 @@
 // those parts, a straight edge is furthest through at one of its ends, or at the one place where it
 // grazes the cone. A face is furthest through on an edge, or right above an end of the line. So a
 // few points settle it, and all of them are fractions, which need no rounding.
-part proofs/edges, proofs/faces, proofs/frames
+part extent, proofs/edges, proofs/faces, proofs/frames
 
 import big { Integer }
 import ./exact { Triple }
 import ./geometry { Triangle, Vector, vector }
 import ./limit { Limit, Slope, gap_squared, nearest_part }
+import ./ruler { Exit, Ruler, Station }
+import ./stretch { Stretch }
 
 // A triangle, measured from a lot line. Each Vector holds one measure of its three corners, so its
 // dot product with a point's weights measures that point. To avoid roots and fractions, distances
@@ -143,10 +145,7 @@ fn Frame.search_edge(self, p: Probe, q: Probe) -> Vector? {
   claim if result is some(found) { @is_breach(found.value()) }
   claim if result is none { @is_clear_between(p.weights.value(), q.weights.value()) }
 
-  cut = zero_between(p.along, q.along)
-    else zero_between(p.past_end, q.past_end)
-    else zero_between(p.height, q.height)
-  (share_of_p, share_of_q) = cut else return @search_piece(p, q)
+  (share_of_p, share_of_q) = cut_between(p, q) else return @search_piece(p, q)
 
   proof @halves_are_enough(
     share_of_p.value(),
@@ -156,6 +155,12 @@ fn Frame.search_edge(self, p: Probe, q: Probe) -> Vector? {
   )
   middle = @probe(blend(share_of_p, p, share_of_q, q))
   @search_edge(p, middle) else @search_edge(middle, q)
+}
+
+fn cut_between(p: Probe, q: Probe) -> (Integer, Integer)? {
+  zero_between(p.along, q.along)
+    else zero_between(p.past_end, q.past_end)
+    else zero_between(p.height, q.height)
 }
 
 // If a measure changes sign between two points, returns their shares in the point where it's zero.

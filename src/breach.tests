@@ -1,4 +1,4 @@
-import ./model { SmallLimit, SmallTriangle }
+import ./model { SmallLimit, SmallTriangle, steps }
 
 // Starts 10 above the x axis, between x = 0 and x = 20, and rises by 1 for each 1.
 fn level_limit() -> Limit {
@@ -59,4 +59,41 @@ test "agrees with the model" (small_limit: SmallLimit, small: SmallTriangle) {
 
   expect weights.are_weights()
   expect model.penetration(limit, model.spot_at(triangle.at(weights))) > margin - 1e-6
+}
+
+fn joined_stretches(limit: Limit, a: Vector, b: Vector, c: Vector) -> List<Stretch> {
+  stretch.joined(stretches(limit, Triangle { a, b, c }, Integer.from_int(0), Integer.from_int(1)))
+}
+
+test "a stretch can end inside a face, past the end of the line" {
+  // A level roof is through wherever it's less than 5 from the line, whose length may be a root.
+  (to, last) = each((vector(20, 0, 10), 25), (vector(20, 20, 10), 34))
+  limit = Limit { ..level_limit(), to }
+  expect joined_stretches(limit, vector(-90, -50, 15), vector(90, -50, 15), vector(0, 90, 15))
+    == [steps(-5, last)]
+}
+
+test "one face can poke through on both sides of the line's high end" {
+  limit = Limit { ..level_limit(), to: vector(20, 0, 30), slope: model.slope(0, 1) }
+  expect joined_stretches(limit, vector(0, 1, 15), vector(40, 1, 35), vector(40, 2, 35))
+    == [steps(0, 10), steps(30, 40)]
+}
+
+test "a wall that's square to the line has a stretch with no length, unless it only touches" {
+  expect joined_stretches(level_limit(), vector(7, 1, 0), vector(7, 9, 0), vector(7, 2, 13))
+    == [steps(7, 7)]
+  expect joined_stretches(level_limit(), vector(7, 1, 0), vector(7, 9, 0), vector(7, 2, 12)) == []
+}
+
+test "stretches agree with the model" (small_limit: SmallLimit, small: SmallTriangle) {
+  (limit, triangle) = (small_limit.scaled(10), small.scaled(10))
+  found = joined_stretches(limit, triangle.a, triangle.b, triangle.c)
+  expect found.is_empty() == (find(limit, triangle, Integer.from_int(0)) is none)
+  model.expect_stretches(limit, [triangle], found)
+}
+
+test "stretches of a tilted roof over a whole line agree with the model" (small_limit: SmallLimit) {
+  limit = small_limit.scaled(10)
+  roof = Triangle { a: vector(-900, -500, -250), b: vector(900, -500, 90), c: vector(0, 900, 500) }
+  model.expect_stretches(limit, [roof], joined_stretches(limit, roof.a, roof.b, roof.c))
 }

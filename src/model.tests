@@ -86,3 +86,83 @@ pub fn slope(rise: Int, run: Int) -> Slope {
 pub fn steps(from: Int, to: Int) -> Stretch {
   Stretch { from: Integer.from_int(from), to: Integer.from_int(to) }
 }
+
+pub fn position(limit: Limit, at: Spot) -> F64 {
+  line = (spot(limit.to) - spot(limit.from)).xy()
+  (at - spot(limit.from)).xy().dot(line) / line.length()
+}
+
+// The greatest value of a function that has one peak between `from` and `to`.
+fn peak(from: F64, to: F64, value: fn(F64) -> F64) -> F64 {
+  var low = from, high = to
+  for _ in 0..48 {
+    (left, right) = (low + (high - low) * 0.49, low + (high - low) * 0.51)
+    if value(left) < value(right) { low = left } else { high = right }
+  }
+
+  value(low)
+}
+
+// The greatest penetration among the triangle's points at one position, which it has to reach.
+fn penetration_across(limit: Limit, corners: [Spot], at: F64) -> F64 {
+  var ends = List<Spot>()
+  for i, from in corners {
+    to = corners[(i + 1) % corners.size]
+    (a, b) = (position(limit, from), position(limit, to))
+    if (a - at).abs() < 1e-9 {
+      ends.push(from)
+    } else if min(a, b) < at < max(a, b) {
+      ends.push(from.mix(to, (at - a) / (b - a)))
+    }
+  }
+
+  var greatest = -F64.infinity()
+  for i, from in ends {
+    for to in ends[i + 1..] {
+      greatest = max(greatest, peak(0.0, 1.0, part => penetration(limit, from.mix(to, part))))
+    }
+
+    greatest = max(greatest, penetration(limit, from))
+  }
+
+  greatest
+}
+
+// The greatest penetration between two positions. It has one peak over each part of the limit.
+fn penetration_between(limit: Limit, triangles: [Triangle], from: F64, to: F64) -> F64 {
+  length = position(limit, spot(limit.to))
+  var greatest = -F64.infinity()
+  for triangle in triangles {
+    corners = [spot(triangle.a), spot(triangle.b), spot(triangle.c)]
+    [a, b, c] = corners.map(corner => position(limit, corner)) else panic("there are three")
+    (first, last) = (max(from, min(a, min(b, c))), min(to, max(a, max(b, c))))
+    for (low, high) in [
+      (first, min(last, 0.0)),
+      (max(first, 0.0), min(last, length)),
+      (max(first, length), last),
+    ] {
+      if low > high { continue }
+      greatest = max(greatest, peak(low, high, at => penetration_across(limit, corners, at)))
+    }
+  }
+
+  greatest
+}
+
+// Checks that nothing pokes through outside the stretches, and that something does, or all but
+// does, in the first, middle and last steps of each. A step is one unit.
+pub fn expect_stretches(limit: Limit, triangles: [Triangle], stretches: [Stretch]) {
+  var clear_from = -F64.infinity()
+  for stretch in stretches {
+    (from, to) = (float(stretch.from), float(stretch.to))
+    expect penetration_between(limit, triangles, clear_from, from - 1e-6) < 1e-6
+    for at in [from, ((from + to) / 2.0).floor(), max(from, to - 1.0)] {
+      (low, high) = if from == to { (at - 1e-6, at + 1e-6) } else { (at + 1e-6, at + 1.0 - 1e-6) }
+      expect penetration_between(limit, triangles, low, high) > -1e-8
+    }
+
+    clear_from = to + 1e-6
+  }
+
+  expect penetration_between(limit, triangles, clear_from, F64.infinity()) < 1e-6
+}

@@ -51,8 +51,8 @@ fn Ruler.reach(self, exit: Exit, inside: Integer, outside: Integer) -> Integer {
   if outside.compare(inside) <= 0 { return inside }
 
   // At the position t, the shares are `alongs` - t * `scales`, so the test is a quadratic in t.
-  alongs = (exit.outside.along, exit.inside.along.neg())
-  scales = (exit.outside.scale, exit.inside.scale.neg())
+  alongs = (copy exit.outside.along, exit.inside.along.neg())
+  scales = (copy exit.outside.scale, exit.inside.scale.neg())
   constant = exit.form(alongs, alongs)
   linear = exit.form(alongs, scales).mul_int(-2)
   square = exit.form(scales, scales).mul(@step_squared)
