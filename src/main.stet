@@ -1,4 +1,4 @@
-// daylight [--up y] LOT BUILDING
+// daylight [--up y] [--lines] LOT BUILDING
 import cli
 import io
 import system
@@ -13,9 +13,12 @@ data Options {
   lot: cli.File,         // the lot's corners and lines
   building: cli.File,    // the solids, as a Wavefront OBJ file
   up: building.Up = :z,  // the axis that points up in BUILDING
+  lines: Bool,           // list every line that each solid pokes through, and where along it
 }
 
-Options is cli.Cli { lot as "LOT", building as "BUILDING", up as "--up" }
+Options is cli.Cli {
+  lot as "LOT", building as "BUILDING", up as "--up", lines as "--lines"
+}
 
 type BadFile { message: Text }
 
@@ -55,7 +58,7 @@ fn check(options: Options) -> Report {
   places = max(report.places, site.places())
   {
     proposal = building.parse(read(options.building), places, options.up)
-    report.check(site, proposal)
+    report.check(site, proposal, options.lines)
   } catch Mistake(mistake) {
     fail located(options.building, mistake)
   }

@@ -239,6 +239,53 @@ test "each byte of a name tells its solid from the others, and is safe to print"
   })
 }
 
+test "--lines lists each line that a solid pokes through, and where along it" with scenarios {
+  lot_text = """
+    corner 0 0 ground 0
+    line street start 9 slope 45deg
+    corner 20 0 ground 0
+    line east start 3 slope 45deg
+    corner 20 10 ground 0
+    line neighbor south start 3 slope 45deg
+    corner 10 10 ground 0
+    line neighbor west start 3 slope 45deg
+    corner 10 20 ground 0
+    line rear start 3 slope 45deg
+    corner 0 20 ground 0
+    line west start 3 slope 45deg
+    """
+
+  expected = """
+    FAIL house
+      greatest penetration  0.1716
+      at                    x 8.0000, y 8.0000, z 6.0000
+      lot line              neighbor south
+      through               neighbor south by 0.1716: 11.2928 to 12.7072
+      through               neighbor west by 0.1716: -2.7072 to -1.2928
+
+    Solids that fail: 1 of 1.
+    Figures are within 0.0001 of the true ones, on the safe side.
+
+    """
+
+  with_tool(() => {
+    write_file("lot", lot_text)
+    write_file("house", "o house\nv 5 11 6\nv 11 5 6\nv 4 4 6\nf 1 2 3\n")
+    expect run_command("lot house --lines") == CommandResult { exit_code: 1, stdout: expected }
+  })
+}
+
+test "a line's row comes before any warning, and a solid that passes has none" with scenarios {
+  with_tool(() => {
+    write_file("lot", sloping_lot)
+    write_file("two", "v 22 22 7\nv 5 5 0\no outside\nf 1 1 1\no low\nf 2 2 2")
+    rows = run_command("--lines lot two").stdout
+    expect rows.contains("bend south by 1.5000: 18.0000 to 18.0000\n  through ")
+    expect rows.contains("bend west by 1.5000: 2.0000 to 2.0000\n  warning ")
+    expect rows.count("through") == 2
+  })
+}
+
 // Changes one byte of a valid file, or cuts the file short there.
 fn damaged(file: [u8], position: u16, new_byte: u8?) -> Text {
   var bytes = copy file

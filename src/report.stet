@@ -7,12 +7,16 @@ import ./building { Building, Solid }
 import ./limit { Limit }
 import ./lot { Lot }
 import ./number { Number, power_of_ten }
+import ./stretch { Stretch }
+import ./survey { Finding, Survey }
 import ./verdict { Verdict }
 
 // Figures have this many decimal places, so the tolerance is 0.0001.
 pub const places = 4
 
-pub data Entry { solid: Text, line: Text, verdict: Verdict }
+// `findings` are for the lines that it pokes through, in the lot's order, if it's listed by line.
+pub data Entry { solid: Text, line: Text, verdict: Verdict, findings: List<Finding> }
+
 pub data Report { entries: List<Entry> }
 
 // It has an entry for each solid, in order, with the solid's name and that of the line responsible.
@@ -29,7 +33,7 @@ pub spec fn Entry.is_true_of(self, solid: Solid, site: Lot, limits: [Limit], ste
 }
 
 // The building's unit has to be fine enough for the lot and for the report.
-pub fn check(site: Lot, proposal: Building) -> Report {
+pub fn check(site: Lot, proposal: Building, lists_all: Bool = false) -> Report {
   require proposal.places >= max(places, site.places())
   claim if succeeds {
     result.is_true_of(site, site.limits(proposal.places), proposal)
@@ -38,12 +42,15 @@ pub fn check(site: Lot, proposal: Building) -> Report {
   limits = site.limits(proposal.places)
   boundary = site.corners(proposal.places)
   step = power_of_ten(proposal.places - places)
+  surveys =
+    List.filled_by(limits.size, line => Survey(site, proposal, line, limits[line], step, lists_all))
   var entries = List<Entry>()
   for at, solid in proposal.solids {
     invariant entries.size == at
 
     found = verdict.judge(solid, limits, boundary, step)
-    entries.push(Entry { solid: solid.name, line: site.name(found.line), verdict: found })
+    findings = surveys.filter_map(along => along.findings[at])
+    entries.push(Entry { solid: solid.name, line: site.name(found.line), verdict: found, findings })
   }
 
   Report { entries }
@@ -78,8 +85,31 @@ pub spec fn Entry.wording(self) -> [u8] {
   heading
     + row_wording("at", "x " + shown(place.x) + ", y " + shown(place.y) + ", z " + shown(place.z))
     + row_wording("lot line", printable(@line))
+    + @findings.flat_map(finding => finding_wording(finding))
     + @warnings()
     + "\n"
+}
+
+pub spec fn finding_wording(finding: Finding) -> [u8] {
+  opaque
+  row_wording(
+    "through",
+    printable(finding.line)
+      + " by "
+      + shown(finding.through.penetration.value())
+      + ": "
+      + stretches_wording(finding.through.stretches),
+  )
+}
+
+pub spec fn stretches_wording(stretches: [Stretch]) -> [u8] {
+  last = stretches.last() else return []
+  ends = shown(last.from.value()) + " to " + shown(last.to.value())
+  if stretches.size == 1 {
+    ends
+  } else {
+    stretches_wording(stretches[..stretches.size - 1]) + ", " + ends
+  }
 }
 
 pub spec fn Entry.warnings(self) -> [u8] {
@@ -141,6 +171,7 @@ fn Entry.text(self) -> Text {
   text.add(row(label, figure(penetration.abs())))
   text.add(row("at", "x {figure(place.x)}, y {figure(place.y)}, z {figure(place.z)}"))
   text.add(row("lot line", printable(@line)))
+  for finding in @findings { text.add(finding_text(finding)) }
   if has_corner_outside { text.add(row("warning", "has a corner outside the lot")) }
   if leeway is some(most) {
     text.add(
@@ -149,6 +180,30 @@ fn Entry.text(self) -> Text {
   }
 
   text + "\n"
+}
+
+fn finding_text(finding: Finding) -> Text {
+  claim result == finding_wording(finding)
+
+  depth = figure(finding.through.penetration)
+  row(
+    "through",
+    "{printable(finding.line)} by {depth}: {stretches_text(finding.through.stretches)}",
+  )
+}
+
+fn stretches_text(stretches: [Stretch]) -> Text {
+  claim result == stretches_wording(stretches)
+
+  var text = ""
+  for at, one in stretches {
+    invariant text == stretches_wording(stretches[..at])
+
+    if at > 0 { text.add(", ") }
+    text.add("{figure(one.from)} to {figure(one.to)}")
+  }
+
+  text
 }
 
 // Escapes what a terminal can't safely show, so that different names still look different.
