@@ -2,7 +2,10 @@
 //
 //     corner 0 0 ground 100.5
 //     line south side start 10 slope 45deg
+//
+// Any allowances follow them.
 import big { Integer }
+import ./allowance { Allowances }
 import ./exact { Triple }
 import ./geometry { Vector }
 import ./limit { Limit, Slope }
@@ -14,7 +17,7 @@ import ./source { Mistake, Position, Statement }
 type LotLine { name: Text, corner: Position, start: Number, slope: Slope, written_on: Int }
 
 // Its lines enclose one area.
-pub type Lot { lines: List<LotLine> } where lines.size >= 3
+pub type Lot { lines: List<LotLine>, pub readonly allowances: Allowances } where lines.size >= 3
 
 const max_degrees = 89
 
@@ -24,12 +27,17 @@ pub fn parse(file: Str) -> Lot {
   }
 
   statements = source.statements(file)
+  end = statements.find_where(statement => statement.is_a("allowance")) else statements.size
   var lines = List<LotLine>(), corner: Position? = none, last_line = 0
-  for at, statement in statements {
+  for at, statement in statements[..end] {
     invariant at == 2 * lines.size + if corner is none { 0 } else { 1 }
     invariant if corner is some(from) { is_corner(statements[at - 1], from) }
     invariant every i, line in lines {
       is_corner(statements[2 * i], line.corner) and is_line(statements[2 * i + 1], line)
+    }
+
+    if statement.is_a("solid") or statement.is_a("on") {
+      fail statement.mistake("`{statement.words[0]}` needs an allowance above it")
     }
 
     last_line = statement.line
@@ -45,6 +53,10 @@ pub fn parse(file: Str) -> Lot {
     }
   }
 
+  if statements[end..].first_where(late => late.is_a("corner") or late.is_a("line")) is some(late) {
+    fail late.mistake("the lot's corners and lines have to come before its allowances")
+  }
+
   if corner is not none {
     fail Mistake { line: last_line, message: "this corner needs a line" }
   }
@@ -53,7 +65,8 @@ pub fn parse(file: Str) -> Lot {
     fail Mistake { line: none, message: "a lot needs at least three corners" }
   }
 
-  lot = Lot { lines }
+  allowances = allowance.parse(statements[end..], lines.map(line => line.name))
+  lot = Lot { lines, allowances }
   if outline.clashing_sides(lot.corners(lot.places())) is some((first, second)) {
     fail Mistake {
       line: lot.lines[second].written_on,
@@ -66,9 +79,13 @@ pub fn parse(file: Str) -> Lot {
 
 // The lot has each corner that's written, with the line that's written after it, and no others.
 pub spec fn Lot.is_written_as(self, statements: [Statement]) -> Bool {
-  statements.size == 2 * @lines.size and every i, line in @lines {
-    is_corner(statements[2 * i], line.corner) and is_line(statements[2 * i + 1], line)
-  }
+  statements.size >= 2 * @lines.size
+    and (every i, line in @lines {
+      is_corner(statements[2 * i], line.corner) and is_line(statements[2 * i + 1], line)
+    })
+    and every later in statements[2 * @lines.size..] {
+      not later.is_a("corner") and not later.is_a("line")
+    }
 }
 
 spec fn is_corner(statement: Statement, corner: Position) -> Bool {
@@ -167,8 +184,9 @@ pub fn Lot.name(self, line: Size) -> Str { @lines[line].name }
 
 // The number of decimal places that it takes to hold every length.
 pub fn Lot.places(self) -> Size {
-  @lines.map(line => max(line.corner.places(), line.start.places)).max()
+  for_lines = @lines.map(line => max(line.corner.places(), line.start.places)).max()
     else panic("a lot has lines")
+  max(for_lines, @allowances.places())
 }
 
 // Here and in `limits`, the unit is 10^-`places`.

@@ -10,7 +10,7 @@ import ./source { Mistake }
 // Checks a building against the daylight planes that rise from its lot's lines.
 // Exits with 0 if every solid passes, 1 if any fails, and 2 if a file can't be used.
 data Options {
-  lot: cli.File,         // the lot's corners and lines
+  lot: cli.File,         // the lot's corners, lines and allowances
   building: cli.File,    // the solids, as a Wavefront OBJ file
   up: building.Up = :z,  // the axis that points up in BUILDING
   lines: Bool,           // list every line that each solid pokes through, and where along it
@@ -56,10 +56,12 @@ fn check(options: Options) -> Report {
 
   site = lot.parse(read(options.lot)) catch Mistake(mistake) { fail located(options.lot, mistake) }
   places = max(report.places, site.places())
-  {
-    proposal = building.parse(read(options.building), places, options.up)
-    report.check(site, proposal, options.lines)
-  } catch Mistake(mistake) {
+  proposal = building.parse(read(options.building), places, options.up) catch Mistake(mistake) {
+    fail located(options.building, mistake)
+  }
+
+  site.allowances.check_names(proposal) catch mistake { fail located(options.lot, mistake) }
+  report.check(site, proposal, options.lines) catch mistake {
     fail located(options.building, mistake)
   }
 }

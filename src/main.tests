@@ -286,6 +286,46 @@ test "a line's row comes before any warning, and a solid that passes has none" w
   })
 }
 
+const plain_lot = """
+  corner 0 0 ground 0
+  line street start 9 slope 45deg
+  corner 12 0 ground 0
+  line east start 3 slope 45deg
+  corner 12 30 ground 0
+  line rear start 3 slope 45deg
+  corner 0 30 ground 0
+  line west start 3 slope 45deg
+
+  """
+
+// Its gable is 2 from the west line and 4 wide, and is halfway through the limit if `peak` is 6.
+fn dormer(name: Str, y: Int, peak: Str = "6") -> Text {
+  "o {name}\nv 2 {y - 2} 4\nv 2 {y + 2} 4\nv 2 {y} {peak}\nv 4 {y} 6\n"
+    + "f -4 -3 -2\nf -4 -2 -1\nf -3 -1 -2\n"
+}
+
+// The allowances begin on line 9.
+fn check_with(allowances: Str, building_file: Str) -> CommandResult {
+  write_file("lot", plain_lot + allowances)
+  check_building(building_file)
+}
+
+test "a mistake in an allowance is blamed on the lot file" with scenarios {
+  (rest, message) = each(
+    ("solid back dormer", "lot:11: the building has no solid named \"back dormer\""),
+    (
+      "allowance gables height 2 length any\nsolid front dormer\non west",
+      "lot:12: \"front dormer\" is already covered on \"west\"",
+    ),
+  )
+
+  allowances = "allowance dormers height 1 length 4\nsolid front dormer\n{rest}\n"
+  with_tool(() => {
+    expect check_with(allowances, dormer("front dormer", 10))
+      == CommandResult { exit_code: 2, stderr: "daylight: {message}\n" }
+  })
+}
+
 // Changes one byte of a valid file, or cuts the file short there.
 fn damaged(file: [u8], position: u16, new_byte: u8?) -> Text {
   var bytes = copy file
