@@ -3,12 +3,38 @@
 //     allowance side dormers height 1.5 length 4.5
 //     solid front dormer
 //     on west
+import big { Integer }
 import ./building { Building }
-import ./number { Number }
+import ./number { Number, power_of_ten }
 import ./source { Mistake, Statement }
 
 // A number is none for `any`.
 pub data Allowance { name: Text, height: Number?, length: Number? }
+
+// An allowance's height in units, and its length in whole steps, rounded down. A length used is a
+// whole number of steps, so that rounding changes no verdict.
+pub data Terms { height: Integer?, length: Integer? }
+
+// The unit is 10^-`places`, and has to hold the height.
+pub fn Allowance.terms(self, places: Size, step: Integer) -> Terms {
+  require step.sign() > 0
+
+  Terms {
+    height: @height.map(height => height.units(places)),
+    length: @length.map(length => whole_steps(length, places, step)),
+  }
+}
+
+fn whole_steps(length: Number, places: Size, step: Integer) -> Integer {
+  divisor = step.mul(power_of_ten(length.places))
+  division =
+    length.digits.mul(power_of_ten(places)).div_rem_floor(divisor) else panic("a step isn't zero")
+  division.quotient
+}
+
+pub fn Terms.is_too_long(self, used: Integer) -> Bool {
+  @length is some(permitted) and used.compare(permitted) > 0
+}
 
 // For one solid: where it's first named, and which allowance covers it on each lot line, if any.
 type Coverage { written_on: Int, by_line: List<Size?> }

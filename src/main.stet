@@ -8,7 +8,7 @@ import ./report { Report }
 import ./source { Mistake }
 
 // Checks a building against the daylight planes that rise from its lot's lines.
-// Exits with 0 if every solid passes, 1 if any fails, and 2 if a file can't be used.
+// Exits with 0 if every solid passes or is allowed, 1 if any fails, and 2 if a file can't be used.
 data Options {
   lot: cli.File,         // the lot's corners, lines and allowances
   building: cli.File,    // the solids, as a Wavefront OBJ file
@@ -73,11 +73,11 @@ fn main() -> u8 {
 
   claim if cli.read<Options> returned _ { check.calls.size == 1 }
 
-  // Unless output is lost, it prints the report, and exits with 0 exactly when every solid passes.
+  // Unless output is lost, it prints the report, and exits with 0 exactly when no solid fails.
   claim every check(_) returned outcome {
     result == 3
       or (io.printed() == outcome.wording()
-        and result == if outcome.entries.all(entry => entry.verdict.passes) { 0 } else { 1 })
+        and result == if outcome.entries.any(entry => entry.is_failing()) { 1 } else { 0 })
   }
 
   claim if check returned _ { (result == 3) == (io.write_stdout failed _) }

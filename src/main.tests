@@ -326,6 +326,48 @@ test "a mistake in an allowance is blamed on the lot file" with scenarios {
   })
 }
 
+test "a height is compared with the true penetration, and a length with the rounded stretches"
+    with scenarios {
+  // The gable is through by `peak` - 5, and for 2 or just over.
+  (terms, peak, ending) = each(
+    ("height 1 length 2", "6", "19.0000 to 21.0000"),
+    ("height 0.99999999 length 2", "6", "19.0000 to 21.0000 (too high)"),
+    ("height 1 length 1.99999999", "6", "19.0000 to 21.0000 (too long)"),
+    ("height 0 length 0", "6", "19.0000 to 21.0000 (too high, too long)"),
+    ("height 1.00001 length any", "6.00001", "18.9999 to 21.0001"),
+    ("height 1.00001 length any", "6.000010001", "18.9999 to 21.0001 (too high)"),
+    ("height any length 2.00019", "6.00001", "18.9999 to 21.0001 (too long)"),
+  )
+
+  with_tool(() => {
+    result = check_with("allowance a {terms}\nsolid d", dormer("d", 10, peak))
+    is_failing = ending.ends_with(")")
+    expect result.stdout.contains(": {ending}\n")
+    expect result.stdout.starts_with(if is_failing { "FAIL d\n" } else { "ALLOWED d\n" })
+    expect result.exit_code == if is_failing { 1 } else { 0 }
+  })
+}
+
+test "a solid that fails still uses up the length, in either order" with scenarios {
+  (low, high) = (dormer("low", 10), dormer("high", 18, "8"))
+  file = each(low + high, high + low)
+  (length, word) = each(("5", "ALLOWED"), ("4.9999", "FAIL"))
+  with_tool(() => {
+    printed = check_with("allowance a height 1 length {length}\nsolid low\nsolid high", file).stdout
+    expect printed.contains("{word} low\n") and printed.contains("FAIL high\n")
+  })
+}
+
+test "--lines gives no reasons for a solid that no allowance names" with scenarios {
+  with_tool(() => {
+    write_file("lot", plain_lot + "allowance a height 1 length 2\nsolid named\non east")
+    write_file("two", dormer("named", 10) + dormer("other", 18))
+    printed = run_command("lot two --lines").stdout
+    expect printed.contains("west by 1.0000: 19.0000 to 21.0000 (not allowed here)\n\nFAIL other")
+    expect printed.contains("west by 1.0000: 11.0000 to 13.0000\n")
+  })
+}
+
 // Changes one byte of a valid file, or cuts the file short there.
 fn damaged(file: [u8], position: u16, new_byte: u8?) -> Text {
   var bytes = copy file

@@ -8,7 +8,7 @@ import ./limit { Limit }
 import ./lot { Lot }
 import ./number { Number, power_of_ten }
 import ./stretch { Stretch }
-import ./survey { Finding, Survey }
+import ./survey { Brief, Finding }
 import ./verdict { Verdict }
 
 // Figures have this many decimal places, so the tolerance is 0.0001.
@@ -18,6 +18,13 @@ pub const places = 4
 pub data Entry { solid: Text, line: Text, verdict: Verdict, findings: List<Finding> }
 
 pub data Report { entries: List<Entry> }
+
+// It pokes through, but only where and as far as allowances let it.
+pub fn Entry.is_allowed(self) -> Bool {
+  not @findings.is_empty() and @findings.all(finding => finding.ruling == :allowed)
+}
+
+pub fn Entry.is_failing(self) -> Bool { not @verdict.passes and not @is_allowed() }
 
 // It has an entry for each solid, in order, with the solid's name and that of the line responsible.
 pub spec fn Report.is_true_of(self, site: Lot, limits: [Limit], proposal: Building) -> Bool {
@@ -42,8 +49,17 @@ pub fn check(site: Lot, proposal: Building, lists_all: Bool = false) -> Report {
   limits = site.limits(proposal.places)
   boundary = site.corners(proposal.places)
   step = power_of_ten(proposal.places - places)
-  surveys =
-    List.filled_by(limits.size, line => Survey(site, proposal, line, limits[line], step, lists_all))
+  terms = site.allowances.list.map(allowance => allowance.terms(proposal.places, step))
+  brief = Brief {
+    solids: proposal.solids,
+    limits,
+    step,
+    allowances: site.allowances,
+    terms,
+    lists_all,
+  }
+
+  surveys = List.filled_by(limits.size, line => brief.survey(line, site.name(line)))
   var entries = List<Entry>()
   for at, solid in proposal.solids {
     invariant entries.size == at
@@ -56,11 +72,11 @@ pub fn check(site: Lot, proposal: Building, lists_all: Bool = false) -> Report {
   Report { entries }
 }
 
-pub fn Report.failures(self) -> Size { @entries.count(entry => not entry.verdict.passes) }
+pub fn Report.failures(self) -> Size { @entries.count(entry => entry.is_failing()) }
 
 // The report, as README.md shows it.
 pub spec fn Report.wording(self) -> [u8] {
-  failing = @entries.count(entry => not entry.verdict.passes)
+  failing = @entries.count(entry => entry.is_failing())
   @entries.flat_map(entry => entry.wording())
     + "Solids that fail: "
     + signed_decimal(failing)
@@ -78,6 +94,8 @@ pub spec fn Entry.wording(self) -> [u8] {
   name = printable(@solid)
   heading = if @verdict.passes {
     "PASS " + name + "\n" + row_wording("least clearance", shown(steps.abs()))
+  } else if @is_allowed() {
+    "ALLOWED " + name + "\n" + row_wording("greatest penetration", shown(steps.abs()))
   } else {
     "FAIL " + name + "\n" + row_wording("greatest penetration", shown(steps.abs()))
   }
@@ -98,7 +116,8 @@ pub spec fn finding_wording(finding: Finding) -> [u8] {
       + " by "
       + shown(finding.through.penetration.value())
       + ": "
-      + stretches_wording(finding.through.stretches),
+      + stretches_wording(finding.through.stretches)
+      + finding.ruling.reasons,
   )
 }
 
@@ -163,6 +182,8 @@ fn Entry.text(self) -> Text {
   Verdict { passes, penetration, place, has_corner_outside, leeway, .. } = @verdict
   (word, label) = if passes {
     ("PASS", "least clearance")
+  } else if @is_allowed() {
+    ("ALLOWED", "greatest penetration")
   } else {
     ("FAIL", "greatest penetration")
   }
@@ -186,10 +207,8 @@ fn finding_text(finding: Finding) -> Text {
   claim result == finding_wording(finding)
 
   depth = figure(finding.through.penetration)
-  row(
-    "through",
-    "{printable(finding.line)} by {depth}: {stretches_text(finding.through.stretches)}",
-  )
+  along = stretches_text(finding.through.stretches)
+  row("through", "{printable(finding.line)} by {depth}: {along}{finding.ruling.reasons}")
 }
 
 fn stretches_text(stretches: [Stretch]) -> Text {

@@ -74,6 +74,13 @@ pub fn find(limits: [Limit], triangles: [Triangle], step: Integer) -> Worst {
   worst
 }
 
+// Whether any point is more than `margin` above the limit. Unlike a figure, this isn't rounded.
+pub fn exceeds(limit: Limit, triangles: [Triangle], margin: Integer) -> Bool {
+  claim result != clears_all(limit, triangles, margin.value())
+
+  triangles.any(triangle => breach.find(limit, triangle, margin) is not none)
+}
+
 // Two sets of triangles with the same points, such as a face and its pieces, get the same answer.
 pub proof fn splitting_changes_nothing(
   limits: [Limit],
