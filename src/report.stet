@@ -8,7 +8,7 @@ import ./limit { Limit }
 import ./lot { Lot }
 import ./number { Number, power_of_ten }
 import ./stretch { Stretch }
-import ./survey { Brief, Finding }
+import ./survey { Brief, Finding, Survey }
 import ./verdict { Verdict }
 
 // Figures have this many decimal places, so the tolerance is 0.0001.
@@ -17,7 +17,13 @@ pub const places = 4
 // `findings` are for the lines that it pokes through, in the lot's order, if it's listed by line.
 pub data Entry { solid: Text, line: Text, verdict: Verdict, findings: List<Finding> }
 
-pub data Report { entries: List<Entry> }
+// The length that an allowance's solids use of one line that they poke through.
+pub data Use { line: Text, length: Integer }
+
+// One allowance's part of the report. Its lengths are in steps, and `permitted` is none for any.
+pub data Block { allowance: Text, permitted: Integer?, used: List<Use> }
+
+pub data Report { entries: List<Entry>, blocks: List<Block> }
 
 // It pokes through, but only where and as far as allowances let it.
 pub fn Entry.is_allowed(self) -> Bool {
@@ -69,7 +75,25 @@ pub fn check(site: Lot, proposal: Building, lists_all: Bool = false) -> Report {
     entries.push(Entry { solid: solid.name, line: site.name(found.line), verdict: found, findings })
   }
 
-  Report { entries }
+  blocks = List.filled_by(brief.terms.size, index => Block {
+    allowance: site.allowances.list[index].name,
+    permitted: brief.terms[index].length,
+    used: uses_of(index, site, surveys),
+  })
+
+  Report { entries, blocks }
+}
+
+fn uses_of(allowance: Size, site: Lot, surveys: [Survey]) -> List<Use> {
+  var used = List<Use>()
+  for line, along in surveys {
+    usage = along.usages[allowance]
+    if not usage.stretches.is_empty() {
+      used.push(Use { line: site.name(line), length: usage.length })
+    }
+  }
+
+  used
 }
 
 pub fn Report.failures(self) -> Size { @entries.count(entry => entry.is_failing()) }
@@ -78,6 +102,7 @@ pub fn Report.failures(self) -> Size { @entries.count(entry => entry.is_failing(
 pub spec fn Report.wording(self) -> [u8] {
   failing = @entries.count(entry => entry.is_failing())
   @entries.flat_map(entry => entry.wording())
+    + @blocks.flat_map(block => block.wording())
     + "Solids that fail: "
     + signed_decimal(failing)
     + " of "
@@ -86,6 +111,26 @@ pub spec fn Report.wording(self) -> [u8] {
     + "Figures are within "
     + shown(1)
     + " of the true ones, on the safe side.\n"
+    + if @blocks.is_empty() { "" } else { about_lengths }
+}
+
+const about_lengths = "A length used is a sum of stretches whose ends are rounded outward.\n"
+
+pub spec fn Block.wording(self) -> [u8] {
+  opaque
+  rows = if @used.is_empty() {
+    row_wording("length used", "none")
+  } else {
+    @used.flat_map(one => one.wording(@permitted))
+  }
+
+  "ALLOWANCE " + printable(@allowance) + "\n" + rows + "\n"
+}
+
+pub spec fn Use.wording(self, permitted: Integer?) -> [u8] {
+  opaque
+  most = if permitted is some(length) { shown(length.value()) } else { "any".bytes }
+  row_wording("length used", printable(@line) + ": " + shown(@length.value()) + " of " + most)
 }
 
 pub spec fn Entry.wording(self) -> [u8] {
@@ -171,9 +216,27 @@ pub fn Report.text(self) -> Text {
     text.add(entry.text())
   }
 
+  for block in @blocks { text.add(block.text()) }
   text.add("Solids that fail: {@failures()} of {@entries.size}.\n")
   text.add("Figures are within {figure(Integer.from_int(1))} of the true ones, on the safe side.\n")
+  if not @blocks.is_empty() { text.add(about_lengths) }
   text
+}
+
+fn Block.text(self) -> Text {
+  claim result == @wording()
+
+  var text = "ALLOWANCE {printable(@allowance)}\n"
+  if @used.is_empty() { text.add(row("length used", "none")) }
+  for one in @used { text.add(one.text(@permitted)) }
+  text + "\n"
+}
+
+fn Use.text(self, permitted: Integer?) -> Text {
+  claim result == @wording(permitted)
+
+  most: Text = if permitted is some(length) { figure(length) } else { "any" }
+  row("length used", "{printable(@line)}: {figure(@length)} of {most}")
 }
 
 fn Entry.text(self) -> Text {
