@@ -3,7 +3,7 @@ import random
 import vectors { vec3 }
 import server/scenarios { CommandResult, run_command, write_file }
 import ./model { Spot }
-import ./sketch { Line, Panel }
+import ./sketch { Line, Panel, Permit }
 
 const bent_lot: [u8] = embed "../examples/bent.lot"
 const house: [u8] = embed "../examples/house.obj"
@@ -708,5 +708,162 @@ test "splitting a drawn face changes no verdict, figure or line" (seed: u64) wit
     (whole, split) = (entries_for(lines, whole_file), entries_for(lines, split_file))
     expect_true_of(whole[0], lines, [panel])
     expect split == [Entry { ..whole[0], at: split[0].at }]
+  })
+}
+
+// One `through` row. Its stretches are in the units of src/sketch.tests.
+data Row { solid: Text, line: Size, penetration: F64, stretches: List<(Int, Int)>, reasons: Text }
+
+fn read_length(text: Str) -> Int? { 10 * (try text.replace(".", "").to_int()) }
+
+fn read_row(solid: Str, text: Str) -> Row? {
+  (figures, reasons) = text.cut('(')
+  plain = figures.replace(",", "").replace(":", "").replace(" to ", " ")
+  words = plain.words().list()
+  ["through", "side", line, "by", penetration, ..] = words else return none
+  var stretches = List<(Int, Int)>()
+  for ends in words[5..].chunks(2) {
+    stretches.push((try read_length(ends[0]), try read_length(ends[1])))
+  }
+
+  Row {
+    solid,
+    line: try line.to_int(),
+    penetration: try penetration.to_float(),
+    stretches,
+    reasons: (reasons else "").trim_suffix(")"),
+  }
+}
+
+// Returns none if the permit's solids have no rows on the line.
+fn length_used(permit: Permit, line: Size, rows: [Row]) -> Int? {
+  stretches = rows
+    .filter(row => row.line == line and permit.covers(row.solid, line))
+    .flat_map(row => row.stretches)
+    .sorted()
+  var reached = (try stretches.first()).0, used = 0
+  for (from, to) in stretches {
+    used += max(to - max(from, reached), 0)
+    reached = max(reached, to)
+  }
+
+  used
+}
+
+// Returns none if the penetration is too near the height for floats to tell.
+fn expected_reasons(permits: [Permit], row: Row, greatest: F64, rows: [Row]) -> Text? {
+  if not permits.any(permit => permit.solids.has(row.solid)) { return "" }
+  permit =
+    permits.first_where(one => one.covers(row.solid, row.line)) else return "not allowed here"
+  var reasons = List<Text>()
+  if permit.height is some(height) {
+    over = greatest - F64(height) / F64(sketch.one)
+    if over.abs() < 1e-7 { return none }
+    if over > 0.0 { reasons.push("too high") }
+  }
+
+  if permit.length is some(length) and (length_used(permit, row.line, rows) else 0) > length {
+    reasons.push("too long")
+  }
+
+  reasons.join(", ")
+}
+
+fn expected_block(permits: [Permit], index: Size, line_count: Size, rows: [Row]) -> Text {
+  permit = permits[index]
+  most = permit.length.map(length => (F64(length / 10) / 1e4).to_fixed(4)) else "any"
+  var text = ""
+  for line in 0..line_count {
+    used = length_used(permit, line, rows) else continue
+    text.add(
+      "\n  length used           side {line}: {(F64(used) / F64(sketch.one)).to_fixed(4)} of {most}"
+    )
+  }
+
+  "ALLOWANCE permit {index}" + if text.is_empty() { "\n  length used           none" } else { text }
+}
+
+fn expect_rows_of(solid: Text, lines: [Line], panels: [Panel], permits: [Permit], rows: [Row]) {
+  own = panels.filter(panel => panel.solid == solid)
+  for line in 0..lines.size {
+    greatest = own.map(panel => panel.greatest(lines, line)).max() else panic("a solid has faces")
+    row = rows.first_where(one => one.solid == solid and one.line == line) else {
+      expect greatest < 1e-7
+      continue
+    }
+
+    expect greatest > -1e-7 and greatest - 1e-7 < row.penetration < greatest + 0.0001 + 1e-7
+    if expected_reasons(permits, row, greatest, rows) is some(reasons) {
+      expect row.reasons == reasons
+    }
+
+    for position in own.flat_map(panel => panel.positions_through(lines, line)) {
+      at = position * F64(sketch.one)
+      expect row.stretches.any(((from, to)) => F64(from) - 0.01 < at < F64(to) + 0.01)
+    }
+  }
+}
+
+test "the report on drawn allowances agrees with the model" (seed: u64) with scenarios {
+  set_time_limit(120s)
+  var rng = random.new(seed)
+  lines = sketch.draw_lot(edit rng)
+  panels = List.filled_by(1 + rng.below(4), _ => sketch.draw_panel(edit rng))
+  solids = Set.of(panels.map(panel => panel.solid)).keys()
+  permits = sketch.draw_permits(edit rng, solids, lines.size)
+  file = sketch.building_file(edit rng, panels, false)
+  with_tool(() => {
+    write_file("lot", sketch.lot_file(lines) + sketch.permits_text(permits))
+    write_file("building", file)
+    result = run_command("lot building --lines")
+    blocks = result.stdout.split_text("\n\n").list()
+    var rows = List<Row>(), failures = 0
+    for at, solid in solids {
+      own = blocks[at].lines().filter_map(text => read_row(solid, text))
+      is_allowed =
+        permits.any(permit => permit.solids.has(solid)) and own.all(row => row.reasons == "")
+      word = if own.is_empty() { "PASS" } else if is_allowed { "ALLOWED" } else { "FAIL" }
+      expect blocks[at].starts_with("{word} {solid}\n") and own.map(row => row.line).is_sorted()
+      if word == "FAIL" { failures += 1 }
+      rows.append(own)
+    }
+
+    for solid in solids { expect_rows_of(solid, lines, panels, permits, rows) }
+    for index in 0..permits.size {
+      expect blocks[solids.size + index] == expected_block(permits, index, lines.size, rows)
+    }
+
+    expect blocks[solids.size + permits.size].starts_with("Solids that fail: {failures} of ")
+    expect result.exit_code == min(failures, 1)
+  })
+}
+
+// The parts of a report in sorted order, without their places or warnings.
+fn parts_of(printed: Str) -> List<Text> {
+  printed.split_text("\n\n")
+    .map(part => {
+      part.lines()
+        .filter(row => not row.starts_with("  at ") and not row.starts_with("  warning "))
+        .join("\n")
+    })
+    .sorted()
+}
+
+test "splitting faces and reordering solids changes no verdict, stretch or length" (seed: u64)
+    with scenarios {
+  set_time_limit(120s)
+  var rng = random.new(seed)
+  lines = sketch.draw_lot(edit rng)
+  panels = List.filled_by(1 + rng.below(3), _ => sketch.draw_panel(edit rng))
+  permits =
+    sketch.draw_permits(edit rng, Set.of(panels.map(panel => panel.solid)).keys(), lines.size)
+  pieces = panels.reversed().flat_map(panel => panel.pieces(edit rng))
+  whole_file = sketch.building_file(edit rng, panels, false)
+  split_file = sketch.building_file(edit rng, pieces, false)
+  with_tool(() => {
+    write_file("lot", sketch.lot_file(lines) + sketch.permits_text(permits))
+    (whole, split) = (check_building(whole_file), check_building(split_file))
+    expect whole.exit_code < 2 and split.exit_code == whole.exit_code
+    expect parts_of(split.stdout) == parts_of(whole.stdout)
   })
 }

@@ -274,3 +274,67 @@ pub fn Panel.distance(self, at: Spot) -> F64 {
   v = across.cross(offset).dot(normal) / normal.length_squared()
   if model.contains(@ring, u, v) { offset.dot(normal).abs() / normal.length() } else { nearest }
 }
+
+// The positions along a line of some of the panel's points that are above its limit.
+pub fn Panel.positions_through(self, lines: [Line], index: Size) -> List<F64> {
+  var spots = @corners().map(corner => corner.spot())
+  for i in 0..256 {
+    (u, v) = (F64(i / 16) / 2.0 + 0.21, F64(i % 16) / 2.0 + 0.13)
+    if model.contains(@ring, u, v) {
+      spots.push(@origin.spot() + @across.spot() * u + @up.spot() * v)
+    }
+  }
+
+  (from, to) = ends(lines, index)
+  spots
+    .filter(at => penetration(lines, index, at) > 1e-7)
+    .map(at => part_along(from, to, at) * (to - from).xy().length())
+}
+
+// A number is none for `any`, and `on` is empty for all lines.
+pub data Permit { height: Int?, length: Int?, solids: List<Text>, on: List<Size> }
+
+pub fn Permit.covers(self, solid: Text, line: Size) -> Bool {
+  @solids.has(solid) and (@on.is_empty() or @on.has(line))
+}
+
+fn draw_amount(edit rng: Rng, most: Int) -> Int? {
+  if rng.below(3) == 0 { none } else { between(edit rng, 0, most, 2) }
+}
+
+pub fn draw_permits(edit rng: Rng, solids: [Text], line_count: Size) -> List<Permit> {
+  var permits = List<Permit>()
+  all_lines = List.filled_by(line_count, line => Size(line))
+  for _ in 0..3 {
+    var permit = Permit {
+      height: draw_amount(edit rng, 8 * one),
+      length: draw_amount(edit rng, 12 * one),
+      solids: [],
+      on: if rng.below(2) == 0 { [] } else { all_lines.filter(_ => rng.below(2) == 0) },
+    }
+
+    for solid in solids {
+      is_free = (if permit.on.is_empty() { all_lines } else { permit.on }).all(
+        line => not permits.any(other => other.covers(solid, line))
+      )
+      if is_free and rng.below(3) > 0 { permit.solids.push(solid) }
+    }
+
+    if not permit.solids.is_empty() { permits.push(permit) }
+  }
+
+  permits
+}
+
+pub fn permits_text(permits: [Permit]) -> Text {
+  var file = ""
+  for index, permit in permits {
+    height = permit.height.map(amount => decimal_text(amount)) else "any"
+    length = permit.length.map(amount => decimal_text(amount)) else "any"
+    file.add("allowance permit {index} height {height} length {length}\n")
+    for solid in permit.solids { file.add("solid {solid}\n") }
+    for line in permit.on { file.add("on side {line}\n") }
+  }
+
+  file
+}
