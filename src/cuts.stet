@@ -57,6 +57,9 @@ pub fn deciding_face(limits: [Limit], faces: [Face], steps: Integer, step: Integ
   deciding
 }
 
+// Whether any cut of the face pokes through the limit.
+pub fn can_poke(limit: Limit, face: Face) -> Bool { outcomes_of([limit], face).can_fail }
+
 fn outcomes_of(limits: [Limit], face: Face) -> Outcomes {
   slack = leeway(limits, [face])
   triangles = face.triangles()

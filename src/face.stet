@@ -10,6 +10,7 @@ pub table Flaw | message: Str {
   warped       | "this face isn't flat to within 0.001, so split it into triangles"
   tangled      | "this face crosses or touches itself, so split it into simpler ones"
   undecided    | "this face isn't flat, and passes or fails by how it's cut, so split it into triangles"
+  unmeasured   | "this face isn't flat, and may exceed an allowance's length by how it's cut, so split it into triangles"
 }
 
 // Written corners are rounded, so a face may be out of flat by one part in this many of a length

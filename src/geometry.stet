@@ -31,6 +31,8 @@ pub fn Vector.times(self, factor: Integer) -> Vector {
   Vector { x: @x.mul(factor), y: @y.mul(factor), z: @z.mul(factor) }
 }
 
+pub fn Vector.lifted(self, height: Integer) -> Vector { Vector { ..self, z: @z.add(height) } }
+
 pub fn Vector.sum(self) -> Integer {
   claim result.value() == @value().sum()
 

@@ -217,13 +217,9 @@ pub fn Lot.limits(self, places: Size) -> List<Limit> {
     line = @lines[index]
     start = line.start.units(places)
     Limit {
-      from: lifted(corners[index], start),
-      to: lifted(corners[(index + 1) % corners.size], start),
+      from: corners[index].lifted(start),
+      to: corners[(index + 1) % corners.size].lifted(start),
       slope: line.slope,
     }
   })
-}
-
-fn lifted(corner: Vector, height: Integer) -> Vector {
-  Vector { ..corner, z: corner.z.add(height) }
 }

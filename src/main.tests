@@ -608,6 +608,101 @@ test "stretches are measured along a line that slants and climbs" with scenarios
   })
 }
 
+// The saddle is 1 higher than in `check_saddle`, and only the bend's two limits are near it.
+fn check_allowed_saddle(allowances: Str, faces: Str) -> CommandResult {
+  write_file("lot", "{sloping_lot}\n{allowances}")
+  check_building("v 19 19 4.0004\nv 21 19 3.9996\nv 21 21 4.0004\nv 19 21 3.9996\n{faces}")
+}
+
+test "a face gets no verdict if its cut decides whether it's too high" with scenarios {
+  whole = each("f 1 2 3 4", "f 2 3 4 1")
+  tight = "allowance a height 1 length any\nsolid building"
+  with_tool(() => {
+    expect check_allowed_saddle(tight, "f 1 2 3\nf 1 3 4").exit_code == 1
+    expect check_allowed_saddle(tight, "f 2 3 4\nf 2 4 1").exit_code == 0
+    expect check_allowed_saddle(tight, whole).stderr.contains("building:5: this face isn't flat")
+
+    expect check_allowed_saddle(tight.replace("1", "1.0004"), whole).exit_code == 0
+    expect check_allowed_saddle(tight.replace("1", "0.9995"), whole).exit_code == 1
+
+    // It fails for another reason anyway.
+    expect check_allowed_saddle(tight.replace("any", "0.5"), whole).exit_code == 1
+    expect check_allowed_saddle("{tight}\non bend west", whole).exit_code == 1
+  })
+}
+
+test "a face gets no verdict if its cut decides whether it's through a line that isn't covered"
+    with scenarios {
+  (start, exit_code) = each(("3.9995", 1), ("4", 2), ("4.0004", 0))
+  whole = each("f 1 2 3 4", "f 2 3 4 1")
+  lot_text = sloping_lot.replace("bend west start 3", "bend west start {start}")
+  with_tool(() => {
+    write_file(
+      "lot",
+      "{lot_text}\nallowance a height any length any\nsolid building\non bend south",
+    )
+    vertices = "v 19 19 4.0004\nv 21 19 3.9996\nv 21 21 4.0004\nv 19 21 3.9996\n"
+    expect check_building(vertices + whole).exit_code == exit_code
+  })
+}
+
+// It uses 1.5004 of each of the bend's lines with one cut, and 1.4998 with the other.
+const long_saddle = "o saddle\nv 19 19 3.5004\nv 21 19 3.4996\nv 21 21 3.5004\nv 19 21 3.4996\n"
+
+test "a face gets no verdict if its cut decides a length, even for another solid" with scenarios {
+  whole = each("f 1 2 3 4", "f 2 3 4 1")
+
+  // The saddle is too high however it's cut. The post is flat, and adds no length.
+  allowance = "allowance a height 0.1 length LENGTH\nsolid saddle\nsolid post"
+  post = "\no post\nv 20 20 3.05\nf 5 5 5"
+  with_tool(() => {
+    write_file("lot", "{sloping_lot}\n{allowance.replace("LENGTH", "1.5")}")
+    expect check_building(long_saddle + "f 1 2 3\nf 1 3 4" + post).stdout.contains("FAIL post")
+    expect check_building(long_saddle + "f 2 3 4\nf 2 4 1" + post).stdout.contains("ALLOWED post")
+    expect check_building(long_saddle + whole + post) == CommandResult {
+      exit_code: 2,
+      stderr: "daylight: building:6: this face isn't flat, and may exceed an allowance's length by "
+        + "how it's cut, so split it into triangles\n",
+    }
+
+    // No verdict is in doubt if the post is clear, or is too high as well.
+    expect check_building(long_saddle + whole + post.replace("3.05", "3")).exit_code == 1
+    expect check_building(long_saddle + whole + post.replace("3.05", "4")).exit_code == 1
+
+    for (length, word) in [("1.498", "FAIL"), ("1.502", "ALLOWED")] {
+      write_file("lot", "{sloping_lot}\n{allowance.replace("LENGTH", length)}")
+      expect check_building(long_saddle + whole + post).stdout.contains("{word} post")
+    }
+  })
+}
+
+test "a long roof that's just under a limit uses no length, though it's out of flat"
+    with scenarios {
+  roof = "v 1 5 4\nv 1 25 3.9995\nv 2 25 5\nv 2 5 5\nf -4 -3 -2 -1\n"
+  with_tool(() => {
+    result = check_with("allowance a height 1 length 2\nsolid d", dormer("d", 10) + roof)
+    expect result.exit_code == 0 and result.stdout.contains("west: 2.0000 of 2.0000")
+  })
+}
+
+test "a long roof that's barely through is too long, though it's out of flat" with scenarios {
+  roof = "o roof\nv 1 5 4.0001\nv 1 25 4.0001\nv 2 25 4.9995\nv 2 5 5\nf 1 2 3 4\n"
+  with_tool(() => {
+    expect check_with("allowance a height 1 length 19.9\nsolid roof", roof).exit_code == 1
+    expect check_with("allowance a height 1 length 20\nsolid roof", roof).exit_code == 0
+  })
+}
+
+test "of several faces that are out of flat, the one that decides a length is named"
+    with scenarios {
+  small = "v 5 5 1\nv 6 5 1\nv 6 6 1\nv 5 6 1.0001\nf -4 -3 -2 -1\n"
+  with_tool(() => {
+    write_file("lot", "{sloping_lot}\nallowance a height any length 1.5\nsolid saddle")
+    expect check_building(long_saddle + small + "f 1 2 3 4\n" + small).stderr
+      .contains("building:11:")
+  })
+}
+
 // Changes one byte of a valid file, or cuts the file short there.
 fn damaged(file: [u8], position: u16, new_byte: u8?) -> Text {
   var bytes = copy file

@@ -4,6 +4,7 @@ part proofs/figures
 import big { Integer }
 import error
 import ./building { Building, Solid }
+import ./doubt
 import ./limit { Limit }
 import ./lot { Lot }
 import ./number { Number, power_of_ten }
@@ -75,6 +76,7 @@ pub fn check(site: Lot, proposal: Building, lists_all: Bool = false) -> Report {
     entries.push(Entry { solid: solid.name, line: site.name(found.line), verdict: found, findings })
   }
 
+  doubt.check(brief, surveys)
   blocks = List.filled_by(brief.terms.size, index => Block {
     allowance: site.allowances.list[index].name,
     permitted: brief.terms[index].length,
