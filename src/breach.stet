@@ -10,6 +10,7 @@ import big { Integer }
 import ./exact { Triple }
 import ./geometry { Triangle, Vector, vector }
 import ./limit { Limit, Slope, gap_squared, nearest_part }
+import ./number { larger, quotient_rounded_up }
 import ./ruler { Exit, Ruler, Station }
 import ./stretch { Stretch }
 
@@ -50,6 +51,23 @@ pub fn find(limit: Limit, triangle: Triangle, margin: Integer) -> Vector? {
   frame = Frame(limit, triangle, margin)
   proof frame.follows_the_rule(limit, triangle, margin.value())
   frame.search()
+}
+
+// Returns about how far the triangle's deepest corner is above the limit, rounded down. It's only
+// for starting a search, so it needn't be right.
+pub fn corner_depth(limit: Limit, triangle: Triangle) -> Integer {
+  frame = Frame(limit, triangle, Integer.from_int(0))
+  a = frame.depth(frame.probe(vector(1, 0, 0)))
+  b = frame.depth(frame.probe(vector(0, 1, 0)))
+  c = frame.depth(frame.probe(vector(0, 0, 1)))
+  length_squared = frame.along.x.sub(frame.past_end.x)
+  larger(a, larger(b, c)).div_rounded(length_squared, :floor) else panic("a line has some length")
+}
+
+fn Frame.depth(self, probe: Probe) -> Integer {
+  distance_squared = probe.across.mul(probe.across).add(probe.beyond.mul(probe.beyond))
+  rise_squared = quotient_rounded_up(@distance_factor.mul(distance_squared), @height_factor)
+  probe.height.sub(rise_squared.magnitude.sqrt().to_integer())
 }
 
 fn Frame.new(limit: Limit, triangle: Triangle, margin: Integer) -> Frame {

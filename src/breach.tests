@@ -97,3 +97,11 @@ test "stretches of a tilted roof over a whole line agree with the model" (small_
   roof = Triangle { a: vector(-900, -500, -250), b: vector(900, -500, 90), c: vector(0, 900, 500) }
   model.expect_stretches(limit, [roof], joined_stretches(limit, roof.a, roof.b, roof.c))
 }
+
+test "a corner's depth is good to a unit or so" (small_limit: SmallLimit, small: SmallTriangle) {
+  (limit, triangle) = (small_limit.scaled(1000), small.scaled(1000))
+  depths =
+    [triangle.a, triangle.b, triangle.c].map(corner => model.penetration(limit, model.spot(corner)))
+  deepest = max(depths[0], max(depths[1], depths[2]))
+  expect deepest - 1.001 < model.float(corner_depth(limit, triangle)) < deepest + 0.001
+}

@@ -8,6 +8,7 @@ import ./breach
 import ./exact { Place, Triple }
 import ./geometry { Triangle, Vector, has_place }
 import ./limit { Limit }
+import ./number { quotient_rounded_up }
 
 // The point at `weights` is more than `steps` - 1 steps above a limit. If it's below, `steps` is
 // zero or negative.
@@ -56,7 +57,9 @@ pub fn find(limits: [Limit], triangles: [Triangle], step: Integer) -> Worst {
       invariant clears_all(limit, triangles[..index], worst.depth.steps.value() * step.value())
 
       deeper = deeper_than(limit, triangle, step, worst.depth.steps) else continue
-      depth = deepest(limit, triangle, step, deeper)
+      start = any_depth(limit, triangle, step)
+      known = if start.steps.compare(deeper.steps) > 0 { start } else { deeper }
+      depth = deepest(limit, triangle, step, known)
 
       // The figure only grows, so whatever was clear before still is.
       proof mul_monotonic(worst.depth.steps.value(), depth.steps.value(), step.value())
@@ -127,10 +130,12 @@ fn deeper_than(limit: Limit, triangle: Triangle, step: Integer, steps: Integer) 
 fn any_depth(limit: Limit, triangle: Triangle, step: Integer) -> Depth {
   claim result.is_reached(limit, triangle, step.value())
 
-  var steps = Integer.from_int(-1)
+  // A triangle is often deepest at a corner.
+  guess = quotient_rounded_up(breach.corner_depth(limit, triangle), step)
+  var shortfall = Integer.from_int(1)
   loop {
-    if deeper_than(limit, triangle, step, steps) is some(depth) { return depth }
-    steps = steps.mul_int(2)
+    if deeper_than(limit, triangle, step, guess.sub(shortfall)) is some(depth) { return depth }
+    shortfall = shortfall.mul_int(2)
   }
 }
 
