@@ -3,6 +3,7 @@
 // Heights and lines are settled exactly: a solid is allowed just when it clears the limits, each
 // raised by as much as its allowance lets it through. Lengths are only estimated, on the safe side.
 import big { Integer }
+import parallel
 import ./allowance { Terms }
 import ./building { Solid }
 import ./cuts
@@ -27,7 +28,7 @@ pub fn check(brief: Brief, surveys: [Survey]) {
     return
   }
 
-  fits = List.filled_by(surveys.size, line => fits_on(brief, line, surveys[line]))
+  fits = parallel.filled_by(surveys.size, line => fits_on(brief, line, surveys[line]))
   for at, solid in brief.solids {
     is_through = surveys.any(along => along.findings[at] is not none)
     if is_through and brief.allowances.names(solid.name) { check_solid(brief, solid, fits) }

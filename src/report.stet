@@ -3,6 +3,7 @@ part proofs/figures
 
 import big { Integer }
 import error
+import parallel
 import ./building { Building, Solid }
 import ./doubt
 import ./limit { Limit }
@@ -66,7 +67,7 @@ pub fn check(site: Lot, proposal: Building, lists_all: Bool = false) -> Report {
     lists_all,
   }
 
-  surveys = List.filled_by(limits.size, line => brief.survey(line, site.name(line)))
+  surveys = parallel.filled_by(limits.size, line => brief.survey(line, site.name(line)))
   var entries = List<Entry>()
   for at, solid in proposal.solids {
     invariant entries.size == at
