@@ -53,15 +53,14 @@ pub fn find(limit: Limit, triangle: Triangle, margin: Integer) -> Vector? {
   frame.search()
 }
 
-// Returns about how far the triangle's deepest corner is above the limit, rounded down. It's only
-// for starting a search, so it needn't be right.
+// Returns about how far the triangle's deepest corner is above the limit. It's only for starting
+// a search, so it needn't be right.
 pub fn corner_depth(limit: Limit, triangle: Triangle) -> Integer {
   frame = Frame(limit, triangle, Integer.from_int(0))
   a = frame.depth(frame.probe(vector(1, 0, 0)))
   b = frame.depth(frame.probe(vector(0, 1, 0)))
   c = frame.depth(frame.probe(vector(0, 0, 1)))
-  length_squared = frame.along.x.sub(frame.past_end.x)
-  larger(a, larger(b, c)).div_rounded(length_squared, :floor) else panic("a line has some length")
+  quotient_rounded_up(larger(a, larger(b, c)), limit.length_squared())
 }
 
 fn Frame.depth(self, probe: Probe) -> Integer {

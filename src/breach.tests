@@ -103,5 +103,5 @@ test "a corner's depth is good to a unit or so" (small_limit: SmallLimit, small:
   depths =
     [triangle.a, triangle.b, triangle.c].map(corner => model.penetration(limit, model.spot(corner)))
   deepest = max(depths[0], max(depths[1], depths[2]))
-  expect deepest - 1.001 < model.float(corner_depth(limit, triangle)) < deepest + 0.001
+  expect deepest - 0.001 < model.float(corner_depth(limit, triangle)) < deepest + 1.001
 }

@@ -50,6 +50,8 @@ fn Probe.station(self) -> Station { Station { along: @along, scale: @weights.sum
 
 // Each part of a limit is convex, so an edge that stays in one can't dip under it.
 fn Frame.pokes_all_along(self, p: Probe, q: Probe) -> Bool {
+  proved require @measures(p) and @measures(q)
+
   p.along.sign() * q.along.sign() >= 0
     and p.past_end.sign() * q.past_end.sign() >= 0
     and @pokes(p)
@@ -74,6 +76,8 @@ fn Frame.ridges(self, slide: Vector) -> List<Vector> {
 // Returns the ends of the chord on which a measure is zero. If that's none, it isn't zero anywhere
 // inside the triangle, unless it is everywhere.
 fn chord_at_zero(measures: Vector) -> (Vector, Vector)? {
+  claim if result is some((from, to)) { from.value().are_weights() and to.value().are_weights() }
+
   (a, b, c) = (measures.x.sign(), measures.y.sign(), measures.z.sign())
   (x, y, z) = (measures.x.abs(), measures.y.abs(), measures.z.abs())
   zero = Integer.from_int(0)
@@ -87,12 +91,16 @@ fn chord_at_zero(measures: Vector) -> (Vector, Vector)? {
 
 // Cuts an edge where `search_edge` does.
 fn Frame.edge_stretches(self, ruler: Ruler, p: Probe, q: Probe) -> List<Stretch> {
+  proved require @measures(p) and @measures(q)
+
   (share_of_p, share_of_q) = cut_between(p, q) else return @piece_stretches(ruler, p, q)
   middle = @probe(blend(share_of_p, p, share_of_q, q))
   @edge_stretches(ruler, p, middle) + @edge_stretches(ruler, middle, q)
 }
 
 fn Frame.piece_stretches(self, ruler: Ruler, p: Probe, q: Probe) -> List<Stretch> {
+  proved require @measures(p) and @measures(q) and @is_piece(p.weights.value(), q.weights.value())
+
   match (@pokes(p), @pokes(q)) {
     (true, true) => [ruler.around(p.station()).hull(ruler.around(q.station()))]
     (true, false) => [@exit_stretch(ruler, p, q)]
@@ -105,6 +113,8 @@ fn Frame.piece_stretches(self, ruler: Ruler, p: Probe, q: Probe) -> List<Stretch
 }
 
 fn Frame.exit_stretch(self, ruler: Ruler, inside: Probe, outside: Probe) -> Stretch {
+  proved require @measures(inside) and @measures(outside)
+
   ruler.around_exit(Exit {
     inside: inside.station(),
     outside: outside.station(),

@@ -10,6 +10,18 @@ pub data Slope { rise: Integer, run: Integer } where not rise.negative, run.sign
 // `from` and `to` are the ends of the lot line, lifted to the height at which the limit starts.
 pub data Limit { from: Vector, to: Vector, slope: Slope } where from.x != to.x or from.y != to.y
 
+// The square of the line's length in plan.
+pub fn Limit.length_squared(self) -> Integer {
+  claim result.value() == @line().plan_dot(@line()) and result.value() > 0
+
+  proof @from.x.equals_by_value(@to.x)
+  proof @from.y.equals_by_value(@to.y)
+  line = @to.minus(@from)
+  line.plan_dot(line)
+}
+
+pub spec fn Limit.line(self) -> Triple { @to.value().minus(@from.value()) }
+
 // The spec's rule: the place is more than `margin` above the limit, which starts over the nearest
 // point of the line and rises with the distance in plan from there.
 pub spec fn Limit.is_exceeded_at(self, place: Place, margin: Int) -> Bool {

@@ -219,10 +219,16 @@ pub fn Report.text(self) -> Text {
     text.add(entry.text())
   }
 
-  for block in @blocks { text.add(block.text()) }
+  spec solids = text
+  for at, block in @blocks {
+    invariant text == solids + @blocks[..at].flat_map(done => done.wording())
+
+    text.add(block.text())
+  }
+
   text.add("Solids that fail: {@failures()} of {@entries.size}.\n")
   text.add("Figures are within {figure(Integer.from_int(1))} of the true ones, on the safe side.\n")
-  if not @blocks.is_empty() { text.add(about_lengths) }
+  text.add(if @blocks.is_empty() { "" } else { about_lengths })
   text
 }
 
@@ -258,7 +264,7 @@ fn Entry.text(self) -> Text {
   text.add(row(label, figure(penetration.abs())))
   text.add(row("at", "x {figure(place.x)}, y {figure(place.y)}, z {figure(place.z)}"))
   text.add(row("lot line", printable(@line)))
-  for finding in @findings { text.add(finding_text(finding)) }
+  text.add(findings_text(@findings))
   if has_corner_outside { text.add(row("warning", "has a corner outside the lot")) }
   if leeway is some(most) {
     text.add(
@@ -267,6 +273,19 @@ fn Entry.text(self) -> Text {
   }
 
   text + "\n"
+}
+
+fn findings_text(findings: [Finding]) -> Text {
+  claim result == findings.flat_map(finding => finding_wording(finding))
+
+  var text = ""
+  for at, finding in findings {
+    invariant text == findings[..at].flat_map(done => finding_wording(done))
+
+    text.add(finding_text(finding))
+  }
+
+  text
 }
 
 fn finding_text(finding: Finding) -> Text {

@@ -17,8 +17,7 @@ pub data Exit { inside: Station, outside: Station, inner: Integer, shared: Integ
 pub fn Ruler.new(limit: Limit, step: Integer) -> Ruler {
   require step.sign() > 0
 
-  line = limit.to.minus(limit.from)
-  Ruler { step_squared: step.mul(step).mul(line.plan_dot(line)) }
+  Ruler { step_squared: step.mul(step).mul(limit.length_squared()) }
 }
 
 // The shortest stretch that holds a station.

@@ -81,7 +81,13 @@ pub fn find(limits: [Limit], triangles: [Triangle], step: Integer) -> Worst {
 pub fn exceeds(limit: Limit, triangles: [Triangle], margin: Integer) -> Bool {
   claim result != clears_all(limit, triangles, margin.value())
 
-  triangles.any(triangle => breach.find(limit, triangle, margin) is not none)
+  for at, triangle in triangles {
+    invariant clears_all(limit, triangles[..at], margin.value())
+
+    if breach.find(limit, triangle, margin) is not none { return true }
+  }
+
+  false
 }
 
 // Two sets of triangles with the same points, such as a face and its pieces, get the same answer.
