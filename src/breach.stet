@@ -11,7 +11,7 @@ import ./exact { Triple }
 import ./geometry { Triangle, Vector, vector }
 import ./limit { Limit, Slope, gap_squared, nearest_part }
 import ./number { larger, quotient_rounded_up }
-import ./ruler { Exit, Ruler, Station }
+import ./ruler { Exit, Ruler, Shares, Station, quadratic }
 import ./stretch { Stretch }
 
 // A triangle, measured from a lot line. Each Vector holds one measure of its three corners, so its

@@ -147,9 +147,12 @@ fn fewest(limit: Limit, face: Face, step: Integer) -> List<Stretch> {
 
   // Each piece is connected, so drift can move its ends, but can't open a gap in it.
   shift = drift(face, step)
-  narrowed = pieces.map(piece => Stretch { from: piece.from.add(shift), to: piece.to.sub(shift) })
-  narrowed.filter(piece => piece.from.compare(piece.to) < 0)
-    + through.stretches(limit, sides, Integer.from_int(0), step)
+  narrowed = pieces.filter_map(piece => {
+    (from, to) = (piece.from.add(shift), piece.to.sub(shift))
+    if from.compare(to) < 0 { Stretch { from, to } } else { none }
+  })
+
+  narrowed + through.stretches(limit, sides, Integer.from_int(0), step)
 }
 
 // How many steps another cut could move a point in plan. A roof's cuts are above one another.

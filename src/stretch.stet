@@ -1,12 +1,32 @@
 // Stretches of a lot line, measured in the report's steps from the corner that it leads from.
+part proofs/stretches
+
 import big { Integer }
 import ./number
+import ./surd { Surd }
 
 // It has both its ends, which may be the same.
-pub data Stretch { from: Integer, to: Integer }
+pub data Stretch { from: Integer, to: Integer } where from.compare(to) <= 0
+
+// It has the position `along` / `scale`, in a measure where a step is √`n`.
+pub spec fn Stretch.spans(self, along: Int, scale: Int, n: Int) -> Bool {
+  is_at_most(along, scale, @to.value(), n) and is_at_most(-along, scale, -@from.value(), n)
+}
+
+pub spec fn is_at_most(along: Int, scale: Int, steps: Int, n: Int) -> Bool {
+  opaque
+  Surd { whole: -along, roots: steps * scale }.sign(n) >= 0
+}
+
+pub spec fn Stretch.is_within(self, other: Stretch) -> Bool {
+  other.from.value() <= @from.value() and @to.value() <= other.to.value()
+}
 
 // The shortest stretch that has both.
 pub fn Stretch.hull(self, other: Stretch) -> Stretch {
+  claim result.from.value() == min(@from.value(), other.from.value())
+  claim result.to.value() == max(@to.value(), other.to.value())
+
   Stretch { from: number.smaller(@from, other.from), to: number.larger(@to, other.to) }
 }
 

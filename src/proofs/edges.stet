@@ -45,8 +45,6 @@ spec fn Frame.measures(self, probe: Probe) -> Bool {
     and probe.height.value() == @height_at(point)
 }
 
-spec data Shares { of_p: Int, of_q: Int }
-
 spec fn mix(a: Int, p: Triple, b: Int, q: Triple) -> Triple {
   opaque
   p.times(a).plus(q.times(b))
@@ -100,11 +98,6 @@ proof fn Frame.view_is_linear(self, a: Int, p: Triple, b: Int, q: Triple) {
   measure_is_linear(@along, a, p, b, q)
   measure_is_linear(@across, a, p, b, q)
   prove @beyond_at(mix(a, p, b, q)) == a * @beyond_at(p) + b * @beyond_at(q)
-}
-
-spec fn quadratic(pp: Int, pq: Int, qq: Int, a: Int, b: Int) -> Int {
-  opaque
-  a * a * pp + 2 * a * b * pq + b * b * qq
 }
 
 proof fn Frame.form_is_quadratic(self, a: Int, p: Triple, b: Int, q: Triple) {
