@@ -4,7 +4,7 @@
 // those parts, a straight edge is furthest through at one of its ends, or at the one place where it
 // grazes the cone. A face is furthest through on an edge, or right above an end of the line. So a
 // few points settle it, and all of them are fractions, which need no rounding.
-part extent, proofs/edges, proofs/faces, proofs/frames
+part extent, proofs/edges, proofs/faces, proofs/frames, proofs/paths, proofs/ridges
 
 import big { Integer }
 import ./exact { Triple }
@@ -31,6 +31,7 @@ type Frame {
   claim @along.x.value() >= @past_end.x.value()
     and @along.y.value() >= @past_end.y.value()
     and @along.z.value() >= @past_end.z.value()
+  claim @past_end.value() == all_minus(@along.value(), @along.x.value() - @past_end.x.value())
 
 // One point of the triangle, with its measures.
 type Probe {
@@ -201,6 +202,12 @@ fn Frame.search_piece(self, p: Probe, q: Probe) -> Vector? {
   proved require @measures(p) and @measures(q) and @is_piece(p.weights.value(), q.weights.value())
   claim if result is some(found) { @is_breach(found.value()) }
   claim if result is none { @is_clear_between(p.weights.value(), q.weights.value()) }
+  claim if result is some(found)
+      and not @pokes_at(p.weights.value())
+      and not @pokes_at(q.weights.value()) {
+    found.value() == @peak(p.weights.value(), q.weights.value())
+      and @has_peak(p.weights.value(), q.weights.value())
+  }
 
   proof @piece_is_settled(p.weights.value(), q.weights.value())
   if p.height.sign() <= 0 and q.height.sign() <= 0 { return none }

@@ -2,11 +2,38 @@
 part proofs/stretches
 
 import big { Integer }
+import ./exact { Place, Triple }
+import ./geometry { Triangle }
+import ./limit { Limit }
 import ./number
 import ./surd { Surd }
 
 // It has both its ends, which may be the same.
 pub data Stretch { from: Integer, to: Integer } where from.compare(to) <= 0
+
+// It has the place's position: its distance in plan along the limit's line, from `limit.from`.
+// That's a dot product over the line's length, so the step is multiplied by that length instead.
+pub spec fn Stretch.holds(self, limit: Limit, place: Place, step: Int) -> Bool {
+  line = limit.line()
+  along = line.plan_dot(place.scaled.minus(limit.from.value().times(place.scale)))
+  @spans(along, place.scale, step * step * line.plan_dot(line))
+}
+
+// They hold every point of the triangle that's more than `margin` above the limit.
+pub spec fn hold_all(
+  stretches: [Stretch],
+  limit: Limit,
+  triangle: Triangle,
+  margin: Int,
+  step: Int,
+) -> Bool {
+  opaque
+  every weights: Triple {
+    if limit.is_poked_at(triangle, weights, margin) {
+      any one in stretches { one.holds(limit, triangle.place(weights), step) }
+    }
+  }
+}
 
 // It has the position `along` / `scale`, in a measure where a step is √`n`.
 pub spec fn Stretch.spans(self, along: Int, scale: Int, n: Int) -> Bool {
