@@ -14,8 +14,7 @@ pub data Limit { from: Vector, to: Vector, slope: Slope } where from.x != to.x o
 pub fn Limit.length_squared(self) -> Integer {
   claim result.value() == @line().plan_dot(@line()) and result.value() > 0
 
-  proof @from.x.equals_by_value(@to.x)
-  proof @from.y.equals_by_value(@to.y)
+  proof @has_length()
   line = @to.minus(@from)
   line.plan_dot(line)
 }

@@ -57,11 +57,45 @@ pub fn Stretch.hull(self, other: Stretch) -> Stretch {
   Stretch { from: number.smaller(@from, other.from), to: number.larger(@to, other.to) }
 }
 
+// They ascend, and none touches the next.
+pub spec fn are_apart(stretches: [Stretch]) -> Bool {
+  every i in 1..stretches.size { stretches[i - 1].to.value() < stretches[i].from.value() }
+}
+
+pub spec fn are_within(inner: [Stretch], outer: [Stretch]) -> Bool {
+  every one in inner {
+    any wider in outer { one.is_within(wider) }
+  }
+}
+
+// A position in half steps, so that it can be between two whole ones.
+pub spec data Half { count: Int }
+
+pub spec fn have(stretches: [Stretch], half: Half) -> Bool {
+  any one in stretches { 2 * one.from.value() <= half.count <= 2 * one.to.value() }
+}
+
 // Returns them in ascending order, with any that touch or overlap made into one.
 pub fn joined(take stretches: List<Stretch>) -> List<Stretch> {
+  claim are_apart(result) and are_within(old stretches, result)
+
+  // Joining fills no gap.
+  claim every half: Half {
+    if have(result, half) { have(old stretches, half) }
+  }
+
   stretches.sort_with((a, b) => a.from.compare(b.from) < 0)
   var apart = List<Stretch>()
-  for next in stretches {
+  for at, next in stretches {
+    invariant are_apart(apart) and are_within(stretches[..at], apart)
+    invariant every half: Half {
+      if have(apart, half) { have(stretches, half) }
+    }
+
+    invariant if apart.last() is some(last) {
+      every later in stretches[at..] { last.from.value() <= later.from.value() }
+    }
+
     if edit apart.last() is some(last) and next.from.compare(last.to) <= 0 {
       last = last.hull(next)
     } else {
@@ -72,8 +106,19 @@ pub fn joined(take stretches: List<Stretch>) -> List<Stretch> {
   apart
 }
 
+pub spec fn length_of(stretches: [Stretch]) -> Int {
+  stretches.sum(one => one.to.value() - one.from.value())
+}
+
 pub fn total(stretches: [Stretch]) -> Integer {
+  claim result.value() == length_of(stretches)
+
   var length = Integer.from_int(0)
-  for stretch in stretches { length = length.add(stretch.to.sub(stretch.from)) }
+  for at, stretch in stretches {
+    invariant length.value() == length_of(stretches[..at])
+
+    length = length.add(stretch.to.sub(stretch.from))
+  }
+
   length
 }

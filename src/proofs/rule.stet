@@ -129,3 +129,10 @@ proof fn Slope.comparison_scales(self, height: Int, gap: Int, factor: Int) {
 
   claim @is_exceeded_by(height * factor, gap * (factor * factor)) == @is_exceeded_by(height, gap)
 }
+
+pub proof fn Limit.has_length(self) {
+  claim @line().plan_dot(@line()) > 0
+
+  @from.x.equals_by_value(@to.x)
+  @from.y.equals_by_value(@to.y)
+}

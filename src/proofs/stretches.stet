@@ -47,3 +47,45 @@ proof fn at_most_ignores_factor(along: Int, scale: Int, steps: Int, factor: Int,
 
   Surd { whole: -along, roots: steps * scale }.sign_of_multiple(factor, n)
 }
+
+pub proof fn wider_hold_all(
+  inner: [Stretch],
+  outer: [Stretch],
+  limit: Limit,
+  triangle: Triangle,
+  margin: Int,
+  step: Int,
+) {
+  require step > 0, are_within(inner, outer), hold_all(inner, limit, triangle, margin, step)
+
+  claim hold_all(outer, limit, triangle, margin, step)
+
+  prove every weights: Triple {
+    if limit.is_poked_at(triangle, weights, margin) {
+      any one in outer { one.holds(limit, triangle.place(weights), step) }
+    }
+  } by {
+    prove any one in inner { one.holds(limit, triangle.place(weights), step) }
+    wider_hold(inner, outer, limit, triangle.place(weights), step)
+  }
+}
+
+proof fn wider_hold(inner: [Stretch], outer: [Stretch], limit: Limit, place: Place, step: Int) {
+  require step > 0,
+    place.scale > 0,
+    are_within(inner, outer),
+    any one in inner { one.holds(limit, place, step) }
+
+  claim any one in outer { one.holds(limit, place, step) }
+
+  limit.has_length()
+  line = limit.line()
+  along = line.plan_dot(place.scaled.minus(limit.from.value().times(place.scale)))
+  prove every one in inner {
+    every wider in outer {
+      if one.holds(limit, place, step) and one.is_within(wider) { wider.holds(limit, place, step) }
+    }
+  } by {
+    one.wider_spans(wider, along, place.scale, step * step * line.plan_dot(line))
+  }
+}
