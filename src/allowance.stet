@@ -15,9 +15,33 @@ pub data Allowance { name: Text, height: Number?, length: Number? }
 // whole number of steps, so that rounding changes no verdict.
 pub data Terms { height: Integer?, length: Integer? }
 
+// That many steps are no longer than the allowance's length. A step is `step` / 10^`places`.
+pub spec fn Allowance.permits_length(self, steps: Int, places: Size, step: Int) -> Bool {
+  opaque
+  length = @length else return true
+  steps * (step * Int(10).power(length.places)) <= length.digits.value() * Int(10).power(places)
+}
+
+pub spec fn Terms.are_for(self, allowance: Allowance, places: Size, step: Int) -> Bool {
+  (match (@height, allowance.height) {
+    (some(units), some(height)) =>
+      height.places <= places and units.value() == height.in_units(places)
+    (none, none) => true
+    else => false
+  }) and is_longest(@length, allowance, places, step)
+}
+
+// It's the most steps that the allowance permits, or none if that's any.
+pub spec fn is_longest(steps: Integer?, allowance: Allowance, places: Size, step: Int) -> Bool {
+  most = steps else return allowance.length is none
+  allowance.permits_length(most.value(), places, step)
+    and not allowance.permits_length(most.value() + 1, places, step)
+}
+
 // The unit is 10^-`places`, and has to hold the height.
 pub fn Allowance.terms(self, places: Size, step: Integer) -> Terms {
   require step.sign() > 0
+  claim result.are_for(self, places, step.value())
 
   Terms {
     height: @height.map(height => height.units(places)),
@@ -36,6 +60,18 @@ pub fn Terms.is_too_long(self, used: Integer) -> Bool {
   @length is some(permitted) and used.compare(permitted) > 0
 }
 
+pub proof fn Terms.too_long_is_exact(
+  self,
+  allowance: Allowance,
+  places: Size,
+  step: Int,
+  used: Integer,
+) {
+  require step > 0, @are_for(allowance, places, step)
+
+  claim @is_too_long(used) != allowance.permits_length(used.value(), places, step)
+}
+
 // For one solid: where it's first named, and which allowance covers it on each lot line, if any.
 type Coverage { written_on: Int, by_line: List<Size?> }
 
@@ -46,7 +82,7 @@ pub fn Allowances.names(self, solid: Str) -> Bool { @solids.has(solid) }
 // Returns an index in `list`.
 pub fn Allowances.covering(self, solid: Str, line: Size) -> Size? {
   coverage = try @solids.get(solid)
-  coverage.by_line[line]
+  try coverage.by_line.get(line)
 }
 
 // The number of decimal places that it takes to hold every height.

@@ -45,7 +45,7 @@ fn check_solid(brief: Brief, solid: Solid, fits: [List<Fit>]) {
     if brief.allowances.covering(solid.name, line) is some(index)
         and fits[line][index] != :too_long {
       if fits[line][index] is :in_doubt(blamed) { doubts.push((line, blamed)) }
-      if brief.terms[index].height is some(height) { ceilings.push(raised(limit, height)) }
+      if brief.terms(index).height is some(height) { ceilings.push(raised(limit, height)) }
     } else {
       ceilings.push(limit)
     }
@@ -74,14 +74,14 @@ fn raised(limit: Limit, height: Integer) -> Limit {
 
 // Returns one for each allowance.
 fn fits_on(brief: Brief, line: Size, along: Survey) -> List<Fit> {
-  var faces = List.filled(brief.terms.size, List<read Face>())
+  var faces = List.filled(brief.allowances.list.size, List<read Face>())
   for solid in brief.solids {
     index = brief.allowances.covering(solid.name, line) else continue
     for face in solid.faces { faces[index].push(face) }
   }
 
   List.filled_by(faces.size, index => {
-    terms = brief.terms[index]
+    terms = brief.terms(index)
     is_too_long = terms.is_too_long(along.usages[index].length)
     if tipping_face(brief.limits[line], faces[index], terms, is_too_long, brief.step)
         is some(blamed) {

@@ -57,13 +57,12 @@ pub fn check(site: Lot, proposal: Building, lists_all: Bool = false) -> Report {
   limits = site.limits(proposal.places)
   boundary = site.corners(proposal.places)
   step = power_of_ten(proposal.places - places)
-  terms = site.allowances.list.map(allowance => allowance.terms(proposal.places, step))
   brief = Brief {
     solids: proposal.solids,
     limits,
-    step,
     allowances: site.allowances,
-    terms,
+    places: proposal.places,
+    step,
     lists_all,
   }
 
@@ -78,9 +77,9 @@ pub fn check(site: Lot, proposal: Building, lists_all: Bool = false) -> Report {
   }
 
   doubt.check(brief, surveys)
-  blocks = List.filled_by(brief.terms.size, index => Block {
+  blocks = List.filled_by(site.allowances.list.size, index => Block {
     allowance: site.allowances.list[index].name,
-    permitted: brief.terms[index].length,
+    permitted: brief.terms(index).length,
     used: uses_of(index, site, surveys),
   })
 
