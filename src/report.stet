@@ -1,17 +1,20 @@
 // Checks each solid against the lot, and words the result.
-part proofs/figures
+part proofs/figures, proofs/reports
 
 import big { Integer }
 import error
 import parallel
+import ./allowance { is_longest }
 import ./building { Building, Solid }
 import ./doubt
 import ./limit { Limit }
 import ./lot { Lot }
 import ./number { Number, power_of_ten }
 import ./stretch { Stretch }
-import ./survey { Brief, Finding, Survey }
+import ./survey { Brief, Finding, Scope, Survey }
+import ./through { hold_surface }
 import ./verdict { Verdict }
+import ./worst { clears_all }
 
 // Figures have this many decimal places, so the tolerance is 0.0001.
 pub const places = 4
@@ -25,7 +28,11 @@ pub data Use { line: Text, length: Integer }
 // One allowance's part of the report. Its lengths are in steps, and `permitted` is none for any.
 pub data Block { allowance: Text, permitted: Integer?, used: List<Use> }
 
-pub data Report { entries: List<Entry>, blocks: List<Block> }
+pub data Report {
+  entries: List<Entry>,
+  blocks: List<Block>,
+  surveys: ProofOnly<List<Survey>>,  // by lot line
+}
 
 // It pokes through, but only where and as far as allowances let it.
 pub fn Entry.is_allowed(self) -> Bool {
@@ -35,10 +42,107 @@ pub fn Entry.is_allowed(self) -> Bool {
 pub fn Entry.is_failing(self) -> Bool { not @verdict.passes and not @is_allowed() }
 
 // It has an entry for each solid, in order, with the solid's name and that of the line responsible.
-pub spec fn Report.is_true_of(self, site: Lot, limits: [Limit], proposal: Building) -> Bool {
-  @entries.size == proposal.solids.size and every i, entry in @entries {
-    entry.is_true_of(proposal.solids[i], site, limits, Int(10).power(max(proposal.places - 4, 0)))
+// Their findings, and each allowance's block, are those of a true survey of each line.
+pub spec fn Report.is_true_of(
+  self,
+  site: Lot,
+  limits: [Limit],
+  proposal: Building,
+  lists_all: Bool,
+) -> Bool {
+  step = step_of(proposal)
+  @entries.size == proposal.solids.size
+    and (every i, entry in @entries {
+      entry.is_true_of(proposal.solids[i], site, limits, step)
+        and entry.findings == findings_of(i, @surveys)
+    })
+    and are_surveys_of(@surveys, site, limits, proposal, lists_all)
+    and @blocks.size == site.allowances.list.size
+    and every i, block in @blocks {
+      allowance = site.allowances.list[i]
+      block.allowance == allowance.name
+        and is_longest(block.permitted, allowance, proposal.places, step)
+        and block.used == uses_of(i, @surveys)
+    }
+}
+
+pub spec fn step_of(proposal: Building) -> Int { Int(10).power(max(proposal.places - 4, 0)) }
+
+pub spec fn scope_of(
+  site: Lot,
+  limit: Limit,
+  line: Size,
+  proposal: Building,
+  lists_all: Bool,
+) -> Scope {
+  Scope {
+    solids: proposal.solids,
+    limit,
+    line,
+    allowances: site.allowances,
+    places: proposal.places,
+    step: step_of(proposal),
+    lists_all,
   }
+}
+
+pub spec fn are_surveys_of(
+  surveys: [Survey],
+  site: Lot,
+  limits: [Limit],
+  proposal: Building,
+  lists_all: Bool,
+) -> Bool {
+  surveys.size == limits.size and every line, along in surveys {
+    site.has_line(line, along.line)
+      and along.is_true_of(scope_of(site, limits[line], line, proposal, lists_all))
+  }
+}
+
+pub spec fn findings_of(solid: Int, surveys: [Survey]) -> [Finding] {
+  surveys.filter_map(along => try along.findings.get(solid))
+}
+
+// A line has a row if the allowance's solids have any stretch on it.
+pub spec fn uses_of(allowance: Int, surveys: [Survey]) -> [Use] {
+  surveys.filter_map(along => {
+    usage = try along.usages.get(allowance)
+    if usage.stretches.size == 0 { none } else { Use { line: along.line, length: usage.length } }
+  })
+}
+
+// The harm that must never happen: a solid is let through a limit with no allowance there, or by
+// more than its height, or though that allowance's solids poke through along more than its length.
+pub proof fn Report.allows_no_more(
+  self,
+  site: Lot,
+  limits: [Limit],
+  proposal: Building,
+  lists_all: Bool,
+  at: Size,
+  line: Size,
+) {
+  require @is_true_of(site, limits, proposal, lists_all), at < @entries.size, line < limits.size
+  require not @entries[at].is_failing(),
+    not clears_all(limits[line], proposal.solids[at].surface(), 0)
+
+  spec (solid, limit, step) = (proposal.solids[at], limits[line], step_of(proposal))
+  claim not @entries[at].verdict.passes
+  claim site.allowances.covering(solid.name, line) is some(index)
+    and site.allowances.list.get(index) is some(allowance)
+    and (if allowance.height is some(height) {
+      clears_all(limit, solid.surface(), height.in_units(proposal.places))
+    })
+    and @surveys[line].usages.get(index) is some(usage)
+    and allowance.permits_length(stretch.length_of(usage.stretches), proposal.places, step)
+    and every other in proposal.solids {
+      if site.allowances.covering(other.name, line) == index {
+        hold_surface(usage.stretches, limit, other.surface(), step)
+      }
+    }
+
+  @is_ruled_allowed(site, limits, proposal, lists_all, at, line)
+  @surveys[line].allows_no_more(scope_of(site, limit, line, proposal, lists_all), at)
 }
 
 pub spec fn Entry.is_true_of(self, solid: Solid, site: Lot, limits: [Limit], step: Int) -> Bool {
@@ -51,7 +155,7 @@ pub spec fn Entry.is_true_of(self, solid: Solid, site: Lot, limits: [Limit], ste
 pub fn check(site: Lot, proposal: Building, lists_all: Bool = false) -> Report {
   require proposal.places >= max(places, site.places())
   claim if succeeds {
-    result.is_true_of(site, site.limits(proposal.places), proposal)
+    result.is_true_of(site, site.limits(proposal.places), proposal, lists_all)
   }
 
   limits = site.limits(proposal.places)
@@ -67,12 +171,17 @@ pub fn check(site: Lot, proposal: Building, lists_all: Bool = false) -> Report {
   }
 
   surveys = parallel.filled_by(limits.size, line => brief.survey(line, site.name(line)))
+  prove are_surveys_of(surveys, site, limits, proposal, lists_all)
   var entries = List<Entry>()
   for at, solid in proposal.solids {
     invariant entries.size == at
+    invariant every i, entry in entries {
+      entry.is_true_of(proposal.solids[i], site, limits, step.value())
+        and entry.findings == findings_of(i, surveys)
+    }
 
     found = verdict.judge(solid, limits, boundary, step)
-    findings = surveys.filter_map(along => along.findings[at])
+    findings = findings_for(at, surveys)
     entries.push(Entry { solid: solid.name, line: site.name(found.line), verdict: found, findings })
   }
 
@@ -80,19 +189,34 @@ pub fn check(site: Lot, proposal: Building, lists_all: Bool = false) -> Report {
   blocks = List.filled_by(site.allowances.list.size, index => Block {
     allowance: site.allowances.list[index].name,
     permitted: brief.terms(index).length,
-    used: uses_of(index, site, surveys),
+    used: lengths_used(index, surveys),
   })
 
-  Report { entries, blocks }
+  Report { entries, blocks, surveys: proof_only(surveys) }
 }
 
-fn uses_of(allowance: Size, site: Lot, surveys: [Survey]) -> List<Use> {
+fn findings_for(solid: Size, surveys: [Survey]) -> List<Finding> {
+  claim result == findings_of(solid, surveys)
+
+  var findings = List<Finding>()
+  for line, along in surveys {
+    invariant findings == findings_of(solid, surveys[..line])
+
+    if along.findings[solid] is some(finding) { findings.push(finding) }
+  }
+
+  findings
+}
+
+fn lengths_used(allowance: Size, surveys: [Survey]) -> List<Use> {
+  claim result == uses_of(allowance, surveys)
+
   var used = List<Use>()
   for line, along in surveys {
+    invariant used == uses_of(allowance, surveys[..line])
+
     usage = along.usages[allowance]
-    if not usage.stretches.is_empty() {
-      used.push(Use { line: site.name(line), length: usage.length })
-    }
+    if not usage.stretches.is_empty() { used.push(Use { line: along.line, length: usage.length }) }
   }
 
   used

@@ -34,6 +34,7 @@ pub data Finding { line: Text, through: Through, ruling: Ruling }
 pub data Usage { stretches: List<Stretch>, length: Integer }
 
 pub data Survey {
+  line: Text,
   findings: List<Finding?>,  // by solid, and none unless it's listed and pokes through
   usages: List<Usage>,       // by allowance
 }
@@ -146,11 +147,11 @@ pub spec fn Scope.is_finding(
 
 pub spec fn Survey.throughs(self) -> [Through?] { @findings.map(finding => finding?.through) }
 
-pub spec fn Survey.is_true_of(self, scope: Scope, name: Text) -> Bool {
+pub spec fn Survey.is_true_of(self, scope: Scope) -> Bool {
   opaque
   @findings.size == scope.solids.size
     and @usages.size == scope.allowances.list.size
-    and (every at, solid in scope.solids { scope.is_finding(@findings[at], solid, name, @usages) })
+    and (every at, solid in scope.solids { scope.is_finding(@findings[at], solid, @line, @usages) })
     and every index, usage in @usages { scope.is_usage(usage, index, @throughs()) }
 }
 
@@ -160,7 +161,7 @@ pub fn Brief.terms(self, allowance: Size) -> Terms {
 
 pub fn Brief.survey(self, line: Size, name: Text) -> Survey {
   require line < @limits.size
-  claim result.is_true_of(@scope(line), name)
+  claim result.line == name and result.is_true_of(@scope(line))
 
   throughs = @solids.map(solid => @through(solid, line))
   usages = @usages(line, throughs)
@@ -181,7 +182,7 @@ pub fn Brief.survey(self, line: Size, name: Text) -> Survey {
   }
 
   prove findings.map(finding => finding?.through) == throughs
-  Survey { findings, usages }
+  Survey { line: name, findings, usages }
 }
 
 fn Brief.through(self, solid: Solid, line: Size) -> Through? {

@@ -40,3 +40,67 @@ proof fn Scope.joined_gathers(
 
   claim @gathers(apart, index, throughs)
 }
+
+pub proof fn Survey.has_finding(self, scope: Scope, at: Size) {
+  require @is_true_of(scope), at < scope.solids.size
+
+  spec solid = scope.solids[at]
+  claim at < @findings.size and (@findings[at] is not none) == scope.lists(solid)
+  claim if @findings[at] is some(finding) and finding.ruling == :allowed {
+    scope.allowances.names(solid.name)
+  }
+
+  prove scope.is_finding(@findings[at], solid, @line, @usages)
+}
+
+pub proof fn Survey.allows_no_more(self, scope: Scope, at: Size) {
+  require @is_true_of(scope), at < scope.solids.size, scope.step > 0
+  require @findings.get(at) is some(some(finding)) and finding.ruling == :allowed
+
+  spec solid = scope.solids[at]
+  claim scope.allowances.covering(solid.name, scope.line) is some(index)
+    and scope.allowances.list.get(index) is some(allowance)
+    and not scope.is_too_high(solid, allowance)
+    and @usages.get(index) is some(usage)
+    and allowance.permits_length(length_of(usage.stretches), scope.places, scope.step)
+    and every other in scope.solids {
+      if scope.covers(other, index) {
+        through.hold_surface(usage.stretches, scope.limit, other.surface(), scope.step)
+      }
+    }
+
+  prove scope.is_finding(@findings[at], solid, @line, @usages)
+  index = scope.allowances.covering(solid.name, scope.line) else return
+  prove index < @usages.size and scope.is_usage(@usages[index], index, @throughs())
+  prove every i, other in scope.solids {
+    if scope.covers(other, index) {
+      through.hold_surface(@usages[index].stretches, scope.limit, other.surface(), scope.step)
+    }
+  } by {
+    @usage_holds(scope, index, i)
+  }
+}
+
+proof fn Survey.usage_holds(self, scope: Scope, index: Size, at: Size) {
+  require @is_true_of(scope),
+    at < scope.solids.size,
+    scope.step > 0,
+    index < @usages.size,
+    scope.covers(scope.solids[at], index)
+
+  spec surface = scope.solids[at].surface()
+  claim through.hold_surface(@usages[index].stretches, scope.limit, surface, scope.step)
+
+  prove scope.is_finding(@findings[at], scope.solids[at], @line, @usages)
+  prove scope.is_usage(@usages[index], index, @throughs())
+  prove scope.gathers(@usages[index].stretches, index, @throughs())
+  finding = @findings[at] else return
+  prove @throughs()[at] == finding.through
+  through.wider_hold_surface(
+    finding.through.stretches,
+    @usages[index].stretches,
+    scope.limit,
+    surface,
+    scope.step,
+  )
+}
