@@ -23,7 +23,12 @@ const max_degrees = 89
 
 pub fn parse(file: Str) -> Lot {
   claim if succeeds {
-    source.statements(file) returns written and result.is_written_as(written)
+    source.statements(file) returns written
+      and result.is_written_as(written)
+      and result.allowances.is_written_as(
+        allowance.sections(written[2 * result.line_names().size..]),
+        result.line_names(),
+      )
   }
 
   statements = source.statements(file)
@@ -65,7 +70,7 @@ pub fn parse(file: Str) -> Lot {
     fail Mistake { line: none, message: "a lot needs at least three corners" }
   }
 
-  allowances = allowance.parse(statements[end..], lines.map(line => line.name))
+  allowances = allowance.parse(allowance.sections(statements[end..]), lines.map(line => line.name))
   lot = Lot { lines, allowances }
   if outline.clashing_sides(lot.corners(lot.places())) is some((first, second)) {
     fail Mistake {
@@ -179,6 +184,8 @@ fn parse_angle(text: Str) -> Slope? {
 pub spec fn Lot.has_line(self, index: Size, name: Text) -> Bool {
   index < @lines.size and @lines[index].name == name
 }
+
+pub spec fn Lot.line_names(self) -> [Text] { @lines.map(line => line.name) }
 
 pub fn Lot.name(self, line: Size) -> Str { @lines[line].name }
 
