@@ -120,7 +120,6 @@ pub fn sections(statements: [Statement]) -> List<Section> {
   while at < statements.size {
     invariant 0 <= at <= statements.size
       and (at == statements.size or statements[at].is_a("allowance"))
-    invariant found.flat_map(section => [section.heading] + section.body) == statements[..at]
 
     rest = statements[at + 1..]
     body = rest[..rest.find_where(statement => statement.is_a("allowance")) else rest.size]
@@ -242,7 +241,6 @@ fn Allowances.add(edit self, take allowance: Allowance, section: Section, lines:
   }
 
   for at, statement in section.body {
-    invariant @list == old @list
     invariant every solid: Text {
       @names(solid) == ((old self).names(solid) or has_solid(section.body[..at], solid))
     }

@@ -60,9 +60,7 @@ fn Frame.stretches(self, ruler: Ruler) -> List<Stretch> {
       @is_held_at_zero(done, ruler.step_squared.value(), found)
     }
 
-    more = @ridge_stretches(ruler, ridge)
-    proof @more_ridges_are_held(ridges, at, ruler.step_squared.value(), found, more)
-    found.append(more)
+    found.append(@ridge_stretches(ruler, ridge))
   }
 
   proof @edges_and_ridges_are_enough(ridges, ruler.step_squared.value(), edges, found)
@@ -91,14 +89,12 @@ fn Frame.ridges(self, slide: Vector) -> List<Vector> {
 
   prove rise.value() == measure(@height, @slide()) and shift.value() == @across_at(@slide())
   prove height_rate.value() == @height_rate() and across_rate.value() == @across_rate()
-  proof @rates_give_form(@drift(@slide()))
 
   // A slice that's as steep as the limit has no peak.
   if height_rate.mul(rise).compare(across_rate.mul(shift)) >= 0 { return [] }
 
   before = @height.times(height_rate).minus(@across.times(across_rate))
   if @climb.is_zero() {
-    prove every part in 0..3 { before.value() == @ridge(part) }
     proof @ridges_are_enough([before])
     return [before]
   }
@@ -107,7 +103,7 @@ fn Frame.ridges(self, slide: Vector) -> List<Vector> {
   beside = before.minus(@along.times(climb_rate))
   after = beside.plus(@past_end.times(climb_rate))
   prove before.value() == @ridge(0) and beside.value() == @ridge(1) and after.value() == @ridge(2)
-  proof @ridges_are_enough([before, beside, after])
+  proof @ridges_are_enough([before, beside, after])  // Each peak is on its own part's ridge.
   [before, beside, after]
 }
 
@@ -217,6 +213,5 @@ fn Frame.stretch_from(self, ruler: Ruler, inside: Probe, other: Probe) -> Stretc
 
   found = ruler.around_exit(exit)
   proof @exit_is_enough(p, q, exit, n, found)
-  proof @held_either_way(p, q, n, [found])
   found
 }

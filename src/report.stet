@@ -199,9 +199,7 @@ fn findings_for(solid: Size, surveys: [Survey]) -> List<Finding> {
   claim result == findings_of(solid, surveys)
 
   var findings = List<Finding>()
-  for line, along in surveys {
-    invariant findings == findings_of(solid, surveys[..line])
-
+  for along in surveys {
     if along.findings[solid] is some(finding) { findings.push(finding) }
   }
 
@@ -212,9 +210,7 @@ fn lengths_used(allowance: Size, surveys: [Survey]) -> List<Use> {
   claim result == uses_of(allowance, surveys)
 
   var used = List<Use>()
-  for line, along in surveys {
-    invariant used == uses_of(allowance, surveys[..line])
-
+  for along in surveys {
     usage = along.usages[allowance]
     if not usage.stretches.is_empty() { used.push(Use { line: along.line, length: usage.length }) }
   }
@@ -402,11 +398,7 @@ fn findings_text(findings: [Finding]) -> Text {
   claim result == findings.flat_map(finding => finding_wording(finding))
 
   var text = ""
-  for at, finding in findings {
-    invariant text == findings[..at].flat_map(done => finding_wording(done))
-
-    text.add(finding_text(finding))
-  }
+  for finding in findings { text.add(finding_text(finding)) }
 
   text
 }
@@ -424,8 +416,6 @@ fn stretches_text(stretches: [Stretch]) -> Text {
 
   var text = ""
   for at, one in stretches {
-    invariant text == stretches_wording(stretches[..at])
-
     if at > 0 { text.add(", ") }
     text.add("{figure(one.from)} to {figure(one.to)}")
   }

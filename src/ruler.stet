@@ -57,11 +57,6 @@ pub fn Ruler.around(self, station: Station) -> Stretch {
   near = root(division.quotient)
   far = if near.mul(near).mul(divisor).compare(square) == 0 { copy near } else { near.add_int(1) }
   proof mul_monotonic(near.value() * near.value(), division.quotient.value(), divisor.value())
-  proof mul_monotonic(
-    division.quotient.value() + 1,
-    (near.value() + 1) * (near.value() + 1),
-    divisor.value(),
-  )
   proof between_roots(
     station.along.value().abs(),
     station.scale.value(),
@@ -128,6 +123,8 @@ fn Ruler.reach(self, exit: Exit, inside: Integer, outside: Integer) -> Integer {
   var low = copy inside, high = copy outside
   while low.compare(high) < 0 {
     invariant inside.value() <= low.value() <= high.value()
+
+    // Nothing pokes through beyond `high`.
     invariant exit.ends_by(high.value(), @step_squared.value())
 
     middle = low.add(high).shr(1)

@@ -88,9 +88,6 @@ pub fn joined(take stretches: List<Stretch>) -> List<Stretch> {
   var apart = List<Stretch>()
   for at, next in stretches {
     invariant are_apart(apart) and are_within(stretches[..at], apart)
-    invariant every half: Half {
-      if have(apart, half) { have(stretches, half) }
-    }
 
     invariant if apart.last() is some(last) {
       every later in stretches[at..] { last.from.value() <= later.from.value() }
@@ -114,11 +111,7 @@ pub fn total(stretches: [Stretch]) -> Integer {
   claim result.value() == length_of(stretches)
 
   var length = Integer.from_int(0)
-  for at, stretch in stretches {
-    invariant length.value() == length_of(stretches[..at])
-
-    length = length.add(stretch.to.sub(stretch.from))
-  }
+  for stretch in stretches { length = length.add(stretch.to.sub(stretch.from)) }
 
   length
 }

@@ -203,12 +203,10 @@ fn Brief.usages(self, line: Size, throughs: [Through?]) -> List<Usage> {
 
   var gathered = List.filled(@allowances.list.size, List<Stretch>())
   for at, solid in @solids {
-    invariant gathered.size == @allowances.list.size
     invariant every index, pieces in gathered {
       @scope(line).gathers(pieces, index, throughs[..at])
     }
 
-    proof @scope(line).gather_next(gathered, throughs, at)
     if throughs[at] is some(found) and @allowances.covering(solid.name, line) is some(index) {
       gathered[index].extend(found.stretches)
     }
@@ -217,7 +215,6 @@ fn Brief.usages(self, line: Size, throughs: [Through?]) -> List<Usage> {
   var usages = List<Usage>()
   for index, pieces in gathered {
     invariant usages.size == index
-    invariant every i, usage in usages { @scope(line).is_usage(usage, i, throughs) }
 
     stretches = stretch.joined(pieces)
     proof @scope(line).joined_gathers(pieces, stretches, index, throughs)

@@ -57,7 +57,6 @@ pub fn stretches(
   var found = List<Stretch>()
   for at, triangle in triangles {
     invariant found.is_empty() == clears_all(limit, triangles[..at], margin.value())
-    invariant if margin.value() == 0 { hold_surface(found, limit, triangles[..at], step.value()) }
 
     more = breach.stretches(limit, triangle, margin, step)
     proof wider_hold_surface(found, found + more, limit, triangles[..at], step.value())

@@ -81,9 +81,7 @@ pub fn find(limits: [Limit], triangles: [Triangle], step: Integer) -> Worst {
 pub fn exceeds(limit: Limit, triangles: [Triangle], margin: Integer) -> Bool {
   claim result != clears_all(limit, triangles, margin.value())
 
-  for at, triangle in triangles {
-    invariant clears_all(limit, triangles[..at], margin.value())
-
+  for triangle in triangles {
     if breach.find(limit, triangle, margin) is not none { return true }
   }
 

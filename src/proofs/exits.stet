@@ -31,9 +31,6 @@ proof fn between_roots(along: Int, scale: Int, near: Int, far: Int, n: Int) {
   require near * near * (scale * scale * n) <= along * along <= far * far * (scale * scale * n)
 
   claim is_at_most(along, scale, far, n) and is_at_most(-along, scale, -near, n)
-
-  prove surd.signed_square(far * scale) == far * far * scale * scale
-  prove surd.signed_square(-near * scale) == -(near * near * scale * scale)
 }
 
 proof fn Exit.ends_by_both_ends(self, inside: Int, outside: Int, n: Int) {
@@ -45,7 +42,6 @@ proof fn Exit.ends_by_both_ends(self, inside: Int, outside: Int, n: Int) {
   p = (@inside.along.value(), @inside.scale.value())
   q = (@outside.along.value(), @outside.scale.value())
   stretch.at_most_more(p.0, p.1, inside, steps, n)
-  stretch.at_most_more(q.0, q.1, outside, steps, n)
   prove every shares: Shares {
     if @pokes_at(shares) { is_at_most(@along_at(shares), @scale_at(shares), steps, n) }
   } by {
@@ -81,7 +77,6 @@ proof fn Exit.pokes_on_the_way(self, shares: Shares, steps: Int, n: Int) {
   past = Surd { whole: -@inside.along.value(), roots: steps * @inside.scale.value() }
   over = Surd { whole: -@along_at(shares), roots: steps * @scale_at(shares) }
   short = over.times(-1)
-  over.sign_of_multiple(-1, n)
   middle_is_positive(inner, shared, outer, a, b)
   positive_terms(
     inner,
@@ -99,8 +94,6 @@ proof fn middle_is_positive(inner: Int, shared: Int, outer: Int, a: Int, b: Int)
   require inner > 0, outer <= 0, a >= 0, b >= 0, quadratic(inner, shared, outer, a, b) > 0
 
   claim inner * a + shared * b > 0
-
-  prove a * (inner * a + 2 * shared * b) > 0
 }
 
 spec fn terms(xx: Int, xy: Int, yy: Int, x: Surd, y: Surd, n: Int) -> Surd {
@@ -113,6 +106,7 @@ proof fn positive_terms(xx: Int, xy: Int, yy: Int, x: Surd, y: Surd, n: Int) {
 
   claim terms(xx, xy, yy, x, y, n).sign(n) > 0
 
+  // No term is negative, and the first is positive.
   surd.product_is_positive(x, x, n)
   surd.product_is_positive(x, y, n)
   surd.product_is_positive(y, y, n)
@@ -142,7 +136,6 @@ proof fn Exit.test_is_terms(self, shares: Shares, steps: Int, n: Int, short: Sur
 
   left = Surd { whole: @outside.along.value(), roots: -steps * @outside.scale.value() }
   @test_has_terms(steps, n)
-  prove short == left.times(b).plus(past.times(-a))
   terms_of_mix(inner, shared, outer, a, b, left, past, n)
 }
 
@@ -164,8 +157,4 @@ proof fn terms_of_mix(xx: Int, xy: Int, yy: Int, a: Int, b: Int, x: Surd, y: Sur
     n,
   )
   claim whole.times(b * b) == mixed
-
-  prove quadratic(xx, xy, yy, a, b) == a * a * xx + 2 * a * b * xy + b * b * yy
-  prove whole.whole * (b * b) == mixed.whole
-  prove whole.roots * (b * b) == mixed.roots
 }

@@ -58,7 +58,6 @@ proof fn Frame.held_on_path(
   claim @is_held(point, n, stretches)
 
   @scale_is_ignored(factor, point)
-  prove @pokes_between(p, q, shares)
   @held_alike(point, point.times(factor), factor, n, stretches)
 }
 
@@ -71,7 +70,6 @@ proof fn Frame.held_either_way(self, p: Triple, q: Triple, n: Int, stretches: [S
     if @pokes_between(q, p, shares) { @is_held(mix(shares.of_p, q, shares.of_q, p), n, stretches) }
   } by {
     prove mix(shares.of_p, q, shares.of_q, p) == mix(shares.of_q, p, shares.of_p, q)
-    prove @pokes_between(p, q, Shares { of_p: shares.of_q, of_q: shares.of_p })
   }
 }
 
@@ -100,14 +98,10 @@ proof fn Frame.halves_are_held(
     point = mix(shares.of_p, p, shares.of_q, q)
     lean = shares.of_p * b - shares.of_q * a
     if lean >= 0 {
-      prove point.times(b) == mix(lean, p, shares.of_q, middle)
       @held_on_path(point, b, p, middle, Shares { of_p: lean, of_q: shares.of_q }, n, first)
     } else {
-      prove point.times(a) == mix(shares.of_p, middle, -lean, q)
       @held_on_path(point, a, middle, q, Shares { of_p: shares.of_p, of_q: -lean }, n, second)
     }
-
-    @held_by_either(point, n, first, second)
   }
 }
 
@@ -122,7 +116,6 @@ proof fn Frame.spans_mix(self, a: Int, p: Triple, b: Int, q: Triple, n: Int, one
   claim one.spans(@along_at(point), point.sum(), n)
 
   measure_is_linear(@along, a, p, b, q)
-  prove point.sum() == a * p.sum() + b * q.sum()
   stretch.mix_is_at_most(a, (@along_at(p), p.sum()), b, (@along_at(q), q.sum()), one.to.value(), n)
   stretch.mix_is_at_most(
     a,

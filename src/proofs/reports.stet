@@ -19,8 +19,6 @@ proof fn Report.is_ruled_allowed(
 
   entry = @entries[at]
   prove entry.is_true_of(proposal.solids[at], site, limits, step_of(proposal))
-  prove not entry.verdict.passes
-  prove entry.findings == findings_of(at, @surveys) and entry.is_allowed()
 
   // Any line that it's allowed on shows that it's named, so it's listed on every line.
   prove every other, along in @surveys {
@@ -32,9 +30,7 @@ proof fn Report.is_ruled_allowed(
   }
 
   findings_are_surveyed(at, @surveys, entry.findings[0])
-  prove site.allowances.names(proposal.solids[at].name)
   @surveys[line].has_finding(scope_of(site, limits[line], line, proposal, lists_all), at)
-  if @surveys[line].findings[at] is some(finding) { findings_are_surveyed(at, @surveys, finding) }
 }
 
 proof fn findings_are_surveyed(solid: Int, surveys: [Survey], finding: Finding) {

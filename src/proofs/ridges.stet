@@ -93,10 +93,6 @@ spec fn Frame.stays_in_slice(self, direction: Triple) -> Bool {
 
 proof fn Frame.slide_stays_in_slice(self) {
   claim @stays_in_slice(@slide()) and @stays_in_slice(@slide().times(-1))
-
-  prove @slide().sum() == 0 and @along_at(@slide()) == 0
-
-  shift_is_linear(@along.value(), @along.x.value() - @past_end.x.value(), @slide())
 }
 
 proof fn Frame.ridge_is_rate(self, point: Triple) {
@@ -150,7 +146,6 @@ proof fn Frame.ridges_are_enough(self, ridges: [Vector]) {
     }
   } by {
     @ridge_is_rate(point)
-    prove not is_zero(@ridge(@part_of(point)))
     prove any ridge in ridges { ridge.value() == @ridge(@part_of(point)) }
   }
 }
@@ -253,50 +248,11 @@ proof fn Frame.chord_is_enough(
       @is_held(point, n, stretches)
     }
   } by {
-    prove lies_between(point, from, to)
     prove every way: Way {
       if way.leads_to(point, from, to) { @is_held(point, n, stretches) }
     } by {
       @held_on_path(point, way.factor, from, to, way.shares, n, stretches)
     }
-  }
-}
-
-proof fn Frame.more_ridges_are_held(
-  self,
-  ridges: [Vector],
-  at: Size,
-  n: Int,
-  found: [Stretch],
-  more: [Stretch],
-) {
-  require at < ridges.size, @is_held_at_zero(ridges[at], n, more)
-  require every done in ridges[..at] { @is_held_at_zero(done, n, found) }
-
-  claim every done in ridges[..at + 1] { @is_held_at_zero(done, n, found + more) }
-
-  prove every done in ridges[..at + 1] { @is_held_at_zero(done, n, found + more) } by {
-    @zero_is_held_by_either(done, n, found, more)
-  }
-}
-
-proof fn Frame.zero_is_held_by_either(
-  self,
-  ridge: Vector,
-  n: Int,
-  first: [Stretch],
-  second: [Stretch],
-) {
-  require @is_held_at_zero(ridge, n, first) or @is_held_at_zero(ridge, n, second)
-
-  claim @is_held_at_zero(ridge, n, first + second)
-
-  prove every point: Triple {
-    if @is_held(point, n, first) or @is_held(point, n, second) {
-      @is_held(point, n, first + second)
-    }
-  } by {
-    @held_by_either(point, n, first, second)
   }
 }
 
@@ -320,9 +276,6 @@ proof fn Frame.edges_are_held(self, n: Int, ab: [Stretch], bc: [Stretch], ca: [S
     } else {
       @held_on_path(point, 1, c, a, Shares { of_p: point.z, of_q: point.x }, n, ca)
     }
-
-    @held_by_either(point, n, ab, bc)
-    @held_by_either(point, n, ab + bc, ca)
   }
 }
 
@@ -336,15 +289,11 @@ proof fn Frame.corners_are_enough(self, n: Int, one: Stretch) {
 
   (a, b, c) =
     (Triple { x: 1, y: 0, z: 0 }, Triple { x: 0, y: 1, z: 0 }, Triple { x: 0, y: 0, z: 1 })
-  prove @along_at(a) == @along.x.value()
-    and @along_at(b) == @along.y.value()
-    and @along_at(c) == @along.z.value()
   prove every point: Triple {
     if @is_breach(point) { @is_held(point, n, [one]) }
   } by {
     @spans_mix(point.x, a, point.y, b, n, one)
     @spans_mix(1, mix(point.x, a, point.y, b), point.z, c, n, one)
-    prove point == mix(1, mix(point.x, a, point.y, b), point.z, c)
   }
 }
 
@@ -358,11 +307,9 @@ proof fn Frame.slide_is_linear(self, a: Int, point: Triple, b: Int, direction: T
   claim @rate(moved, direction) == a * @rate(point, direction) + b * @bend(direction)
 
   measure_is_linear(@along, a, point, b, direction)
-  measure_is_linear(@past_end, a, point, b, direction)
   measure_is_linear(@across, a, point, b, direction)
   measure_is_linear(@height, a, point, b, direction)
   prove @beyond_at(moved) == a * @beyond_at(point)
-  prove @view(moved) == mix(a, @view(point), b, @drift(direction))
   @form_is_linear(a, @view(point), b, @drift(direction), @drift(direction))
 }
 
@@ -379,6 +326,8 @@ proof fn Frame.rising_stays_in_cone(self, a: Int, view: Triple, b: Int, drift: T
 
   @rising_is_positive(a, view, b, drift)
   if a * view.z + b * drift.z > 0 { return }
+
+  // Otherwise the slide passed a point with no height, whose quadratic can't be positive.
   level = mix(-drift.z, view, view.z, drift)
   prove drift.z < 0
   prove -drift.z * @form(view, drift) + view.z * @form(drift, drift) >= 0 by {
@@ -394,10 +343,6 @@ proof fn stays_positive_sooner(a: Int, weight: Int, b: Int, change: Int, rate: I
   require b > 0, short >= 0, weight >= 0, a * weight + b * change >= 0, b * rate >= a * short
 
   claim rate * weight + short * change >= 0
-
-  mul_monotonic(a * short, b * rate, weight)
-  mul_nonnegative(short, a * weight + b * change)
-  prove b * (rate * weight + short * change) >= 0
 }
 
 proof fn Frame.rising_is_positive(self, a: Int, view: Triple, b: Int, drift: Triple) {
@@ -415,8 +360,6 @@ proof fn quadratic_rises(pp: Int, pq: Int, qq: Int, a: Int, b: Int) {
   require a > 0, b >= 0, pp > 0, pq >= 0, a * pq + b * qq >= 0
 
   claim quadratic(pp, pq, qq, a, b) > 0
-
-  mul_nonnegative(b, a * pq + b * qq)
 }
 
 // The shares of a point and of a direction that lead to an edge or a peak, whichever comes first.
@@ -442,13 +385,7 @@ proof fn Frame.stop_still_pokes(self, point: Triple, direction: Triple) {
 
   shares = exit(point, direction)
   (rate, bend) = (@rate(point, direction), @bend(direction))
-  exit_is_on_edge(point, direction)
-  if shares.of_p * rate + shares.of_q * bend < 0 {
-    prove bend < 0 and stop == Shares { of_p: -bend, of_q: rate }
-    stops_sooner(shares, stop, point, direction)
-  } else {
-    prove stop == shares
-  }
+  if shares.of_p * rate + shares.of_q * bend < 0 { stops_sooner(shares, stop, point, direction) }
 
   @slide_is_linear(stop.of_p, point, stop.of_q, direction)
   @rising_stays_in_cone(stop.of_p, @view(point), stop.of_q, @drift(direction))
@@ -488,11 +425,8 @@ proof fn Frame.edges_and_ridges_are_enough(
   prove every point: Triple {
     if @is_breach(point) { @is_held(point, n, edges + found) }
   } by {
-    if is_on_edge(point) {
-      @held_by_either(point, n, edges, found)
-    } else {
+    if not is_on_edge(point) {
       direction = if @rate(point, @slide()) >= 0 { @slide() } else { @slide().times(-1) }
-      @reverse_slide(point)
       stop = @stop(point, direction)
       moved = mix(stop.of_p, point, stop.of_q, direction)
       @stop_still_pokes(point, direction)
@@ -510,8 +444,6 @@ proof fn Frame.peak_is_held(self, point: Triple, ridges: [Vector], n: Int, found
   require @are_ridges(ridges), every ridge in ridges { @is_held_at_zero(ridge, n, found) }
 
   claim @is_held(point, n, found)
-
-  prove any ridge in ridges { measure(ridge, point) == 0 and not is_zero(ridge.value()) }
 }
 
 proof fn Frame.holds_by_the_rule(

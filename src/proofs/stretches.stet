@@ -7,7 +7,6 @@ pub proof fn at_most_more(along: Int, scale: Int, steps: Int, more: Int, n: Int)
   claim is_at_most(along, scale, more, n)
 
   extra = Surd { whole: 0, roots: (more - steps) * scale }
-  extra.sign_of_parts(n)
   surd.sign_of_sum(Surd { whole: -along, roots: steps * scale }, extra, n)
 }
 
@@ -17,7 +16,6 @@ pub proof fn Stretch.wider_spans(self, wider: Stretch, along: Int, scale: Int, n
   claim wider.spans(along, scale, n)
 
   at_most_more(along, scale, @to.value(), wider.to.value(), n)
-  at_most_more(-along, scale, -@from.value(), -wider.from.value(), n)
 }
 
 pub proof fn mix_is_at_most(a: Int, p: (Int, Int), b: Int, q: (Int, Int), steps: Int, n: Int) {
@@ -27,8 +25,6 @@ pub proof fn mix_is_at_most(a: Int, p: (Int, Int), b: Int, q: (Int, Int), steps:
 
   (x, y) = (Surd { whole: -p.0, roots: steps * p.1 }, Surd { whole: -q.0, roots: steps * q.1 })
   surd.sign_of_mix(a, x, b, y, n)
-  prove x.times(a).plus(y.times(b))
-    == Surd { whole: -(a * p.0 + b * q.0), roots: steps * (a * p.1 + b * q.1) }
 }
 
 pub proof fn Stretch.ignores_factor(self, along: Int, scale: Int, factor: Int, n: Int) {
@@ -36,7 +32,6 @@ pub proof fn Stretch.ignores_factor(self, along: Int, scale: Int, factor: Int, n
 
   claim @spans(along * factor, scale * factor, n) == @spans(along, scale, n)
 
-  at_most_ignores_factor(along, scale, @to.value(), factor, n)
   at_most_ignores_factor(-along, scale, -@from.value(), factor, n)
 }
 
@@ -65,7 +60,6 @@ pub proof fn wider_hold_all(
       any one in outer { one.holds(limit, triangle.place(weights), step) }
     }
   } by {
-    prove any one in inner { one.holds(limit, triangle.place(weights), step) }
     wider_hold(inner, outer, limit, triangle.place(weights), step)
   }
 }

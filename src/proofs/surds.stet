@@ -34,8 +34,6 @@ proof fn roots_cancel(x: Surd, y: Surd, n: Int) {
   claim (x.whole + y.whole).sign() == max(x.sign(n), y.sign(n))
 
   square_keeps_order(-y.whole, x.whole)
-  prove signed_square(y.roots) == -signed_square(x.roots)
-  prove signed_square(-y.whole) == -signed_square(y.whole)
 }
 
 pub proof fn sign_of_sum(x: Surd, y: Surd, n: Int) {
@@ -47,11 +45,7 @@ pub proof fn sign_of_sum(x: Surd, y: Surd, n: Int) {
   back = sum.times(-1)
   sum.sign_of_multiple(-1, n)
   if sum.sign(n) > 0 {
-    if x.sign(n) == 0 and y.sign(n) == 0 {
-      x.sign_of_multiple(-1, n)
-      y.sign_of_multiple(-1, n)
-      three_cancel(x.times(-1), y.times(-1), sum, n)
-    }
+    if x.sign(n) == 0 and y.sign(n) == 0 { three_cancel(x.times(-1), y.times(-1), sum, n) }
   } else {
     three_cancel(x, y, back, n)
   }
@@ -64,11 +58,9 @@ proof fn three_cancel(x: Surd, y: Surd, z: Surd, n: Int) {
 
   claim x.sign(n) == 0 and y.sign(n) == 0 and z.sign(n) == 0
 
-  if x.roots == 0 and y.roots == 0 {
-    x.sign_of_parts(n)
-    y.sign_of_parts(n)
-    z.sign_of_parts(n)
-  } else if x.roots != 0 and y.roots.sign() != x.roots.sign() and z.roots.sign() != x.roots.sign() {
+  if x.roots == 0 and y.roots == 0 {} else if x.roots != 0
+      and y.roots.sign() != x.roots.sign()
+      and z.roots.sign() != x.roots.sign() {
     cancel_against(x, y, z, n)
   } else if y.roots != 0 and x.roots.sign() != y.roots.sign() and z.roots.sign() != y.roots.sign() {
     cancel_against(y, x, z, n)
@@ -87,10 +79,6 @@ proof fn cancel_against(x: Surd, y: Surd, z: Surd, n: Int) {
 
   balance(x, y, n)
   balance(x, z, n)
-  prove x.roots.abs() == y.roots.abs() + z.roots.abs()
-  prove (x.whole * y.roots.abs() + y.whole * x.roots.abs())
-      + (x.whole * z.roots.abs() + z.whole * x.roots.abs())
-    == 0
 }
 
 proof fn balance(x: Surd, y: Surd, n: Int) {
@@ -123,7 +111,6 @@ proof fn Surd.root_keeps_sign(self, n: Int) {
   claim @times_root(n).sign(n) == @sign(n)
 
   square_of_product(@roots, n)
-  sign_of_product(signed_square(@whole) + signed_square(@roots) * n, n)
 }
 
 // This is positive if the whole outweighs the roots.
@@ -150,11 +137,8 @@ pub proof fn product_is_positive(x: Surd, y: Surd, n: Int) {
 
   claim x.product(y, n).sign(n) >= min(x.sign(n), y.sign(n))
 
-  if x.whole >= 0 and x.roots >= 0 {
-    product_with_plain(x, y, n)
-  } else if y.whole >= 0 and y.roots >= 0 {
+  if x.whole >= 0 and x.roots >= 0 {} else if y.whole >= 0 and y.roots >= 0 {
     product_with_plain(y, x, n)
-    prove x.product(y, n) == y.product(x, n)
   } else {
     product_of_mixed(x, y, n)
   }
@@ -165,10 +149,8 @@ proof fn product_with_plain(x: Surd, y: Surd, n: Int) {
 
   claim x.product(y, n).sign(n) >= min(x.sign(n), y.sign(n))
 
-  x.sign_of_parts(n)
   y.root_keeps_sign(n)
   sign_of_mix(x.whole, y, x.roots, y.times_root(n), n)
-  prove x.product(y, n) == y.times(x.whole).plus(y.times_root(n).times(x.roots))
 }
 
 // Each has a negative part, which the other outweighs or equals.
@@ -178,16 +160,11 @@ proof fn product_of_mixed(x: Surd, y: Surd, n: Int) {
 
   claim x.product(y, n).sign(n) >= min(x.sign(n), y.sign(n))
 
-  both = x.product(y, n)
   x.sign_of_parts(n)
-  y.sign_of_parts(n)
-  x.larger_part_decides(n)
   y.larger_part_decides(n)
-  both.larger_part_decides(n)
   norm_of_product(x, y, n)
   sign_of_product(x.norm(n), y.norm(n))
   signs_of_parts(x, y, n)
-  if both.norm(n) == 0 { both.parts_cancel(n) }
 }
 
 proof fn signs_of_parts(x: Surd, y: Surd, n: Int) {
@@ -203,10 +180,4 @@ proof fn signs_of_parts(x: Surd, y: Surd, n: Int) {
   } else {
     both.whole < 0 and both.roots > 0
   }
-}
-
-proof fn Surd.parts_cancel(self, n: Int) {
-  require @norm(n) == 0, @roots.sign() == -@whole.sign()
-
-  claim @sign(n) == 0
 }

@@ -1,31 +1,6 @@
 // Why an allowance's usage is that of just its solids.
 part of survey
 
-proof fn Scope.gather_next(self, gathered: [List<Stretch>], throughs: [Through?], at: Size) {
-  require at < throughs.size, throughs.size == @solids.size
-  require every index, pieces in gathered { @gathers(pieces, index, throughs[..at]) }
-
-  claim every index, pieces in gathered {
-    if throughs[at] is some(found) and @covers(@solids[at], index) {
-      @gathers(pieces + found.stretches, index, throughs[..at + 1])
-    } else {
-      @gathers(pieces, index, throughs[..at + 1])
-    }
-  } by {
-    @gather_one(pieces, index, throughs, at)
-  }
-}
-
-proof fn Scope.gather_one(self, pieces: [Stretch], index: Int, throughs: [Through?], at: Size) {
-  require at < throughs.size, throughs.size == @solids.size, @gathers(pieces, index, throughs[..at])
-
-  claim if throughs[at] is some(found) and @covers(@solids[at], index) {
-    @gathers(pieces + found.stretches, index, throughs[..at + 1])
-  } else {
-    @gathers(pieces, index, throughs[..at + 1])
-  }
-}
-
 proof fn Scope.joined_gathers(
   self,
   pieces: [Stretch],
@@ -49,8 +24,6 @@ pub proof fn Survey.has_finding(self, scope: Scope, at: Size) {
   claim if @findings[at] is some(finding) and finding.ruling == :allowed {
     scope.allowances.names(solid.name)
   }
-
-  prove scope.is_finding(@findings[at], solid, @line, @usages)
 }
 
 pub proof fn Survey.allows_no_more(self, scope: Scope, at: Size) {
@@ -71,7 +44,6 @@ pub proof fn Survey.allows_no_more(self, scope: Scope, at: Size) {
 
   prove scope.is_finding(@findings[at], solid, @line, @usages)
   index = scope.allowances.covering(solid.name, scope.line) else return
-  prove index < @usages.size and scope.is_usage(@usages[index], index, @throughs())
   prove every i, other in scope.solids {
     if scope.covers(other, index) {
       through.hold_surface(@usages[index].stretches, scope.limit, other.surface(), scope.step)
@@ -92,10 +64,7 @@ proof fn Survey.usage_holds(self, scope: Scope, index: Size, at: Size) {
   claim through.hold_surface(@usages[index].stretches, scope.limit, surface, scope.step)
 
   prove scope.is_finding(@findings[at], scope.solids[at], @line, @usages)
-  prove scope.is_usage(@usages[index], index, @throughs())
-  prove scope.gathers(@usages[index].stretches, index, @throughs())
   finding = @findings[at] else return
-  prove @throughs()[at] == finding.through
   through.wider_hold_surface(
     finding.through.stretches,
     @usages[index].stretches,
