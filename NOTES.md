@@ -14,14 +14,10 @@
 7. A solid's stretches on a line hold every one of its points that's above that limit.
 
 ## Other rules
-- An allowance has a height, a length, the solids that it covers, and the lines that it covers them on, or else all lines. Either number may be `any`.
-- A solid's stretches on a line are the positions along it of all its points above that line's limit. Their ends are rounded outward to four places, and those that then touch are joined. An allowance's length used is the total of its solids' stretches, joined likewise, whatever their verdicts.
-- ALLOWED has FAIL's rows, but doesn't count as failing. A solid that an allowance names gets a row for each line that it pokes through, with any reasons for failing there. `--lines` gives other solids those rows, without reasons.
-- An allowance is refused if it has a negative number, a repeated name, no solid or a name that matches nothing, or covers a solid on a line where it's already covered. So is a `solid` or `on` before any allowance, and a corner or a line after one.
-- An out-of-flat face is refused if its cut could change a verdict by height or by length.
 - A stretch may have no length, as for a wall that's square to the line. It's still listed, and is within a length of 0.
 - A `solid` line can't have a comment, since its name runs to the end. An `allowance` or an `on` can, and its name's words may be spaced in any way, as a line's may.
 - A `solid` that matches nothing is only reported once the building file has been read without a mistake.
+- An allowance's height counts toward the unit that lengths are measured in. So one with more than four places can make the warning about an out-of-flat face more exact, as any such number in either file can.
 - The ground runs straight along each lot line, and a limit starts above the nearest point of that line.
 - A part that overhangs the lot has the same limits, rising with the distance from each line. A side can cross a neighbor's land, at an inward bend, without a warning.
 - A building file that's cut short is checked as it stands, if what's left is well formed. Vertices that no face uses are ignored.

@@ -1,6 +1,6 @@
 # daylight
 
-Checks a proposed building against the daylight planes that rise from its lot's lines. For each solid, it says whether it passes, how far it pokes through at worst, where, and which lot line is responsible. It checks every point of every face, and not only the corners.
+Checks a proposed building against the daylight planes that rise from its lot's lines. For each solid, it says whether it passes, how far it pokes through at worst, where, and which lot line is responsible. Allowances can let a dormer or a chimney through, up to a height and a length. It checks every point of every face, and not only the corners.
 
 Build it with `stet build`, which writes tmp/main. In this example, every corner of the house passes, but the middle of a wall is too near an inward bend in the lot:
 
@@ -18,9 +18,9 @@ Build it with `stet build`, which writes tmp/main. In this example, every corner
     Solids that fail: 1 of 2.
     Figures are within 0.0001 of the true ones, on the safe side.
 
-It exits with 0 if every solid passes, 1 if any fails, 2 if the command or a file can't be used, and 3 if the report can't be written.
+It exits with 0 if every solid passes or is allowed, 1 if any fails, 2 if the command or a file can't be used, and 3 if the report can't be written.
 
-**The tolerance is 0.0001** of your unit of length. A penetration is rounded up, and a clearance down. The verdict has no tolerance: a roof that touches a limit passes, and one that's above it by any amount fails. An angle other than 0 or 45 degrees is first lowered by about a part in 10^13, so a roof that's drawn right on such a limit may fail.
+**The tolerance is 0.0001** of your unit of length. A penetration is rounded up, and a clearance down. The verdict has no tolerance: a roof that touches a limit passes, and one that's above it by any amount fails, unless it's allowed. An angle other than 0 or 45 degrees is first lowered by about a part in 10^13, so a roof that's drawn right on such a limit may fail.
 
 ## The files
 Use the same unit, origin and height datum in both. Numbers are decimals, such as `12.5` or `1e-3`, and are read exactly. A word that begins with `#` starts a comment.
@@ -44,23 +44,70 @@ A face that's slightly out of flat, as rounding leaves many, makes a different s
 
 The time grows with faces times lot lines. 50,000 four-sided faces on a lot with 20 lines take about 8 seconds, or ten times that if any number has hundreds of places, as `1e-308` does. A face that's out of flat, and so near a limit that its cut could matter, takes about 3 seconds for 1,000 corners. If it's also right above a corner of the lot, it takes that long for 200, and eight times as long for twice as many.
 
+## Allowances
+They come at the end of the lot file:
+
+    allowance side dormers height 1.5 length 4.5
+    solid front dormer
+    solid back dormer
+    on west
+
+Either number may be `any`. Each `solid` names a solid that the allowance covers, spelled as in the building file, even past a `#`. Each `on` names a lot line that it covers, and with no `on` it covers all.
+
+A point's *position* is its distance in plan along a line, from the corner that's written before that line. It may be negative, or past the other end. A solid's *stretches* on a line are the positions of all its points above that line's limit, even where another limit is lower. Their ends are rounded outward to four places, and any that then touch or overlap are joined. An allowance's *length used* on a line is the total of all its solids' stretches there, joined likewise, whatever their verdicts.
+
+A solid that pokes through is **ALLOWED** if, on every line that it pokes through, an allowance covers it, its true penetration is at most that height, and the length used is at most that length. Otherwise it fails.
+
+    ALLOWED front dormer
+      greatest penetration  1.0000
+      at                    x 2.0000, y 10.0000, z 6.0000
+      lot line              west
+      through               west by 1.0000: 19.0000 to 21.0000
+
+    FAIL back dormer
+      greatest penetration  3.0000
+      at                    x 2.0000, y 11.0000, z 8.0000
+      lot line              west
+      through               west by 3.0000: 17.5000 to 20.5000 (too high)
+
+    ALLOWANCE side dormers
+      length used           west: 3.5000 of 4.5000
+
+A solid that an allowance names gets a `through` row for each line that it pokes through, with any reasons for failing there: `too high`, `too long`, both, or `not allowed here`. **`--lines`** gives all other solids these rows too, without reasons. Each allowance's block has a row for each covered line that its solids poke through, or else `none`. The permitted length is rounded down.
+
+The lot file is refused, with its line number, for a name that matches no solid or lot line, a solid that's covered twice on one line, a negative number, a repeated allowance name, an allowance with no solid, a `solid` or `on` before any allowance, or a corner or a line after one.
+
+**A face that's out of flat** is refused if its cut could change any solid's verdict. For a height, or a line that isn't covered, that's decided exactly. A length gets a safe estimate, from the face's *leeway*. For a roof, that's how far out of flat it is, measured upward. For a wall, which is a face steeper than about 45 degrees, it's that distance in plan, times the limit's slope and the ground's, each rounded up to a whole number and then added.
+- At most, the face uses the stretches that it has with the limit lowered by its leeway, but none if no cut pokes through, and none beyond its corners.
+- At least, it uses the stretches of its sides, and those that it has with the limit raised by its leeway.
+- A wall's stretches are also widened for the first, and narrowed for the second, by how far it's out of flat.
+
+If the permitted length is between the two totals, and some solid's verdict depends on it, the face that tips the total is refused. The rows are for the one cut that's searched.
+
+Each line that's poked through adds time, and the lines share your processor's cores. 50,000 faces that all poke through one line take about 10 seconds. If they all poke through 20 lines, it's 20 to 40 seconds on four cores.
+
 ## What's proved, and what's tested
 The program uses whole numbers of any size, so nothing is rounded until the report. Whenever it gives a report, these are **proved**:
 - **The limits are the lot file's.** Each line has one, which begins at its start above the ground at both its corners, and rises by its RISE:RUN. The lot and the building are measured in one unit, which holds every number exactly. For the lot's numbers, that's checked on every call.
+- **The allowances are the lot file's.** Each has its height and length, and covers just the solids that it names, on just its lines.
 - **Every face in the file is searched,** in the solid that it's written for, with the vertices that it names. No solid has any other face, and no curve or loose line is skipped.
 - **A face's triangles cover it.** They have every point of its sides, and if it's flat, every point inside it. The inside of each triangle is inside the face's outline, if the face has any area. That last part relies on a check, made on every call, that the last triangle turns the same way as the rest.
-- **A solid fails if any point of its triangles is above any limit,** and passes otherwise. No point is further above than the figure. So no point of a flat face is above a limit while its solid passes.
+- **A solid is PASS exactly when no point of its triangles is above any limit.** No point is further above than the figure. So no point of a flat face is above a limit while its solid passes.
 - **The place** is a point of those triangles, rounded to four places. That point is above the named line's limit by the figure, to within the tolerance.
-- **Splitting changes nothing.** Two sets of triangles with the same points get the same verdict and figure.
-- **What's printed is what was found:** PASS or FAIL, the figure, the place, the line and the number that fail. The exit code is 0 if all pass and 1 if not, unless the report can't be written. A file that's refused gives 2, and no report.
+- **A solid's stretches hold every point of its triangles that's above that line's limit.** If it's named or `--lines` is given, it has a row for just the lines that it pokes through, each with its penetration rounded up to within the tolerance. A library's square roots, which round the ends, are checked on every call.
+- **A solid is ALLOWED only within both limits on every line that it pokes through.** An allowance covers it there, no point is more than that height above the limit, and all that the allowance's solids have above the limit fits in stretches that add up to no more than that length.
+- **The reasons are exact.** `too high` is given just when a point is further through than the height, and `too long` just when the length used is more than the length. A length used has the stretches of just that allowance's solids, with no gap filled and no overlap counted twice.
+- **Splitting changes neither the figure nor whether a solid is PASS,** for two sets of triangles with the same points.
+- **What's printed is what was found:** the verdict, the figure, the place, the line, the `through` rows, the allowances' blocks and the number that fail. The exit code is 0 if none fails and 1 if any does, unless the report can't be written. A file that's refused gives 2, and no report.
 
-The proofs take the rule from `Limit.is_exceeded_at` in src/limit.stet, and a face's points from `is_on_face` in src/region.stet. They don't say that a report is ever given.
+The proofs take the rule from `Limit.is_exceeded_at` in src/limit.stet, a face's points from `is_on_face` in src/region.stet, and a position from `Stretch.holds` in src/stretch.stet. They don't say that a report is ever given.
 
 These are **only tested**:
 - That valid files are accepted, that malformed ones are refused with the right line, and that the program finishes without a panic. That includes telling whether an outline touches itself, whether a face is flat or has any area, and whether damaged text could hide a corner or a face.
 - Reading a number from its digits, and turning an angle into a ratio. Every half degree is compared with an exact series.
 - That a face and its pieces get triangles with just the same points, and that the triangles of a face with no area stay on it.
-- Faces that are out of flat. The proofs cover their sides and the one cut that's searched. That they're refused exactly when another cut would change the verdict, and how far it could move the figure, is compared with trying every cut.
+- That a stretch is no longer than rounding makes it. So it's also only tested that splitting a face, or reordering the solids, never turns ALLOWED into FAIL or back.
+- Faces that are out of flat. The proofs cover their sides and the one cut that's searched. When they're refused, how far another cut could move the figure, and that the estimates of a length are safe, are compared with trying every cut.
 - Which line is named in a tie, when a warning is given, and that different names are printed differently.
 
-Drawn lots and buildings, with faces of up to ten corners, also go through the whole program. Each report is compared with a separate model, and a face's report with that of its pieces.
+Drawn lots, allowances and buildings, with faces of up to ten corners, also go through the whole program. Each report is compared with a separate model, and a face's report with that of its pieces.
