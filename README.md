@@ -77,7 +77,7 @@ A solid that an allowance names gets a `through` row for each line that it pokes
 
 The lot file is refused, with its line number, for a name that matches no solid or lot line, a solid that's covered twice on one line, a negative number, a repeated allowance name, an allowance with no solid, a `solid` or `on` before any allowance, or a corner or a line after one.
 
-**A face that's out of flat** is refused if its cut could change any solid's verdict. For a height, or a line that isn't covered, that's decided exactly. A length gets a safe estimate, from the face's *leeway*. For a roof, that's how far out of flat it is, measured upward. For a wall, which is a face steeper than about 45 degrees, it's that distance in plan, times the limit's slope and the ground's, each rounded up to a whole number and then added.
+**A face that's out of flat** is refused if its cut could change any solid's verdict. For a height, or a line that isn't covered, that's decided exactly. A length gets a safe estimate, from the face's *leeway*. For a roof, that's how far out of flat it is, measured upward. For a wall, which faces more nearly along x or y than up, it's that distance in plan, times the limit's slope and the ground's, each rounded up to a whole number and then added.
 - At most, the face uses the stretches that it has with the limit lowered by its leeway, but none if no cut pokes through, and none beyond its corners.
 - At least, it uses the stretches of its sides, and those that it has with the limit raised by its leeway.
 - A wall's stretches are also widened for the first, and narrowed for the second, by how far it's out of flat.
