@@ -1,8 +1,7 @@
 # Notes
 
 ## Open questions about the spec
-- **Is a repeated `on` a mistake?** The ticket refuses a solid that's covered twice "at the later `solid`", and here there's none. So naming a line twice in one allowance is the same as naming it once. Naming a solid twice there is refused.
-- **Which cut's stretches should an out-of-flat face get?** It gets those of the cut that's searched, as it does its figure. Another cut's may differ with no warning, though never by enough to change a verdict.
+- **How many places would a converted building have been written with?** It matters only for a face that's out of flat, whose leeway is rounded up to the finest place in either file. Each coordinate is taken as written with the fewest that hold it. If one has no end, as 1 inch in feet hasn't, it's still not rounded, and that finest place is divided by 254 for a lot in inches, or 3,048 for one in feet.
 
 ## What must always hold
 1. A solid that pokes through anywhere is never PASS, however slightly, and even if all its corners pass. It's ALLOWED only within both of an allowance's limits on every line that it pokes through, and otherwise fails.
@@ -12,12 +11,17 @@
 5. Splitting a face into smaller pieces, or reordering the solids, never changes a verdict.
 6. A file that's malformed gets an error that says where, and never a verdict.
 7. A solid's stretches on a line hold every one of its points that's above that limit.
+8. Every length in the report is in the lot's unit. A building in another unit gets the report and the exit code that it would if it were written in the lot's.
+9. Without `--lot-unit` and `--building-unit`, or with the same unit for both, nothing is converted, so the options cost no time and change no answer.
 
 ## Other rules
+- A unit's name has to be in lower case. Mistakes in the units are reported before either file is read.
+- Naming a line twice in one allowance is the same as naming it once. Naming a solid twice there is refused.
+- A face that's out of flat gets the stretches of the cut that's searched, as it does its figure. Another cut's may differ with no warning, though never by enough to change a verdict.
 - A stretch may have no length, as for a wall that's square to the line. It's still listed, and is within a length of 0.
 - A `solid` line can't have a comment, since its name runs to the end. An `allowance` or an `on` can, and its name's words may be spaced in any way, as a line's may.
 - A `solid` that matches nothing is only reported once the building file has been read without a mistake.
-- An allowance's height counts toward the unit that lengths are measured in. So one with more than four places can make the warning about an out-of-flat face more exact, as any such number in either file can.
+- An allowance's height counts toward how finely lengths are measured. So one with more than four places can make the warning about an out-of-flat face more exact, as any such number in either file can.
 - The ground runs straight along each lot line, and a limit starts above the nearest point of that line.
 - A part that overhangs the lot has the same limits, rising with the distance from each line. A side can cross a neighbor's land, at an inward bend, without a warning.
 - A building file that's cut short is checked as it stands, if what's left is well formed. Vertices that no face uses are ignored.
@@ -37,4 +41,4 @@
 - A lot is refused if its lines cross or touch, a corner is repeated, two lines share a name, or a start or a slope is negative.
 - A slope that's a bare number is refused, since 45 could be an angle or a ratio.
 - An angle other than 0 or 45 degrees has no exact ratio. Its ratio is lowered by about a part in 10^13 and cut to 15 places, so rounding never lets a roof pass, and the figures are for that ratio.
-- A number may have up to 5,000 digits, and an exponent from -400 to 400.
+- A number may have up to 5,000 digits, and an exponent from -400 to 400. That's as it's written, before any conversion.
