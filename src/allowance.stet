@@ -5,6 +5,7 @@
 //     on west
 import big { Integer }
 import ./building { Building }
+import ./grid { Grid }
 import ./number { Number, power_of_ten }
 import ./source { Mistake, Statement }
 
@@ -15,44 +16,43 @@ pub data Allowance { name: Text, height: Number?, length: Number? }
 // whole number of steps, so that rounding changes no verdict.
 pub data Terms { height: Integer?, length: Integer? }
 
-// That many steps are no longer than the allowance's length. A step is `step` / 10^`places`.
-pub spec fn Allowance.permits_length(self, steps: Int, places: Size, step: Int) -> Bool {
+// That many steps are no longer than the allowance's length. A step is `step` units.
+pub spec fn Allowance.permits_length(self, steps: Int, grid: Grid, step: Int) -> Bool {
   opaque
   length = @length else return true
-  steps * (step * Int(10).power(length.places)) <= length.digits.value() * Int(10).power(places)
+  steps * (step * Int(10).power(length.places)) <= length.digits.value() * grid.in_one()
 }
 
-pub spec fn Terms.are_for(self, allowance: Allowance, places: Size, step: Int) -> Bool {
+pub spec fn Terms.are_for(self, allowance: Allowance, grid: Grid, step: Int) -> Bool {
   (match (@height, allowance.height) {
     (some(units), some(height)) =>
-      height.places <= places and units.value() == height.in_units(places)
+      height.places <= grid.places and units.value() == grid.in_units(height)
     (none, none) => true
     else => false
-  }) and is_longest(@length, allowance, places, step)
+  }) and is_longest(@length, allowance, grid, step)
 }
 
 // It's the most steps that the allowance permits, or none if that's any.
-pub spec fn is_longest(steps: Integer?, allowance: Allowance, places: Size, step: Int) -> Bool {
+pub spec fn is_longest(steps: Integer?, allowance: Allowance, grid: Grid, step: Int) -> Bool {
   most = steps else return allowance.length is none
-  allowance.permits_length(most.value(), places, step)
-    and not allowance.permits_length(most.value() + 1, places, step)
+  allowance.permits_length(most.value(), grid, step)
+    and not allowance.permits_length(most.value() + 1, grid, step)
 }
 
-// The unit is 10^-`places`, and has to hold the height.
-pub fn Allowance.terms(self, places: Size, step: Integer) -> Terms {
+// The grid has to hold the height.
+pub fn Allowance.terms(self, grid: Grid, step: Integer) -> Terms {
   require step.sign() > 0
-  claim result.are_for(self, places, step.value())
+  claim result.are_for(self, grid, step.value())
 
   Terms {
-    height: @height.map(height => height.units(places)),
-    length: @length.map(length => whole_steps(length, places, step)),
+    height: @height.map(height => grid.units(height)),
+    length: @length.map(length => whole_steps(length, grid, step)),
   }
 }
 
-fn whole_steps(length: Number, places: Size, step: Integer) -> Integer {
+fn whole_steps(length: Number, grid: Grid, step: Integer) -> Integer {
   divisor = step.mul(power_of_ten(length.places))
-  division =
-    length.digits.mul(power_of_ten(places)).div_rem_floor(divisor) else panic("a step isn't zero")
+  division = length.digits.mul(grid.one()).div_rem_floor(divisor) else panic("a step isn't zero")
   division.quotient
 }
 
@@ -63,13 +63,13 @@ pub fn Terms.is_too_long(self, used: Integer) -> Bool {
 pub proof fn Terms.too_long_is_exact(
   self,
   allowance: Allowance,
-  places: Size,
+  grid: Grid,
   step: Int,
   used: Integer,
 ) {
-  require step > 0, @are_for(allowance, places, step)
+  require step > 0, @are_for(allowance, grid, step)
 
-  claim @is_too_long(used) != allowance.permits_length(used.value(), places, step)
+  claim @is_too_long(used) != allowance.permits_length(used.value(), grid, step)
 }
 
 // For one solid: where it's first named, and which allowance covers it on each lot line, if any.

@@ -91,3 +91,9 @@ test "a name has to match a solid, and is reported where it first appears" {
 
   panic("the name was accepted")
 }
+
+test "an allowance's terms are measured on the grid, parts and all" {
+  allowance = Allowance { name: "a", height: Number.parse("1.5"), length: Number.parse("2.079") }
+  expect allowance.terms(Grid { places: 2, parts: 3 }, Integer.from_int(3))
+    == Terms { height: Integer.from_int(450), length: Integer.from_int(207) }
+}

@@ -4,7 +4,8 @@ part proofs/drafts
 import ./exact { Triple }
 import ./face { Face }
 import ./geometry { Triangle, Vector }
-import ./number { Number, power_of_ten }
+import ./grid { Grid }
+import ./number { Number }
 import ./source { Mistake, Position, Statement }
 
 pub data Solid { name: Text, faces: List<Face> } where faces.size > 0
@@ -17,8 +18,7 @@ pub fn Solid.triangles(self) -> List<Triangle> {
   @faces.flat_map(each_face => each_face.triangles())
 }
 
-// Its unit is 10^-`places`.
-pub data Building { places: Size, solids: List<Solid> } where solids.size > 0
+pub data Building { grid: Grid, solids: List<Solid> } where solids.size > 0
 
 // Which of the file's axes points up.
 pub type Up = y | z
@@ -33,9 +33,9 @@ type Draft { vertices: List<Position>, faces: List<WrittenFace>, objects: List<O
 
 const unnamed = "building"
 
-// The unit is fine enough for every vertex, and has at least `min_places` places.
+// The grid is fine enough for every vertex, and has at least `min_places` places.
 pub fn parse(file: Str, min_places: Size, up: Up = :z) -> Building {
-  claim if succeeds { result.places >= min_places }
+  claim if succeeds { result.grid.places >= min_places }
   claim if succeeds {
     source.statements(file) returns written and result.is_written_as(written, up)
   }
@@ -53,13 +53,17 @@ pub spec fn Building.is_written_as(self, statements: [Statement], up: Up) -> Boo
     and (every at, statement in statements {
       if statement.is_a("f") {
         any solid in @solids {
-          any face in solid.faces { is_face_at(solid.name, face, statements, at, @places, up) }
+          any face in solid.faces {
+            is_face_at(solid.name, face, statements, at, @grid.places, up)
+          }
         }
       }
     })
     and every solid in @solids {
       every face in solid.faces {
-        any at in 0..statements.size { is_face_at(solid.name, face, statements, at, @places, up) }
+        any at in 0..statements.size {
+          is_face_at(solid.name, face, statements, at, @grid.places, up)
+        }
       }
     }
 }
@@ -249,7 +253,7 @@ fn upright(vertex: Vector, up: Up) -> Vector {
 }
 
 fn Draft.finish(self, min_places: Size, up: Up) -> Building {
-  claim if succeeds { result.places >= min_places and @gives(result, up) }
+  claim if succeeds { result.grid.places >= min_places and @gives(result, up) }
 
   var places = min_places
   for at, vertex in @vertices {
@@ -260,7 +264,8 @@ fn Draft.finish(self, min_places: Size, up: Up) -> Building {
 
   vertices = @vertices.map(vertex => upright(vertex.units(places), up))
   prove every i, vertex in vertices { is_placed(@vertices[i], vertex, places, up) }
-  one = power_of_ten(places)
+  grid = Grid { places }
+  one = grid.one()
 
   var solids = Map<Text, List<Face>>()
   for at, written in @faces {
@@ -297,5 +302,5 @@ fn Draft.finish(self, min_places: Size, up: Up) -> Building {
 
   var listed = List<Solid>()
   for name, faces in take solids { listed.push(Solid { name, faces }) }
-  Building { places, solids: listed }
+  Building { grid, solids: listed }
 }

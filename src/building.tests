@@ -16,9 +16,9 @@ test "an exporter's file is read exactly" {
     + "v 0 0 0\r\nvt 0 0\r\nvn 0 0 1\r\nusemtl tile\r\ns off\r\nf 1/1/1 2//1 -1 # roof\r\n"
   triangle = Triangle { a: vector(100, 200, 300), b: vector(-150, 0, 1), c: vector(0, 0, 0) }
   building = parse(file, 1)
-  expect building.places == 2
+  expect building.grid == Grid { places: 2 }
   expect building.solids.map(solid => (solid.name, solid.triangles())) == [("building", [triangle])]
-  expect parse(file, 4).places == 4
+  expect parse(file, 4).grid == Grid { places: 4 }
 }
 
 test "objects name the solids, or groups do if there are none" {

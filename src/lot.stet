@@ -8,6 +8,7 @@ import big { Integer }
 import ./allowance { Allowances }
 import ./exact { Triple }
 import ./geometry { Vector }
+import ./grid { Grid }
 import ./limit { Limit, Slope }
 import ./number { Number, power_of_ten }
 import ./outline
@@ -72,7 +73,7 @@ pub fn parse(file: Str) -> Lot {
 
   allowances = allowance.parse(allowance.sections(statements[end..]), lines.map(line => line.name))
   lot = Lot { lines, allowances }
-  if outline.clashing_sides(lot.corners(lot.places())) is some((first, second)) {
+  if outline.clashing_sides(lot.corners(Grid { places: lot.places() })) is some((first, second)) {
     fail Mistake {
       line: lot.lines[second].written_on,
       message: "\"{lot.name(first)}\" and \"{lot.name(second)}\" cross or overlap, or a corner is repeated",
@@ -196,33 +197,32 @@ pub fn Lot.places(self) -> Size {
   max(for_lines, @allowances.places())
 }
 
-// Here and in `limits`, the unit is 10^-`places`.
-pub fn Lot.corners(self, places: Size) -> List<Vector> {
+pub fn Lot.corners(self, grid: Grid) -> List<Vector> {
   claim result.size == @lines.size
-  claim every i, line in @lines { result[i].value() == line.corner.in_units(places) }
+  claim every i, line in @lines { result[i].value() == grid.triple(line.corner) }
 
-  @lines.map(line => line.corner.units(places))
+  @lines.map(line => grid.vector(line.corner))
 }
 
 // Each line has a limit with its slope, which begins its `start` above the ground at its own corner
 // and at the next. The last line leads back to the first corner.
-pub spec fn Lot.has_limits(self, limits: [Limit], places: Size) -> Bool {
+pub spec fn Lot.has_limits(self, limits: [Limit], grid: Grid) -> Bool {
   limits.size == @lines.size and every i, line in @lines {
     next = if i + 1 < @lines.size { @lines[i + 1] } else { @lines[0] }
-    up = Triple { x: 0, y: 0, z: line.start.in_units(places) }
-    limits[i].from.value() == line.corner.in_units(places).plus(up)
-      and limits[i].to.value() == next.corner.in_units(places).plus(up)
+    up = Triple { x: 0, y: 0, z: grid.in_units(line.start) }
+    limits[i].from.value() == grid.triple(line.corner).plus(up)
+      and limits[i].to.value() == grid.triple(next.corner).plus(up)
       and limits[i].slope == line.slope
   }
 }
 
-pub fn Lot.limits(self, places: Size) -> List<Limit> {
-  claim @has_limits(result, places)
+pub fn Lot.limits(self, grid: Grid) -> List<Limit> {
+  claim @has_limits(result, grid)
 
-  corners = @corners(places)
+  corners = @corners(grid)
   List.filled_by(corners.size, index => {
     line = @lines[index]
-    start = line.start.units(places)
+    start = grid.units(line.start)
     Limit {
       from: corners[index].lifted(start),
       to: corners[(index + 1) % corners.size].lifted(start),

@@ -15,7 +15,7 @@ const sample = """
 test "each limit starts above the ground at both its ends" {
   lot = parse(sample)
   expect (lot.places(), lot.name(0)) == (2, "south side")
-  expect lot.limits(2) == [
+  expect lot.limits(Grid { places: 2 }) == [
     Limit { from: vector(0, 0, 11_000), to: vector(2000, 0, 11_150), slope: model.slope(1, 1) },
     Limit { from: vector(2000, 0, 10_975), to: vector(0, 3000, 625), slope: model.slope(15, 120) },
     Limit { from: vector(0, 3000, -200), to: vector(0, 0, 10_000), slope: model.slope(0, 1) },
@@ -89,3 +89,10 @@ test "a mistake says where it is" {
 }
 
 expect parse("") fails Mistake { line: none, message: "a lot needs at least three corners" }
+
+test "a grid's parts divide every length of a limit, but not its slope" {
+  (lot, three) = (parse(sample), Integer.from_int(3))
+  expect lot.limits(Grid { places: 2, parts: 3 })
+    == lot.limits(Grid { places: 2 })
+      .map(whole => Limit { ..whole, from: whole.from.times(three), to: whole.to.times(three) })
+}

@@ -49,7 +49,7 @@ fn check(options: Options) -> Report {
         building_file == options.building
           and lot.parse(lot_text) returns site
           and building.parse(building_text, max(4, site.places()), options.up) returns proposal
-          and result.is_true_of(site, site.limits(proposal.places), proposal, options.lines)
+          and result.is_true_of(site, site.limits(proposal.grid), proposal, options.lines)
       }
     }
   }

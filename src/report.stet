@@ -61,12 +61,14 @@ pub spec fn Report.is_true_of(
     and every i, block in @blocks {
       allowance = site.allowances.list[i]
       block.allowance == allowance.name
-        and is_longest(block.permitted, allowance, proposal.places, step)
+        and is_longest(block.permitted, allowance, proposal.grid, step)
         and block.used == uses_of(i, @surveys)
     }
 }
 
-pub spec fn step_of(proposal: Building) -> Int { Int(10).power(max(proposal.places - 4, 0)) }
+pub spec fn step_of(proposal: Building) -> Int {
+  Int(10).power(max(proposal.grid.places - 4, 0)) * proposal.grid.parts
+}
 
 pub spec fn scope_of(
   site: Lot,
@@ -80,7 +82,7 @@ pub spec fn scope_of(
     limit,
     line,
     allowances: site.allowances,
-    places: proposal.places,
+    grid: proposal.grid,
     step: step_of(proposal),
     lists_all,
   }
@@ -131,10 +133,10 @@ pub proof fn Report.allows_no_more(
   claim site.allowances.covering(solid.name, line) is some(index)
     and site.allowances.list.get(index) is some(allowance)
     and (if allowance.height is some(height) {
-      clears_all(limit, solid.surface(), height.in_units(proposal.places))
+      clears_all(limit, solid.surface(), proposal.grid.in_units(height))
     })
     and @surveys[line].usages.get(index) is some(usage)
-    and allowance.permits_length(stretch.length_of(usage.stretches), proposal.places, step)
+    and allowance.permits_length(stretch.length_of(usage.stretches), proposal.grid, step)
     and every other in proposal.solids {
       if site.allowances.covering(other.name, line) == index {
         hold_surface(usage.stretches, limit, other.surface(), step)
@@ -151,21 +153,21 @@ pub spec fn Entry.is_true_of(self, solid: Solid, site: Lot, limits: [Limit], ste
     and @verdict.is_true_of(solid, limits, step)
 }
 
-// The building's unit has to be fine enough for the lot and for the report.
+// The building's grid has to be fine enough for the lot and for the report.
 pub fn check(site: Lot, proposal: Building, lists_all: Bool = false) -> Report {
-  require proposal.places >= max(places, site.places())
+  require proposal.grid.places >= max(places, site.places())
   claim if succeeds {
-    result.is_true_of(site, site.limits(proposal.places), proposal, lists_all)
+    result.is_true_of(site, site.limits(proposal.grid), proposal, lists_all)
   }
 
-  limits = site.limits(proposal.places)
-  boundary = site.corners(proposal.places)
-  step = power_of_ten(proposal.places - places)
+  limits = site.limits(proposal.grid)
+  boundary = site.corners(proposal.grid)
+  step = power_of_ten(proposal.grid.places - places).mul_int(proposal.grid.parts)
   brief = Brief {
     solids: proposal.solids,
     limits,
     allowances: site.allowances,
-    places: proposal.places,
+    grid: proposal.grid,
     step,
     lists_all,
   }

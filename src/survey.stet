@@ -4,6 +4,7 @@ part proofs/surveys
 import big { Integer }
 import ./allowance { Allowance, Allowances, Terms }
 import ./building { Solid }
+import ./grid { Grid }
 import ./limit { Limit }
 import ./stretch { Half, Stretch, are_apart, are_within, have, length_of }
 import ./through { Through }
@@ -39,12 +40,12 @@ pub data Survey {
   usages: List<Usage>,       // by allowance
 }
 
-// What every line is surveyed for. The unit is 10^-`places`.
+// What every line is surveyed for.
 pub data Brief {
   solids: [Solid],
   limits: [Limit],
   allowances: read Allowances,
-  places: Size,
+  grid: Grid,
   step: Integer,
   lists_all: Bool,  // whether to list the solids that no allowance names
 } where step.sign() > 0
@@ -55,7 +56,7 @@ pub spec data Scope {
   limit: Limit,
   line: Size,
   allowances: Allowances,
-  places: Size,
+  grid: Grid,
   step: Int,
   lists_all: Bool,
 }
@@ -68,7 +69,7 @@ pub spec fn Brief.scope(self, line: Size) -> Scope {
     limit: @limits[line],
     line,
     allowances: @allowances,
-    places: @places,
+    grid: @grid,
     step: @step.value(),
     lists_all: @lists_all,
   }
@@ -85,7 +86,7 @@ pub spec fn Scope.lists(self, solid: Solid) -> Bool {
 
 pub spec fn Scope.is_too_high(self, solid: Solid, allowance: Allowance) -> Bool {
   allowance.height is some(height)
-    and not clears_all(@limit, solid.surface(), height.in_units(@places))
+    and not clears_all(@limit, solid.surface(), @grid.in_units(height))
 }
 
 pub spec fn Scope.is_ruling(self, ruling: Ruling, solid: Solid, usages: [Usage]) -> Bool {
@@ -97,7 +98,7 @@ pub spec fn Scope.is_ruling(self, ruling: Ruling, solid: Solid, usages: [Usage])
   ruling is not :not_allowed_here | :unnamed
     and (ruling is :too_high | :too_high_and_long) == @is_too_high(solid, allowance)
     and (ruling is :too_long | :too_high_and_long)
-      != allowance.permits_length(usage.length.value(), @places, @step)
+      != allowance.permits_length(usage.length.value(), @grid, @step)
 }
 
 // The usage has the stretches of each solid that the allowance covers, and nothing else.
@@ -156,7 +157,7 @@ pub spec fn Survey.is_true_of(self, scope: Scope) -> Bool {
 }
 
 pub fn Brief.terms(self, allowance: Size) -> Terms {
-  @allowances.list[allowance].terms(@places, @step)
+  @allowances.list[allowance].terms(@grid, @step)
 }
 
 pub fn Brief.survey(self, line: Size, name: Text) -> Survey {
@@ -235,6 +236,6 @@ fn Brief.ruling(self, solid: Solid, line: Size, usages: [Usage]) -> Ruling {
   is_too_high =
     terms.height is some(height) and worst.exceeds(@limits[line], solid.triangles(), height)
   used = usages[index].length
-  proof terms.too_long_is_exact(@allowances.list[index], @places, @step.value(), used)
+  proof terms.too_long_is_exact(@allowances.list[index], @grid, @step.value(), used)
   ruling_for(is_too_high, terms.is_too_long(used))
 }

@@ -62,13 +62,13 @@ spec fn Draft.gives(self, building: Building, up: Up) -> Bool {
     and (every written in @faces {
       any solid in building.solids {
         solid.name == written.solid
-          and any face in solid.faces { written.gives(face, @vertices, building.places, up) }
+          and any face in solid.faces { written.gives(face, @vertices, building.grid.places, up) }
       }
     })
     and every solid in building.solids {
       every face in solid.faces {
         any written in @faces {
-          written.solid == solid.name and written.gives(face, @vertices, building.places, up)
+          written.solid == solid.name and written.gives(face, @vertices, building.grid.places, up)
         }
       }
     }
@@ -120,12 +120,13 @@ proof fn Draft.gives_what_is_written(self, statements: [Statement], building: Bu
   prove every written in @faces {
     every face: Face {
       every at in 0..statements.size {
-        if written.is_at(statements, at) and written.gives(face, @vertices, building.places, up) {
-          is_face_at(written.solid, face, statements, at, building.places, up)
+        if written.is_at(statements, at)
+            and written.gives(face, @vertices, building.grid.places, up) {
+          is_face_at(written.solid, face, statements, at, building.grid.places, up)
         }
       }
     }
   } by {
-    @face_is_written(statements, at, written, face, building.places, up)
+    @face_is_written(statements, at, written, face, building.grid.places, up)
   }
 }

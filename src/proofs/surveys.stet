@@ -35,7 +35,7 @@ pub proof fn Survey.allows_no_more(self, scope: Scope, at: Size) {
     and scope.allowances.list.get(index) is some(allowance)
     and not scope.is_too_high(solid, allowance)
     and @usages.get(index) is some(usage)
-    and allowance.permits_length(length_of(usage.stretches), scope.places, scope.step)
+    and allowance.permits_length(length_of(usage.stretches), scope.grid, scope.step)
     and every other in scope.solids {
       if scope.covers(other, index) {
         through.hold_surface(usage.stretches, scope.limit, other.surface(), scope.step)
