@@ -1,6 +1,7 @@
 // Reads a building from a Wavefront OBJ file.
 part proofs/drafts
 
+import ./conversion { Conversion, Measured }
 import ./exact { Triple }
 import ./face { Face }
 import ./geometry { Triangle, Vector }
@@ -23,6 +24,21 @@ pub data Building { grid: Grid, solids: List<Solid> } where solids.size > 0
 // Which of the file's axes points up.
 pub type Up = y | z
 
+// How the file's axes and unit differ from the lot's.
+pub data Drawing { up: Up = :z, conversion: Conversion = Conversion {} }
+
+// The corner is exactly the vertex that's written, in the lot's unit and on the lot's axes.
+pub spec fn Drawing.puts_at(self, vertex: Position, corner: Vector, grid: Grid) -> Bool {
+  opaque
+  Triple { x, y, z } = corner.value()
+  as_drawn = match @up {
+    :y => Triple { x, y: z, z: -y }
+    :z => Triple { x, y, z }
+  }
+
+  @conversion.puts_at(vertex, as_drawn, grid)
+}
+
 // `corners` are indexes of vertices.
 type WrittenFace { solid: Text, corners: List<Size>, written_on: Int }
 
@@ -34,35 +50,33 @@ type Draft { vertices: List<Position>, faces: List<WrittenFace>, objects: List<O
 const unnamed = "building"
 
 // The grid is fine enough for every vertex, and has at least `min_places` places.
-pub fn parse(file: Str, min_places: Size, up: Up = :z) -> Building {
+pub fn parse(file: Str, min_places: Size, drawing: Drawing = Drawing {}) -> Building {
   claim if succeeds { result.grid.places >= min_places }
   claim if succeeds {
-    source.statements(file) returns written and result.is_written_as(written, up)
+    source.statements(file) returns written and result.is_written_as(written, drawing)
   }
 
   statements = source.statements(file)
   draft = read_draft(statements)
-  building = draft.finish(min_places, up)
-  proof draft.gives_what_is_written(statements, building, up)
+  building = draft.finish(min_places, drawing)
+  proof draft.gives_what_is_written(statements, building, drawing)
   building
 }
 
 // Each face that's written is in the solid that it's written for, and no solid has any other.
-pub spec fn Building.is_written_as(self, statements: [Statement], up: Up) -> Bool {
+pub spec fn Building.is_written_as(self, statements: [Statement], drawing: Drawing) -> Bool {
   @has_distinct_names()
     and (every at, statement in statements {
       if statement.is_a("f") {
         any solid in @solids {
-          any face in solid.faces {
-            is_face_at(solid.name, face, statements, at, @grid.places, up)
-          }
+          any face in solid.faces { is_face_at(solid.name, face, statements, at, @grid, drawing) }
         }
       }
     })
     and every solid in @solids {
       every face in solid.faces {
         any at in 0..statements.size {
-          is_face_at(solid.name, face, statements, at, @grid.places, up)
+          is_face_at(solid.name, face, statements, at, @grid, drawing)
         }
       }
     }
@@ -81,8 +95,8 @@ pub spec fn is_face_at(
   face: Face,
   statements: [Statement],
   at: Int,
-  places: Size,
-  up: Up,
+  grid: Grid,
+  drawing: Drawing,
 ) -> Bool {
   opaque
   if not (0 <= at < statements.size) { return false }
@@ -94,7 +108,7 @@ pub spec fn is_face_at(
     and face.written.size == statement.words.size - 1
     and every i, corner in face.written {
       index = named_vertex(statement.words[i + 1], vertices.size)
-      0 <= index < vertices.size and is_vertex(vertices[index], corner, places, up)
+      0 <= index < vertices.size and is_vertex(vertices[index], corner, grid, drawing)
     }
 }
 
@@ -109,16 +123,12 @@ spec fn named_vertex(word: Str, count: Int) -> Int {
   if number > 0 { number - 1 } else { count + number }
 }
 
-spec fn is_vertex(statement: Statement, corner: Vector, places: Size, up: Up) -> Bool {
+spec fn is_vertex(statement: Statement, corner: Vector, grid: Grid, drawing: Drawing) -> Bool {
   opaque
   [_, x_text, y_text, z_text, ..] = statement.words else return false
   (some(x), some(y), some(z)) =
     (Number.parse(x_text), Number.parse(y_text), Number.parse(z_text)) else return false
-  Position { x, y, z }.places() <= places
-    and corner.value() == match up {
-      :y => Triple { x: x.in_units(places), y: -z.in_units(places), z: y.in_units(places) }
-      :z => Triple { x: x.in_units(places), y: y.in_units(places), z: z.in_units(places) }
-    }
+  drawing.puts_at(Position { x, y, z }, corner, grid)
 }
 
 // Objects are the solids, or groups are if there are none.
@@ -252,42 +262,33 @@ fn upright(vertex: Vector, up: Up) -> Vector {
   }
 }
 
-fn Draft.finish(self, min_places: Size, up: Up) -> Building {
-  claim if succeeds { result.grid.places >= min_places and @gives(result, up) }
+fn Draft.finish(self, min_places: Size, drawing: Drawing) -> Building {
+  claim if succeeds { result.grid.places >= min_places and @gives(result, drawing) }
 
-  var places = min_places
-  for at, vertex in @vertices {
-    invariant places >= min_places and every done in @vertices[..at] { done.places() <= places }
-
-    places = max(places, vertex.places())
-  }
-
-  vertices = @vertices.map(vertex => upright(vertex.units(places), up))
-  prove every i, vertex in vertices { is_placed(@vertices[i], vertex, places, up) }
-  grid = Grid { places }
+  Measured { grid, vertices } = drawing.conversion.measure(@vertices, min_places)
   one = grid.one()
 
   var solids = Map<Text, List<Face>>()
   for at, written in @faces {
     invariant every done in @faces[..at] {
       solids.get(done.solid) is some(faces)
-        and any face in faces { done.gives(face, @vertices, places, up) }
+        and any face in faces { done.gives(face, @vertices, grid, drawing) }
     }
 
     invariant every name, faces in solids {
       every face in faces {
         any done in @faces {
-          done.solid == name and done.gives(face, @vertices, places, up)
+          done.solid == name and done.gives(face, @vertices, grid, drawing)
         }
       }
     }
 
-    corners = written.corners.map(corner => vertices[corner])
+    corners = written.corners.map(corner => upright(vertices[corner], drawing.up))
     cut = Face(corners, one, written.written_on) catch flaw {
       fail Mistake { line: written.written_on, message: flaw.message }
     }
 
-    prove written.gives(cut, @vertices, places, up)
+    prove written.gives(cut, @vertices, grid, drawing)
     solids.get_or_insert(written.solid, []).push(cut)
   }
 

@@ -1,8 +1,9 @@
-// daylight [--up y] [--lines] LOT BUILDING
+// daylight [--up y] [--lines] [--lot-unit UNIT --building-unit UNIT] LOT BUILDING
 import cli
 import io
 import system
-import ./building
+import ./building { Drawing }
+import ./conversion { Conversion, Unit }
 import ./lot
 import ./report { Report }
 import ./source { Mistake }
@@ -14,13 +15,51 @@ data Options {
   building: cli.File,    // the solids, as a Wavefront OBJ file
   up: building.Up = :z,  // the axis that points up in BUILDING
   lines: Bool,           // list every line that each solid pokes through, and where along it
+  lot_unit: Text?,       // the unit of LOT and the report: mm, cm, m, in or ft
+  building_unit: Text?,  // the unit of BUILDING, which is converted to LOT's (give both or neither)
 }
 
 Options is cli.Cli {
-  lot as "LOT", building as "BUILDING", up as "--up", lines as "--lines"
+  lot as "LOT",
+  building as "BUILDING",
+  up as "--up",
+  lines as "--lines",
+  lot_unit as "--lot-unit UNIT",
+  building_unit as "--building-unit UNIT"
 }
 
-type BadFile { message: Text }
+type Refusal { message: Text }
+
+// The units are read as text, since cli's message for a wrong choice wouldn't quote it.
+fn Options.conversion(self) -> Conversion {
+  claim match (@building_unit, @lot_unit) {
+    (none, none) => succeeds and result.from == result.to
+    (some(drawn), some(surveyed)) => if succeeds {
+      (any unit in Unit.all { unit.symbol == drawn and unit.size == result.from })
+        and any unit in Unit.all { unit.symbol == surveyed and unit.size == result.to }
+    }
+    else => fails
+  }
+
+  match (@building_unit, @lot_unit) {
+    (none, none) => Conversion {}
+    (some(drawn), some(surveyed)) => Conversion {
+      to: unit_named("--lot-unit", surveyed).size,
+      from: unit_named("--building-unit", drawn).size,
+    }
+    (some(_), none) => fail Refusal { message: "--lot-unit is missing: give both units or neither" }
+    (none, some(_)) => fail Refusal {
+      message: "--building-unit is missing: give both units or neither",
+    }
+  }
+}
+
+fn unit_named(option: Str, symbol: Str) -> Unit {
+  Unit.all.first_where(unit => unit.symbol == symbol) else {
+    known = Unit.all.map(unit => unit.symbol).join(", ")
+    fail Refusal { message: "{option} has to be one of {known}, but found \"{symbol}\"" }
+  }
+}
 
 fn read(file: cli.File) -> Text {
   // The text loses none of the file's bytes.
@@ -30,16 +69,16 @@ fn read(file: cli.File) -> Text {
     }
   }
 
-  bytes = io.read(file.path()) catch e { fail BadFile { message: "{e.unquoted()}" } }
+  bytes = io.read(file.path()) catch e { fail Refusal { message: "{e.unquoted()}" } }
 
   // Exporters write names in various encodings. This escapes any byte that isn't UTF-8, so that
   // different names stay different.
   system.decode_file_name(bytes)
 }
 
-fn located(file: cli.File, mistake: Mistake) -> BadFile {
+fn located(file: cli.File, mistake: Mistake) -> Refusal {
   place = if mistake.line is some(line) { "{file.text()}:{line}" } else { "{file.text()}" }
-  BadFile { message: "{place}: {mistake.message}" }
+  Refusal { message: "{place}: {mistake.message}" }
 }
 
 fn check(options: Options) -> Report {
@@ -48,15 +87,20 @@ fn check(options: Options) -> Report {
       lot_file == options.lot and any read(building_file) returned building_text {
         building_file == options.building
           and lot.parse(lot_text) returns site
-          and building.parse(building_text, max(4, site.places()), options.up) returns proposal
+          and options.conversion() returns converting
+          and building.parse(building_text, max(4, site.places()), Drawing {
+            up: options.up,
+            conversion: converting,
+          }) returns proposal
           and result.is_true_of(site, site.limits(proposal.grid), proposal, options.lines)
       }
     }
   }
 
+  drawing = Drawing { up: options.up, conversion: options.conversion() }
   site = lot.parse(read(options.lot)) catch Mistake(mistake) { fail located(options.lot, mistake) }
   places = max(report.places, site.places())
-  proposal = building.parse(read(options.building), places, options.up) catch Mistake(mistake) {
+  proposal = building.parse(read(options.building), places, drawing) catch Mistake(mistake) {
     fail located(options.building, mistake)
   }
 
@@ -82,7 +126,7 @@ fn main() -> u8 {
 
   claim if check returned _ { (result == 3) == (io.write_stdout failed _) }
 
-  // A file that can't be used gets no verdict.
+  // A file or a unit that can't be used gets no verdict.
   claim if check failed _ { result == 2 and io.write_stdout never called }
 
   options = cli.read<Options>("daylight") catch e { return cli.report(e) }

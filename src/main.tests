@@ -962,3 +962,217 @@ test "splitting faces and reordering solids changes no verdict, stretch or lengt
     expect parts_of(split.stdout) == parts_of(whole.stdout)
   })
 }
+
+const lot_in_feet = """
+  corner 0 0 ground 0
+  line street start 30 slope 45deg
+  corner 50 0 ground 0
+  line east start 10 slope 45deg
+  corner 50 100 ground 0
+  line rear start 10 slope 45deg
+  corner 0 100 ground 0
+  line west start 10 slope 45deg
+
+  """
+
+const house_in_inches = """
+  o roof
+  v 66 300 195
+  v 300 240 240
+  v 300 720 240
+  f 1 2 3
+  o shed
+  v 540 960 147
+  v 420 900 96
+  v 420 1020 96
+  f 4 5 6
+  """
+
+fn check_files(lot_file: Str, building_file: Str, options: Str = "") -> CommandResult {
+  write_file("lot", lot_file)
+  write_file("building", building_file)
+  run_command("lot building {options}")
+}
+
+test "a building in inches is reported in its lot's feet" with scenarios {
+  expected = """
+    FAIL roof
+      greatest penetration  0.7500
+      at                    x 5.5000, y 25.0000, z 16.2500
+      lot line              west
+
+    PASS shed
+      least clearance       2.7500
+      at                    x 45.0000, y 80.0000, z 12.2500
+      lot line              east
+
+    Solids that fail: 1 of 2.
+    Figures are within 0.0001 of the true ones, on the safe side.
+
+    """
+
+  with_tool(() => {
+    expect check_files(lot_in_feet, house_in_inches, "--lot-unit ft --building-unit in")
+      == CommandResult { exit_code: 1, stdout: expected }
+  })
+}
+
+test "an allowance is in the lot's unit" with scenarios {
+  lot_text = plain_lot.replace("ground 0", "ground 100")
+    + "allowance dormers height 1.5 length 4.5\nsolid dormer\n"
+  file = """
+    o dormer
+    v 2000 8000 104000
+    v 2000 12000 104000
+    v 2000 10000 106000
+    v 4000 10000 106000
+    f 1 2 3
+    f 1 3 4
+    f 2 4 3
+    """
+
+  expected = """
+    ALLOWED dormer
+      greatest penetration  1.0000
+      at                    x 2.0000, y 10.0000, z 106.0000
+      lot line              west
+      through               west by 1.0000: 19.0000 to 21.0000
+
+    ALLOWANCE dormers
+      length used           west: 2.0000 of 4.5000
+
+    Solids that fail: 0 of 1.
+    Figures are within 0.0001 of the true ones, on the safe side.
+    A length used is a sum of stretches whose ends are rounded outward.
+
+    """
+
+  with_tool(() => {
+    expect check_files(lot_text, file, "--lot-unit m --building-unit mm")
+      == CommandResult { exit_code: 0, stdout: expected }
+  })
+}
+
+test "units work with --up y and --lines" with scenarios {
+  file = """
+    o gable
+    v 1.524 3.048 -9.144
+    v 1.524 3.048 -15.24
+    v 1.524 6.096 -12.192
+    f 1 2 3
+    """
+
+  expected = """
+    FAIL gable
+      greatest penetration  5.0000
+      at                    x 5.0000, y 40.0000, z 20.0000
+      lot line              west
+      through               west by 5.0000: 55.0000 to 65.0000
+
+    Solids that fail: 1 of 1.
+    Figures are within 0.0001 of the true ones, on the safe side.
+
+    """
+
+  with_tool(() => {
+    expect check_files(lot_in_feet, file, "--lot-unit ft --building-unit m --up y --lines")
+      == CommandResult { exit_code: 1, stdout: expected }
+  })
+}
+
+test "a building in feet is reported in its lot's meters" with scenarios {
+  file = "o roof\nv 10 20 18\nv 20 20 22\nv 20 60 22\nf 1 2 3\n"
+  expected = """
+    PASS roof
+      least clearance       0.5616
+      at                    x 3.0480, y 6.0960, z 5.4864
+      lot line              west
+
+    Solids that fail: 0 of 1.
+    Figures are within 0.0001 of the true ones, on the safe side.
+
+    """
+
+  with_tool(() => {
+    expect check_files(plain_lot, file, "--lot-unit m --building-unit ft")
+      == CommandResult { exit_code: 0, stdout: expected }
+  })
+}
+
+test "a building in centimeters is reported in its lot's meters" with scenarios {
+  file = "o roof\nv 950 1200 562.5\nv 600 800 700\nv 600 2000 700\nf 1 2 3\n"
+  expected = """
+    FAIL roof
+      greatest penetration  0.1250
+      at                    x 9.5000, y 12.0000, z 5.6250
+      lot line              east
+
+    Solids that fail: 1 of 1.
+    Figures are within 0.0001 of the true ones, on the safe side.
+
+    """
+
+  with_tool(() => {
+    expect check_files(plain_lot, file, "--lot-unit m --building-unit cm")
+      == CommandResult { exit_code: 1, stdout: expected }
+  })
+}
+
+test "the same unit for both converts nothing" with scenarios {
+  lot_text = """
+    corner 0 0 ground 0
+    line street start 360 slope 45deg
+    corner 600 0 ground 0
+    line east start 120 slope 45deg
+    corner 600 1200 ground 0
+    line rear start 120 slope 45deg
+    corner 0 1200 ground 0
+    line west start 120 slope 45deg
+    """
+
+  expected = """
+    FAIL roof
+      greatest penetration  9.0000
+      at                    x 66.0000, y 300.0000, z 195.0000
+      lot line              west
+
+    PASS shed
+      least clearance       33.0000
+      at                    x 540.0000, y 960.0000, z 147.0000
+      lot line              east
+
+    Solids that fail: 1 of 2.
+    Figures are within 0.0001 of the true ones, on the safe side.
+
+    """
+
+  with_tool(() => {
+    expect check_files(lot_text, house_in_inches, "--lot-unit in --building-unit in")
+      == CommandResult { exit_code: 1, stdout: expected }
+  })
+}
+
+test "one unit without the other is refused, and so is an unknown one" with scenarios {
+  unknown = "has to be one of mm, cm, m, in, ft, but found"
+  (options, message): (Str, Text) = each(
+    ("--building-unit in", "--lot-unit is missing: give both units or neither"),
+    ("--lot-unit ft", "--building-unit is missing: give both units or neither"),
+    ("--lot-unit ft --building-unit yards", "--building-unit {unknown} \"yards\""),
+    ("--lot-unit M --building-unit in", "--lot-unit {unknown} \"M\""),
+    ("--lot-unit yd --building-unit yd", "--lot-unit {unknown} \"yd\""),
+    ("--lot-unit= --building-unit=", "--lot-unit {unknown} \"\""),
+  )
+
+  with_tool(() => {
+    expect check_files(lot_in_feet, house_in_inches, options)
+      == CommandResult { exit_code: 2, stderr: "daylight: {message}\n" }
+  })
+}
+
+test "the help describes both options, and lists every unit" with scenarios {
+  with_tool(() => {
+    help = run_command("--help").stdout
+    expect help.contains("--lot-unit UNIT") and help.contains("--building-unit UNIT")
+    expect Unit.all.all(unit => help.replace(",", "").words().has(unit.symbol))
+  })
+}

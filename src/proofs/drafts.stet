@@ -38,37 +38,33 @@ spec fn Draft.has_read(self, statements: [Statement], count: Int) -> Bool {
     }
 }
 
-spec fn is_placed(vertex: Position, corner: Vector, places: Size, up: Up) -> Bool {
-  opaque
-  Triple { x, y, z } = vertex.in_units(places)
-  vertex.places() <= places
-    and corner.value() == match up {
-      :y => Triple { x, y: -z, z: y }
-      :z => Triple { x, y, z }
-    }
-}
-
-spec fn WrittenFace.gives(self, face: Face, vertices: [Position], places: Size, up: Up) -> Bool {
+spec fn WrittenFace.gives(
+  self,
+  face: Face,
+  vertices: [Position],
+  grid: Grid,
+  drawing: Drawing,
+) -> Bool {
   opaque
   face.written_on == @written_on
     and face.written.size == @corners.size
     and every i, index in @corners {
-      index < vertices.size and is_placed(vertices[index], face.written[i], places, up)
+      index < vertices.size and drawing.puts_at(vertices[index], face.written[i], grid)
     }
 }
 
-spec fn Draft.gives(self, building: Building, up: Up) -> Bool {
+spec fn Draft.gives(self, building: Building, drawing: Drawing) -> Bool {
   building.has_distinct_names()
     and (every written in @faces {
       any solid in building.solids {
         solid.name == written.solid
-          and any face in solid.faces { written.gives(face, @vertices, building.grid.places, up) }
+          and any face in solid.faces { written.gives(face, @vertices, building.grid, drawing) }
       }
     })
     and every solid in building.solids {
       every face in solid.faces {
         any written in @faces {
-          written.solid == solid.name and written.gives(face, @vertices, building.grid.places, up)
+          written.solid == solid.name and written.gives(face, @vertices, building.grid, drawing)
         }
       }
     }
@@ -78,12 +74,12 @@ proof fn placed_is_vertex(
   statement: Statement,
   vertex: Position,
   corner: Vector,
-  places: Size,
-  up: Up,
+  grid: Grid,
+  drawing: Drawing,
 ) {
-  require spells(statement, vertex), is_placed(vertex, corner, places, up)
+  require spells(statement, vertex), drawing.puts_at(vertex, corner, grid)
 
-  claim is_vertex(statement, corner, places, up)
+  claim is_vertex(statement, corner, grid, drawing)
 }
 
 proof fn Draft.face_is_written(
@@ -92,41 +88,49 @@ proof fn Draft.face_is_written(
   at: Int,
   written: WrittenFace,
   face: Face,
-  places: Size,
-  up: Up,
+  grid: Grid,
+  drawing: Drawing,
 ) {
   require @has_read(statements, statements.size)
 
-  claim if written.is_at(statements, at) and written.gives(face, @vertices, places, up) {
-    is_face_at(written.solid, face, statements, at, places, up)
+  claim if written.is_at(statements, at) and written.gives(face, @vertices, grid, drawing) {
+    is_face_at(written.solid, face, statements, at, grid, drawing)
   }
 
-  if not (written.is_at(statements, at) and written.gives(face, @vertices, places, up)) { return }
+  if not (written.is_at(statements, at) and written.gives(face, @vertices, grid, drawing)) {
+    return
+  }
+
   earlier = vertices_in(statements[..at])
   prove every i, corner in face.written {
     index = named_vertex(statements[at].words[i + 1], earlier.size)
-    0 <= index < earlier.size and is_vertex(earlier[index], corner, places, up)
+    0 <= index < earlier.size and is_vertex(earlier[index], corner, grid, drawing)
   } by {
     k = written.corners[i]
-    placed_is_vertex(earlier[k], @vertices[k], corner, places, up)
+    placed_is_vertex(earlier[k], @vertices[k], corner, grid, drawing)
   }
 }
 
-proof fn Draft.gives_what_is_written(self, statements: [Statement], building: Building, up: Up) {
-  require @has_read(statements, statements.size), @gives(building, up)
+proof fn Draft.gives_what_is_written(
+  self,
+  statements: [Statement],
+  building: Building,
+  drawing: Drawing,
+) {
+  require @has_read(statements, statements.size), @gives(building, drawing)
 
-  claim building.is_written_as(statements, up)
+  claim building.is_written_as(statements, drawing)
 
   prove every written in @faces {
     every face: Face {
       every at in 0..statements.size {
         if written.is_at(statements, at)
-            and written.gives(face, @vertices, building.grid.places, up) {
-          is_face_at(written.solid, face, statements, at, building.grid.places, up)
+            and written.gives(face, @vertices, building.grid, drawing) {
+          is_face_at(written.solid, face, statements, at, building.grid, drawing)
         }
       }
     }
   } by {
-    @face_is_written(statements, at, written, face, building.grid.places, up)
+    @face_is_written(statements, at, written, face, building.grid, drawing)
   }
 }
