@@ -3,6 +3,7 @@ import random
 import vectors { vec3 }
 import server/scenarios { CommandResult, run_command, write_file }
 import ./model { Spot }
+import ./number { Number }
 import ./sketch { Line, Panel, Permit }
 
 const bent_lot: [u8] = embed "../examples/bent.lot"
@@ -1174,5 +1175,157 @@ test "the help describes both options, and lists every unit" with scenarios {
     help = run_command("--help").stdout
     expect help.contains("--lot-unit UNIT") and help.contains("--building-unit UNIT")
     expect Unit.all.all(unit => help.replace(",", "").words().has(unit.symbol))
+  })
+}
+
+const inches_to_feet = "--lot-unit ft --building-unit in"
+
+test "the verdict is exact, though a converted length never ends" with scenarios {
+  // The west limit is 10 feet plus x.
+  (unit, x, z) = each(("in", "61", "181."), ("in", "62", "182."), ("m", "1", "4.048"))
+  options = "--lot-unit ft --building-unit {unit}"
+  with_tool(() => {
+    touching = check_files(lot_in_feet, "v {x} 20 {z}\nf 1 1 1", options)
+    expect touching.exit_code == 0 and touching.stdout.contains("least clearance       0.0000")
+    above = check_files(lot_in_feet, "v {x} 20 {z}{"0".repeat(60)}1\nf 1 1 1", options)
+    expect above.exit_code == 1 and above.stdout.contains("greatest penetration  0.0001")
+  })
+}
+
+test "a converted roof that's right on a limit passes, whole or split" with scenarios {
+  // Rounding x and z to any number of places would take them off this slope.
+  lot_text = lot_in_feet.replace("west start 10 slope 45deg", "west start 10 slope 1:2")
+  vertices = "v 4 200 122\nv 8 200 124\nv 8 400 124\nv 4 400 122\nv 7 301 123.5\n"
+  faces = each("f 1 2 3 4", "f 1 2 5\nf 2 3 5\nf 3 4 1 5")
+  with_tool(() => {
+    result = check_files(lot_text, vertices + faces, inches_to_feet)
+    expect result.exit_code == 0 and result.stdout.contains("least clearance       0.0000")
+  })
+}
+
+test "a converted solid can just fill its allowance" with scenarios {
+  // The gable is through by a foot, from 73 feet 11 inches along the line, for two feet.
+  gable = "v 61 277 169\nv 61 325 169\nv 61 301 193\nf 1 2 3"
+  (terms, reasons) = each(
+    ("height 1 length 2.0001", ""),
+    ("height 0.999999999 length 2.0001", " (too high)"),
+    ("height 1 length 2.00009", " (too long)"),
+  )
+
+  with_tool(() => {
+    expect check_files(
+      "{lot_in_feet}allowance a {terms}\nsolid building",
+      gable,
+      inches_to_feet,
+    ).stdout.contains("west by 1.0000: 73.9166 to 75.9167{reasons}\n")
+  })
+}
+
+test "a face may be out of flat by 0.001 of the lot's unit" with scenarios {
+  // In feet or inches, the corners' x and y never end.
+  (lot_unit, unit, most) = each(
+    ("m", "mm", "1.0"),
+    ("ft", "in", "0.012"),
+    ("in", "m", "0.0000254"),
+    ("mm", "m", "0.000001"),
+  )
+  (high, is_refused) = each(("{most}", false), ("{most}00001", true))
+  saddle = "v 1 1 {high}\nv 2 1 0\nv 2 2 {high}\nv 1 2 0\nf 1 2 3 4"
+  with_tool(() => {
+    result = check_files(lot_in_feet, saddle, "--lot-unit {lot_unit} --building-unit {unit}")
+    expect result.stderr.contains("building:5: this face isn't flat to within 0.001") == is_refused
+    expect result.stdout.contains("may be 0.0010 further off") != is_refused
+  })
+}
+
+// Multiplies each number in the statements with these keywords. A name's number has to be spared.
+fn magnified(file: Str, keywords: [Str], factor: Int) -> Text {
+  var text = ""
+  for line in file.lines() {
+    words = line.words().list()
+    for at, word in words {
+      if keywords.has(words[0])
+          and Number.parse(word) is some(length)
+          and words[at - 1] is not "side" | "permit" {
+        product = Number { ..length, digits: length.digits.mul_int(factor) }
+        text.add("{product.text().without_trailing_zeros()} ")
+      } else {
+        text.add("{word} ")
+      }
+    }
+
+    text.add("\n")
+  }
+
+  text
+}
+
+// Raises some vertices a little, which leaves their faces out of flat.
+fn dented(edit rng: random.Rng, file: Str) -> Text {
+  var text = ""
+  for line in file.lines() {
+    if line.words().list() is ["v", x, y, z] {
+      height = Number.parse(z)?.units(5) else panic("it's a number")
+      text.add("v {x} {y} {height.add_int(10 * rng.below(3))}e-5\n")
+    } else {
+      text.add("{line}\n")
+    }
+  }
+
+  text
+}
+
+data Drawn { lot: Text, building: Text, options: Text }
+
+fn draw_files(edit rng: random.Rng) -> Drawn {
+  lines = sketch.draw_lot(edit rng)
+  panels = List.filled_by(1 + rng.below(3), _ => sketch.draw_panel(edit rng))
+  solids = Set.of(panels.map(panel => panel.solid)).keys()
+  is_y_up = rng.below(2) == 0
+  Drawn {
+    lot: sketch.lot_file(lines)
+      + sketch.permits_text(sketch.draw_permits(edit rng, solids, lines.size)),
+    building: sketch.building_file(edit rng, panels, is_y_up),
+    options: if is_y_up { "--lines --up y" } else { "--lines" },
+  }
+}
+
+test "a drawn building gets the very report that it would in the lot's unit" (seed: u64)
+    with scenarios {
+  set_time_limit(120s)
+  var rng = random.new(seed)
+  (from, to) = (Unit.all[rng.below(Unit.all.size)], Unit.all[rng.below(Unit.all.size)])
+  drawn = draw_files(edit rng)
+  file = if rng.below(2) == 0 { dented(edit rng, drawn.building) } else { copy drawn.building }
+
+  // The drawing's 1 stands for the shortest length that's whole in both units.
+  common = from.size.gcd(to.size)
+  (in_from, in_to) = (to.size / common, from.size / common)
+  lot_text = magnified(drawn.lot, ["corner", "line", "allowance"], in_to)
+  units = "--lot-unit {to.symbol} --building-unit {from.symbol}"
+  with_tool(() => {
+    expected = check_files(lot_text, magnified(file, ["v"], in_to), drawn.options)
+    expect expected.exit_code < 2 or expected.stderr.contains("this face")
+    expect check_files(lot_text, magnified(file, ["v"], in_from), "{drawn.options} {units}")
+      == expected
+  })
+}
+
+test "a drawn building whose lengths never end in feet agrees with its report in inches" (seed: u64)
+    with scenarios {
+  set_time_limit(120s)
+  var rng = random.new(seed)
+  lot_text = sketch.lot_file(sketch.draw_lot(edit rng))
+  panel = sketch.draw_panel(edit rng)
+  file = magnified(sketch.building_file(edit rng, [panel], false), ["v"], 13)
+  with_tool(() => {
+    feet =
+      read_entry(check_files(lot_text, file, inches_to_feet).stdout) else panic("it's unreadable")
+    inches = read_entry(check_files(magnified(lot_text, ["corner", "line"], 12), file).stdout)
+      else panic("it's unreadable")
+
+    // Rounding up to a step in inches, and then to one in feet, is the same as rounding once.
+    expect feet.passes == inches.passes
+    expect (feet.penetration * 1e4).round() == ((inches.penetration * 1e4).round() / 12.0).ceil()
   })
 }
