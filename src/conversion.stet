@@ -1,4 +1,6 @@
 // Converts a building's vertices to its lot's unit, without rounding.
+part proofs/conversions
+
 import big { Integer }
 import ./exact { Triple }
 import ./geometry { Vector }
@@ -42,19 +44,30 @@ pub fn Conversion.measure(self, written: [Position], min_places: Size) -> Measur
   // With one unit for both, nothing is converted.
   claim if @from == @to { result == on_grid(written, min_places, 1) }
 
-  if @from == @to { return on_grid(written, min_places, 1) }
+  if @from == @to {
+    proof @grid_is_exact(written, written, on_grid(written, min_places, 1))
+    return on_grid(written, min_places, 1)
+  }
 
   // A face's leeway is rounded up to the grid, which can show in the report. So a building that
   // could be written in the lot's unit has to get the grid that it would have had then.
-  if @positions(written) is some(converted) { return on_grid(converted, min_places, 1) }
+  if @positions(written) is some(converted) {
+    proof @grid_is_exact(written, converted, on_grid(converted, min_places, 1))
+    return on_grid(converted, min_places, 1)
+  }
 
   // Otherwise, the grid's parts do the dividing.
   multiplied = Conversion { from: @from }.positions(written) else panic("1 divides any number")
-  on_grid(multiplied, min_places, @to)
+  measured = on_grid(multiplied, min_places, @to)
+  proof @parts_divide(written, multiplied)
+  proof @grid_is_exact(written, multiplied, measured)
+  measured
 }
 
 // The positions are written in parts of the lot's unit.
 fn on_grid(positions: [Position], min_places: Size, parts: Parts) -> Measured {
+  claim result.grid.places >= min_places and result.grid.parts == parts and result.holds(positions)
+
   var places = min_places
   for at, position in positions {
     invariant places >= min_places and every done in positions[..at] { done.places() <= places }
@@ -68,8 +81,12 @@ fn on_grid(positions: [Position], min_places: Size, parts: Parts) -> Measured {
 
 // Returns none if any coordinate's decimal never ends.
 fn Conversion.positions(self, written: [Position]) -> List<Position>? {
+  claim if result is some(found) { @are_positions(written, found, 1) }
+
   var converted = List<Position>()
-  for position in written {
+  for at, position in written {
+    invariant @are_positions(written[..at], converted, 1)
+
     Position { x, y, z } = position
     converted.push(Position { x: try @length(x), y: try @length(y), z: try @length(z) })
   }
@@ -79,14 +96,27 @@ fn Conversion.positions(self, written: [Position]) -> List<Position>? {
 
 // Returns the shortest decimal for the length, or none if it never ends.
 fn Conversion.length(self, written: Number) -> Number? {
+  claim if result is some(found) { @is_length(written, found, 1) }
+
   dividend = written.digits.mul_int(@from).mul(power_of_ten(max_added_places))
   digits = try exact_quotient(dividend, @to)
-  shortest(Number { digits, places: written.places + max_added_places })
+  places = written.places + max_added_places
+  proof power_of_sum(10, written.places, max_added_places)
+  prove @gives(written, digits.value(), Int(10).power(places))
+  converted = shortest(Number { digits, places })
+  proof @places_change_nothing(written, converted, places, 1)
+  converted
 }
 
 fn shortest(take number: Number) -> Number {
+  claim result.places <= (old number).places
+    and result.in_units((old number).places) == (old number).digits.value()
+
   var short = number
   while short.places > 0 and exact_quotient(short.digits, 10) is some(digits) {
+    invariant short.places <= (old number).places
+      and short.in_units((old number).places) == (old number).digits.value()
+
     short = Number { digits, places: short.places - 1 }
   }
 
@@ -94,6 +124,8 @@ fn shortest(take number: Number) -> Number {
 }
 
 fn exact_quotient(dividend: Integer, divisor: Parts) -> Integer? {
+  claim if result is some(quotient) { quotient.value() * divisor == dividend.value() }
+
   division = dividend.div_rem_floor(Integer.from_int(divisor)) else panic("the divisor isn't zero")
   if division.remainder.is_zero() { division.quotient } else { none }
 }

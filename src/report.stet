@@ -70,6 +70,15 @@ pub spec fn step_of(proposal: Building) -> Int {
   Int(10).power(max(proposal.grid.places - 4, 0)) * proposal.grid.parts
 }
 
+// Whatever the building's unit, a step is 0.0001 of the lot's.
+pub proof fn step_is_in_lot_unit(proposal: Building) {
+  require proposal.grid.places >= 4
+
+  claim 10_000 * step_of(proposal) == proposal.grid.in_one()
+
+  power_of_sum(10, proposal.grid.places - 4, 4)
+}
+
 pub spec fn scope_of(
   site: Lot,
   limit: Limit,
