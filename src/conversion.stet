@@ -51,17 +51,12 @@ pub fn Conversion.measure(self, written: [Position], min_places: Size) -> Measur
 
   // A face's leeway is rounded up to the grid, which can show in the report. So a building that
   // could be written in the lot's unit has to get the grid that it would have had then.
-  if @positions(written) is some(converted) {
-    proof @grid_is_exact(written, converted, on_grid(converted, min_places, 1))
-    return on_grid(converted, min_places, 1)
-  }
+  if @positions(written) is some(converted) { return on_grid(converted, min_places, 1) }
 
   // Otherwise, the grid's parts do the dividing.
   multiplied = Conversion { from: @from }.positions(written) else panic("1 divides any number")
-  measured = on_grid(multiplied, min_places, @to)
   proof @parts_divide(written, multiplied)
-  proof @grid_is_exact(written, multiplied, measured)
-  measured
+  on_grid(multiplied, min_places, @to)
 }
 
 // The positions are written in parts of the lot's unit.
@@ -69,11 +64,7 @@ fn on_grid(positions: [Position], min_places: Size, parts: Parts) -> Measured {
   claim result.grid.places >= min_places and result.grid.parts == parts and result.holds(positions)
 
   var places = min_places
-  for at, position in positions {
-    invariant places >= min_places and every done in positions[..at] { done.places() <= places }
-
-    places = max(places, position.places())
-  }
+  for position in positions { places = max(places, position.places()) }
 
   vertices = positions.map(position => position.units(places))
   Measured { grid: Grid { places, parts }, vertices }
@@ -84,9 +75,7 @@ fn Conversion.positions(self, written: [Position]) -> List<Position>? {
   claim if result is some(found) { @are_positions(written, found, 1) }
 
   var converted = List<Position>()
-  for at, position in written {
-    invariant @are_positions(written[..at], converted, 1)
-
+  for position in written {
     Position { x, y, z } = position
     converted.push(Position { x: try @length(x), y: try @length(y), z: try @length(z) })
   }
@@ -102,7 +91,6 @@ fn Conversion.length(self, written: Number) -> Number? {
   digits = try exact_quotient(dividend, @to)
   places = written.places + max_added_places
   proof power_of_sum(10, written.places, max_added_places)
-  prove @gives(written, digits.value(), Int(10).power(places))
   converted = shortest(Number { digits, places })
   proof @places_change_nothing(written, converted, places, 1)
   converted

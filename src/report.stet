@@ -75,8 +75,6 @@ pub proof fn step_is_in_lot_unit(proposal: Building) {
   require proposal.grid.places >= 4
 
   claim 10_000 * step_of(proposal) == proposal.grid.in_one()
-
-  power_of_sum(10, proposal.grid.places - 4, 4)
 }
 
 pub spec fn scope_of(

@@ -54,6 +54,7 @@ proof fn Conversion.grid_is_exact(
   claim every i, vertex in measured.vertices {
     @puts_at(written[i], vertex.value(), measured.grid)
   } by {
+    // The argument is the same on each axis.
     @places_change_nothing(written[i].x, converted[i].x, measured.grid.places, measured.grid.parts)
     @places_change_nothing(written[i].y, converted[i].y, measured.grid.places, measured.grid.parts)
     @places_change_nothing(written[i].z, converted[i].z, measured.grid.places, measured.grid.parts)
@@ -65,6 +66,7 @@ proof fn Conversion.parts_divide(self, written: [Position], multiplied: [Positio
 
   claim @are_positions(written, multiplied, @to)
 
+  // The argument is the same on each axis.
   prove every i, position in multiplied { @is_position(written[i], position, @to) } by {
     @parts_divide_length(written[i].x, position.x)
     @parts_divide_length(written[i].y, position.y)
