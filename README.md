@@ -20,10 +20,10 @@ Build it with `stet build`, which writes tmp/main. In this example, every corner
 
 It exits with 0 if every solid passes or is allowed, 1 if any fails, 2 if the command or a file can't be used, and 3 if the report can't be written.
 
-**The tolerance is 0.0001** of your unit of length. A penetration is rounded up, and a clearance down. The verdict has no tolerance: a roof that touches a limit passes, and one that's above it by any amount fails, unless it's allowed. An angle other than 0 or 45 degrees is first lowered by about a part in 10^13, so a roof that's drawn right on such a limit may fail.
+**The tolerance is 0.0001** of the lot's unit of length. A penetration is rounded up, and a clearance down. The verdict has no tolerance: a roof that touches a limit passes, and one that's above it by any amount fails, unless it's allowed. An angle other than 0 or 45 degrees is first lowered by about a part in 10^13, so a roof that's drawn right on such a limit may fail.
 
 ## The files
-Use the same unit, origin and height datum in both. Numbers are decimals, such as `12.5` or `1e-3`, and are read exactly. A word that begins with `#` starts a comment.
+Use the same origin and height datum in both, and the same unit unless you [name each one's](#units). Numbers are decimals, such as `12.5` or `1e-3`, and are read exactly. A word that begins with `#` starts a comment.
 
 **The lot** lists its corners in order, either way around. After each comes the line that leads to the next corner, or back to the first.
 
@@ -43,6 +43,19 @@ A face may have any number of corners, and inward bends. One that crosses itself
 A face that's slightly out of flat, as rounding leaves many, makes a different surface for each way of cutting it into triangles between its corners. If a solid would pass with one cut and fail with another, that face is refused too. Split it into triangles, to say which you mean. The figure, its tolerance and the place are for one cut. If another could change the penetration by 0.0001 or more, a warning says by how much. Without a warning, another cut's figure can still differ by 0.0001, either way.
 
 The time grows with faces times lot lines. 50,000 four-sided faces on a lot with 20 lines take about 8 seconds, or ten times that if any number has hundreds of places, as `1e-308` does. A face that's out of flat, and so near a limit that its cut could matter, takes about 3 seconds for 1,000 corners. If it's also right above a corner of the lot, it takes that long for 200, and eight times as long for twice as many.
+
+## Units
+If the building is drawn in another unit than the lot, name both:
+
+    tmp/main a.lot a.obj --lot-unit ft --building-unit in
+
+Each takes `mm`, `cm`, `m`, `in` or `ft`. An inch is 25.4 mm, and a foot is 12 inches. One option without the other, or an unknown unit, is refused with exit code 2. With neither, the files are taken to share a unit, and nothing checks that they do.
+
+All three coordinates of each vertex are converted, so the report and the exit code are those that the building would get if it were written in the lot's unit. Nothing is rounded, even where the decimal never ends, as for 1 inch in feet. So a roof that touches a limit still passes.
+
+Everything else is in the lot's unit: the whole lot file with its allowances, the report with its four places, and the 0.001 by which a face may be out of flat. The report names no unit. The options work with `--up y` and `--lines`.
+
+Converting can add about two thirds to the time, so the 50,000 faces above take up to about 14 seconds. Naming the same unit for both adds none.
 
 ## Allowances
 They come at the end of the lot file:
@@ -88,7 +101,8 @@ Each line that's poked through adds time, and the lines share your processor's c
 
 ## What's proved, and what's tested
 The program uses whole numbers of any size, so nothing is rounded until the report. Whenever it gives a report, these are **proved**:
-- **The limits are the lot file's.** Each line has one, which begins at its start above the ground at both its corners, and rises by its RISE:RUN. The lot and the building are measured in one unit, which holds every number exactly. For the lot's numbers, that's checked on every call.
+- **The limits are the lot file's.** Each line has one, which begins at its start above the ground at both its corners, and rises by its RISE:RUN. The lot and the building are measured on one grid, which holds every number exactly. For the lot's numbers, that's checked on every call.
+- **Units are converted exactly.** Each coordinate is the one that's written, times the size of the building's unit over that of the lot's. Without the options, or with one unit for both, it's as written. The report's last place is 0.0001 of the lot's unit. One option without the other, or an unknown unit, gives 2 and no report.
 - **The allowances are the lot file's.** Each has its height and length, and covers just the solids that it names, on just its lines.
 - **Every face in the file is searched,** in the solid that it's written for, with the vertices that it names. No solid has any other face, and no curve or loose line is skipped.
 - **A face's triangles cover it.** They have every point of its sides, and if it's flat, every point inside it. The inside of each triangle is inside the face's outline, if the face has any area. That last part relies on a check, made on every call, that the last triangle turns the same way as the rest.
@@ -105,6 +119,7 @@ The proofs take the rule from `Limit.is_exceeded_at` in src/limit.stet, a face's
 These are **only tested**:
 - That valid files are accepted, that malformed ones are refused with the right line, and that the program finishes without a panic. That includes telling whether an outline touches itself, whether a face is flat or has any area, and whether damaged text could hide a corner or a face.
 - Reading a number from its digits, and turning an angle into a ratio. Every half degree is compared with an exact series.
+- The five units' sizes, and that a converted building gets the very same report as one that's written in the lot's unit, down to its places, warnings and refusals.
 - That a face and its pieces get triangles with just the same points, and that the triangles of a face with no area stay on it.
 - That a stretch is no longer than rounding makes it. So it's also only tested that splitting a face, or reordering the solids, never turns ALLOWED into FAIL or back.
 - Faces that are out of flat. The proofs cover their sides and the one cut that's searched. When they're refused, how far another cut could move the figure, and that the estimates of a length are safe, are compared with trying every cut.
