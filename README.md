@@ -100,28 +100,33 @@ If the permitted length is between the two totals, and some solid's verdict depe
 Each line that's poked through adds time, and the lines share your processor's cores. 50,000 faces that all poke through one line take about 10 seconds. If they all poke through 20 lines, it's 20 to 40 seconds on four cores.
 
 ## What's proved, and what's tested
-The program uses whole numbers of any size, so nothing is rounded until the report. Whenever it gives a report, these are **proved**:
-- **The limits are the lot file's.** Each line has one, which begins at its start above the ground at both its corners, and rises by its RISE:RUN. The lot and the building are measured on one grid, which holds every number exactly. For the lot's numbers, that's checked on every call.
-- **Units are converted exactly.** Each coordinate is the one that's written, times the size of the building's unit over that of the lot's. Without the options, or with one unit for both, it's as written. The report's last place is 0.0001 of the lot's unit. One option without the other, or an unknown unit, gives 2 and no report.
+The program uses whole numbers of any size, so no coordinate is rounded until the report. It cuts each face into triangles, and searches those. Whenever it gives a report, these are **proved**:
+- **The limits are the lot file's.** Each line has one, which begins at its start above the ground at both its corners, and rises by its RISE:RUN. No decimal place of either file is lost. For the lot's numbers, that's checked on every call.
+- **Units are converted exactly.** Each coordinate is the one that's written, times the size of the building's unit over that of the lot's. Without the options, or with one unit for both, it's as written. The report's last decimal place is 0.0001 of the lot's unit.
 - **The allowances are the lot file's.** Each has its height and length, and covers just the solids that it names, on just its lines.
 - **Every face in the file is searched,** in the solid that it's written for, with the vertices that it names. No solid has any other face, and no curve or loose line is skipped.
 - **A face's triangles cover it.** They have every point of its sides, and if it's flat, every point inside it. The inside of each triangle is inside the face's outline, if the face has any area. That last part relies on a check, made on every call, that the last triangle turns the same way as the rest.
 - **A solid is PASS exactly when no point of its triangles is above any limit.** No point is further above than the figure. So no point of a flat face is above a limit while its solid passes.
-- **The place** is a point of those triangles, rounded to four places. That point is above the named line's limit by the figure, to within the tolerance.
-- **A solid's stretches hold every point of its triangles that's above that line's limit.** If it's named or `--lines` is given, it has a row for just the lines that it pokes through, each with its penetration rounded up to within the tolerance. A library's square roots, which round the ends, are checked on every call.
+- **The place** is a point of those triangles, rounded to four places. That point is above the named line's limit by the figure, or below it for a PASS, to within the tolerance.
+- **A solid's stretches hold every point of its triangles that's above that line's limit.** If an allowance names it or `--lines` is given, it has a row for just the lines that it pokes through, each with its penetration rounded up to within the tolerance. A library's square roots, which round the ends, are checked on every call.
 - **A solid is ALLOWED only within both limits on every line that it pokes through.** An allowance covers it there, no point is more than that height above the limit, and all that the allowance's solids have above the limit fits in stretches that add up to no more than that length.
 - **The reasons are exact.** `too high` is given just when a point is further through than the height, and `too long` just when the length used is more than the length. A length used has the stretches of just that allowance's solids, with no gap filled and no overlap counted twice.
 - **Splitting changes neither the figure nor whether a solid is PASS,** for two sets of triangles with the same points.
-- **What's printed is what was found:** the verdict, the figure, the place, the line, the `through` rows, the allowances' blocks and the number that fail. The exit code is 0 if none fails and 1 if any does, unless the report can't be written. A file that's refused gives 2, and no report.
+- **What's printed is what was found:** the verdict, the figure, the place, the line, the `through` rows, the allowances' blocks and the number that fail. The exit code is 0 if none fails and 1 if any does, unless the report can't be written.
 
-The proofs take the rule from `Limit.is_exceeded_at` in src/limit.stet, a face's points from `is_on_face` in src/region.stet, and a position from `Stretch.holds` in src/stretch.stet. They don't say that a report is ever given.
+It's also proved that a refused file, an unknown unit, or one unit option without the other gives exit code 2 and no report.
+
+The proofs take the rule from `Limit.is_exceeded_at` in src/limit.stet, a face's points from `is_on_face` in src/region.stet, and a position from `Stretch.holds` in src/stretch.stet. They don't say that a report is ever given, or how soon.
 
 These are **only tested**:
 - That valid files are accepted, that malformed ones are refused with the right line, and that the program finishes without a panic. That includes telling whether an outline touches itself, whether a face is flat or has any area, and whether damaged text could hide a corner or a face.
+- Reading the command line, such as which unit is the lot's and which is the building's.
 - Reading a number from its digits, and turning an angle into a ratio. Every half degree is compared with an exact series.
 - The five units' sizes, and that a converted building gets the very same report as one that's written in the lot's unit, down to its places, warnings and refusals.
 - That a face and its pieces get triangles with just the same points, and that the triangles of a face with no area stay on it.
-- That a stretch is no longer than rounding makes it. So it's also only tested that splitting a face, or reordering the solids, never turns ALLOWED into FAIL or back.
+- That a solid within its allowance is ALLOWED, and isn't counted as failing. The proofs only rule out allowing too much.
+- That a stretch, and so a length used, is no longer than rounding makes it.
+- That splitting a face, or reordering the solids, never turns ALLOWED into FAIL or back.
 - Faces that are out of flat. The proofs cover their sides and the one cut that's searched. When they're refused, how far another cut could move the figure, and that the estimates of a length are safe, are compared with trying every cut.
 - Which line is named in a tie, when a warning is given, and that different names are printed differently.
 
