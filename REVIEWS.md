@@ -36,3 +36,39 @@ Each of these follows README.md or NOTES.md, but could hurt a user. In the first
 - Byte order marks, CR LF, odd spaces, names that look like escapes, odd numbers and slopes, and missing, empty, unknown and repeated options. Of a repeated option, the last is used.
 - Files that are swapped, empty, doubled or piped in, and a full disk for the report.
 - 50,000 faces on 20 lines: 12 seconds as one solid, and 18 as 50,000 solids.
+
+## 2027-01-06, at e4d8232
+A second review of the same code, which looked where the first didn't. One more bug, which refuses valid buildings. I saw no wrong verdict, wrong penetration or panic.
+
+### Bug: a narrow L-shaped face that's flat to within 0.0001 is refused as not flat
+**Input.** The top of a parapet on two sides of a roof, 0.2 m wide and 20 m each way, rising 1 in 12 and rounded to four places. Save it as parapet.obj, and run `tmp/main examples/bent.lot parapet.obj`.
+
+    v 5 5 103
+    v 25 5 104.6667
+    v 25 5.2 104.6667
+    v 5.2 5.2 103.0167
+    v 5.2 25 103.0167
+    v 5 25 103
+    f 1 2 3 4 5 6
+
+**Right answer.** PASS, with a clearance of 3.7749. README.md lets a face be 0.001 out of flat, and every corner is on the plane z = 103 + (x - 5) / 12, or less than 0.00004 above it. All four of its cuts into triangles get that answer, and so do its halves, `f 1 2 3 4` and `f 1 4 5 6`.
+
+**What it did.** It gave no report, exit code 2, and `parapet.obj:7: this face isn't flat to within 0.001, so split it into triangles`. The same shape was refused at every whole-degree turn in plan from 1 to 89. So was one that's 2 mm wide and written to six places.
+
+**Its warnings and allowances go wrong too.** Keep that outline and lot, and make the face level but for its second corner:
+- At 103, with that corner at 103.0001, it's refused likewise, though no two heights differ by more than 0.0001.
+- With that corner at 103.00001, it passes, but warns that the figure may be 0.0003 further off. No cut could move it by more than 0.00001, so it needs no warning.
+- At 109.3, with that corner at 109.30001, add `allowance a height any length 10.005` and `solid building` to the lot. It's refused, because it "may exceed an allowance's length". It should be ALLOWED, as all four cuts are. They use 10.0000 of the west line, and README.md's estimate for a leeway of 0.00001 adds only about 0.0005.
+
+### For the owner to decide
+These follow README.md or NOTES.md, but could hurt a user.
+1. **An allowance can cover more than was meant, with no warning.** Take a 12 by 30 lot on level ground at 0, with `start 3 slope 1:1` all around, and an allowance of `height any length 5` for `solid chimney`. Under `o chimney` put the face (1, 10, 8), (2, 10, 8), (2, 11, 8), and under `o dormer` the face (2, 15, 7), (3, 15, 7), (2, 17, 7). The dormer fails by 2.0000. Change its heading to `g dormer`, or to a second `o chimney`, and it becomes part of the chimney, which is ALLOWED with exit code 0.
+2. **An out-of-flat face above many of the lot's corners takes minutes.** README.md gives 3 seconds for 200 corners above one. I drew a round lot of radius 30 with `start 10 slope 30deg`, and a round roof of radius 30.3 with 200 corners, every third at 10 and the rest at 9.999999. It took 48 seconds with 20 lot lines, and over 3 minutes with 50. Few real roofs would overhang a whole lot, so I don't count it as a bug.
+
+### What else I tried
+- 6,000 lots and faces on a 5 by 5 grid, so that corners are often in line, sides touch, and limits tie. They had roofs and walls, sloping ground, and slopes from `0deg` to `89deg`. A separate model agreed on which outlines are refused (1,739 cases), and for the rest on the verdict, the figure, the line named in a tie, each `through` row's figure, and the warning about a corner outside the lot.
+- 6,000 copies of the example files, with an allowance, and with a few bytes damaged. Each gave a report, or a refusal that names the file.
+- Gables, bargeboards and door frames, turned through 89 angles and rounded to four, five and six places. None was refused.
+- Slopes at the ends of their range, such as `1e-400deg`, `89.0000001deg` (refused) and `1e400:1e-400`.
+- A lot with 2,000 lines and 100 faces: 3 seconds. 5,000 allowances with a solid each, through 20 lines: 2 seconds.
+- 50,000 faces on 20 lines: 8 seconds at survey coordinates near 6,000,000, and 27 to 30 when they're rounded out of flat and under an allowance's length.
