@@ -72,3 +72,54 @@ These follow README.md or NOTES.md, but could hurt a user.
 - Slopes at the ends of their range, such as `1e-400deg`, `89.0000001deg` (refused) and `1e400:1e-400`.
 - A lot with 2,000 lines and 100 faces: 3 seconds. 5,000 allowances with a solid each, through 20 lines: 2 seconds.
 - 50,000 faces on 20 lines: 8 seconds at survey coordinates near 6,000,000, and 27 to 30 when they're rounded out of flat and under an allowance's length.
+
+## 2027-01-07, at f5fd215
+A third review of the same code, which looked where the other two didn't. Two more bugs, both with faces that rounding has put out of flat: one is slowness, and one is a wrong warning. I saw no wrong verdict, wrong penetration or panic.
+
+### Bug: a curved roof around an inward bend takes minutes once it's lowered to pass
+**Input.** A C-shaped roof that rises 1 in 48, as one face with 2,000 corners, rounded to four places. It curves 240 degrees around the neighbor's corner in examples/bent.lot, from 3 to 7 m away, so it's above none of the lot's corners. With `down=0` it fails by 2.4131, in under a second. Lower it by that figure, as an architect would:
+
+    awk -v n=2000 -v down=2.4131 'BEGIN {
+      for (i = 0; i < n; i++) {
+        k = i < n / 2 ? i : n - 1 - i; r = i < n / 2 ? 7 : 3
+        a = (105 + 240 * k / (n / 2 - 1)) * 3.14159265 / 180
+        x = 12 + r * cos(a); y = 12 + r * sin(a)
+        printf "v %.4f %.4f %.4f\n", x, y, 107 - down - x / 48
+      }
+      printf "f"; for (i = 1; i <= n; i++) printf " %d", i; print ""
+    }' > curved.obj
+    tmp/main examples/bent.lot curved.obj
+
+**Right answer.** PASS, with a clearance of 0.0000, within seconds. README.md gives about 3 seconds for 1,000 corners near a limit, and warns of more only for a face that's "right above a corner of the lot". A roof like it that curves only 150 degrees takes 4 seconds for 1,000. The same corners as 999 four-sided faces get that verdict and figure in 0.1 seconds.
+
+**What it did.** It gave that report after 5 minutes 16 seconds, with no output until then. It takes 6 seconds for `n=500`, and 49 for `n=1000`.
+
+### Bug: a steep limit on a distant line makes the out-of-flat warning wildly wrong
+**Input.** A gable wall, turned 20 degrees in plan and rounded to four places, 18 m from the street:
+
+    v 5 18 100
+    v 8.7588 19.3681 100
+    v 8.7588 19.3681 103
+    v 6.4095 18.513 104.5
+    v 5 18 103
+    f 1 2 3 4 5
+
+Check it against examples/bent.lot, with the street's `60deg` changed to `1000000:1`. Every line needs a limit, and `90deg` is refused, so that's a natural way to say that the street has none.
+
+**Right answer.** PASS, with a clearance of 3.9458 under `neighbor west`, and no warning, or one of a few 0.0001s. README.md says that the warning tells by how much another cut could change the penetration. All five cuts get 3.9458, and the street's limit is millions of meters above the wall.
+
+**What it did.** It gave that verdict and figure, but warned that "the figure may be 100.0001 further off". That's 25 times the clearance, so the report seems to say that the wall may not pass at all.
+- The warning is 0.0003 on the lot as it is, 0.0059 with `89deg`, and 0.1001 with `1000:1`.
+- A retaining wall does it too. With the street left at `60deg`, but its ground stepping up 1 m over a line 0.001 long, it's 0.1002.
+- It also costs time, for faces that are nowhere near a limit. An arched wall with 2,000 corners and a clearance of 5 m takes 37 seconds with `1000000:1`, and under 1 without. A dome of 50,000 faces on 20 lines takes 41 seconds, and 12 without.
+
+### For the owner to decide
+These follow the ticket or NOTES.md, but could hurt a user.
+1. **A building that's drawn from the wrong origin exits with 0.** Add 100 to each x in examples/house.obj, and the house that failed passes by 70.4333, wholly outside the lot. The report warns of a corner outside, but a script that reads the exit code or the count of failures sees a pass.
+2. **A lot in millimeters refuses ordinary rounding.** The gable above, in meters, is refused as not flat against bent.lot written in millimeters, with `--lot-unit mm --building-unit m`. It's accepted against the same lot in meters. The ticket asks that the 0.001 be in the lot's unit, which is then a micron.
+
+### What else I tried
+- 8,000 triangles on a small grid, with `--lines`, so that they often touch a limit, run parallel to it or stand on a line. Their 23,000 `through` rows stayed the same when the triangle was split in four, and when both files were mirrored, turned and moved to survey coordinates. A separate model found no stretch too long.
+- 4,000 pairs of out-of-flat roofs and walls, with four to six corners, that share an allowance at an inward bend. I compared each with every pair of their cuts, unless it was refused for a length's estimate (208). No verdict differed, and no figure moved by more than its warning. One of the other 89 refusals was needless, where the length was also too close to call.
+- Files reached through links, a slow named pipe, a folder, odd file names, the report piped back in, closed standard streams, and more mistakes on the command line.
+- A 50,000-face dome from the bottom up and from the top down (13 seconds each), and written with full doubles, with and without conversion (20). A lot and a face whose numbers have nearly 5,000 digits: 2 seconds.
