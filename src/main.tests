@@ -195,6 +195,51 @@ test "a file that can't be used gets no verdict" with scenarios {
   })
 }
 
+fn unused_vertex(line: Int) -> CommandResult {
+  CommandResult {
+    exit_code: 2,
+    stderr: "daylight: building:{line}: no face uses this vertex, "
+      + "so the file may have been joined to another or cut short\n",
+  }
+}
+
+test "two files that are joined end to end get no verdict" with scenarios {
+  shed = "o shed\nv 22 4 100\nv 26 4 100\nv 26 8 103\nf 1 2 3\n"
+  tower = "o tower\nv 5 5 100\nv 8 5 100\nv 8 8 160\nf 1 2 3\n"
+  with_tool(() => { expect check_building(shed + tower) == unused_vertex(7) })
+}
+
+test "a file that's cut short among its faces gets no verdict" with scenarios {
+  vertices = "v 4 4 100\nv 16 4 100\nv 4 16 100\nv 4 4 107\nv 16 4 107\nv 4 16 107\n"
+  with_tool(() => {
+    expect check_building("o house\n{vertices}f 3 2 1\n") == unused_vertex(5)
+  })
+}
+
+test "a vertex may be used by a face of another solid" with scenarios {
+  shed = "o shed\nv 22 4 100\nv 26 4 100\nv 26 8 103\nv 5 5 100\nf 1 2 3\n"
+  tower = "o tower\nv 8 5 100\nv 8 8 160\nf 4 -2 -1\n"
+  expected = """
+    PASS shed
+      least clearance       4.4666
+      at                    x 26.0000, y 8.0000, z 103.0000
+      lot line              east
+
+    FAIL tower
+      greatest penetration  50.8432
+      at                    x 8.0000, y 8.0000, z 160.0000
+      lot line              neighbor south
+
+    Solids that fail: 1 of 2.
+    Figures are within 0.0001 of the true ones, on the safe side.
+
+    """
+
+  with_tool(() => {
+    expect check_building(shed + tower) == CommandResult { exit_code: 1, stdout: expected }
+  })
+}
+
 test "a name can't put control characters in the report" with scenarios {
   with_tool(() => {
     result = check_building("o a\u{1b}[1Gb\nv 5 5 200\nf 1 1 1")
