@@ -56,6 +56,11 @@ pub fn parse(file: Str, min_places: Size, drawing: Drawing = Drawing {}) -> Buil
     source.statements(file) returns written and result.is_written_as(written, drawing)
   }
 
+  // No vertex goes unchecked, as some would in a file that's joined to another or cut short.
+  claim if succeeds {
+    source.statements(file) returns written and uses_every_vertex(written)
+  }
+
   statements = source.statements(file)
   draft = read_draft(statements)
   building = draft.finish(min_places, drawing)
@@ -110,6 +115,20 @@ pub spec fn is_face_at(
       index = named_vertex(statement.words[i + 1], vertices.size)
       0 <= index < vertices.size and is_vertex(vertices[index], corner, grid, drawing)
     }
+}
+
+pub spec fn uses_every_vertex(statements: [Statement]) -> Bool {
+  every index in 0..vertices_in(statements).size {
+    any at in 0..statements.size { uses_vertex(statements, at, index) }
+  }
+}
+
+// The statement `at` is a face, and one of its words names the vertex.
+spec fn uses_vertex(statements: [Statement], at: Int, index: Int) -> Bool {
+  opaque
+  0 <= at < statements.size and statements[at].is_a("f") and any word in statements[at].words[1..] {
+    named_vertex(word, vertices_in(statements[..at]).size) == index
+  }
 }
 
 spec fn vertices_in(statements: [Statement]) -> [Statement] {
