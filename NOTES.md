@@ -1,7 +1,7 @@
 # Notes
 
 ## Open questions about the spec
-- **How many places would a converted building have been written with?** It matters only for a face that's out of flat, whose leeway is rounded up to the finest place in either file. Each coordinate is taken as written with the fewest that hold it. If one has no end, as 1 inch in feet hasn't, it's still not rounded, and that finest place is divided by 254 for a lot in inches, or 3,048 for one in feet.
+- **Is an object with no faces a malformed line?** It's taken not to be. So in a file that's cut short among an object's vertices, the first unused vertex is reported, and not the object.
 
 ## What must always hold
 1. A solid that pokes through anywhere is never PASS, however slightly, and even if all its corners pass. It's ALLOWED only within both of an allowance's limits on every line that it pokes through, and otherwise fails.
@@ -13,6 +13,7 @@
 7. A solid's stretches on a line hold every one of its points that's above that limit.
 8. Every length in the report is in the lot's unit. A building in another unit gets the report and the exit code that it would if it were written in the lot's.
 9. Without `--lot-unit` and `--building-unit`, or with the same unit for both, nothing is converted, so the options cost no time and change no answer.
+10. A building with a vertex that no face uses never gets a verdict.
 
 ## Other rules
 - A unit's name has to be in lower case. Mistakes in the units are reported before either file is read.
@@ -21,10 +22,11 @@
 - A stretch may have no length, as for a wall that's square to the line. It's still listed, and is within a length of 0.
 - A `solid` line can't have a comment, since its name runs to the end. An `allowance` or an `on` can, and its name's words may be spaced in any way, as a line's may.
 - A `solid` that matches nothing is only reported once the building file has been read without a mistake.
+- An out-of-flat face's leeway is rounded up to the finest place in either file. A converted coordinate is taken as written with the fewest places that hold it. If one has no end, as 1 inch in feet hasn't, it's still not rounded, and that finest place is divided by 254 for a lot in inches, or 3,048 for one in feet.
 - An allowance's height counts toward how finely lengths are measured. So one with more than four places can make the warning about an out-of-flat face more exact, as any such number in either file can.
 - The ground runs straight along each lot line, and a limit starts above the nearest point of that line.
 - A part that overhangs the lot has the same limits, rising with the distance from each line. A side can cross a neighbor's land, at an inward bend, without a warning.
-- A building file that's cut short is checked as it stands, if what's left is well formed. Vertices that no face uses are ignored.
+- A face uses a vertex by its number, so a second vertex at the same place needs a use of its own.
 - A face that's slightly out of flat has a different surface for each *cut*, which is a way of splitting it into triangles between its corners. Seen along the axis that the face most nearly faces, they have to stay inside it, but may be slivers with no area. A solid gets a verdict only if all cuts agree. Rules 3, 4 and 7 are about the one cut that's searched, which can depend on the corner that's written first.
 - If several lot lines give the same figure, as two often do at an inward bend, the first in the lot file is named.
 - The place is a point whose penetration is within the tolerance of the greatest. Its coordinates are rounded to four places. If many points qualify, splitting a face may change which is shown.

@@ -38,6 +38,8 @@ Use the same origin and height datum in both, and the same unit unless you [name
 
 **The building** is a Wavefront OBJ file, which most CAD programs export. `v X Y Z` is a vertex, `f 1 2 3 4` is a face by its vertices' numbers, and `o NAME` begins a solid. If there's no `o`, groups (`g`) are the solids. z is up. For a file in which y is up, add `--up y`.
 
+Every vertex has to be used by a face, of any solid. Otherwise the file is refused, with the line of the first that isn't, since it may have been joined to another or cut short. A malformed line or face is reported first. A file that's cut short may still go unnoticed, if the faces that are left use all the vertices that are left.
+
 A face may have any number of corners, and inward bends. One that crosses itself, or is more than 0.001 out of flat, is refused with its line number.
 
 A face that's slightly out of flat, as rounding leaves many, makes a different surface for each way of cutting it into triangles between its corners. If a solid would pass with one cut and fail with another, that face is refused too. Split it into triangles, to say which you mean. The figure, its tolerance and the place are for one cut. If another could change the penetration by 0.0001 or more, a warning says by how much. Without a warning, another cut's figure can still differ by 0.0001, either way.
@@ -105,6 +107,7 @@ The program uses whole numbers of any size, so no coordinate is rounded until th
 - **Units are converted exactly.** Each coordinate is the one that's written, times the size of the building's unit over that of the lot's. Without the options, or with one unit for both, it's as written. The report's last decimal place is 0.0001 of the lot's unit.
 - **The allowances are the lot file's.** Each has its height and length, and covers just the solids that it names, on just its lines.
 - **Every face in the file is searched,** in the solid that it's written for, with the vertices that it names. No solid has any other face, and no curve or loose line is skipped.
+- **Every vertex in the file is used** by one of those faces.
 - **A face's triangles cover it.** They have every point of its sides, and if it's flat, every point inside it. The inside of each triangle is inside the face's outline, if the face has any area. That last part relies on a check, made on every call, that the last triangle turns the same way as the rest.
 - **A solid is PASS exactly when no point of its triangles is above any limit.** No point is further above than the figure. So no point of a flat face is above a limit while its solid passes.
 - **The place** is a point of those triangles, rounded to four places. That point is above the named line's limit by the figure, or below it for a PASS, to within the tolerance.

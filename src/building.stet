@@ -45,7 +45,12 @@ type WrittenFace { solid: Text, corners: List<Size>, written_on: Int }
 // An `o` line.
 type Object { name: Text, written_on: Int }
 
-type Draft { vertices: List<Position>, faces: List<WrittenFace>, objects: List<Object> }
+type Draft {
+  vertices: List<Position>,
+  vertex_lines: List<Int>,  // where each vertex is written
+  faces: List<WrittenFace>,
+  objects: List<Object>,
+}
 
 const unnamed = "building"
 
@@ -65,6 +70,7 @@ pub fn parse(file: Str, min_places: Size, drawing: Drawing = Drawing {}) -> Buil
   draft = read_draft(statements)
   building = draft.finish(min_places, drawing)
   proof draft.gives_what_is_written(statements, building, drawing)
+  proof draft.uses_what_is_written(statements)
   building
 }
 
@@ -190,7 +196,8 @@ fn read_draft(statements: [Statement]) -> Draft {
   }
 
   keyword = if statements.any(statement => statement.is_a("o")) { "o" } else { "g" }
-  var draft = Draft { vertices: [], faces: [], objects: [] }, solid: Text = unnamed
+  var draft = Draft { vertices: [], vertex_lines: [], faces: [], objects: [] }
+  var solid: Text = unnamed
   for at, statement in statements {
     // A face belongs to the solid that was named last.
     invariant solid == solid_after(statements[..at], keyword)
@@ -202,7 +209,10 @@ fn read_draft(statements: [Statement]) -> Draft {
 
     if statement.is_a(keyword) { solid = name_in(statement) }
     match statement.words[0] {
-      "v" => draft.vertices.push(parse_vertex(statement))
+      "v" => {
+        draft.vertices.push(parse_vertex(statement))
+        draft.vertex_lines.push(statement.line)
+      }
       "f" => {
         corners = parse_corners(statement, draft.vertices.size)
         draft.faces.push(WrittenFace { solid, corners, written_on: statement.line })
@@ -283,6 +293,7 @@ fn upright(vertex: Vector, up: Up) -> Vector {
 
 fn Draft.finish(self, min_places: Size, drawing: Drawing) -> Building {
   claim if succeeds { result.grid.places >= min_places and @gives(result, drawing) }
+  claim if succeeds { @uses_all_vertices() }
 
   Measured { grid, vertices } = drawing.conversion.measure(@vertices, min_places)
   one = grid.one()
@@ -311,6 +322,13 @@ fn Draft.finish(self, min_places: Size, drawing: Drawing) -> Building {
     solids.get_or_insert(written.solid, []).push(cut)
   }
 
+  if @first_unused_vertex() is some(index) {
+    fail Mistake {
+      line: @vertex_lines[index],
+      message: "no face uses this vertex, so the file may have been joined to another or cut short",
+    }
+  }
+
   // Exporters write empty groups, but an empty object is a solid that would go unchecked.
   if @objects.first_where(object => not solids.has(object.name)) is some(empty) {
     fail Mistake { line: empty.written_on, message: "\"{empty.name}\" has no faces" }
@@ -323,4 +341,20 @@ fn Draft.finish(self, min_places: Size, drawing: Drawing) -> Building {
   var listed = List<Solid>()
   for name, faces in take solids { listed.push(Solid { name, faces }) }
   Building { grid, solids: listed }
+}
+
+fn Draft.first_unused_vertex(self) -> Size? {
+  claim (result is none) == @uses_all_vertices()
+
+  var is_used = List.filled(@vertices.size, false)
+  for at, written in @faces {
+    invariant is_used.size == @vertices.size
+    invariant every index, used in is_used {
+      used == any done in @faces[..at] { done.corners.has(index) }
+    }
+
+    for corner in written.corners { is_used[corner] = true }
+  }
+
+  is_used.find(false)
 }

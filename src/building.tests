@@ -24,13 +24,13 @@ test "an exporter's file is read exactly" {
 test "objects name the solids, or groups do if there are none" {
   expect summary("f 1 2 3\no wing #1\nf 1 2 3 4\no wing #2\nf 1 2 3")
     == "building=1, wing #1=2, wing #2=1"
-  expect summary("o house\ng roof\nf 1 2 3\ng wall\nf 1 2 3") == "house=2"
-  expect summary("g default\ng a\nf 1 2 3\ng b\nf 1 2 3\ng a\nf 1 2 3") == "a=2, b=1"
+  expect summary("o house\ng roof\nf 1 2 3\ng wall\nf 1 3 4") == "house=2"
+  expect summary("g default\ng a\nf 1 2 3\ng b\nf 1 2 3\ng a\nf 1 3 4") == "a=2, b=1"
 }
 
 test "a mistake says where it is" {
-  expect summary("") == "0: the building has no faces"
-  expect summary("o shed\no house\nf 1 2 3") == "5: \"shed\" has no faces"
+  expect parse("# empty", 0) fails Mistake { line: none, message: "the building has no faces" }
+  expect summary("o shed\no house\nf 1 2 3 4") == "5: \"shed\" has no faces"
   expect summary(each("v 1 2", "v 1 2 3 4 5")) == "5: expected `v X Y Z`"
   expect summary(each("v 1 2 nan", "v 1 2 3 nan")) == "5: expected a number, but found \"nan\""
   expect summary("f 1 2") == "5: a face needs at least three corners"
@@ -39,12 +39,22 @@ test "a mistake says where it is" {
   expect summary("v 0 1 2\nf 1 2 3 5") == "6: {face.Flaw.warped.message}"
 }
 
+test "the first vertex that no face uses is refused, unless a line or a face is malformed" {
+  unused = "no face uses this vertex, so the file may have been joined to another or cut short"
+  expect summary(each("", "f 2 3 4", "f 3 3 3")) == "1: {unused}"
+  expect summary("f 1 2 3 4\nv 0 0 1") == "6: {unused}"
+  expect summary("f 1 2 3 4\no shed\nv 9 9 9") == "7: {unused}"
+
+  expect summary("f 1 2 3\nv 1 2") == "6: expected `v X Y Z`"
+  expect summary("v 9 9 9\nf 1 3 2 4") == "6: {face.Flaw.tangled.message}"
+}
+
 test "a face can't hide behind a carriage return, or in a continued line" {
   before = each("# roof", "s off", "o house")
   expect summary("f 1 2 3\n{before}\rf 1 3 4") == "6: a carriage return needs a line feed after it"
   expect summary("{each("s off", "g a", "f 1 2 3")} \\\nf 1 2 3")
     == "5: a line can't be continued with \\"
-  expect summary("# C:\\\r\r\nf 1 2 3") == "building=1"
+  expect summary("# C:\\\r\r\nf 1 2 3 4") == "building=2"
 }
 
 test "a corner or a face can't hide in text that isn't needed" {

@@ -66,8 +66,8 @@ test "the verdict is exact, far below the tolerance" with scenarios {
 }
 
 test "a roof that's built right on a limit passes, whole or split" with scenarios {
-  vertices = "v 14 11.9 103.6\nv 20 11.9 103.6\nv 20 9.3 106.2\nv 14 9.3 106.2\nv 17.1 10.7 104.8\n"
-  faces = each("f 1 2 3 4", "f 1 2 4\nf 2 3 4", "f 1 2 5\nf 2 3 5\nf 3 4 1 5")
+  vertices = "v 14 11.9 103.6\nv 20 11.9 103.6\nv 20 9.3 106.2\nv 14 9.3 106.2\n"
+  faces = each("f 1 2 3 4", "f 1 2 4\nf 2 3 4", "v 17.1 10.7 104.8\nf 1 2 5\nf 2 3 5\nf 3 4 1 5")
   with_tool(() => {
     result = check_building(vertices + faces)
     expect result.exit_code == 0 and result.stdout.contains("least clearance       0.0000")
@@ -257,7 +257,7 @@ test "names that aren't UTF-8 stay apart" with scenarios {
     expect printed.contains(`PASS \x{e4}\x{ee}\x{ec}`)
       and printed.contains(`FAIL \x{f1}\x{e0}\x{e4}`)
 
-    write_file("empty", concat([vertices, "o ", first, "\nf 1 1 1\no ", second]))
+    write_file("empty", concat([vertices, "o ", first, "\nf 1 1 2\no ", second]))
     expect run_command("lot empty").stderr.contains("has no faces")
 
     write_file("lot", bent_lot.replace("street", first).replace("east", second))
@@ -1240,8 +1240,8 @@ test "the verdict is exact, though a converted length never ends" with scenarios
 test "a converted roof that's right on a limit passes, whole or split" with scenarios {
   // Rounding x and z to any number of places would take them off this slope.
   lot_text = lot_in_feet.replace("west start 10 slope 45deg", "west start 10 slope 1:2")
-  vertices = "v 4 200 122\nv 8 200 124\nv 8 400 124\nv 4 400 122\nv 7 301 123.5\n"
-  faces = each("f 1 2 3 4", "f 1 2 5\nf 2 3 5\nf 3 4 1 5")
+  vertices = "v 4 200 122\nv 8 200 124\nv 8 400 124\nv 4 400 122\n"
+  faces = each("f 1 2 3 4", "v 7 301 123.5\nf 1 2 5\nf 2 3 5\nf 3 4 1 5")
   with_tool(() => {
     result = check_files(lot_text, vertices + faces, inches_to_feet)
     expect result.exit_code == 0 and result.stdout.contains("least clearance       0.0000")

@@ -34,5 +34,5 @@ expect_allowed() {
 expect_allowed
 
 # This is the slowest way to find out that a length never ends in feet.
-echo 'v 1 1 1' >> fins.obj
+printf 'v 1 1 1\nf -1 -1 -1\n' >> fins.obj
 expect_allowed

@@ -70,6 +70,12 @@ spec fn Draft.gives(self, building: Building, drawing: Drawing) -> Bool {
     }
 }
 
+spec fn Draft.uses_all_vertices(self) -> Bool {
+  every index in 0..@vertices.size {
+    any written in @faces { written.corners.has(index) }
+  }
+}
+
 proof fn placed_is_vertex(
   statement: Statement,
   vertex: Position,
@@ -132,5 +138,19 @@ proof fn Draft.gives_what_is_written(
     }
   } by {
     @face_is_written(statements, at, written, face, building.grid, drawing)
+  }
+}
+
+proof fn Draft.uses_what_is_written(self, statements: [Statement]) {
+  require @has_read(statements, statements.size), @uses_all_vertices()
+
+  claim uses_every_vertex(statements)
+
+  prove every written in @faces {
+    every at in 0..statements.size {
+      every index in written.corners {
+        if written.is_at(statements, at) { uses_vertex(statements, at, index) }
+      }
+    }
   }
 }
