@@ -161,6 +161,77 @@ test "a warning says how much another cut could change the figure, if that's a s
   })
 }
 
+// The report on a building of one solid that passes, with no warning.
+fn passing(clearance: Str, place: Str, line: Str) -> CommandResult {
+  stdout = """
+    PASS building
+      least clearance       {clearance}
+      at                    {place}
+      lot line              {line}
+
+    Solids that fail: 0 of 1.
+    Figures are within 0.0001 of the true ones, on the safe side.
+
+    """
+
+  CommandResult { exit_code: 0, stdout }
+}
+
+// The top of a parapet, which runs from (5, 5) to 25 each way. It's at the height `outer` along
+// x = 5, `inner` along x = `inside`, and `far` along x = 25.
+fn parapet(inside: Str, outer: Str, inner: Str, far: Str) -> Text {
+  "v 5 5 {outer}\nv 25 5 {far}\nv 25 {inside} {far}\nv {inside} {inside} {inner}\n"
+    + "v {inside} 25 {inner}\nv 5 25 {outer}\nf 1 2 3 4 5 6\n"
+}
+
+test "a narrow L-shaped face that's flat but for rounding is accepted" with scenarios {
+  with_tool(() => {
+    expect check_building(parapet("5.2", "103", "103.0167", "104.6667")).stdout
+      .starts_with("PASS building\n  least clearance       3.7749\n")
+    expect check_building(parapet("5.02", "103", "103.00167", "104.66667"))
+      == passing("3.7749", "x 25.0000, y 5.0000, z 104.6667", "east")
+  })
+}
+
+// Its second corner is 0.00001 higher than the rest.
+fn level_parapet(height: Str) -> Text {
+  parapet("5.2", height, height, height).replace("v 25 5 {height}", "v 25 5 {height}0001")
+}
+
+test "a narrow L-shaped face gets no more leeway than it's out of flat" with scenarios {
+  expected = """
+    ALLOWED building
+      greatest penetration  0.8584
+      at                    x 25.0000, y 5.0000, z 109.3000
+      lot line              east
+      through               east by 0.8584: 5.0000 to 5.2000
+      through               rear by 0.5334: 6.8000 to 7.0000
+      through               west by 0.2000: 15.0000 to 25.0000
+
+    ALLOWANCE parapets
+      length used           east: 0.2000 of 10.0050
+      length used           rear: 0.2000 of 10.0050
+      length used           west: 10.0000 of 10.0050
+
+    Solids that fail: 0 of 1.
+    Figures are within 0.0001 of the true ones, on the safe side.
+    A length used is a sum of stretches whose ends are rounded outward.
+
+    """
+
+  with_tool(() => {
+    low = check_building(level_parapet("103.0"))
+    expect low.exit_code == 0 and not low.stdout.contains("warning")
+
+    write_file("lot", concat([
+      bent_lot,
+      "allowance parapets height any length 10.005\nsolid building",
+    ]))
+    expect check_building(level_parapet("109.3"))
+      == CommandResult { exit_code: 0, stdout: expected }
+  })
+}
+
 test "a solid outside the lot is checked, with a warning" with scenarios {
   (corner, is_outside) = each(("20 20", true), ("20 12", false))
   faces = each("f 1 1 2", "f 1 2 1", "f 2 1 1", "f 1 1 1\nf 2 2 2")
