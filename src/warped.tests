@@ -31,6 +31,15 @@ expect every_cut([(0, 0), (2, 0), (2, 2), (0, 2)]).size == 2
 expect every_cut([(0, 0), (2, 1), (4, 0), (2, 4)]).size == 1
 expect every_cut([(0, 0), (2, 0), (4, 0), (2, 4)]).size == 2
 
+// The position that's (a, b, depth), seen along the axis.
+pub fn facing(axis: Axis, a: Int, b: Int, depth: Int) -> Vector {
+  match axis {
+    :x => vector(depth, a, b)
+    :y => vector(b, depth, a)
+    :z => vector(a, b, depth)
+  }
+}
+
 // A nearly flat face with its middle at the origin, which is 10,000 units to each step of `ring`.
 pub fn draw_corners(edit rng: Rng, ring: Ring, axis: Axis) -> Map<(Int, Int), Vector> {
   (u_tilt, v_tilt) = (rng.below(3) * 1000, rng.below(3) * 1000)
@@ -38,11 +47,7 @@ pub fn draw_corners(edit rng: Rng, ring: Ring, axis: Axis) -> Map<(Int, Int), Ve
   for (u, v) in ring {
     (a, b) = ((u - 4) * 10_000, (v - 4) * 10_000)
     depth = (u - 4) * u_tilt + (v - 4) * v_tilt + rng.below(41) - 20
-    corners[(u, v)] = match axis {
-      :x => vector(depth, a, b)
-      :y => vector(b, depth, a)
-      :z => vector(a, b, depth)
-    }
+    corners[(u, v)] = facing(axis, a, b, depth)
   }
 
   corners
