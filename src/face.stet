@@ -2,9 +2,9 @@
 import big { Integer }
 import ./exact { Axis }
 import ./geometry { Triangle, Vector, vector }
-import ./number { quotient_rounded_up }
 import ./outline { Ear }
 import ./region { is_cut_into, is_partly_cut, turn_alike }
+import ./slab { Slab }
 
 pub table Flaw | message: Str {
   warped       | "this face isn't flat to within 0.001, so split it into triangles"
@@ -57,8 +57,8 @@ pub fn Face.new(written: [Vector], one: Integer, written_on: Int) -> Face {
 
   normal = normal_of(corners)
   if normal == vector(0, 0, 0) { fail Flaw.tangled }
-  axis = nearest_axis(normal)
-  warp = warp_of(corners, normal, axis, one)
+  warp = warp_of(corners, normal, one)
+  axis = warp?.axis else nearest_axis(normal)
 
   facing = corners.map(corner => corner.seen_along(axis))
   if outline.clashing_sides(facing) is not none { fail Flaw.tangled }
@@ -109,7 +109,7 @@ fn is_in_line(corners: [Vector]) -> Bool {
   corners.all(corner => direction.cross(corner.minus(corners[0])) == vector(0, 0, 0))
 }
 
-// Newell's method, which suits an outline with bends.
+// Newell's method, which suits an outline with bends. It's only exact if the face is flat.
 fn normal_of(corners: [Vector]) -> Vector {
   var normal = corners[corners.size - 1].cross(corners[0])
   for i in 1..corners.size { normal = normal.plus(corners[i - 1].cross(corners[i])) }
@@ -117,21 +117,28 @@ fn normal_of(corners: [Vector]) -> Vector {
 }
 
 // Returns none if the corners are exactly in one plane.
-fn warp_of(corners: [Vector], normal: Vector, axis: Axis, one: Integer) -> Warp? {
-  var lowest = normal.dot(corners[0]), highest = normal.dot(corners[0])
-  for corner in corners {
-    offset = normal.dot(corner)
-    if offset.compare(lowest) < 0 { lowest = offset }
-    if offset.compare(highest) > 0 { highest = offset }
+fn warp_of(corners: [Vector], normal: Vector, one: Integer) -> Warp? {
+  by_outline = Slab(corners, normal)
+  if by_outline.spread.is_zero() { return none }
+  if by_outline.is_within(one, flatness) {
+    axis = nearest_axis(normal)
+    return Warp { axis, depth: shallowest_along(corners, axis).depth() }
   }
 
-  spread = highest.sub(lowest)
-  if spread.is_zero() { return none }
+  // A dent can tip a narrow outline's normal far from its plane's, so try every axis. The closest
+  // planes are at most √3 times as far apart along one of them, which bounds this slab's gap too.
+  var axis = Axis.z, best = shallowest_along(corners, :z)
+  for other in [Axis.x, :y] {
+    found = shallowest_along(corners, other)
+    if found.is_shallower_than(best) { (axis, best) = (other, found) }
+  }
 
-  // The offsets are multiplied by the normal's length, so compare squares.
-  magnified = spread.mul_int(flatness)
-  if magnified.mul(magnified).compare(normal.dot(normal).mul(one).mul(one)) > 0 { fail Flaw.warped }
-  Warp { axis, depth: quotient_rounded_up(spread, normal.seen_along(axis).z.abs()) }
+  if not best.is_within(one, flatness) { fail Flaw.warped }
+  Warp { axis, depth: best.depth() }
+}
+
+fn shallowest_along(corners: [Vector], axis: Axis) -> Slab {
+  slab.shallowest(corners.map(corner => corner.seen_along(axis)))
 }
 
 fn nearest_axis(normal: Vector) -> Axis {

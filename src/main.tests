@@ -1346,7 +1346,7 @@ test "a face may be out of flat by 0.001 of the lot's unit" with scenarios {
     ("mm", "m", "0.000001"),
   )
   (high, is_refused) = each(("{most}", false), ("{most}00001", true))
-  saddle = "v 1 1 {high}\nv 2 1 0\nv 2 2 {high}\nv 1 2 0\nf 1 2 3 4"
+  saddle = "v 1 1 {high}\nv 5 1 0\nv 5 5 {high}\nv 1 5 0\nf 1 2 3 4"
   with_tool(() => {
     result = check_files(lot_in_feet, saddle, "--lot-unit {lot_unit} --building-unit {unit}")
     expect result.stderr.contains("building:5: this face isn't flat to within 0.001") == is_refused
