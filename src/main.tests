@@ -232,6 +232,36 @@ test "a narrow L-shaped face gets no more leeway than it's out of flat" with sce
   })
 }
 
+// It's turned 20 degrees in plan and rounded to six places, and is 18 from the street.
+const turned_gable = """
+  v 5 18 100
+  v 8.75877 19.368081 100
+  v 8.75877 19.368081 103
+  v 6.409539 18.51303 104.5
+  v 5 18 103
+  f 1 2 3 4 5
+  """
+
+test "a steep limit, or a step in the ground, adds nothing to a distant wall's warning"
+    with scenarios {
+  street = each(
+    "slope 1000000:1",
+    "slope 60deg\ncorner 15 0 ground 100\nline step start 9 slope 60deg\n"
+      + "corner 15.000001 0 ground 130\nline upper street start 9 slope 60deg",
+  )
+
+  rounded = turned_gable
+    .replace("8.75877 19.368081", "8.7588 19.3681")
+    .replace("6.409539 18.51303", "6.4095 18.513")
+  with_tool(() => {
+    usual = check_building(rounded)
+    write_file("lot", bent_lot.replace("slope 60deg", street))
+    expect check_building(turned_gable)
+      == passing("3.9458", "x 8.7588, y 19.3681, z 103.0000", "neighbor west")
+    expect check_building(rounded) == usual and usual.stdout.contains("may be 0.0002 further off")
+  })
+}
+
 test "a solid outside the lot is checked, with a warning" with scenarios {
   (corner, is_outside) = each(("20 20", true), ("20 12", false))
   faces = each("f 1 1 2", "f 1 2 1", "f 2 1 1", "f 1 1 1\nf 2 2 2")
