@@ -15,6 +15,7 @@
 9. Without `--lot-unit` and `--building-unit`, or with the same unit for both, nothing is converted, so the options cost no time and change no answer.
 10. A building with a vertex that no face uses never gets a verdict.
 11. A face that's within 0.0005 of flat is never refused as more than 0.001 out.
+12. No cut of a face changes a verdict that's given, or moves the penetration by more than its warning says.
 
 ## Other rules
 - A unit's name has to be in lower case. Mistakes in the units are reported before either file is read.
@@ -30,6 +31,7 @@
 - A face uses a vertex by its number, so a second vertex at the same place needs a use of its own.
 - A face that's slightly out of flat has a different surface for each *cut*, which is a way of splitting it into triangles between its corners. Seen along the axis that the face most nearly faces, they have to stay inside it, but may be slivers with no area. A solid gets a verdict only if all cuts agree. Rules 3, 4 and 7 are about the one cut that's searched, which can depend on the corner that's written first.
 - A face most nearly faces the axis along which its outline has the most area, if its corners are within 0.001 of flat square to the outline's own normal. Otherwise it's the axis along which two planes that hold them can be closest.
+- The warning is the greatest leeway of any of a solid's faces under the named line, however far that face is from it. A wall's leeway under another line counts too if the wall, moved along its axis by up to how far it's out of flat, would be further through that limit than the figure.
 - If several lot lines give the same figure, as two often do at an inward bend, the first in the lot file is named.
 - The place is a point whose penetration is within the tolerance of the greatest. Its coordinates are rounded to four places. If many points qualify, splitting a face may change which is shown.
 - Splitting a face at points that aren't exactly on it, such as rounded ones, makes a slightly different roof.

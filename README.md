@@ -44,7 +44,7 @@ A face may have any number of corners, and inward bends. One that crosses itself
 
 A face is out of flat by the gap between the closest two parallel planes that hold its corners, whatever its outline. A refusal goes by a safe estimate, which is never less than that gap, and less than twice it. So a face that's within 0.0005 of flat is never refused as more than 0.001 out. Warnings and leeways go by the least distance between two such planes along the axis that the face most nearly faces, rounded up to the finest place in either file.
 
-A face that's slightly out of flat, as rounding leaves many, makes a different surface for each way of cutting it into triangles between its corners. If a solid would pass with one cut and fail with another, that face is refused too. Split it into triangles, to say which you mean. The figure, its tolerance and the place are for one cut. If another could change the penetration by 0.0001 or more, a warning says by how much. Without a warning, another cut's figure can still differ by 0.0001, either way.
+A face that's slightly out of flat, as rounding leaves many, makes a different surface for each way of cutting it into triangles between its corners. If a solid would pass with one cut and fail with another, that face is refused too. Split it into triangles, to say which you mean. The figure, its tolerance and the place are for one cut. If another could change the penetration by 0.0001 or more, a warning says by how much. It's a safe estimate, from the leeways of the solid's faces, as described under [Allowances](#allowances). Another lot line than the one that's named only adds to it if a cut could bring the solid as near to that line's limit, so a distant steep one doesn't. Without a warning, another cut's figure can still differ by 0.0001, either way.
 
 The time grows with faces times lot lines. 50,000 four-sided faces on a lot with 20 lines take about 8 seconds, or ten times that if any number has hundreds of places, as `1e-308` does. A face that's out of flat, and so near a limit that its cut could matter, takes about 3 seconds for 1,000 corners. If it's also right above a corner of the lot, it takes that long for 200, and eight times as long for twice as many.
 

@@ -3,31 +3,47 @@
 // solid's verdict, neither verdict is safe, since splitting the face would change it.
 import big { Integer }
 import ./breach
+import ./envelope { Drum }
 import ./face { Face, Warp }
 import ./geometry { Triangle, Vector }
 import ./limit { Limit }
 import ./number { larger, quotient_rounded_up }
 import ./outline
+import ./worst { Worst }
 
 // Whether some cut passes, and whether some cut fails. Neither is true if there's no cut.
 data Outcomes { can_pass: Bool, can_fail: Bool }
 
-// The most that another cut of these faces could change their penetration by.
-pub fn leeway(limits: [Limit], faces: [Face]) -> Integer {
+// The most that another cut of these faces could change their penetration by. `found` is that
+// penetration as they're cut now.
+pub fn leeway(limits: [Limit], faces: [Face], found: Worst, step: Integer) -> Integer {
   claim if every face in faces { face.warp is none } { result.value() == 0 }
 
-  var for_roofs = Integer.from_int(0), for_walls = Integer.from_int(0)
+  var most = Integer.from_int(0)
+  for face in faces { most = larger(most, leeway_under(limits[found.limit], face)) }
+
+  // A wall's leeway under another limit only counts if a cut may be further through that one than
+  // the figure. A roof's is the same under all of them.
+  figure = found.depth.steps.mul(step)
   for face in faces {
-    warp = face.warp else continue
-    edit deepest = if warp.axis == :z { for_roofs } else { for_walls }
-    deepest = larger(deepest, warp.depth)
+    if face.warp is none or face.warp?.axis == :z { continue }
+    drum = Drum(face)
+    for limit in limits {
+      if drum.is_clear_of(limit, figure) { continue }
+      own = leeway_under(limit, face)
+      if own.compare(most) > 0 and may_exceed(limit, face, figure) { most = own }
+    }
   }
 
-  // A wall's cuts are side by side, so they're under different parts of a limit.
-  if for_walls.is_zero() { return for_roofs }
-  var most = for_roofs
-  for limit in limits { most = larger(most, for_walls.mul(steepness(limit))) }
   most
+}
+
+// The same, for one face and one limit.
+pub fn leeway_under(limit: Limit, face: Face) -> Integer {
+  warp = face.warp else return Integer.from_int(0)
+
+  // A wall's cuts are side by side, so they're under different parts of a limit.
+  if warp.axis == :z { warp.depth } else { warp.depth.mul(steepness(limit)) }
 }
 
 // The most that a limit rises for each 1 in plan, by its slope and the ground's, rounded up.
@@ -37,12 +53,27 @@ fn steepness(limit: Limit) -> Integer {
   ground.add(quotient_rounded_up(limit.slope.rise, limit.slope.run))
 }
 
-// Returns the index of a face whose cut decides the solid's verdict. As the faces are cut now, its
-// penetration is more than `steps` - 1 steps, and no more than `steps`.
-pub fn deciding_face(limits: [Limit], faces: [Face], steps: Integer, step: Integer) -> Size? {
-  claim if every face in faces { face.warp is none } { result is none }
+// If this is false, no cut of the face is more than `margin` above the limit.
+fn may_exceed(limit: Limit, face: Face, margin: Integer) -> Bool {
+  lowered = margin.sub(leeway_under(limit, face))
+  if not worst.exceeds(limit, face.triangles(), lowered) { return false }
 
-  slack = leeway(limits, faces)
+  // That was quick, but a wall's leeway supposes that the limit is at its steepest all the way.
+  warp = face.warp else return true
+  warp.axis == :z or worst.exceeds(limit, envelope.surface(face, warp), margin)
+}
+
+// Returns the index of a face whose cut decides the solid's verdict. As the faces are cut now, its
+// penetration is more than `steps` - 1 steps, and no more than `steps`. `slack` is their leeway.
+pub fn deciding_face(
+  limits: [Limit],
+  faces: [Face],
+  steps: Integer,
+  step: Integer,
+  slack: Integer,
+) -> Size? {
+  claim if slack.value() == 0 { result is none }
+
   if slack.is_zero() { return none }
   if steps.mul(step).add(slack).sign() <= 0 { return none }
   if steps.sub_int(1).mul(step).compare(slack) >= 0 { return none }
@@ -61,22 +92,16 @@ pub fn deciding_face(limits: [Limit], faces: [Face], steps: Integer, step: Integ
 pub fn can_poke(limit: Limit, face: Face) -> Bool { outcomes_of([limit], face).can_fail }
 
 fn outcomes_of(limits: [Limit], face: Face) -> Outcomes {
-  slack = leeway(limits, [face])
-  triangles = face.triangles()
-  near = limits.filter(limit => {
-    triangles.any(triangle => breach.find(limit, triangle, slack.neg()) is not none)
-  })
-
+  near = limits.filter(limit => may_exceed(limit, face, Integer.from_int(0)))
   if near.is_empty() { return Outcomes { can_pass: true, can_fail: false } }
-  if face.warp is some(warp) and not triangles.any(triangle => pokes(near, triangle, slack)) {
+
+  triangles = face.triangles()
+  if face.warp is some(warp)
+      and not near.any(limit => worst.exceeds(limit, triangles, leeway_under(limit, face))) {
     return outcomes_of_every_cut(near, face, warp)
   }
 
   Outcomes { can_pass: false, can_fail: true }
-}
-
-fn pokes(limits: [Limit], triangle: Triangle, margin: Integer) -> Bool {
-  limits.any(limit => breach.find(limit, triangle, margin) is not none)
 }
 
 // The part of a face that has two of its corners and those between them, closed by a chord.
@@ -131,7 +156,8 @@ fn outcomes_of_every_cut(limits: [Limit], face: Face, warp: Warp) -> Outcomes {
 }
 
 fn outcomes_of_triangle(limits: [Limit], a: Vector, b: Vector, c: Vector) -> Outcomes {
-  is_through = pokes(limits, Triangle { a, b, c }, Integer.from_int(0))
+  triangle = Triangle { a, b, c }
+  is_through = limits.any(limit => breach.find(limit, triangle, Integer.from_int(0)) is not none)
   Outcomes { can_pass: not is_through, can_fail: is_through }
 }
 

@@ -4,7 +4,6 @@ import ./geometry { vector }
 import ./model
 import ./sketch
 import ./warped { draw_corners, draw_limit, every_cut }
-import ./worst
 
 test "a face is deciding exactly when two of its cuts disagree" (seed: u64) {
   set_time_limit(120s)
@@ -26,16 +25,23 @@ test "a face is deciding exactly when two of its cuts disagree" (seed: u64) {
   })
 
   expect figures.has(own)
-  expect figures.all(figure => figure.sub(own).abs().compare(leeway([drawn], [face])) <= 0)
+  expect figures.all(figure => figure.sub(own).abs().compare(leeway_under(drawn, face)) <= 0)
 
   // Raise the limit until each cut just fails, and just passes.
   for lift in figures.flat_map(figure => [figure.sub_int(1), figure]) {
     up = Vector { ..vector(0, 0, 0), z: lift }
     limit = Limit { ..drawn, from: drawn.from.plus(up), to: drawn.to.plus(up) }
     passes = figures.count(figure => figure.compare(lift) <= 0)
-    steps = worst.find([limit], face.triangles(), coarse_step).depth.steps
-    expect (deciding_face([limit], [face], steps, coarse_step) == 0) == (0 < passes < figures.size)
+    found = worst.find([limit], face.triangles(), coarse_step)
+    slack = leeway([limit], [face], found, coarse_step)
+    expect (deciding_face([limit], [face], found.depth.steps, coarse_step, slack) == 0)
+      == (0 < passes < figures.size)
   }
+}
+
+fn leeway_of(limits: [Limit], faces: [Face]) -> Integer {
+  step = Integer.from_int(1)
+  leeway(limits, faces, worst.find(limits, faces.flat_map(face => face.triangles()), step), step)
 }
 
 test "a wall's leeway grows with the slopes of the limit and of the ground" {
@@ -46,6 +52,6 @@ test "a wall's leeway grows with the slopes of the limit and of the ground" {
   steep = Limit { from: vector(0, 0, 0), to: vector(0, -10, -25), slope: model.slope(9, 2) }
 
   flatter = Face([vector(-900, -900, 4)] + saddle[1..], Integer.from_int(10_000), 3)
-  expect leeway([steep], [flatter, roof, flatter]) == Integer.from_int(8)
-  expect leeway([gentle, steep, gentle], [wall, roof]) == Integer.from_int(8 * (3 + 5))
+  expect leeway_of([steep], [flatter, roof, flatter]) == Integer.from_int(8)
+  expect leeway_of([gentle, steep, gentle], [wall, roof]) == Integer.from_int(8 * (3 + 5))
 }

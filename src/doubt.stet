@@ -54,7 +54,9 @@ fn check_solid(brief: Brief, solid: Solid, fits: [List<Fit>]) {
   if doubts.is_empty() and not has_warp(solid.faces) { return }
   if not ceilings.is_empty() {
     found = worst.find(ceilings, solid.triangles(), brief.step)
-    if cuts.deciding_face(ceilings, solid.faces, found.depth.steps, brief.step) is some(index) {
+    leeway = cuts.leeway(ceilings, solid.faces, found, brief.step)
+    if cuts.deciding_face(ceilings, solid.faces, found.depth.steps, brief.step, leeway)
+        is some(index) {
       fail Mistake { line: solid.faces[index].written_on, message: Flaw.undecided.message }
     }
 
@@ -122,7 +124,7 @@ fn exceeds_length(terms: Terms, by_face: [List<Stretch>]) -> Bool {
 
 // These hold the stretches of every cut of the face.
 fn most(limit: Limit, face: Face, step: Integer) -> List<Stretch> {
-  pieces = through.stretches(limit, face.triangles(), cuts.leeway([limit], [face]).neg(), step)
+  pieces = through.stretches(limit, face.triangles(), cuts.leeway_under(limit, face).neg(), step)
   if pieces.is_empty() or face.warp is none { return pieces }
   if not cuts.can_poke(limit, face) { return [] }
 
@@ -135,7 +137,7 @@ fn most(limit: Limit, face: Face, step: Integer) -> List<Stretch> {
 
 // The stretches of every cut of the face hold these. Each cut has the face's sides.
 fn fewest(limit: Limit, face: Face, step: Integer) -> List<Stretch> {
-  pieces = through.stretches(limit, face.triangles(), cuts.leeway([limit], [face]), step)
+  pieces = through.stretches(limit, face.triangles(), cuts.leeway_under(limit, face), step)
   if face.warp is none { return pieces }
 
   corners = face.corners

@@ -247,7 +247,7 @@ test "a steep limit, or a step in the ground, adds nothing to a distant wall's w
   street = each(
     "slope 1000000:1",
     "slope 60deg\ncorner 15 0 ground 100\nline step start 9 slope 60deg\n"
-      + "corner 15.000001 0 ground 130\nline upper street start 9 slope 60deg",
+      + "corner 15.0001 0 ground 190\nline upper street start 9 slope 60deg",
   )
 
   rounded = turned_gable

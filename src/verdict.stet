@@ -77,12 +77,12 @@ pub fn judge(solid: Solid, limits: [Limit], boundary: [Vector], step: Integer) -
 
   triangles = solid.triangles()
   found = worst.find(limits, triangles, step)
-  if cuts.deciding_face(limits, solid.faces, found.depth.steps, step) is some(index) {
+  leeway = cuts.leeway(limits, solid.faces, found, step)
+  if cuts.deciding_face(limits, solid.faces, found.depth.steps, step, leeway) is some(index) {
     fail Mistake { line: solid.faces[index].written_on, message: Flaw.undecided.message }
   }
 
   place = rounded(triangles[found.triangle].at(found.depth.weights), step)
-  leeway = cuts.leeway(limits, solid.faces)
   Verdict {
     passes: found.passes(),
     penetration: found.depth.steps,

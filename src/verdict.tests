@@ -1,9 +1,8 @@
-import random { Rng }
+import random
 import ./exact { Axis }
 import ./geometry { vector }
-import ./model
 import ./sketch
-import ./warped { draw_corners, draw_limit, every_cut }
+import ./warped { draw_corners, draw_limit, draw_steep_limit, every_cut }
 
 fn face_of(corners: [Vector]) -> Face { Face(corners, Integer.from_int(1_000_000), 1) }
 
@@ -11,17 +10,6 @@ fn face_of(corners: [Vector]) -> Face { Face(corners, Integer.from_int(1_000_000
 fn judged(faces: [Face], limits: [Limit], step: Integer) -> Verdict? {
   boundary = [vector(0, 0, 0), vector(1, 0, 0), vector(0, 1, 0)]
   judge(Solid { name: "solid", faces }, limits, boundary, step) catch _ { none }
-}
-
-// Its slope may be all but upright, and its ground may be a step. It starts within `reach` of the
-// origin.
-fn draw_steep_limit(edit rng: Rng, reach: Int) -> Limit {
-  from = vector(rng.below(2 * reach) - reach, rng.below(2 * reach) - reach, 0)
-  length = [1, 30, 100_000][rng.below(3)]
-  climb = [0, 500, -1_000_000][rng.below(3)]
-  (x, y) = [(1, 0), (0, 1), (-1, 1), (-2, -1)][rng.below(4)]
-  slope = model.slope([0, 1, 60, 1_000_000][rng.below(4)], 1)
-  Limit { from, to: from.plus(vector(x * length, y * length, climb)), slope }
 }
 
 // Raises or lowers the limit until the triangles' greatest penetration rounds up to `depth`.

@@ -60,3 +60,14 @@ pub fn draw_limit(edit rng: Rng, axis: Axis) -> Limit {
   to = from.plus(if axis == :y { Vector { ..away, x: away.y, y: away.x } } else { away })
   Limit { from, to, slope: model.slope(rng.below(30), 1 + rng.below(3)) }
 }
+
+// Its slope may be all but upright, and its ground may be a step. It starts within `reach` of the
+// origin.
+pub fn draw_steep_limit(edit rng: Rng, reach: Int) -> Limit {
+  from = vector(rng.below(2 * reach) - reach, rng.below(2 * reach) - reach, 0)
+  length = [1, 30, 100_000][rng.below(3)]
+  climb = [0, 500, -1_000_000][rng.below(3)]
+  (x, y) = [(1, 0), (0, 1), (-1, 1), (-2, -1)][rng.below(4)]
+  slope = model.slope([0, 1, 60, 1_000_000][rng.below(4)], 1)
+  Limit { from, to: from.plus(vector(x * length, y * length, climb)), slope }
+}
