@@ -1,0 +1,54 @@
+#!/bin/sh
+# Runs the built program, $PROGRAM, on single faces that have many corners and awkward outlines.
+# None is above a corner of the lot, so each takes a few seconds at most.
+set -eu
+
+# This is examples/bent.lot, whose inward bend is at (12, 12).
+cat > lot <<'END'
+corner 0 0 ground 100
+line street start 9 slope 60deg
+corner 30 0 ground 100.4
+line east start 3 slope 45deg
+corner 30 12 ground 100.5
+line neighbor south start 3 slope 1:1
+corner 12 12 ground 100.5
+line neighbor west start 3 slope 1:1
+corner 12 30 ground 101
+line rear start 3 slope 1:1
+corner 0 30 ground 100.6
+line west start 4 slope 1:1
+END
+
+# Checks a band with $2 corners, which go out along one side and back along the other. The awk code
+# $3 sets x, y and z from `back`, which is 0 or 1, and from how far out a corner is, as the count k or
+# the fraction t.
+check() {
+  name=$1
+  awk -v n="$2" 'BEGIN {
+    pi = 4 * atan2(1, 1)
+    for (i = 0; i < n; i++) {
+      back = i >= n / 2; k = back ? n - 1 - i : i; t = k / (n / 2 - 1)
+      '"$3"'
+      printf "v %.6f %.6f %.6f\n", x, y, z
+    }
+    printf "f"
+    for (i = 1; i <= n; i++) printf " %d", i
+    print ""
+  }' > face.obj
+
+  code=0
+  timeout 20 "$PROGRAM" lot face.obj > out 2>&1 || code=$?
+  [ "$code" -le 2 ] || { echo "$name: exit code $code: $(cat out)"; exit 1; }
+}
+
+expect_text() {
+  grep -qF -- "$1" out || { echo "$name: expected '$1', but got: $(cat out)"; exit 1; }
+}
+
+curved='r = back ? 3 : 7; a = (105 + 240 * t) * pi / 180
+  x = 12 + r * cos(a); y = 12 + r * sin(a); z = 104.586828 - x / 48'
+check 'a curved roof that just passes' 1000 "$curved"
+expect_text 'least clearance       0.0000'
+check 'the same with fewer corners' 700 "$curved"
+expect_text 'least clearance       0.0000'
+expect_text 'x 14.8978, y 11.2235, z 104.2765'
