@@ -21,15 +21,15 @@ END
 
 # Checks a band with $2 corners, which go out along one side and back along the other. The awk code
 # $3 sets x, y and z from `back`, which is 0 or 1, and from how far out a corner is, as the count k or
-# the fraction t.
+# the fraction t. They're rounded to $places places.
 check() {
   name=$1
-  awk -v n="$2" 'BEGIN {
+  awk -v n="$2" -v number="%.${places}f" 'BEGIN {
     pi = 4 * atan2(1, 1)
     for (i = 0; i < n; i++) {
       back = i >= n / 2; k = back ? n - 1 - i : i; t = k / (n / 2 - 1)
       '"$3"'
-      printf "v %.6f %.6f %.6f\n", x, y, z
+      printf "v " number " " number " " number "\n", x, y, z
     }
     printf "f"
     for (i = 1; i <= n; i++) printf " %d", i
@@ -45,6 +45,7 @@ expect_text() {
   grep -qF -- "$1" out || { echo "$name: expected '$1', but got: $(cat out)"; exit 1; }
 }
 
+places=6
 curved='r = back ? 3 : 7; a = (105 + 240 * t) * pi / 180
   x = 12 + r * cos(a); y = 12 + r * sin(a); z = 104.586828 - x / 48'
 check 'a curved roof that just passes' 1000 "$curved"
@@ -52,3 +53,22 @@ expect_text 'least clearance       0.0000'
 check 'the same with fewer corners' 700 "$curved"
 expect_text 'least clearance       0.0000'
 expect_text 'x 14.8978, y 11.2235, z 104.2765'
+
+# Checks a band, and then moves it up or down until it just passes, so that its cuts are compared.
+check_at_limit() {
+  check "$@"
+  lift=$(awk '/least clearance/ { print $3 } /greatest penetration/ { print -$3 }' out)
+  check "$1" "$2" "$3; z += $lift"
+  expect_text 'least clearance       0.0000'
+}
+
+# Arcs and spirals around the bend, as roofs and steep enough to be walls. With four places, each is
+# out of flat by more than it clears.
+places=4
+for tilt in 0.021 2.1; do
+  for shape in 'sweep = 200; growth = 0' 'sweep = 350; growth = 0' 'sweep = 800; growth = 5'; do
+    check_at_limit "tilt $tilt, $shape" 1000 "$shape
+      r = 2 + growth * t + (back ? 0 : 1.5); a = (100 + sweep * t) * pi / 180
+      x = 12 + r * cos(a); y = 12 + r * sin(a); z = 104 + $tilt * (12 - x) - y / 48"
+  done
+done
