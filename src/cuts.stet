@@ -115,28 +115,29 @@ data Piece { outcomes: Outcomes, crossings: Int }
 //
 // There are far too many triangles to search. But one can only poke through on a side, or right
 // above an end of a lot line, as src/breach.stet explains. So each chord is searched, and a
-// triangle only if its sides go around an end.
+// triangle only if its sides go around an end that some cut may be above.
 fn outcomes_of_every_cut(limits: [Limit], face: Face, warp: Warp) -> Outcomes {
   corners = face.corners
   facing = corners.map(corner => corner.seen_along(warp.axis))
   winding = outline.winding_of(facing)
-  ends = limits.flat_map(limit => [limit.from, limit.to])
+  cover = envelope.surface(face, warp)
+  ends = limits.flat_map(limit => [limit.from, limit.to]).filter(end => is_above(cover, end))
   no_cut = Outcomes { can_pass: false, can_fail: false }
+  clear = Outcomes { can_pass: true, can_fail: false }
   var between =
     List.filled(corners.size, List.filled(corners.size, Piece { outcomes: no_cut, crossings: 0 }))
 
   for last in 1..corners.size {
     for first in reverse 0..last {
       (a, c) = (corners[first], corners[last])
-      chord = outcomes_of_triangle(limits, a, c, c)
       crossings = ends.sum(end => outline.crossing(a, c, end))
-      var outcomes = if last == first + 1 { chord } else { no_cut }
+      var outcomes = if last == first + 1 { clear } else { no_cut }
       for tip in first + 1..last {
         (before, after) = (between[first][tip], between[tip][last])
         if not (before.outcomes.has_cut() and after.outcomes.has_cut()) { continue }
 
         middle = if before.crossings + after.crossings == crossings {
-          chord
+          clear
         } else {
           outcomes_of_triangle(limits, a, corners[tip], c)
         }
@@ -148,11 +149,20 @@ fn outcomes_of_every_cut(limits: [Limit], face: Face, warp: Warp) -> Outcomes {
         }
       }
 
+      // So is the chord's search.
+      if outcomes.can_pass {
+        outcomes = outcomes.both(outcomes_of_triangle(limits, a, c, c))
+      }
+
       between[first][last] = Piece { outcomes, crossings }
     }
   }
 
   between[0][corners.size - 1].outcomes
+}
+
+fn is_above(triangles: [Triangle], point: Vector) -> Bool {
+  triangles.any(triangle => outline.contains([triangle.a, triangle.b, triangle.c], point))
 }
 
 fn outcomes_of_triangle(limits: [Limit], a: Vector, b: Vector, c: Vector) -> Outcomes {

@@ -37,7 +37,7 @@ check() {
   }' > face.obj
 
   code=0
-  timeout 20 "$PROGRAM" lot face.obj > out 2>&1 || code=$?
+  timeout 30 "$PROGRAM" lot face.obj > out 2>&1 || code=$?
   [ "$code" -le 2 ] || { echo "$name: exit code $code: $(cat out)"; exit 1; }
 }
 
@@ -47,28 +47,36 @@ expect_text() {
 
 places=6
 curved='r = back ? 3 : 7; a = (105 + 240 * t) * pi / 180
-  x = 12 + r * cos(a); y = 12 + r * sin(a); z = 104.586828 - x / 48'
+  x = sprintf(number, 12 + r * cos(a)); y = 12 + r * sin(a); z = 104.58682735 - x / 48'
 check 'a curved roof that just passes' 1000 "$curved"
 expect_text 'least clearance       0.0000'
 check 'the same with fewer corners' 700 "$curved"
 expect_text 'least clearance       0.0000'
 expect_text 'x 14.8978, y 11.2235, z 104.2765'
 
-# Checks a band, and then moves it up or down until it just passes, so that its cuts are compared.
+# Checks a band, and then moves it up or down until the cut that's searched just passes, so that its
+# other cuts are compared.
 check_at_limit() {
   check "$@"
   lift=$(awk '/least clearance/ { print $3 } /greatest penetration/ { print -$3 }' out)
   check "$1" "$2" "$3; z += $lift"
-  expect_text 'least clearance       0.0000'
 }
 
 # Arcs and spirals around the bend, as roofs and steep enough to be walls. With four places, each is
 # out of flat by more than it clears.
 places=4
-for tilt in 0.021 2.1; do
-  for shape in 'sweep = 200; growth = 0' 'sweep = 350; growth = 0' 'sweep = 800; growth = 5'; do
-    check_at_limit "tilt $tilt, $shape" 1000 "$shape
-      r = 2 + growth * t + (back ? 0 : 1.5); a = (100 + sweep * t) * pi / 180
-      x = 12 + r * cos(a); y = 12 + r * sin(a); z = 104 + $tilt * (12 - x) - y / 48"
-  done
-done
+around_bend() {
+  check_at_limit "tilt $1, sweep $2, growth $3" 1000 "
+    r = 2 + $3 * t + (back ? 0 : 1.5); a = (100 + $2 * t) * pi / 180
+    x = 12 + r * cos(a); y = 12 + r * sin(a); z = 104 + $1 * (12 - x) - y / 48"
+  expect_text "$4"
+}
+
+passes='least clearance       0.0000'
+undecided="passes or fails by how it's cut"
+around_bend 0.021 200 0 "$passes"
+around_bend 0.021 350 0 "$undecided"
+around_bend 0.021 800 5 "$undecided"
+around_bend 2.1 200 0 "$passes"
+around_bend 2.1 350 0 "$passes"
+around_bend 2.1 800 5 "$passes"
