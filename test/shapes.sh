@@ -80,3 +80,12 @@ around_bend 0.021 800 5 "$undecided"
 around_bend 2.1 200 0 "$passes"
 around_bend 2.1 350 0 "$passes"
 around_bend 2.1 800 5 "$passes"
+
+# The end of a corrugated sheet, which is exactly flat and 4 under the limit.
+places=6
+sheet='x = 4 + k * 0.076 / 12; y = 4; z = 104 + 0.009 * sin(k * pi / 6) - 0.0008 * back'
+for corners in 1500 4000; do
+  check "a corrugated sheet with $corners corners" $corners "$sheet"
+  expect_text 'least clearance       4.0800'
+  expect_text 'x 4.0000, y 4.0000, z 104.0000'
+done
