@@ -89,3 +89,14 @@ for corners in 1500 4000; do
   expect_text 'least clearance       4.0800'
   expect_text 'x 4.0000, y 4.0000, z 104.0000'
 done
+
+# Level faces, in which few corners can be cut off at a time. The limit is lowest above (4, 4).
+level() {
+  check "$1" 4000 "z = 104; $2"
+  expect_text 'least clearance       4.0800'
+}
+
+level 'a zigzag' 'x = 4 + 4 * t; y = 4 + k % 2 + 0.001 * back'
+level 'a comb' 'x = 4 + 4 * t; y = back ? 5 + k % 2 : 4'
+level 'a coil' 'r = 2 - 1.9 * t - 0.01 * back; a = 100 * pi * t
+  x = 6 - r * cos(a); y = 4 + r * sin(a)'
