@@ -92,6 +92,10 @@ pub fn triangulate(corners: [Vector], axis: Axis = :z) -> List<Ear> {
   winding = winding_of(facing)
   var left = List.filled_by(corners.size, index => Size(index)), triangles = List<Ear>()
   var at = 0, misses = 0
+
+  // A corner that's no ear's tip stays so until one beside it is cut off. If any corner is in its
+  // triangle, so is one that doesn't turn inward, and cutting off ears elsewhere won't change that.
+  var is_ruled_out = List.filled(corners.size, false)
   spec var ring = corners
   proof region.start_cutting(corners)
   while left.size > 3 {
@@ -105,7 +109,7 @@ pub fn triangulate(corners: [Vector], axis: Axis = :z) -> List<Ear> {
 
     tip = (at + 1) % left.size
     ear = [left[at], left[tip], left[(tip + 1) % left.size]]
-    if is_ear(facing, left, ear, winding) {
+    if not is_ruled_out[ear[1]] and is_ear(facing, left, ear, winding) {
       prove region.before(tip, left.size) == at
         and region.after(tip, left.size) == (tip + 1) % left.size
       proof region.cut_ear(corners, triangles_of(corners, triangles), ring, tip)
@@ -113,8 +117,11 @@ pub fn triangulate(corners: [Vector], axis: Axis = :z) -> List<Ear> {
       spec ring = ring.without(tip)
       triangles.push(ear)
       _ = left.remove(tip)
+      is_ruled_out[ear[0]] = false
+      is_ruled_out[ear[2]] = false
       misses = 0
     } else {
+      is_ruled_out[ear[1]] = true
       misses += 1
       if misses > left.size {
         panic("an outline that doesn't touch itself always has an ear")
