@@ -1,4 +1,5 @@
 // Closed outlines, seen from above, so z is ignored. The last corner joins the first.
+import big { Integer }
 import ./exact { Axis }
 import ./geometry { Triangle, Vector }
 import ./region { is_cut_into, is_partly_cut, turn_alike }
@@ -49,10 +50,17 @@ fn sides_clash(corners: [Vector], first: Size, second: Size) -> Bool {
   if second == first + 1 { return doubles_back(a, b, d) }
   if first == 0 and second == corners.size - 1 { return doubles_back(c, a, b) }
 
+  if are_apart(a.x, b.x, c.x, d.x) or are_apart(a.y, b.y, c.y, d.y) { return false }
   sides_of_ab = turn(a, b, c) * turn(a, b, d)
   if sides_of_ab > 0 { return false }
   if sides_of_ab < 0 and turn(c, d, a) * turn(c, d, b) < 0 { return true }
   is_on_side(a, b, c) or is_on_side(a, b, d) or is_on_side(c, d, a) or is_on_side(c, d, b)
+}
+
+// The range between a and b has nothing in common with that between c and d. Unlike a turn, this
+// takes no arithmetic.
+fn are_apart(a: Integer, b: Integer, c: Integer, d: Integer) -> Bool {
+  (a.compare(c) + a.compare(d) + b.compare(c) + b.compare(d)).abs() == 4
 }
 
 fn doubles_back(before: Vector, corner: Vector, after: Vector) -> Bool {
@@ -180,8 +188,15 @@ fn is_ear(corners: [Vector], left: [Size], ear: Ear, winding: Int) -> Bool {
   turn(a, b, c) == winding and left.all(index => {
     point = corners[index]
     ear.has(index)
+      or is_beyond(point.x, a.x, b.x, c.x)
+      or is_beyond(point.y, a.y, b.y, c.y)
       or turn(c, a, point) == -winding
       or turn(a, b, point) == -winding
       or turn(b, c, point) == -winding
   })
+}
+
+// The value is less than all of the others, or more than all of them.
+fn is_beyond(value: Integer, a: Integer, b: Integer, c: Integer) -> Bool {
+  (value.compare(a) + value.compare(b) + value.compare(c)).abs() == 3
 }
