@@ -72,7 +72,7 @@ pub fn deciding_face(
   step: Integer,
   slack: Integer,
 ) -> Size? {
-  claim if slack.value() == 0 { result is none }
+  claim if every face in faces { face.warp is none } { result is none }
 
   if slack.is_zero() { return none }
   if steps.mul(step).add(slack).sign() <= 0 { return none }
@@ -149,7 +149,7 @@ fn outcomes_of_every_cut(limits: [Limit], face: Face, warp: Warp) -> Outcomes {
         }
       }
 
-      // So is the chord's search.
+      // Searching the chord is slow too, and can only rule out passing.
       if outcomes.can_pass {
         outcomes = outcomes.both(outcomes_of_triangle(limits, a, c, c))
       }
