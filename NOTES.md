@@ -30,7 +30,7 @@
 - A part that overhangs the lot has the same limits, rising with the distance from each line. A side can cross a neighbor's land, at an inward bend, without a warning.
 - A face uses a vertex by its number, so a second vertex at the same place needs a use of its own.
 - A face that's slightly out of flat has a different surface for each *cut*, which is a way of splitting it into triangles between its corners. Seen along the axis that the face most nearly faces, they have to stay inside it, but may be slivers with no area. A solid gets a verdict only if all cuts agree. Rules 3, 4 and 7 are about the one cut that's searched, which can depend on the corner that's written first.
-- A face most nearly faces the axis along which its outline has the most area, if its corners are within 0.001 of flat square to the outline's own normal. Otherwise it's the axis along which two planes that hold them can be closest.
+- The axis that a face most nearly faces is the one along which its outline shows the most area. But a dent can tip a narrow outline. So if its corners aren't within 0.001 of flat in the direction that shows the most area of all, it's the axis along which two planes that hold them can be closest.
 - The warning is the greatest leeway of any of a solid's faces under the named line, however far that face is from it. A wall's leeway under another line counts too if the wall, moved along its axis by up to how far it's out of flat, would be further through that limit than the figure.
 - If several lot lines give the same figure, as two often do at an inward bend, the first in the lot file is named.
 - The place is a point whose penetration is within the tolerance of the greatest. Its coordinates are rounded to four places. If many points qualify, splitting a face may change which is shown.

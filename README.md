@@ -44,9 +44,11 @@ A face may have any number of corners, and inward bends. One that crosses itself
 
 A face is out of flat by the gap between the closest two parallel planes that hold its corners, whatever its outline. A refusal goes by a safe estimate, which is never less than that gap, and less than twice it. So a face that's within 0.0005 of flat is never refused as more than 0.001 out. Warnings and leeways go by the least distance between two such planes along the axis that the face most nearly faces, rounded up to the finest place in either file.
 
-A face that's slightly out of flat, as rounding leaves many, makes a different surface for each way of cutting it into triangles between its corners. If a solid would pass with one cut and fail with another, that face is refused too. Split it into triangles, to say which you mean. The figure, its tolerance and the place are for one cut. If another could change the penetration by 0.0001 or more, a warning says by how much. It's a safe estimate, from the leeways of the solid's faces, as described under [Allowances](#allowances). Another lot line than the one that's named only adds to it if a cut could bring the solid as near to that line's limit, so a distant steep one doesn't. Without a warning, another cut's figure can still differ by 0.0001, either way.
+A face that's slightly out of flat, as rounding leaves many, makes a different surface for each way of cutting it into triangles between its corners. If a solid would pass with one cut and fail with another, that face is refused too. Split it into triangles, to say which you mean. The figure, its tolerance and the place are for one cut. If another could change the penetration by 0.0001 or more, a warning says by how much. Without a warning, another cut's figure can still differ by 0.0001, either way.
 
-The time grows with faces times lot lines. 50,000 four-sided faces on a lot with 20 lines take about 8 seconds, or ten times that if any number has hundreds of places, as `1e-308` does. A face that's out of flat, and so near a limit that its cut could matter, takes about 3 seconds for 1,000 corners. If it's also right above a corner of the lot, it takes that long for 200, and eight times as long for twice as many.
+That warning is a safe estimate: the greatest of the faces' [leeways](#allowances). It goes by the lot line that's named, and any other whose limit a wall is about as near to. A line whose limit is far above the solid adds nothing to it, however steep that limit or its ground is.
+
+The time grows with faces times lot lines. 50,000 four-sided faces on a lot with 20 lines take about 8 seconds, or ten times that if any number has hundreds of places, as `1e-308` does. One face with 4,000 corners takes from under a second to about 10, by its outline. A face that's out of flat, and so near a limit that its cut could matter, takes about 3 seconds for 1,000 corners, or for 200 if it's also right above a corner of the lot. Either takes up to eight times as long for twice as many.
 
 ## Units
 If the building is drawn in another unit than the lot, name both:
@@ -132,7 +134,7 @@ These are **only tested**:
 - That a solid within its allowance is ALLOWED, and isn't counted as failing. The proofs only rule out allowing too much.
 - That a stretch, and so a length used, is no longer than rounding makes it.
 - That splitting a face, or reordering the solids, never turns ALLOWED into FAIL or back.
-- Faces that are out of flat. The proofs cover their sides and the one cut that's searched. When they're refused, how far another cut could move the figure, and that the estimates of a length are safe, are compared with trying every cut.
+- Faces that are out of flat. The proofs cover their sides and the one cut that's searched. How far out of flat they are is compared with trying every pair of planes. When they're refused, how far another cut could move the figure, and that the estimates of a length are safe, are compared with trying every cut.
 - Which line is named in a tie, when a warning is given, and that different names are printed differently.
 
 Drawn lots, allowances and buildings, with faces of up to ten corners, also go through the whole program. Each report is compared with a separate model, and a face's report with that of its pieces.
