@@ -1,13 +1,44 @@
-// These tests run the real main on a simulated machine.
+// Runs the real main on a simulated machine. The tests are in src/command/, a file for each
+// subject, and they all use these helpers.
 import random
 import vectors { vec3 }
 import server/scenarios { CommandResult, run_command, write_file }
+import ./command/samples { bent_lot, dormer, house, lot_in_feet, plain_lot, sloping_lot }
 import ./model { Spot }
 import ./number { Number }
 import ./sketch { Line, Panel, Permit }
 
-const bent_lot: [u8] = embed "../examples/bent.lot"
-const house: [u8] = embed "../examples/house.obj"
+// Runs a command line on a machine that has the files `lot` and `building`.
+pub fn run_on(arguments: Str, lot_file: [u8], building_file: [u8]) -> CommandResult {
+  var result = CommandResult {}
+  scenarios.run(main, autostart: false, () => {
+    write_file("lot", lot_file)
+    write_file("building", building_file)
+    result = run_command(arguments)
+  })
+
+  result
+}
+
+pub fn checked(lot_file: [u8], building_file: [u8], options: Str = "") -> CommandResult {
+  run_on("lot building {options}", lot_file, building_file)
+}
+
+// A whole run that gives a report: the blocks of its solids and allowances, and the closing lines.
+pub fn reported(blocks: Str, failing: Int, solids: Int) -> CommandResult {
+  var stdout = "{blocks}\n\nSolids that fail: {failing} of {solids}.\n"
+  stdout.add("Figures are within 0.0001 of the true ones, on the safe side.\n")
+  if blocks.contains("\nALLOWANCE ") {
+    stdout.add("A length used is a sum of stretches whose ends are rounded outward.\n")
+  }
+
+  CommandResult { exit_code: if failing == 0 { 0 } else { 1 }, stdout }
+}
+
+// A whole run that gives no verdict.
+pub fn refused(message: Str) -> CommandResult {
+  CommandResult { exit_code: 2, stderr: "daylight: {message}\n" }
+}
 
 fn with_tool(scene: fn()) {
   scenarios.run(main, autostart: false, () => {
@@ -21,74 +52,6 @@ fn check_building(file: Str) -> CommandResult {
   write_file("building", file)
   run_command("lot building")
 }
-
-test "a roof fails beside an inward bend" with scenarios {
-  // The wall's top is 6.5 above the ground at the bend, and the limit there is 3 + sqrt(8).
-  expected = """
-    FAIL house
-      greatest penetration  0.6716
-      at                    x 10.0000, y 10.0000, z 107.0000
-      lot line              neighbor south
-
-    PASS shed
-      least clearance       3.4666
-      at                    x 26.0000, y 8.0000, z 104.0000
-      lot line              east
-
-    Solids that fail: 1 of 2.
-    Figures are within 0.0001 of the true ones, on the safe side.
-
-    """
-
-  with_tool(() => {
-    expect run_command("lot house") == CommandResult { exit_code: 1, stdout: expected }
-  })
-}
-
-test "each corner of that roof passes by itself" with scenarios {
-  with_tool(() => {
-    expect check_building("v 4 4 107\nv 16 4 107\nv 4 16 107\nf 1 1 1\nf 2 2 2\nf 3 3 3").exit_code
-      == 0
-  })
-}
-
-test "the verdict is exact, far below the tolerance" with scenarios {
-  // 103.5 + sqrt(8) = 106.32842712474619009760337...
-  (height, exit_code, line) = each(
-    ("106.32842712474619009760", 0, "least clearance       0.0000"),
-    ("106.32842712474619009761", 1, "greatest penetration  0.0001"),
-  )
-
-  with_tool(() => {
-    result = check_building("v 4 4 {height}\nv 16 4 {height}\nv 4 16 {height}\nf 1 2 3")
-    expect result.exit_code == exit_code and result.stdout.contains(line)
-  })
-}
-
-test "a roof that's built right on a limit passes, whole or split" with scenarios {
-  vertices = "v 14 11.9 103.6\nv 20 11.9 103.6\nv 20 9.3 106.2\nv 14 9.3 106.2\n"
-  faces = each("f 1 2 3 4", "f 1 2 4\nf 2 3 4", "v 17.1 10.7 104.8\nf 1 2 5\nf 2 3 5\nf 3 4 1 5")
-  with_tool(() => {
-    result = check_building(vertices + faces)
-    expect result.exit_code == 0 and result.stdout.contains("least clearance       0.0000")
-  })
-}
-
-// The limit is 3 at the inward bend, and rises from there in every direction.
-const sloping_lot = """
-  corner 0 0 ground 0
-  line south start 50 slope 1:1
-  corner 40 0 ground 0
-  line east start 50 slope 1:1
-  corner 40 20 ground 5
-  line bend south start 3 slope 1:1
-  corner 20 20 ground 0
-  line bend west start 3 slope 1:1
-  corner 20 40 ground 5
-  line north start 50 slope 1:1
-  corner 0 40 ground 0
-  line west start 50 slope 1:1
-  """
 
 // Over the bend, the diagonal from corner 1 to 3 is at `high`, and the other is at `low`.
 fn check_saddle(high: Str, low: Str, faces: Str) -> CommandResult {
@@ -262,16 +225,6 @@ test "a steep limit, or a step in the ground, adds nothing to a distant wall's w
   })
 }
 
-test "a solid outside the lot is checked, with a warning" with scenarios {
-  (corner, is_outside) = each(("20 20", true), ("20 12", false))
-  faces = each("f 1 1 2", "f 1 2 1", "f 2 1 1", "f 1 1 1\nf 2 2 2")
-  with_tool(() => {
-    result = check_building("v 5 5 101\nv {corner} 101\n{faces}")
-    expect result.exit_code == 0
-    expect result.stdout.contains("has a corner outside the lot") == is_outside
-  })
-}
-
 test "a file with y up gives the same report" with scenarios {
   with_tool(() => {
     upright = check_building("v 4 4 107\nv 16 4 107\nv 5 16 108\nf 1 2 3")
@@ -361,7 +314,7 @@ test "names that aren't UTF-8 stay apart" with scenarios {
     write_file("empty", concat([vertices, "o ", first, "\nf 1 1 2\no ", second]))
     expect run_command("lot empty").stderr.contains("has no faces")
 
-    write_file("lot", bent_lot.replace("street", first).replace("east", second))
+    write_file("lot", bent_lot.bytes.replace("street", first).replace("east", second))
     expect run_command("lot house").stdout.contains(`lot line              \x{f1}\x{e0}\x{e4}`)
   })
 }
@@ -431,24 +384,6 @@ test "a line's row comes before any warning, and a solid that passes has none" w
     expect rows.contains("bend west by 1.5000: 2.0000 to 2.0000\n  warning ")
     expect rows.count("through") == 2
   })
-}
-
-const plain_lot = """
-  corner 0 0 ground 0
-  line street start 9 slope 45deg
-  corner 12 0 ground 0
-  line east start 3 slope 45deg
-  corner 12 30 ground 0
-  line rear start 3 slope 45deg
-  corner 0 30 ground 0
-  line west start 3 slope 45deg
-
-  """
-
-// Its gable is 2 from the west line and 4 wide, and is halfway through the limit if `peak` is 6.
-fn dormer(name: Str, y: Int, peak: Str = "6") -> Text {
-  "o {name}\nv 2 {y - 2} 4\nv 2 {y + 2} 4\nv 2 {y} {peak}\nv 4 {y} 6\n"
-    + "f -4 -3 -2\nf -4 -2 -1\nf -3 -1 -2\n"
 }
 
 // The allowances begin on line 9.
@@ -757,7 +692,7 @@ test "stretches are measured along a line that slants and climbs" with scenarios
 
 // The saddle is 1 higher than in `check_saddle`, and only the bend's two limits are near it.
 fn check_allowed_saddle(allowances: Str, faces: Str) -> CommandResult {
-  write_file("lot", "{sloping_lot}\n{allowances}")
+  write_file("lot", "{sloping_lot}{allowances}")
   check_building("v 19 19 4.0004\nv 21 19 3.9996\nv 21 21 4.0004\nv 19 21 3.9996\n{faces}")
 }
 
@@ -803,7 +738,7 @@ test "a face gets no verdict if its cut decides a length, even for another solid
   allowance = "allowance a height 0.1 length LENGTH\nsolid saddle\nsolid post"
   post = "\no post\nv 20 20 3.05\nf 5 5 5"
   with_tool(() => {
-    write_file("lot", "{sloping_lot}\n{allowance.replace("LENGTH", "1.5")}")
+    write_file("lot", "{sloping_lot}{allowance.replace("LENGTH", "1.5")}")
     expect check_building(long_saddle + "f 1 2 3\nf 1 3 4" + post).stdout.contains("FAIL post")
     expect check_building(long_saddle + "f 2 3 4\nf 2 4 1" + post).stdout.contains("ALLOWED post")
     expect check_building(long_saddle + whole + post) == CommandResult {
@@ -817,7 +752,7 @@ test "a face gets no verdict if its cut decides a length, even for another solid
     expect check_building(long_saddle + whole + post.replace("3.05", "4")).exit_code == 1
 
     for (length, word) in [("1.498", "FAIL"), ("1.502", "ALLOWED")] {
-      write_file("lot", "{sloping_lot}\n{allowance.replace("LENGTH", length)}")
+      write_file("lot", "{sloping_lot}{allowance.replace("LENGTH", length)}")
       expect check_building(long_saddle + whole + post).stdout.contains("{word} post")
     }
   })
@@ -844,7 +779,7 @@ test "of several faces that are out of flat, the one that decides a length is na
     with scenarios {
   small = "v 5 5 1\nv 6 5 1\nv 6 6 1\nv 5 6 1.0001\nf -4 -3 -2 -1\n"
   with_tool(() => {
-    write_file("lot", "{sloping_lot}\nallowance a height any length 1.5\nsolid saddle")
+    write_file("lot", "{sloping_lot}allowance a height any length 1.5\nsolid saddle")
     expect check_building(long_saddle + small + "f 1 2 3 4\n" + small).stderr
       .contains("building:11:")
   })
@@ -859,8 +794,8 @@ fn damaged(file: [u8], position: u16, new_byte: u8?) -> Text {
 }
 
 test "damaged files don't crash or hang the program" (is_lot: Bool, at: u16, new_byte: u8?) {
-  lot_text = if is_lot { damaged(bent_lot, at, new_byte) } else { bent_lot.utf8_lossy() }
-  building_text = if is_lot { house.utf8_lossy() } else { damaged(house, at, new_byte) }
+  lot_text = if is_lot { damaged(bent_lot, at, new_byte) } else { copy bent_lot }
+  building_text = if is_lot { copy house } else { damaged(house, at, new_byte) }
   site = lot.parse(lot_text) catch _ { return }
   proposal = building.parse(building_text, max(report.places, site.places())) catch _ { return }
   outcome = report.check(site, proposal) catch _ { return }
@@ -1109,18 +1044,6 @@ test "splitting faces and reordering solids changes no verdict, stretch or lengt
     expect parts_of(split.stdout) == parts_of(whole.stdout)
   })
 }
-
-const lot_in_feet = """
-  corner 0 0 ground 0
-  line street start 30 slope 45deg
-  corner 50 0 ground 0
-  line east start 10 slope 45deg
-  corner 50 100 ground 0
-  line rear start 10 slope 45deg
-  corner 0 100 ground 0
-  line west start 10 slope 45deg
-
-  """
 
 const house_in_inches = """
   o roof
