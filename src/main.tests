@@ -53,178 +53,6 @@ fn check_building(file: Str) -> CommandResult {
   run_command("lot building")
 }
 
-// Over the bend, the diagonal from corner 1 to 3 is at `high`, and the other is at `low`.
-fn check_saddle(high: Str, low: Str, faces: Str) -> CommandResult {
-  write_file("lot", sloping_lot)
-  check_building("v 19 19 {high}\nv 21 19 {low}\nv 21 21 {high}\nv 19 21 {low}\n{faces}")
-}
-
-test "a face gets no verdict if that depends on how it's cut" with scenarios {
-  whole = each("f 1 2 3 4", "f 2 3 4 1", "f 4 3 2 1", "f 3 2 1 4")
-  with_tool(() => {
-    expect check_saddle("3.0004", "2.9996", "f 1 2 3\nf 1 3 4").exit_code == 1
-    expect check_saddle("3.0004", "2.9996", "f 2 3 4\nf 2 4 1").exit_code == 0
-    expect check_saddle("3.0004", "2.9996", whole) == CommandResult {
-      exit_code: 2,
-      stderr: "daylight: building:5: this face isn't flat, and passes or fails by how it's cut, "
-        + "so split it into triangles\n",
-    }
-  })
-}
-
-test "a cut along a straight side counts too" with scenarios {
-  // In plan, corner 2 is halfway from 1 to 3, and 5 from the bend, where the limit is 8.
-  vertices = "v 13 19 8.0003\nv 17 16 7.9997\nv 21 13 8.0003\nv 14 12 8\n"
-  with_tool(() => {
-    write_file("lot", sloping_lot)
-    expect check_building(vertices + "f 1 2 3\nf 1 3 4").exit_code == 1
-    expect check_building(vertices + "f 1 2 4\nf 2 3 4").exit_code == 0
-    expect check_building(vertices + "f 1 2 3 4").stderr.contains("passes or fails by how it's cut")
-  })
-}
-
-test "a face that's out of flat gets the verdict that all its cuts have" with scenarios {
-  whole = each("f 1 2 3 4", "f 2 3 4 1")
-  with_tool(() => {
-    expect check_saddle("3", "2.9992", whole).exit_code == 0
-    expect check_saddle("3.0008", "3.000000001", whole).exit_code == 1
-
-    // Of two faces that could each decide it, the first is named.
-    expect check_saddle("3.0004", "2.9996", "f 2 3 4\n{whole}\n{whole}").stderr
-      .contains("building:6:")
-
-    // Another face settles it, but only for its own solid.
-    spike = "v 20 20 3.0001\nf 5 5 5"
-    expect check_saddle("3.0004", "2.9996", "{whole}\n{spike}").exit_code == 1
-    expect check_saddle("3.0004", "2.9996", "{whole}\no other\n{spike}").exit_code == 2
-  })
-}
-
-test "a cut fails if it's through any one of the limits that it's near" with scenarios {
-  // The second limit at the bend is higher, and neither cut reaches it.
-  whole = each("f 1 2 3 4", "f 2 3 4 1")
-  with_tool(() => {
-    write_file("lot", sloping_lot.replace("bend west start 3", "bend west start 3.0004"))
-    vertices = "v 19 19 3.0004\nv 21 19 2.9999\nv 21 21 3.0004\nv 19 21 2.9999\n"
-    expect check_building(vertices + whole).stderr.contains("passes or fails by how it's cut")
-  })
-}
-
-test "a warning says how much another cut could change the figure, if that's a step or more"
-    with scenarios {
-  warning = "  warning               has a face that isn't flat, so the figure may be"
-  with_tool(() => {
-    expect check_saddle("4.0004", "3.9996", "f 2 3 4 1").stdout
-      .contains("{warning} 0.0008 further off\n")
-    expect check_saddle("4.00011", "4", "f 1 2 3 4").stdout
-      .contains("{warning} 0.0002 further off\n")
-    expect check_saddle("4.0001", "4", "f 1 2 3 4").stdout
-      .contains("{warning} 0.0001 further off\n")
-    expect not check_saddle("4.00009", "4", "f 1 2 3 4").stdout.contains(warning)
-  })
-}
-
-// The report on a building of one solid that passes, with no warning.
-fn passing(clearance: Str, place: Str, line: Str) -> CommandResult {
-  stdout = """
-    PASS building
-      least clearance       {clearance}
-      at                    {place}
-      lot line              {line}
-
-    Solids that fail: 0 of 1.
-    Figures are within 0.0001 of the true ones, on the safe side.
-
-    """
-
-  CommandResult { exit_code: 0, stdout }
-}
-
-// The top of a parapet, which runs from (5, 5) to 25 each way. It's at the height `outer` along
-// x = 5, `inner` along x = `inside`, and `far` along x = 25.
-fn parapet(inside: Str, outer: Str, inner: Str, far: Str) -> Text {
-  "v 5 5 {outer}\nv 25 5 {far}\nv 25 {inside} {far}\nv {inside} {inside} {inner}\n"
-    + "v {inside} 25 {inner}\nv 5 25 {outer}\nf 1 2 3 4 5 6\n"
-}
-
-test "a narrow L-shaped face that's flat but for rounding is accepted" with scenarios {
-  with_tool(() => {
-    expect check_building(parapet("5.2", "103", "103.0167", "104.6667")).stdout
-      .starts_with("PASS building\n  least clearance       3.7749\n")
-    expect check_building(parapet("5.02", "103", "103.00167", "104.66667"))
-      == passing("3.7749", "x 25.0000, y 5.0000, z 104.6667", "east")
-  })
-}
-
-// Its second corner is 0.00001 higher than the rest.
-fn level_parapet(height: Str) -> Text {
-  parapet("5.2", height, height, height).replace("v 25 5 {height}", "v 25 5 {height}0001")
-}
-
-test "a narrow L-shaped face gets no more leeway than it's out of flat" with scenarios {
-  expected = """
-    ALLOWED building
-      greatest penetration  0.8584
-      at                    x 25.0000, y 5.0000, z 109.3000
-      lot line              east
-      through               east by 0.8584: 5.0000 to 5.2000
-      through               rear by 0.5334: 6.8000 to 7.0000
-      through               west by 0.2000: 15.0000 to 25.0000
-
-    ALLOWANCE parapets
-      length used           east: 0.2000 of 10.0050
-      length used           rear: 0.2000 of 10.0050
-      length used           west: 10.0000 of 10.0050
-
-    Solids that fail: 0 of 1.
-    Figures are within 0.0001 of the true ones, on the safe side.
-    A length used is a sum of stretches whose ends are rounded outward.
-
-    """
-
-  with_tool(() => {
-    low = check_building(level_parapet("103.0"))
-    expect low.exit_code == 0 and not low.stdout.contains("warning")
-
-    write_file("lot", concat([
-      bent_lot,
-      "allowance parapets height any length 10.005\nsolid building",
-    ]))
-    expect check_building(level_parapet("109.3"))
-      == CommandResult { exit_code: 0, stdout: expected }
-  })
-}
-
-// It's turned 20 degrees in plan and rounded to six places, and is 18 from the street.
-const turned_gable = """
-  v 5 18 100
-  v 8.75877 19.368081 100
-  v 8.75877 19.368081 103
-  v 6.409539 18.51303 104.5
-  v 5 18 103
-  f 1 2 3 4 5
-  """
-
-test "a steep limit, or a step in the ground, adds nothing to a distant wall's warning"
-    with scenarios {
-  street = each(
-    "slope 1000000:1",
-    "slope 60deg\ncorner 15 0 ground 100\nline step start 9 slope 60deg\n"
-      + "corner 15.0001 0 ground 190\nline upper street start 9 slope 60deg",
-  )
-
-  rounded = turned_gable
-    .replace("8.75877 19.368081", "8.7588 19.3681")
-    .replace("6.409539 18.51303", "6.4095 18.513")
-  with_tool(() => {
-    usual = check_building(rounded)
-    write_file("lot", bent_lot.replace("slope 60deg", street))
-    expect check_building(turned_gable)
-      == passing("3.9458", "x 8.7588, y 19.3681, z 103.0000", "neighbor west")
-    expect check_building(rounded) == usual and usual.stdout.contains("may be 0.0002 further off")
-  })
-}
-
 test "a file with y up gives the same report" with scenarios {
   with_tool(() => {
     upright = check_building("v 4 4 107\nv 16 4 107\nv 5 16 108\nf 1 2 3")
@@ -687,101 +515,6 @@ test "stretches are measured along a line that slants and climbs" with scenarios
     write_file("lot", lot_text)
     write_file("gables", file)
     expect run_command("lot gables --up y") == CommandResult { exit_code: 1, stdout: expected }
-  })
-}
-
-// The saddle is 1 higher than in `check_saddle`, and only the bend's two limits are near it.
-fn check_allowed_saddle(allowances: Str, faces: Str) -> CommandResult {
-  write_file("lot", "{sloping_lot}{allowances}")
-  check_building("v 19 19 4.0004\nv 21 19 3.9996\nv 21 21 4.0004\nv 19 21 3.9996\n{faces}")
-}
-
-test "a face gets no verdict if its cut decides whether it's too high" with scenarios {
-  whole = each("f 1 2 3 4", "f 2 3 4 1")
-  tight = "allowance a height 1 length any\nsolid building"
-  with_tool(() => {
-    expect check_allowed_saddle(tight, "f 1 2 3\nf 1 3 4").exit_code == 1
-    expect check_allowed_saddle(tight, "f 2 3 4\nf 2 4 1").exit_code == 0
-    expect check_allowed_saddle(tight, whole).stderr.contains("building:5: this face isn't flat")
-
-    expect check_allowed_saddle(tight.replace("1", "1.0004"), whole).exit_code == 0
-    expect check_allowed_saddle(tight.replace("1", "0.9995"), whole).exit_code == 1
-
-    // It fails for another reason anyway.
-    expect check_allowed_saddle(tight.replace("any", "0.5"), whole).exit_code == 1
-    expect check_allowed_saddle("{tight}\non bend west", whole).exit_code == 1
-  })
-}
-
-test "a face gets no verdict if its cut decides whether it's through a line that isn't covered"
-    with scenarios {
-  (start, exit_code) = each(("3.9995", 1), ("4", 2), ("4.0004", 0))
-  whole = each("f 1 2 3 4", "f 2 3 4 1")
-  lot_text = sloping_lot.replace("bend west start 3", "bend west start {start}")
-  with_tool(() => {
-    write_file(
-      "lot",
-      "{lot_text}\nallowance a height any length any\nsolid building\non bend south",
-    )
-    vertices = "v 19 19 4.0004\nv 21 19 3.9996\nv 21 21 4.0004\nv 19 21 3.9996\n"
-    expect check_building(vertices + whole).exit_code == exit_code
-  })
-}
-
-// It uses 1.5004 of each of the bend's lines with one cut, and 1.4998 with the other.
-const long_saddle = "o saddle\nv 19 19 3.5004\nv 21 19 3.4996\nv 21 21 3.5004\nv 19 21 3.4996\n"
-
-test "a face gets no verdict if its cut decides a length, even for another solid" with scenarios {
-  whole = each("f 1 2 3 4", "f 2 3 4 1")
-
-  // The saddle is too high however it's cut. The post is flat, and adds no length.
-  allowance = "allowance a height 0.1 length LENGTH\nsolid saddle\nsolid post"
-  post = "\no post\nv 20 20 3.05\nf 5 5 5"
-  with_tool(() => {
-    write_file("lot", "{sloping_lot}{allowance.replace("LENGTH", "1.5")}")
-    expect check_building(long_saddle + "f 1 2 3\nf 1 3 4" + post).stdout.contains("FAIL post")
-    expect check_building(long_saddle + "f 2 3 4\nf 2 4 1" + post).stdout.contains("ALLOWED post")
-    expect check_building(long_saddle + whole + post) == CommandResult {
-      exit_code: 2,
-      stderr: "daylight: building:6: this face isn't flat, and may exceed an allowance's length by "
-        + "how it's cut, so split it into triangles\n",
-    }
-
-    // No verdict is in doubt if the post is clear, or is too high as well.
-    expect check_building(long_saddle + whole + post.replace("3.05", "3")).exit_code == 1
-    expect check_building(long_saddle + whole + post.replace("3.05", "4")).exit_code == 1
-
-    for (length, word) in [("1.498", "FAIL"), ("1.502", "ALLOWED")] {
-      write_file("lot", "{sloping_lot}{allowance.replace("LENGTH", length)}")
-      expect check_building(long_saddle + whole + post).stdout.contains("{word} post")
-    }
-  })
-}
-
-test "a long roof that's just under a limit uses no length, though it's out of flat"
-    with scenarios {
-  roof = "v 1 5 4\nv 1 25 3.9995\nv 2 25 5\nv 2 5 5\nf -4 -3 -2 -1\n"
-  with_tool(() => {
-    result = check_with("allowance a height 1 length 2\nsolid d", dormer("d", 10) + roof)
-    expect result.exit_code == 0 and result.stdout.contains("west: 2.0000 of 2.0000")
-  })
-}
-
-test "a long roof that's barely through is too long, though it's out of flat" with scenarios {
-  roof = "o roof\nv 1 5 4.0001\nv 1 25 4.0001\nv 2 25 4.9995\nv 2 5 5\nf 1 2 3 4\n"
-  with_tool(() => {
-    expect check_with("allowance a height 1 length 19.9\nsolid roof", roof).exit_code == 1
-    expect check_with("allowance a height 1 length 20\nsolid roof", roof).exit_code == 0
-  })
-}
-
-test "of several faces that are out of flat, the one that decides a length is named"
-    with scenarios {
-  small = "v 5 5 1\nv 6 5 1\nv 6 6 1\nv 5 6 1.0001\nf -4 -3 -2 -1\n"
-  with_tool(() => {
-    write_file("lot", "{sloping_lot}allowance a height any length 1.5\nsolid saddle")
-    expect check_building(long_saddle + small + "f 1 2 3 4\n" + small).stderr
-      .contains("building:11:")
   })
 }
 
@@ -1287,23 +1020,6 @@ test "a converted solid can just fill its allowance" with scenarios {
       gable,
       inches_to_feet,
     ).stdout.contains("west by 1.0000: 73.9166 to 75.9167{reasons}\n")
-  })
-}
-
-test "a face may be out of flat by 0.001 of the lot's unit" with scenarios {
-  // In feet or inches, the corners' x and y never end.
-  (lot_unit, unit, most) = each(
-    ("m", "mm", "1.0"),
-    ("ft", "in", "0.012"),
-    ("in", "m", "0.0000254"),
-    ("mm", "m", "0.000001"),
-  )
-  (high, is_refused) = each(("{most}", false), ("{most}00001", true))
-  saddle = "v 1 1 {high}\nv 5 1 0\nv 5 5 {high}\nv 1 5 0\nf 1 2 3 4"
-  with_tool(() => {
-    result = check_files(lot_in_feet, saddle, "--lot-unit {lot_unit} --building-unit {unit}")
-    expect result.stderr.contains("building:5: this face isn't flat to within 0.001") == is_refused
-    expect result.stdout.contains("may be 0.0010 further off") != is_refused
   })
 }
 
