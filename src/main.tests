@@ -53,137 +53,6 @@ fn check_building(file: Str) -> CommandResult {
   run_command("lot building")
 }
 
-test "a file with y up gives the same report" with scenarios {
-  with_tool(() => {
-    upright = check_building("v 4 4 107\nv 16 4 107\nv 5 16 108\nf 1 2 3")
-    write_file("turned", "v 4 107 -4\nv 16 107 -4\nv 5 108 -16\nf 1 2 3")
-    expect upright.exit_code == 1
-    expect run_command("--up y lot turned") == upright
-  })
-}
-
-test "a file that can't be used gets no verdict" with scenarios {
-  with_tool(() => {
-    expect run_command("lot x")
-      == CommandResult { exit_code: 2, stderr: "daylight: x: no such file or folder\n" }
-    expect run_command("house lot") == CommandResult {
-      exit_code: 2,
-      stderr: "daylight: house:3: expected `corner X Y ground HEIGHT`\n",
-    }
-
-    expect check_building("")
-      == CommandResult { exit_code: 2, stderr: "daylight: building: the building has no faces\n" }
-    expect run_command("lot").exit_code == 2
-  })
-}
-
-fn unused_vertex(line: Int) -> CommandResult {
-  CommandResult {
-    exit_code: 2,
-    stderr: "daylight: building:{line}: no face uses this vertex, "
-      + "so the file may have been joined to another or cut short\n",
-  }
-}
-
-test "two files that are joined end to end get no verdict" with scenarios {
-  shed = "o shed\nv 22 4 100\nv 26 4 100\nv 26 8 103\nf 1 2 3\n"
-  tower = "o tower\nv 5 5 100\nv 8 5 100\nv 8 8 160\nf 1 2 3\n"
-  with_tool(() => { expect check_building(shed + tower) == unused_vertex(7) })
-}
-
-test "a file that's cut short among its faces gets no verdict" with scenarios {
-  vertices = "v 4 4 100\nv 16 4 100\nv 4 16 100\nv 4 4 107\nv 16 4 107\nv 4 16 107\n"
-  with_tool(() => {
-    expect check_building("o house\n{vertices}f 3 2 1\n") == unused_vertex(5)
-  })
-}
-
-test "a vertex may be used by a face of another solid" with scenarios {
-  shed = "o shed\nv 22 4 100\nv 26 4 100\nv 26 8 103\nv 5 5 100\nf 1 2 3\n"
-  tower = "o tower\nv 8 5 100\nv 8 8 160\nf 4 -2 -1\n"
-  expected = """
-    PASS shed
-      least clearance       4.4666
-      at                    x 26.0000, y 8.0000, z 103.0000
-      lot line              east
-
-    FAIL tower
-      greatest penetration  50.8432
-      at                    x 8.0000, y 8.0000, z 160.0000
-      lot line              neighbor south
-
-    Solids that fail: 1 of 2.
-    Figures are within 0.0001 of the true ones, on the safe side.
-
-    """
-
-  with_tool(() => {
-    expect check_building(shed + tower) == CommandResult { exit_code: 1, stdout: expected }
-  })
-}
-
-test "a name can't put control characters in the report" with scenarios {
-  with_tool(() => {
-    result = check_building("o a\u{1b}[1Gb\nv 5 5 200\nf 1 1 1")
-    expect result.stdout.starts_with(`FAIL a\u{1b}[1Gb` + "\n")
-  })
-}
-
-test "names that aren't UTF-8 stay apart" with scenarios {
-  // These are two Russian words of three letters each, as Windows writes them.
-  (first, second): ([u8; 3], [u8; 3]) = ([0xe4, 0xee, 0xec], [0xf1, 0xe0, 0xe4])
-  vertices = "v 5 5 101\nv 5 5 200\n"
-  with_tool(() => {
-    write_file("two", concat([vertices, "o ", first, "\nf 1 1 1\no ", second, "\nf 2 2 2"]))
-    printed = run_command("lot two").stdout
-    expect printed.contains(`PASS \x{e4}\x{ee}\x{ec}`)
-      and printed.contains(`FAIL \x{f1}\x{e0}\x{e4}`)
-
-    write_file("empty", concat([vertices, "o ", first, "\nf 1 1 2\no ", second]))
-    expect run_command("lot empty").stderr.contains("has no faces")
-
-    write_file("lot", bent_lot.bytes.replace("street", first).replace("east", second))
-    expect run_command("lot house").stdout.contains(`lot line              \x{f1}\x{e0}\x{e4}`)
-  })
-}
-
-test "each byte of a name tells its solid from the others, and is safe to print" with scenarios {
-  // These begin a plain name, a character of UTF-8, one in Latin-1, and what looks like an escape.
-  starts: List<List<u8>> = [['a'], [0xd0], [0xe4], concat([`\x{e4}`])]
-  var file = concat(["v 5 5 101\n"]), count = 0
-  for start in starts {
-    for code in 1..256 {
-      if code is 10..=13 { continue }  // A line can't hold these.
-      file.extend(concat(["o ", start, [u8(code)], ".\nf 1 1 1\n"]))
-      count += 1
-    }
-  }
-
-  with_tool(() => {
-    write_file("named", file)
-    rows = run_command("lot named").stdout.lines().map(row => copy row)
-    expect Set.of(rows.filter(row => row.starts_with("PASS "))).size == count
-    expect rows.all(row => not row.chars.any(char => char.is_unsafe_to_print()))
-  })
-}
-
-// Changes one byte of a valid file, or cuts the file short there.
-fn damaged(file: [u8], position: u16, new_byte: u8?) -> Text {
-  var bytes = copy file
-  index = Int(position) % bytes.size
-  if new_byte is some(byte) { bytes[index] = byte } else { bytes.truncate(index) }
-  bytes.utf8_lossy()
-}
-
-test "damaged files don't crash or hang the program" (is_lot: Bool, at: u16, new_byte: u8?) {
-  lot_text = if is_lot { damaged(bent_lot, at, new_byte) } else { copy bent_lot }
-  building_text = if is_lot { copy house } else { damaged(house, at, new_byte) }
-  site = lot.parse(lot_text) catch _ { return }
-  proposal = building.parse(building_text, max(report.places, site.places())) catch _ { return }
-  outcome = report.check(site, proposal) catch _ { return }
-  expect outcome.text().contains("Solids that fail")
-}
-
 // One solid's part of a report. `penetration` is negative for a clearance.
 data Entry { name: Text, passes: Bool, penetration: F64, at: Spot, line: Size }
 

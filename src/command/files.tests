@@ -1,0 +1,73 @@
+// How the files are read, and which are refused.
+import server/scenarios
+import ../building
+import ../lot
+import ../main { checked, refused, reported, run_on }
+import ../report
+import ./samples { bent_lot, house }
+
+with scenarios
+
+const unused_vertex =
+  "no face uses this vertex, so the file may have been joined to another or cut short"
+
+// Changes one byte of a valid file, or cuts the file short there.
+fn damaged(file: [u8], position: u16, new_byte: u8?) -> Text {
+  var bytes = copy file
+  index = Int(position) % bytes.size
+  if new_byte is some(byte) { bytes[index] = byte } else { bytes.truncate(index) }
+  bytes.utf8_lossy()
+}
+
+test "a file with y up gives the same report" {
+  upright = checked(bent_lot, "v 4 4 107\nv 16 4 107\nv 5 16 108\nf 1 2 3")
+  turned = "v 4 107 -4\nv 16 107 -4\nv 5 108 -16\nf 1 2 3"
+  expect upright.exit_code == 1
+  expect run_on("--up y lot building", bent_lot, turned) == upright
+}
+
+test "a file that can't be used gets no verdict" {
+  expect run_on("lot x", bent_lot, house) == refused("x: no such file or folder")
+  expect run_on("building lot", bent_lot, house)
+    == refused("building:3: expected `corner X Y ground HEIGHT`")
+  expect checked(bent_lot, "") == refused("building: the building has no faces")
+  expect run_on("lot", bent_lot, house).exit_code == 2
+}
+
+test "damaged files don't crash or hang the program" (is_lot: Bool, at: u16, new_byte: u8?) {
+  lot_text = if is_lot { damaged(bent_lot, at, new_byte) } else { copy bent_lot }
+  building_text = if is_lot { copy house } else { damaged(house, at, new_byte) }
+  site = lot.parse(lot_text) catch _ { return }
+  proposal = building.parse(building_text, max(report.places, site.places())) catch _ { return }
+  outcome = report.check(site, proposal) catch _ { return }
+  expect outcome.text().contains("Solids that fail")
+}
+
+test "two files that are joined end to end get no verdict" {
+  shed = "o shed\nv 22 4 100\nv 26 4 100\nv 26 8 103\nf 1 2 3\n"
+  tower = "o tower\nv 5 5 100\nv 8 5 100\nv 8 8 160\nf 1 2 3\n"
+  expect checked(bent_lot, shed + tower) == refused("building:7: {unused_vertex}")
+}
+
+test "a file that's cut short among its faces gets no verdict" {
+  vertices = "v 4 4 100\nv 16 4 100\nv 4 16 100\nv 4 4 107\nv 16 4 107\nv 4 16 107\n"
+  expect checked(bent_lot, "o house\n{vertices}f 3 2 1\n") == refused("building:5: {unused_vertex}")
+}
+
+test "a vertex may be used by a face of another solid" {
+  shed = "o shed\nv 22 4 100\nv 26 4 100\nv 26 8 103\nv 5 5 100\nf 1 2 3\n"
+  tower = "o tower\nv 8 5 100\nv 8 8 160\nf 4 -2 -1\n"
+  blocks = """
+    PASS shed
+      least clearance       4.4666
+      at                    x 26.0000, y 8.0000, z 103.0000
+      lot line              east
+
+    FAIL tower
+      greatest penetration  50.8432
+      at                    x 8.0000, y 8.0000, z 160.0000
+      lot line              neighbor south
+    """
+
+  expect checked(bent_lot, shed + tower) == reported(blocks, failing: 1, solids: 2)
+}
