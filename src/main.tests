@@ -1,12 +1,11 @@
 // Runs the real main on a simulated machine. The tests are in src/command/, a file for each
 // subject, and they all use these helpers.
 import random
-import vectors { vec3 }
 import server/scenarios { CommandResult, run_command, write_file }
 import ./command/samples { bent_lot, dormer, house, lot_in_feet, plain_lot, sloping_lot }
-import ./model { Spot }
+import ./command/printed { read_entry }
 import ./number { Number }
-import ./sketch { Line, Panel, Permit }
+import ./sketch { Project }
 
 // Runs a command line on a machine that has the files `lot` and `building`.
 pub fn run_on(arguments: Str, lot_file: [u8], building_file: [u8]) -> CommandResult {
@@ -45,254 +44,6 @@ fn with_tool(scene: fn()) {
     write_file("lot", bent_lot)
     write_file("house", house)
     scene()
-  })
-}
-
-fn check_building(file: Str) -> CommandResult {
-  write_file("building", file)
-  run_command("lot building")
-}
-
-// One solid's part of a report. `penetration` is negative for a clearance.
-data Entry { name: Text, passes: Bool, penetration: F64, at: Spot, line: Size }
-
-fn read_entry(text: Str) -> Entry? {
-  rows = text.lines()
-  passes = rows[0].starts_with("PASS ")
-  label = if passes { "  least clearance" } else { "  greatest penetration" }
-  figure = try (try rows[1].strip_prefix(label)).trim().to_float()
-  ["at", "x", x, "y", y, "z", z] = rows[2].replace(",", "").words().list() else return none
-  ["lot", "line", "side", line] = rows[3].words().list() else return none
-  if figure < 0.0 or (figure == 0.0 and not passes) { return none }
-  Entry {
-    name: try rows[0].strip_prefix(if passes { "PASS " } else { "FAIL " }),
-    passes,
-    penetration: if passes { -figure } else { figure },
-    at: vec3(try x.to_float(), try y.to_float(), try z.to_float()),
-    line: try line.to_int(),
-  }
-}
-
-// Runs the program, and checks that its total and its exit code agree with its entries.
-fn entries_for(lines: [Line], building_file: Str, is_y_up: Bool = false) -> List<Entry> {
-  write_file("drawn", sketch.lot_file(lines))
-  write_file("building", building_file)
-  result = run_command(if is_y_up { "--up y drawn building" } else { "drawn building" })
-  expect result.stderr == ""
-
-  blocks = result.stdout.split_text("\n\n").list()
-  entries = blocks[..blocks.size - 1].map(block => read_entry(block) else panic("it's unreadable"))
-  failures = entries.count(entry => not entry.passes)
-  expect blocks[entries.size].starts_with("Solids that fail: {failures} of {entries.size}.\n")
-  expect result.exit_code == min(failures, 1)
-  entries
-}
-
-fn expect_true_of(entry: Entry, lines: [Line], panels: [Panel]) {
-  by_line = List.filled_by(lines.size, index => {
-    panels.map(panel => panel.greatest(lines, index)).max() else panic("a solid has faces")
-  })
-
-  // The floats are good to about 1e-8.
-  greatest = by_line.max() else panic("a lot has lines")
-  expect greatest - 1e-7 < entry.penetration < greatest + 0.0001 + 1e-7
-  expect by_line[entry.line] > entry.penetration - 0.0001 - 1e-7
-  expect by_line[..entry.line].all(other => other < entry.penetration - 0.0001 + 1e-7)
-
-  // Rounding moves the place by up to 0.00005 on each axis, and no limit here is steeper than 5.
-  expect panels.any(panel => panel.distance(entry.at) < 0.00009)
-  expect (sketch.penetration(lines, entry.line, entry.at) - entry.penetration).abs() < 0.0005
-}
-
-test "the report on drawn files agrees with the model" (seed: u64, is_y_up: Bool) with scenarios {
-  set_time_limit(120s)
-  var rng = random.new(seed)
-  lines = sketch.draw_lot(edit rng)
-  panels = List.filled_by(1 + rng.below(4), _ => sketch.draw_panel(edit rng))
-  file = sketch.building_file(edit rng, panels, is_y_up)
-  with_tool(() => {
-    entries = entries_for(lines, file, is_y_up)
-    expect entries.map(entry => entry.name) == Set.of(panels.map(panel => panel.solid)).keys()
-    for entry in entries {
-      expect_true_of(entry, lines, panels.filter(panel => panel.solid == entry.name))
-    }
-  })
-}
-
-test "splitting a drawn face changes no verdict, figure or line" (seed: u64) with scenarios {
-  set_time_limit(120s)
-  var rng = random.new(seed), panel = sketch.draw_panel(edit rng)
-  lines = sketch.draw_lot(edit rng)
-
-  // Bring the face to within 0.00002 of the limits, where the verdict is the easiest to change.
-  greatest = List.filled_by(lines.size, index => panel.greatest(lines, index)).max()
-  lift = (greatest else panic("a lot has lines")) * F64(sketch.one)
-  panel.origin.z += rng.below(3) - 1 - (lift.round().to_int() else panic("it's small"))
-
-  pieces = panel.pieces(edit rng)
-  whole_file = sketch.building_file(edit rng, [panel], false)
-  split_file = sketch.building_file(edit rng, pieces, false)
-  with_tool(() => {
-    (whole, split) = (entries_for(lines, whole_file), entries_for(lines, split_file))
-    expect_true_of(whole[0], lines, [panel])
-    expect split == [Entry { ..whole[0], at: split[0].at }]
-  })
-}
-
-// One `through` row. Its stretches are in the units of src/sketch.tests.
-data Row { solid: Text, line: Size, penetration: F64, stretches: List<(Int, Int)>, reasons: Text }
-
-fn read_length(text: Str) -> Int? { 10 * (try text.replace(".", "").to_int()) }
-
-fn read_row(solid: Str, text: Str) -> Row? {
-  (figures, reasons) = text.cut('(')
-  plain = figures.replace(",", "").replace(":", "").replace(" to ", " ")
-  words = plain.words().list()
-  ["through", "side", line, "by", penetration, ..] = words else return none
-  var stretches = List<(Int, Int)>()
-  for ends in words[5..].chunks(2) {
-    stretches.push((try read_length(ends[0]), try read_length(ends[1])))
-  }
-
-  Row {
-    solid,
-    line: try line.to_int(),
-    penetration: try penetration.to_float(),
-    stretches,
-    reasons: (reasons else "").trim_suffix(")"),
-  }
-}
-
-// Returns none if the permit's solids have no rows on the line.
-fn length_used(permit: Permit, line: Size, rows: [Row]) -> Int? {
-  stretches = rows
-    .filter(row => row.line == line and permit.covers(row.solid, line))
-    .flat_map(row => row.stretches)
-    .sorted()
-  var reached = (try stretches.first()).0, used = 0
-  for (from, to) in stretches {
-    used += max(to - max(from, reached), 0)
-    reached = max(reached, to)
-  }
-
-  used
-}
-
-// Returns none if the penetration is too near the height for floats to tell.
-fn expected_reasons(permits: [Permit], row: Row, greatest: F64, rows: [Row]) -> Text? {
-  if not permits.any(permit => permit.solids.has(row.solid)) { return "" }
-  permit =
-    permits.first_where(one => one.covers(row.solid, row.line)) else return "not allowed here"
-  var reasons = List<Text>()
-  if permit.height is some(height) {
-    over = greatest - F64(height) / F64(sketch.one)
-    if over.abs() < 1e-7 { return none }
-    if over > 0.0 { reasons.push("too high") }
-  }
-
-  if permit.length is some(length) and (length_used(permit, row.line, rows) else 0) > length {
-    reasons.push("too long")
-  }
-
-  reasons.join(", ")
-}
-
-fn expected_block(permits: [Permit], index: Size, line_count: Size, rows: [Row]) -> Text {
-  permit = permits[index]
-  most = permit.length.map(length => (F64(length / 10) / 1e4).to_fixed(4)) else "any"
-  var text = ""
-  for line in 0..line_count {
-    used = length_used(permit, line, rows) else continue
-    text.add(
-      "\n  length used           side {line}: {(F64(used) / F64(sketch.one)).to_fixed(4)} of {most}"
-    )
-  }
-
-  "ALLOWANCE permit {index}" + if text.is_empty() { "\n  length used           none" } else { text }
-}
-
-fn expect_rows_of(solid: Text, lines: [Line], panels: [Panel], permits: [Permit], rows: [Row]) {
-  own = panels.filter(panel => panel.solid == solid)
-  for line in 0..lines.size {
-    greatest = own.map(panel => panel.greatest(lines, line)).max() else panic("a solid has faces")
-    row = rows.first_where(one => one.solid == solid and one.line == line) else {
-      expect greatest < 1e-7
-      continue
-    }
-
-    expect greatest > -1e-7 and greatest - 1e-7 < row.penetration < greatest + 0.0001 + 1e-7
-    if expected_reasons(permits, row, greatest, rows) is some(reasons) {
-      expect row.reasons == reasons
-    }
-
-    for position in own.flat_map(panel => panel.positions_through(lines, line)) {
-      at = position * F64(sketch.one)
-      expect row.stretches.any(((from, to)) => F64(from) - 0.01 < at < F64(to) + 0.01)
-    }
-  }
-}
-
-test "the report on drawn allowances agrees with the model" (seed: u64) with scenarios {
-  set_time_limit(120s)
-  var rng = random.new(seed)
-  lines = sketch.draw_lot(edit rng)
-  panels = List.filled_by(1 + rng.below(4), _ => sketch.draw_panel(edit rng))
-  solids = Set.of(panels.map(panel => panel.solid)).keys()
-  permits = sketch.draw_permits(edit rng, solids, lines.size)
-  file = sketch.building_file(edit rng, panels, false)
-  with_tool(() => {
-    write_file("lot", sketch.lot_file(lines) + sketch.permits_text(permits))
-    write_file("building", file)
-    result = run_command("lot building --lines")
-    blocks = result.stdout.split_text("\n\n").list()
-    var rows = List<Row>(), failures = 0
-    for at, solid in solids {
-      own = blocks[at].lines().filter_map(text => read_row(solid, text))
-      is_allowed =
-        permits.any(permit => permit.solids.has(solid)) and own.all(row => row.reasons == "")
-      word = if own.is_empty() { "PASS" } else if is_allowed { "ALLOWED" } else { "FAIL" }
-      expect blocks[at].starts_with("{word} {solid}\n") and own.map(row => row.line).is_sorted()
-      if word == "FAIL" { failures += 1 }
-      rows.append(own)
-    }
-
-    for solid in solids { expect_rows_of(solid, lines, panels, permits, rows) }
-    for index in 0..permits.size {
-      expect blocks[solids.size + index] == expected_block(permits, index, lines.size, rows)
-    }
-
-    expect blocks[solids.size + permits.size].starts_with("Solids that fail: {failures} of ")
-    expect result.exit_code == min(failures, 1)
-  })
-}
-
-// The parts of a report in sorted order, without their places or warnings.
-fn parts_of(printed: Str) -> List<Text> {
-  printed.split_text("\n\n")
-    .map(part => {
-      part.lines()
-        .filter(row => not row.starts_with("  at ") and not row.starts_with("  warning "))
-        .join("\n")
-    })
-    .sorted()
-}
-
-test "splitting faces and reordering solids changes no verdict, stretch or length" (seed: u64)
-    with scenarios {
-  set_time_limit(120s)
-  var rng = random.new(seed)
-  lines = sketch.draw_lot(edit rng)
-  panels = List.filled_by(1 + rng.below(3), _ => sketch.draw_panel(edit rng))
-  permits =
-    sketch.draw_permits(edit rng, Set.of(panels.map(panel => panel.solid)).keys(), lines.size)
-  pieces = panels.reversed().flat_map(panel => panel.pieces(edit rng))
-  whole_file = sketch.building_file(edit rng, panels, false)
-  split_file = sketch.building_file(edit rng, pieces, false)
-  with_tool(() => {
-    write_file("lot", sketch.lot_file(lines) + sketch.permits_text(permits))
-    (whole, split) = (check_building(whole_file), check_building(split_file))
-    expect whole.exit_code < 2 and split.exit_code == whole.exit_code
-    expect parts_of(split.stdout) == parts_of(whole.stdout)
   })
 }
 
@@ -578,39 +329,26 @@ fn dented(edit rng: random.Rng, file: Str) -> Text {
   text
 }
 
-data Drawn { lot: Text, building: Text, options: Text }
-
-fn draw_files(edit rng: random.Rng) -> Drawn {
-  lines = sketch.draw_lot(edit rng)
-  panels = List.filled_by(1 + rng.below(3), _ => sketch.draw_panel(edit rng))
-  solids = Set.of(panels.map(panel => panel.solid)).keys()
-  is_y_up = rng.below(2) == 0
-  Drawn {
-    lot: sketch.lot_file(lines)
-      + sketch.permits_text(sketch.draw_permits(edit rng, solids, lines.size)),
-    building: sketch.building_file(edit rng, panels, is_y_up),
-    options: if is_y_up { "--lines --up y" } else { "--lines" },
-  }
-}
-
 test "a drawn building gets the very report that it would in the lot's unit" (seed: u64)
     with scenarios {
   set_time_limit(120s)
   var rng = random.new(seed)
   (from, to) = (Unit.all[rng.below(Unit.all.size)], Unit.all[rng.below(Unit.all.size)])
-  drawn = draw_files(edit rng)
-  file = if rng.below(2) == 0 { dented(edit rng, drawn.building) } else { copy drawn.building }
+  Project { lines, panels, permits } = sketch.draw_project(edit rng, most_panels: 3)
+  is_y_up = rng.below(2) == 0
+  options = if is_y_up { "--lines --up y" } else { "--lines" }
+  flat = sketch.building_file(edit rng, panels, is_y_up)
+  file = if rng.below(2) == 0 { dented(edit rng, flat) } else { flat }
 
   // The drawing's 1 stands for the shortest length that's whole in both units.
   common = from.size.gcd(to.size)
   (in_from, in_to) = (to.size / common, from.size / common)
-  lot_text = magnified(drawn.lot, ["corner", "line", "allowance"], in_to)
+  lot_text = magnified(sketch.lot_file(lines, permits), ["corner", "line", "allowance"], in_to)
   units = "--lot-unit {to.symbol} --building-unit {from.symbol}"
   with_tool(() => {
-    expected = check_files(lot_text, magnified(file, ["v"], in_to), drawn.options)
+    expected = check_files(lot_text, magnified(file, ["v"], in_to), options)
     expect expected.exit_code < 2 or expected.stderr.contains("this face")
-    expect check_files(lot_text, magnified(file, ["v"], in_from), "{drawn.options} {units}")
-      == expected
+    expect check_files(lot_text, magnified(file, ["v"], in_from), "{options} {units}") == expected
   })
 }
 

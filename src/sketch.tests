@@ -147,7 +147,7 @@ pub fn decimal_text(length: Int) -> Text {
   text.trim_suffix(".")
 }
 
-pub fn lot_file(lines: [Line]) -> Text {
+pub fn lot_file(lines: [Line], permits: [Permit] = []) -> Text {
   var file = ""
   for index, line in lines {
     Mark { x, y, z } = line.corner
@@ -155,7 +155,7 @@ pub fn lot_file(lines: [Line]) -> Text {
     file.add("line side {index} start {decimal_text(line.start)} slope {line.slope_text}\n")
   }
 
-  file
+  file + permits_text(permits)
 }
 
 // Each face starts at any of its corners, may repeat one, and numbers them in any of OBJ's ways.
@@ -302,7 +302,7 @@ fn draw_amount(edit rng: Rng, most: Int) -> Int? {
   if rng.below(3) == 0 { none } else { between(edit rng, 0, most, 2) }
 }
 
-pub fn draw_permits(edit rng: Rng, solids: [Text], line_count: Size) -> List<Permit> {
+fn draw_permits(edit rng: Rng, solids: [Text], line_count: Size) -> List<Permit> {
   var permits = List<Permit>()
   all_lines = List.filled_by(line_count, line => Size(line))
   for _ in 0..3 {
@@ -326,7 +326,7 @@ pub fn draw_permits(edit rng: Rng, solids: [Text], line_count: Size) -> List<Per
   permits
 }
 
-pub fn permits_text(permits: [Permit]) -> Text {
+fn permits_text(permits: [Permit]) -> Text {
   var file = ""
   for index, permit in permits {
     height = permit.height.map(amount => decimal_text(amount)) else "any"
@@ -338,3 +338,15 @@ pub fn permits_text(permits: [Permit]) -> Text {
 
   file
 }
+
+pub data Project { lines: List<Line>, panels: List<Panel>, permits: List<Permit> }
+
+pub fn draw_project(edit rng: Rng, most_panels: Int) -> Project {
+  lines = draw_lot(edit rng)
+  panels = List.filled_by(1 + rng.below(most_panels), _ => draw_panel(edit rng))
+  permits = draw_permits(edit rng, solids_of(panels), lines.size)
+  Project { lines, panels, permits }
+}
+
+// The solids' names, in the order of the report.
+pub fn solids_of(panels: [Panel]) -> List<Text> { Set.of(panels.map(panel => panel.solid)).keys() }
