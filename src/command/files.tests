@@ -4,7 +4,7 @@ import ../building
 import ../lot
 import ../main { checked, refused, reported, run_on }
 import ../report
-import ./samples { bent_lot, house }
+import ./samples { bent_lot, house, plain_lot }
 
 with scenarios
 
@@ -17,6 +17,49 @@ fn damaged(file: [u8], position: u16, new_byte: u8?) -> Text {
   index = Int(position) % bytes.size
   if new_byte is some(byte) { bytes[index] = byte } else { bytes.truncate(index) }
   bytes.utf8_lossy()
+}
+
+test "with no objects, groups are the solids, and those with one name are one" {
+  file = """
+    v 3 10 4
+    v 5 8 4
+    v 5 12 4
+    f 1 2 3
+    g wing
+    v 3 20 5
+    v 5 18 5
+    v 5 22 5
+    f 4 5 6
+    g porch
+    v 6 1 3
+    v 7 4 3
+    v 6 27 4.5
+    f 7 8 9
+    g wing
+    v 10 20 5.25
+    v 7 18 5
+    v 7 22 5
+    f -3 -2 -1
+    """
+
+  blocks = """
+    PASS building
+      least clearance       2.0000
+      at                    x 3.0000, y 10.0000, z 4.0000
+      lot line              west
+
+    FAIL wing
+      greatest penetration  0.2500
+      at                    x 10.0000, y 20.0000, z 5.2500
+      lot line              east
+
+    PASS porch
+      least clearance       1.5000
+      at                    x 6.0000, y 27.0000, z 4.5000
+      lot line              rear
+    """
+
+  expect checked(plain_lot, file) == reported(blocks, failing: 1, solids: 3)
 }
 
 test "a file with y up gives the same report" {
@@ -32,6 +75,27 @@ test "a file that can't be used gets no verdict" {
     == refused("building:3: expected `corner X Y ground HEIGHT`")
   expect checked(bent_lot, "") == refused("building: the building has no faces")
   expect run_on("lot", bent_lot, house).exit_code == 2
+}
+
+test "a face that crosses itself is refused" {
+  expect checked(plain_lot, "o roof\nv 4 10 4\nv 8 10 4\nv 8 20 4\nv 4 20 4\nf 1 3 2 4\n")
+    == refused("building:6: this face crosses or touches itself, so split it into simpler ones")
+}
+
+test "a lot whose lines cross is refused" {
+  crossed = """
+    corner 0 0 ground 0
+    line street start 9 slope 45deg
+    corner 12 0 ground 0
+    line east start 3 slope 45deg
+    corner 0 30 ground 0
+    line rear start 3 slope 45deg
+    corner 12 30 ground 0
+    line west start 3 slope 45deg
+    """
+
+  expect checked(crossed, "v 4 10 4\nv 8 10 4\nv 8 20 4\nf 1 2 3\n")
+    == refused("lot:8: \"east\" and \"west\" cross or overlap, or a corner is repeated")
 }
 
 test "damaged files don't crash or hang the program" (is_lot: Bool, at: u16, new_byte: u8?) {
@@ -52,6 +116,11 @@ test "two files that are joined end to end get no verdict" {
 test "a file that's cut short among its faces gets no verdict" {
   vertices = "v 4 4 100\nv 16 4 100\nv 4 16 100\nv 4 4 107\nv 16 4 107\nv 4 16 107\n"
   expect checked(bent_lot, "o house\n{vertices}f 3 2 1\n") == refused("building:5: {unused_vertex}")
+}
+
+test "in a file that's cut short among an object's vertices, the first of them is blamed" {
+  file = "o house\nv 4 10 4\nv 8 10 4\nv 8 20 4\nf 1 2 3\no tower\nv 5 5 0\nv 5 5 60\n"
+  expect checked(plain_lot, file) == refused("building:7: {unused_vertex}")
 }
 
 test "a vertex may be used by a face of another solid" {

@@ -93,6 +93,33 @@ test "a warning says how much another cut could change the figure, if that's a s
   expect not checked(sloping_lot, saddle("4.00009", "4") + "f 1 2 3 4").stdout.contains(warning)
 }
 
+test "the warning about a face that isn't flat comes last" {
+  file = """
+    o roof
+    v 2 10 6
+    v 4 8 5
+    v 6 10 4.0008
+    v 4 12 5
+    f 1 2 3 4
+    v 13 10 0
+    v 11 9 0
+    v 11 11 0
+    f 5 6 7
+    """
+
+  blocks = """
+    FAIL roof
+      greatest penetration  1.0000
+      at                    x 2.0000, y 10.0000, z 6.0000
+      lot line              west
+      through               west by 1.0000: 19.3333 to 20.6667
+      warning               has a corner outside the lot
+      warning               has a face that isn't flat, so the figure may be 0.0004 further off
+    """
+
+  expect checked(plain_lot, file, "--lines") == reported(blocks, failing: 1, solids: 1)
+}
+
 test "a narrow L-shaped face gets no more leeway than it's out of flat" {
   blocks = """
     ALLOWED building
@@ -150,6 +177,11 @@ test "a face gets no verdict if that depends on how it's cut" {
   expect checked(sloping_lot, vertices + whole) == refused("building:5: {undecided}")
 }
 
+test "a face gets no verdict if its diagonals are 0.0003 either side of a limit" {
+  expect checked(sloping_lot, saddle("3.0003", "2.9997") + "f 1 2 3 4\n")
+    == refused("building:5: {undecided}")
+}
+
 test "a cut along a straight side counts too" {
   // In plan, corner 2 is halfway from 1 to 3, and 5 from the bend, where the limit is 8.
   vertices = "v 13 19 8.0003\nv 17 16 7.9997\nv 21 13 8.0003\nv 14 12 8\n"
@@ -205,6 +237,12 @@ test "a face gets no verdict if its cut decides whether it's through a line that
   lot_file = sloping_lot.replace("bend west start 3", "bend west start {start}")
     + "allowance a height any length any\nsolid building\non bend south"
   expect checked(lot_file, saddle("4.0004", "3.9996") + whole).exit_code == exit_code
+}
+
+test "a face gets no verdict if its cut decides whether its own solid is too long" {
+  lot_file = sloping_lot + "allowance lantern height any length 1.5\nsolid lantern\n"
+  expect checked(lot_file, "o lantern\n" + saddle("3.5004", "3.4996") + "f 1 2 3 4\n")
+    == refused("building:6: {unmeasured}")
 }
 
 test "a face gets no verdict if its cut decides a length, even for another solid" {

@@ -1,7 +1,7 @@
 // The verdict, the figure, the place and the line that a solid with flat faces gets.
 import server/scenarios
 import ../main { checked, reported }
-import ./samples { bent_lot, house }
+import ./samples { bent_lot, house, plain_lot }
 
 with scenarios
 
@@ -51,4 +51,26 @@ test "a solid outside the lot is checked, with a warning" {
   result = checked(bent_lot, "v 5 5 101\nv {corner} 101\n{faces}")
   expect result.exit_code == 0
   expect result.stdout.contains("has a corner outside the lot") == is_outside
+}
+
+test "an eave that overhangs the lot passes, with a warning" {
+  file = """
+    o eave
+    v -0.5 10 2
+    v 3 8 2
+    v 3 12 2
+    v 0 10 2.75
+    f 1 2 4
+    f 1 4 3
+    """
+
+  blocks = """
+    PASS eave
+      least clearance       0.2500
+      at                    x 0.0000, y 10.0000, z 2.7500
+      lot line              west
+      warning               has a corner outside the lot
+    """
+
+  expect checked(plain_lot, file) == reported(blocks, failing: 0, solids: 1)
 }
