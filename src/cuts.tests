@@ -1,40 +1,27 @@
 import random
-import ./exact { Axis }
 import ./geometry { vector }
 import ./model
-import ./sketch
-import ./warped { draw_corners, draw_limit, every_cut }
+import ./warped { Warped, depth_of, draw_limit, draw_warped }
 
 test "a face is deciding exactly when two of its cuts disagree" (seed: u64) {
   set_time_limit(120s)
   var rng = random.new(seed)
-  (axis, step) = (Axis.all[rng.below(3)], Integer.from_int(1))
-  coarse_step = Integer.from_int([1, 7, 1000][rng.below(3)])
-  ring = sketch.draw_ring(edit rng, 2 + rng.below(3))
-  corners = draw_corners(edit rng, ring, axis)
+  Warped { axis, face, every_cut, .. } = draw_warped(edit rng, 2 + rng.below(3))
+  step = Integer.from_int([1, 7, 1000][rng.below(3)])
   drawn = draw_limit(edit rng, axis)
-  face = Face(ring.map(at => corners[at]), Integer.from_int(1_000_000), 1)
 
-  own = worst.find([drawn], face.triangles(), step).depth.steps
-  figures = every_cut(ring).map(cut => {
-    triangles = cut.map(piece => {
-      Triangle { a: corners[piece[0]], b: corners[piece[1]], c: corners[piece[2]] }
-    })
-
-    worst.find([drawn], triangles, step).depth.steps
-  })
-
+  own = depth_of(drawn, face.triangles())
+  figures = every_cut.map(cut => depth_of(drawn, cut))
   expect figures.has(own)
   expect figures.all(figure => figure.sub(own).abs().compare(leeway_under(drawn, face)) <= 0)
 
   // Raise the limit until each cut just fails, and just passes.
   for lift in figures.flat_map(figure => [figure.sub_int(1), figure]) {
-    up = Vector { ..vector(0, 0, 0), z: lift }
-    limit = Limit { ..drawn, from: drawn.from.plus(up), to: drawn.to.plus(up) }
+    limit = drawn.raised(lift)
     passes = figures.count(figure => figure.compare(lift) <= 0)
-    found = worst.find([limit], face.triangles(), coarse_step)
-    slack = leeway([limit], [face], found, coarse_step)
-    expect (deciding_face([limit], [face], found.depth.steps, coarse_step, slack) == 0)
+    found = worst.find([limit], face.triangles(), step)
+    slack = leeway([limit], [face], found, step)
+    expect (deciding_face([limit], [face], found.depth.steps, step, slack) == 0)
       == (0 < passes < figures.size)
   }
 }

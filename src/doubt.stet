@@ -45,7 +45,7 @@ fn check_solid(brief: Brief, solid: Solid, fits: [List<Fit>]) {
     if brief.allowances.covering(solid.name, line) is some(index)
         and fits[line][index] != :too_long {
       if fits[line][index] is :in_doubt(blamed) { doubts.push((line, blamed)) }
-      if brief.terms(index).height is some(height) { ceilings.push(raised(limit, height)) }
+      if brief.terms(index).height is some(height) { ceilings.push(limit.raised(height)) }
     } else {
       ceilings.push(limit)
     }
@@ -68,10 +68,6 @@ fn check_solid(brief: Brief, solid: Solid, fits: [List<Fit>]) {
       fail Mistake { line: blamed, message: Flaw.unmeasured.message }
     }
   }
-}
-
-fn raised(limit: Limit, height: Integer) -> Limit {
-  Limit { ..limit, from: limit.from.lifted(height), to: limit.to.lifted(height) }
 }
 
 // Returns one for each allowance.

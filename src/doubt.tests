@@ -1,11 +1,9 @@
 import random
-import ./exact { Axis }
 import ./geometry { vector }
 import ./lot
 import ./model
 import ./report { Report }
-import ./sketch { Ring }
-import ./warped { draw_corners, draw_limit, every_cut }
+import ./warped { Warped, at_depth, draw_limit, draw_warped, face_of }
 
 fn holds_all(outer: List<Stretch>, inner: List<Stretch>) -> Bool {
   stretch.joined(outer + inner) == stretch.joined(outer)
@@ -14,24 +12,15 @@ fn holds_all(outer: List<Stretch>, inner: List<Stretch>) -> Bool {
 test "every cut's stretches are between the two estimates" (seed: u64) {
   set_time_limit(120s)
   var rng = random.new(seed)
-  (axis, step) = (Axis.all[rng.below(3)], Integer.from_int([1, 7][rng.below(2)]))
-  ring = sketch.draw_ring(edit rng, 1 + rng.below(4))
-  corners = draw_corners(edit rng, ring, axis)
-  face = Face(ring.map(at => corners[at]), Integer.from_int(1_000_000), 1)
+  Warped { axis, face, every_cut, .. } = draw_warped(edit rng, 1 + rng.below(4))
+  step = Integer.from_int([1, 7][rng.below(2)])
 
   // Put the limit anywhere from just above the face to well below its deepest point.
-  drawn = draw_limit(edit rng, axis)
-  depth = worst.find([drawn], face.triangles(), Integer.from_int(1)).depth.steps
-  limit = raised(drawn, depth.sub_int(rng.below([80, 2000, 40_000][rng.below(3)]) - 40))
+  depth = rng.below([80, 2000, 40_000][rng.below(3)]) - 40
+  limit = at_depth(draw_limit(edit rng, axis), face.triangles(), depth)
 
   (low, high) = (fewest(limit, face, step), most(limit, face, step))
-  for cut in every_cut(ring) {
-    triangles = cut.map(piece => Triangle {
-      a: corners[piece[0]],
-      b: corners[piece[1]],
-      c: corners[piece[2]],
-    })
-
+  for triangles in every_cut {
     found = through.stretches(limit, triangles, Integer.from_int(0), step)
     expect holds_all(found, low) and holds_all(high, found)
   }
@@ -40,15 +29,15 @@ test "every cut's stretches are between the two estimates" (seed: u64) {
 test "a wall's other cut may be further along the line" {
   // The wall is square to the line, and only pokes through right above it.
   corners = [vector(0, -900, 900), vector(40, 900, 900), vector(0, 900, 0), vector(40, -900, 0)]
-  wall = Face(corners, Integer.from_int(1_000_000), 1)
+  wall = face_of(corners)
   limit = Limit { from: vector(-100, 0, 0), to: vector(100, 0, 0), slope: model.slope(50, 1) }
   step = Integer.from_int(1)
   expect stretch.joined(most(limit, wall, step)) == [model.steps(100, 140)]
   expect stretch.joined(fewest(limit, wall, step)) == [model.steps(119, 121)]
 }
 
-fn face_line(ring: Ring, piece: Ring) -> Text {
-  numbers = piece.map(at => "{1 + (ring.find(at) else panic("it's a corner"))}")
+fn face_line(corners: [Vector], piece: [Vector]) -> Text {
+  numbers = piece.map(corner => "{1 + (corners.find(corner) else panic("it's a corner"))}")
   "f {numbers.join(" ")}\n"
 }
 
@@ -82,17 +71,16 @@ test "a building gets verdicts only if every cut gets the same, and does if ther
 ) {
   set_time_limit(120s)
   var rng = random.new(seed)
-  ring = sketch.draw_ring(edit rng, 1 + rng.below(3))
-  corners = draw_corners(edit rng, ring, Axis.all[rng.below(3)])
+  Warped { corners, every_cut, .. } = draw_warped(edit rng, 1 + rng.below(3))
 
   // The face is well through the limits, and a flat post is just through.
   var start = ""
-  for at in ring {
-    start.add("v {corners[at].x}e-5 {corners[at].y}e-5 {corners[at].z.add_int(190_000)}e-5\n")
+  for corner in corners {
+    start.add("v {corner.x}e-5 {corner.y}e-5 {corner.z.add_int(190_000)}e-5\n")
   }
 
   start.add("v 0 0 1.1\no post\nf -1 -1 -1\no face\n")
-  whole = start + face_line(ring, ring)
+  whole = start + face_line(corners, corners)
 
   free = checked("height any length any", whole) else panic("any cut is allowed")
   height = free.entries[1].verdict.penetration
@@ -105,9 +93,9 @@ test "a building gets verdicts only if every cut gets the same, and does if ther
   near_length = length.add_int([0, 1, -1, 200][rng.below(4)]).abs()
   terms = "height {near_height}e-4 length {near_length}e-4"
   outcome = checked(terms, whole) else return
-  for cut in every_cut(ring) {
-    split = checked(terms, start + cut.map(piece => face_line(ring, piece)).join(""))
-      else panic("triangles are flat")
+  for cut in every_cut {
+    faces = cut.map(piece => face_line(corners, [piece.a, piece.b, piece.c]))
+    split = checked(terms, start + faces.join("")) else panic("triangles are flat")
     expect verdicts(split) == verdicts(outcome)
   }
 }

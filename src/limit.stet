@@ -19,6 +19,10 @@ pub fn Limit.length_squared(self) -> Integer {
   line.plan_dot(line)
 }
 
+pub fn Limit.raised(self, height: Integer) -> Limit {
+  Limit { ..self, from: @from.lifted(height), to: @to.lifted(height) }
+}
+
 pub spec fn Limit.line(self) -> Triple { @to.value().minus(@from.value()) }
 
 // The spec's rule: the place is more than `margin` above the limit, which starts over the nearest

@@ -1,10 +1,6 @@
 import random
-import ./exact { Axis }
 import ./geometry { vector }
-import ./sketch
-import ./warped { draw_corners, draw_limit, draw_steep_limit, every_cut }
-
-fn face_of(corners: [Vector]) -> Face { Face(corners, Integer.from_int(1_000_000), 1) }
+import ./warped { Warped, at_depth, draw_limit, draw_steep_limit, draw_warped, face_of }
 
 // Returns none if a face is refused.
 fn judged(faces: [Face], limits: [Limit], step: Integer) -> Verdict? {
@@ -12,20 +8,11 @@ fn judged(faces: [Face], limits: [Limit], step: Integer) -> Verdict? {
   judge(Solid { name: "solid", faces }, limits, boundary, step) catch _ { none }
 }
 
-// Raises or lowers the limit until the triangles' greatest penetration rounds up to `depth`.
-fn at_depth(limit: Limit, triangles: [Triangle], depth: Integer) -> Limit {
-  lift = worst.find([limit], triangles, Integer.from_int(1)).depth.steps.sub(depth)
-  Limit { ..limit, from: limit.from.lifted(lift), to: limit.to.lifted(lift) }
-}
-
 test "a limit that's well above a solid changes nothing in its verdict, however steep" (seed: u64) {
   set_time_limit(120s)
   var rng = random.new(seed)
-  (axis, step) = (Axis.all[rng.below(3)], Integer.from_int(1))
-  ring = sketch.draw_ring(edit rng, 1 + rng.below(4))
-  corners = draw_corners(edit rng, ring, axis)
-  face = face_of(ring.map(at => corners[at]))
-  depth = Integer.from_int(rng.below(2000) - 1000)
+  Warped { axis, face, .. } = draw_warped(edit rng, 1 + rng.below(4))
+  (step, depth) = (Integer.from_int(1), rng.below(2000) - 1000)
   lowest = at_depth(draw_limit(edit rng, axis), face.triangles(), depth)
 
   // This is above the face and wider than it, and is further under the new limit than the face is
@@ -33,7 +20,7 @@ test "a limit that's well above a solid changes nothing in its verdict, however 
   lid = face_of(
     [(-1, -1), (1, -1), (1, 1), (-1, 1)].map(((x, y)) => vector(x * 41_000, y * 41_000, 41_000))
   )
-  far = at_depth(draw_steep_limit(edit rng, 100_000), lid.triangles(), depth.sub_int(1))
+  far = at_depth(draw_steep_limit(edit rng, 100_000), lid.triangles(), depth - 1)
 
   alone = judged([face], [lowest], step)
   expect judged([face], [lowest, far], step) == alone
@@ -45,10 +32,8 @@ test "among steep limits, no cut changes a verdict, or moves the figure by more 
 ) {
   set_time_limit(120s)
   var rng = random.new(seed)
-  (axis, step) = (Axis.all[rng.below(3)], Integer.from_int([1, 7, 1000][rng.below(3)]))
-  ring = sketch.draw_ring(edit rng, 1 + rng.below(3))
-  corners = draw_corners(edit rng, ring, axis)
-  face = face_of(ring.map(at => corners[at]))
+  Warped { axis, face, every_cut, .. } = draw_warped(edit rng, 1 + rng.below(3))
+  step = Integer.from_int([1, 7, 1000][rng.below(3)])
 
   // Each limit is about as low as the others, so that another cut may be governed by any of them.
   base = [-3000, 0, 3000][rng.below(3)]
@@ -59,12 +44,12 @@ test "among steep limits, no cut changes a verdict, or moves the figure by more 
       draw_steep_limit(edit rng, 30)
     }
 
-    at_depth(drawn, face.triangles(), Integer.from_int(base - rng.below([5, 500][rng.below(2)])))
+    at_depth(drawn, face.triangles(), base - rng.below([5, 500][rng.below(2)]))
   })
 
   whole = judged([face], limits, step)
-  splits = every_cut(ring).map(cut => {
-    pieces = cut.map(piece => face_of(piece.map(at => corners[at])))
+  splits = every_cut.map(cut => {
+    pieces = cut.map(piece => face_of([piece.a, piece.b, piece.c]))
     judged(pieces, limits, step) else panic("triangles are flat")
   })
 
