@@ -64,6 +64,7 @@ pub type Rise = Int where 0 <= it <= 4
 pub type Run = Int where 1 <= it <= 3
 pub data Corner { x: Small, y: Small, z: Small }
 pub data SmallTriangle { a: Corner, b: Corner, c: Corner }
+pub type SomeTriangles = List<SmallTriangle> where 1 <= it.size <= 3
 
 pub data SmallLimit { from: Corner, to: Corner, rise: Rise, run: Run }
   where from.x != to.x or from.y != to.y
@@ -77,6 +78,30 @@ pub fn SmallTriangle.scaled(self, unit: Int) -> Triangle {
 
 pub fn SmallLimit.scaled(self, unit: Int) -> Limit {
   Limit { from: @from.scaled(unit), to: @to.scaled(unit), slope: slope(@rise, @run) }
+}
+
+// They weigh a triangle's corners, to pick a point inside it, on an edge or at a corner.
+pub type Share = Int where 0 <= it <= 5
+pub data Shares { a: Share, b: Share, c: Share }
+
+// `whole` is scaled by `unit`, which makes the point where the pieces meet a whole number of units.
+pub data Split { unit: Int, whole: Triangle, pieces: List<Triangle> }
+
+// Returns none if the shares are all zero.
+pub fn SmallTriangle.split(self, shares: Shares) -> Split? {
+  weights = vector(shares.a, shares.b, shares.c)
+  if not weights.are_weights() { return none }
+
+  unit = 1000 * (shares.a + shares.b + shares.c)
+  middle = @scaled(1000).at(weights).scaled
+  whole = @scaled(unit)
+  pieces: List<Triangle> = [
+    Triangle { ..whole, a: middle },
+    Triangle { ..whole, b: middle },
+    Triangle { ..whole, c: middle },
+  ]
+
+  Split { unit, whole, pieces }
 }
 
 pub fn slope(rise: Int, run: Int) -> Slope {

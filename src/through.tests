@@ -1,8 +1,4 @@
-import ./geometry { vector }
-import ./model { SmallLimit, SmallTriangle }
-
-type SomeTriangles = List<SmallTriangle> where 1 <= it.size <= 3
-type Share = Int where 0 <= it <= 5
+import ./model { Shares, SmallLimit, SmallTriangle, SomeTriangles, Split }
 
 test "agrees with the model" (small_limit: SmallLimit, small_triangles: SomeTriangles) {
   limit = small_limit.scaled(1000)
@@ -15,19 +11,10 @@ test "agrees with the model" (small_limit: SmallLimit, small_triangles: SomeTria
 test "splitting a triangle changes no stretch" (
   small_limit: SmallLimit,
   small: SmallTriangle,
-  shares: (Share, Share, Share),
+  shares: Shares,
   is_coarse: Bool,
 ) {
-  weights = vector(shares.0, shares.1, shares.2)
-  if not weights.are_weights() { return }
-  unit = 1000 * (shares.0 + shares.1 + shares.2)
-  middle = small.scaled(1000).at(weights).scaled
-  whole = small.scaled(unit)
-  pieces = [
-    Triangle { ..whole, c: middle },
-    Triangle { ..whole, a: middle },
-    Triangle { ..whole, b: middle },
-  ]
+  Split { unit, whole, pieces } = small.split(shares) else return
 
   // With coarse steps, an end is often right on one.
   (limit, step) = (small_limit.scaled(unit), Integer.from_int(if is_coarse { unit / 2 } else { 1 }))

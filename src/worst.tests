@@ -1,9 +1,7 @@
 import ./geometry { vector }
-import ./model { SmallLimit, SmallTriangle }
+import ./model { Shares, SmallLimit, SmallTriangle, SomeTriangles, Split }
 
 type SomeLimits = List<SmallLimit> where 1 <= it.size <= 3
-type SomeTriangles = List<SmallTriangle> where 1 <= it.size <= 3
-type Share = Int where 0 <= it <= 5
 
 fn flat_limit(y: Int, height: Int) -> Limit {
   Limit { from: vector(0, y, height), to: vector(9, y, height), slope: model.slope(0, 1) }
@@ -45,20 +43,9 @@ test "agrees with the model" (small_limits: SomeLimits, small_triangles: SomeTri
 test "splitting a triangle changes neither the figure nor the line" (
   small_limits: SomeLimits,
   small: SmallTriangle,
-  shares: (Share, Share, Share),
+  shares: Shares,
 ) {
-  // The pieces meet at a point inside the triangle, on an edge or at a corner.
-  weights = vector(shares.0, shares.1, shares.2)
-  if not weights.are_weights() { return }
-  unit = 1000 * (shares.0 + shares.1 + shares.2)
-  middle = small.scaled(1000).at(weights).scaled
-  whole = small.scaled(unit)
-  pieces = [
-    Triangle { ..whole, a: middle },
-    Triangle { ..whole, b: middle },
-    Triangle { ..whole, c: middle },
-  ]
-
+  Split { unit, whole, pieces } = small.split(shares) else return
   limits = small_limits.map(limit => limit.scaled(unit))
   before = find(limits, [whole], Integer.from_int(1))
   after = find(limits, pieces, Integer.from_int(1))
