@@ -1,9 +1,7 @@
-// Draws lots and buildings, writes them as files, and works out in floats what their report has to
-// say. Lengths are whole numbers of 0.00001, so a face that's drawn flat is exactly flat.
+// Draws lots, buildings and allowances at random. Lengths are whole numbers of 0.00001, so a face
+// that's drawn flat is exactly flat.
 import random { Rng }
-import vectors { vec3 }
 import ./geometry { vector }
-import ./model { Spot }
 import ./outline
 
 pub const one = 100_000
@@ -15,8 +13,6 @@ pub data Line { corner: Mark, start: Int, slope_text: Text, slope: F64 }
 
 // The corner (u, v) of `ring` is at `origin` + u * `across` + v * `up`.
 pub data Panel { solid: Text, ring: Ring, origin: Mark, across: Mark, up: Mark }
-
-pub fn Mark.spot(self) -> Spot { vec3(F64(@x), F64(@y), F64(@z)) / F64(one) }
 
 fn between(edit rng: Rng, low: Int, high: Int, grain: Int) -> Int {
   low + rng.below((high - low) / grain + 1) * grain
@@ -141,156 +137,6 @@ pub fn Panel.pieces(self, edit rng: Rng) -> List<Panel> {
   rings.map(ring => Panel { ..self, ring })
 }
 
-pub fn decimal_text(length: Int) -> Text {
-  var text = (F64(length) / F64(one)).to_fixed(5)
-  while text.ends_with("0") { _ = text.pop() }
-  text.trim_suffix(".")
-}
-
-pub fn lot_file(lines: [Line], permits: [Permit] = []) -> Text {
-  var file = ""
-  for index, line in lines {
-    Mark { x, y, z } = line.corner
-    file.add("corner {decimal_text(x)} {decimal_text(y)} ground {decimal_text(z)}\n")
-    file.add("line side {index} start {decimal_text(line.start)} slope {line.slope_text}\n")
-  }
-
-  file + permits_text(permits)
-}
-
-// Each face starts at any of its corners, may repeat one, and numbers them in any of OBJ's ways.
-pub fn building_file(edit rng: Rng, panels: [Panel], is_y_up: Bool) -> Text {
-  has_objects = rng.below(2) == 0
-  var file = "", vertex_count = 0
-  for panel in panels {
-    file.add(
-      if has_objects { "o {panel.solid}\ng part {rng.below(2)}\n" } else { "g {panel.solid}\n" }
-    )
-    corners = panel.corners()
-    for corner in corners {
-      (y, z) = if is_y_up { (corner.z, -corner.y) } else { (corner.y, corner.z) }
-      file.add("v {decimal_text(corner.x)} {decimal_text(y)} {decimal_text(z)}\nvn 0 0 1\n")
-    }
-
-    first = rng.below(corners.size)
-    file.add("f")
-    for i in 0..corners.size + rng.below(2) {
-      at = (first + i) % corners.size
-      word = [" {vertex_count + at + 1}", " {at - corners.size}//1"][rng.below(2)]
-      file.add(word.repeat(if rng.below(8) == 0 { 2 } else { 1 }))
-    }
-
-    file.add("\n")
-    vertex_count += corners.size
-  }
-
-  file
-}
-
-fn ends(lines: [Line], index: Size) -> (Spot, Spot) {
-  (lines[index].corner.spot(), lines[(index + 1) % lines.size].corner.spot())
-}
-
-// How far along a line its nearest point is, where 0 and 1 are its ends.
-fn part_along(from: Spot, to: Spot, at: Spot) -> F64 {
-  (at - from).xy().dot((to - from).xy()) / (to - from).xy().length_squared()
-}
-
-// How far a spot is above one line's limit.
-pub fn penetration(lines: [Line], index: Size, at: Spot) -> F64 {
-  (from, to) = ends(lines, index)
-  ground = from.mix(to, part_along(from, to, at).clamp(0.0, 1.0))
-  start = F64(lines[index].start) / F64(one)
-  at.z - (ground.z + start + lines[index].slope * (at - ground).xy().length())
-}
-
-// Between the places where it passes the line's ends, a straight side's penetration has one peak.
-fn greatest_on_side(lines: [Line], index: Size, a: Spot, b: Spot) -> F64 {
-  (from, to) = ends(lines, index)
-  (at_a, at_b) = (part_along(from, to, a), part_along(from, to, b))
-  var stops: List<F64> = [0.0, 1.0], greatest = -F64.infinity()
-  for end in [0.0, 1.0] {
-    if (at_a - end) * (at_b - end) < 0.0 { stops.push((end - at_a) / (at_b - at_a)) }
-  }
-
-  stops.sort_by(stop => stop)
-  for i in 1..stops.size {
-    var low = stops[i - 1], high = stops[i]
-    while high - low > 1e-10 {
-      (left, right) = (low + (high - low) * 0.49, low + (high - low) * 0.51)
-      is_rising =
-        penetration(lines, index, a.mix(b, left)) < penetration(lines, index, a.mix(b, right))
-      if is_rising { low = left } else { high = right }
-    }
-
-    greatest = max(greatest, penetration(lines, index, a.mix(b, low)))
-  }
-
-  greatest
-}
-
-// The panel's greatest penetration of one limit: on a side, above a corner of the lot, or else on a
-// grid, in case those two aren't enough.
-pub fn Panel.greatest(self, lines: [Line], index: Size) -> F64 {
-  corners = @corners().map(corner => corner.spot())
-  var greatest = -F64.infinity(), inside = List<(F64, F64)>()
-  for i, corner in corners {
-    greatest =
-      max(greatest, greatest_on_side(lines, index, corner, corners[(i + 1) % corners.size]))
-  }
-
-  (origin, across, up) = (@origin.spot(), @across.spot(), @up.spot())
-  if @across.x * @up.y != @across.y * @up.x {
-    for line in lines {
-      offset = line.corner.spot() - origin
-      inside.push(
-        (offset.cross(up).z / across.cross(up).z, across.cross(offset).z / across.cross(up).z)
-      )
-    }
-  }
-
-  for i in 0..64 { inside.push((F64(i / 8) + 0.41, F64(i % 8) + 0.23)) }
-  for (u, v) in inside.filter(((u, v)) => model.contains(@ring, u, v)) {
-    greatest = max(greatest, penetration(lines, index, origin + across * u + up * v))
-  }
-
-  greatest
-}
-
-// How far a spot is from the panel's nearest point.
-pub fn Panel.distance(self, at: Spot) -> F64 {
-  corners = @corners().map(corner => corner.spot())
-  var nearest = F64.infinity()
-  for i, corner in corners {
-    side = corners[(i + 1) % corners.size] - corner
-    part = ((at - corner).dot(side) / max(side.length_squared(), 1e-30)).clamp(0.0, 1.0)
-    nearest = min(nearest, (at - corner - side * part).length())
-  }
-
-  (offset, across, up) = (at - @origin.spot(), @across.spot(), @up.spot())
-  normal = across.cross(up)
-  if normal.length() < 1e-12 { return nearest }
-  u = offset.cross(up).dot(normal) / normal.length_squared()
-  v = across.cross(offset).dot(normal) / normal.length_squared()
-  if model.contains(@ring, u, v) { offset.dot(normal).abs() / normal.length() } else { nearest }
-}
-
-// The positions along a line of some of the panel's points that are above its limit.
-pub fn Panel.positions_through(self, lines: [Line], index: Size) -> List<F64> {
-  var spots = @corners().map(corner => corner.spot())
-  for i in 0..256 {
-    (u, v) = (F64(i / 16) / 2.0 + 0.21, F64(i % 16) / 2.0 + 0.13)
-    if model.contains(@ring, u, v) {
-      spots.push(@origin.spot() + @across.spot() * u + @up.spot() * v)
-    }
-  }
-
-  (from, to) = ends(lines, index)
-  spots
-    .filter(at => penetration(lines, index, at) > 1e-7)
-    .map(at => part_along(from, to, at) * (to - from).xy().length())
-}
-
 // A number is none for `any`, and `on` is empty for all lines.
 pub data Permit { height: Int?, length: Int?, solids: List<Text>, on: List<Size> }
 
@@ -324,19 +170,6 @@ fn draw_permits(edit rng: Rng, solids: [Text], line_count: Size) -> List<Permit>
   }
 
   permits
-}
-
-fn permits_text(permits: [Permit]) -> Text {
-  var file = ""
-  for index, permit in permits {
-    height = permit.height.map(amount => decimal_text(amount)) else "any"
-    length = permit.length.map(amount => decimal_text(amount)) else "any"
-    file.add("allowance permit {index} height {height} length {length}\n")
-    for solid in permit.solids { file.add("solid {solid}\n") }
-    for line in permit.on { file.add("on side {line}\n") }
-  }
-
-  file
 }
 
 pub data Project { lines: List<Line>, panels: List<Panel>, permits: List<Permit> }

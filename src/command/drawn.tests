@@ -4,13 +4,15 @@ import random
 import server/scenarios
 import ../main { checked }
 import ../sketch { Line, Panel, Permit, Project }
+import ../sketch_files
+import ../sketch_model { distance, greatest_penetration, penetration, positions_through }
 import ./printed { Entry, Row, parts_of, read_entry, read_row }
 
 with scenarios
 
 // Runs the program, and checks that its total and its exit code agree with its entries.
 fn entries_for(lines: [Line], building_file: Str, is_y_up: Bool = false) -> List<Entry> {
-  result = checked(sketch.lot_file(lines), building_file, if is_y_up { "--up y" } else { "" })
+  result = checked(sketch_files.lot_file(lines), building_file, if is_y_up { "--up y" } else { "" })
   expect result.stderr == ""
 
   blocks = result.stdout.split_text("\n\n").list()
@@ -23,7 +25,8 @@ fn entries_for(lines: [Line], building_file: Str, is_y_up: Bool = false) -> List
 
 fn expect_true_of(entry: Entry, lines: [Line], panels: [Panel]) {
   by_line = List.filled_by(lines.size, index => {
-    panels.map(panel => panel.greatest(lines, index)).max() else panic("a solid has faces")
+    panels.map(panel => greatest_penetration(panel, lines, index)).max()
+      else panic("a solid has faces")
   })
 
   // The floats are good to about 1e-8.
@@ -33,8 +36,8 @@ fn expect_true_of(entry: Entry, lines: [Line], panels: [Panel]) {
   expect by_line[..entry.line].all(other => other < entry.penetration - 0.0001 + 1e-7)
 
   // Rounding moves the place by up to 0.00005 on each axis, and no limit here is steeper than 5.
-  expect panels.any(panel => panel.distance(entry.at) < 0.00009)
-  expect (sketch.penetration(lines, entry.line, entry.at) - entry.penetration).abs() < 0.0005
+  expect panels.any(panel => distance(panel, entry.at) < 0.00009)
+  expect (penetration(lines, entry.line, entry.at) - entry.penetration).abs() < 0.0005
 }
 
 // Returns none if the permit's solids have no rows on the line.
@@ -88,7 +91,8 @@ fn expected_block(permits: [Permit], index: Size, line_count: Size, rows: [Row])
 fn expect_rows_of(solid: Text, lines: [Line], panels: [Panel], permits: [Permit], rows: [Row]) {
   own = panels.filter(panel => panel.solid == solid)
   for line in 0..lines.size {
-    greatest = own.map(panel => panel.greatest(lines, line)).max() else panic("a solid has faces")
+    greatest = own.map(panel => greatest_penetration(panel, lines, line)).max()
+      else panic("a solid has faces")
     row = rows.first_where(one => one.solid == solid and one.line == line) else {
       expect greatest < 1e-7
       continue
@@ -99,7 +103,7 @@ fn expect_rows_of(solid: Text, lines: [Line], panels: [Panel], permits: [Permit]
       expect row.reasons == reasons
     }
 
-    for position in own.flat_map(panel => panel.positions_through(lines, line)) {
+    for position in own.flat_map(panel => positions_through(panel, lines, line)) {
       at = position * F64(sketch.one)
       expect row.stretches.any(((from, to)) => F64(from) - 0.01 < at < F64(to) + 0.01)
     }
@@ -110,7 +114,7 @@ test "the report on drawn files agrees with the model" (seed: u64, is_y_up: Bool
   set_time_limit(120s)
   var rng = random.new(seed)
   Project { lines, panels, .. } = sketch.draw_project(edit rng, most_panels: 4)
-  file = sketch.building_file(edit rng, panels, is_y_up)
+  file = sketch_files.building_file(edit rng, panels, is_y_up)
   entries = entries_for(lines, file, is_y_up)
   expect entries.map(entry => entry.name) == sketch.solids_of(panels)
   for entry in entries {
@@ -123,8 +127,8 @@ test "the report on drawn allowances agrees with the model" (seed: u64) {
   var rng = random.new(seed)
   Project { lines, panels, permits } = sketch.draw_project(edit rng, most_panels: 4)
   solids = sketch.solids_of(panels)
-  file = sketch.building_file(edit rng, panels, false)
-  result = checked(sketch.lot_file(lines, permits), file, "--lines")
+  file = sketch_files.building_file(edit rng, panels, false)
+  result = checked(sketch_files.lot_file(lines, permits), file, "--lines")
 
   blocks = result.stdout.split_text("\n\n").list()
   var rows = List<Row>(), failures = 0
@@ -153,13 +157,13 @@ test "splitting a drawn face changes no verdict, figure or line" (seed: u64) {
   lines = sketch.draw_lot(edit rng)
 
   // Bring the face to within 0.00002 of the limits, where the verdict is the easiest to change.
-  greatest = List.filled_by(lines.size, index => panel.greatest(lines, index)).max()
+  greatest = List.filled_by(lines.size, index => greatest_penetration(panel, lines, index)).max()
   lift = (greatest else panic("a lot has lines")) * F64(sketch.one)
   panel.origin.z += rng.below(3) - 1 - (lift.round().to_int() else panic("it's small"))
 
   pieces = panel.pieces(edit rng)
-  whole_file = sketch.building_file(edit rng, [panel], false)
-  split_file = sketch.building_file(edit rng, pieces, false)
+  whole_file = sketch_files.building_file(edit rng, [panel], false)
+  split_file = sketch_files.building_file(edit rng, pieces, false)
   (whole, split) = (entries_for(lines, whole_file), entries_for(lines, split_file))
   expect_true_of(whole[0], lines, [panel])
   expect split == [Entry { ..whole[0], at: split[0].at }]
@@ -170,9 +174,9 @@ test "splitting faces and reordering solids changes no verdict, stretch or lengt
   var rng = random.new(seed)
   Project { lines, panels, permits } = sketch.draw_project(edit rng, most_panels: 3)
   pieces = panels.reversed().flat_map(panel => panel.pieces(edit rng))
-  lot_file = sketch.lot_file(lines, permits)
-  whole = checked(lot_file, sketch.building_file(edit rng, panels, false))
-  split = checked(lot_file, sketch.building_file(edit rng, pieces, false))
+  lot_file = sketch_files.lot_file(lines, permits)
+  whole = checked(lot_file, sketch_files.building_file(edit rng, panels, false))
+  split = checked(lot_file, sketch_files.building_file(edit rng, pieces, false))
   expect whole.exit_code < 2 and split.exit_code == whole.exit_code
   expect parts_of(split.stdout) == parts_of(whole.stdout)
 }

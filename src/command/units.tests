@@ -5,6 +5,7 @@ import ../conversion { Unit }
 import ../main { checked, refused, reported, run_on }
 import ../number { Number }
 import ../sketch { Project }
+import ../sketch_files
 import ./printed { read_entry }
 import ./samples { lot_in_feet, plain_lot }
 
@@ -243,13 +244,14 @@ test "a drawn building gets the very report that it would in the lot's unit" (se
   Project { lines, panels, permits } = sketch.draw_project(edit rng, most_panels: 3)
   is_y_up = rng.below(2) == 0
   options = if is_y_up { "--lines --up y" } else { "--lines" }
-  flat = sketch.building_file(edit rng, panels, is_y_up)
+  flat = sketch_files.building_file(edit rng, panels, is_y_up)
   file = if rng.below(2) == 0 { dented(edit rng, flat) } else { flat }
 
   // The drawing's 1 stands for the shortest length that's whole in both units.
   common = from.size.gcd(to.size)
   (in_from, in_to) = (to.size / common, from.size / common)
-  lot_file = magnified(sketch.lot_file(lines, permits), ["corner", "line", "allowance"], in_to)
+  lot_file =
+    magnified(sketch_files.lot_file(lines, permits), ["corner", "line", "allowance"], in_to)
   units = "--lot-unit {to.symbol} --building-unit {from.symbol}"
   expected = checked(lot_file, magnified(file, ["v"], in_to), options)
   expect expected.exit_code < 2 or expected.stderr.contains("this face")
@@ -261,9 +263,9 @@ test "a drawn building whose lengths never end in feet agrees with its report in
 ) {
   set_time_limit(120s)
   var rng = random.new(seed)
-  lot_file = sketch.lot_file(sketch.draw_lot(edit rng))
+  lot_file = sketch_files.lot_file(sketch.draw_lot(edit rng))
   panel = sketch.draw_panel(edit rng)
-  file = magnified(sketch.building_file(edit rng, [panel], false), ["v"], 13)
+  file = magnified(sketch_files.building_file(edit rng, [panel], false), ["v"], 13)
   feet = read_entry(checked(lot_file, file, inches_to_feet).stdout) else panic("it's unreadable")
   inches = read_entry(checked(magnified(lot_file, ["corner", "line"], 12), file).stdout)
     else panic("it's unreadable")
