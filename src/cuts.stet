@@ -1,22 +1,49 @@
 // A face that's slightly out of flat makes a different surface for each way of cutting it into
 // triangles between its corners. The search sees one of those cuts. If another would change a
 // solid's verdict, neither verdict is safe, since splitting the face would change it.
+//
+// A leeway is the most that another cut could change a penetration by, in the grid's units. It
+// settles most solids at once. Only one that's within its leeway of a limit has its cuts compared.
 import big { Integer }
 import ./breach
+import ./building { Solid }
 import ./envelope { Drum }
 import ./face { Face, Warp }
 import ./geometry { Triangle, Vector }
 import ./limit { Limit }
 import ./number { larger, quotient_rounded_up }
 import ./outline
+import ./source { Mistake }
 import ./worst { Worst }
 
-// Whether some cut passes, and whether some cut fails. Neither is true if there's no cut.
-data Outcomes { can_pass: Bool, can_fail: Bool }
+const undecided =
+  "this face isn't flat, and passes or fails by how it's cut, so split it into triangles"
 
-// The most that another cut of these faces could change their penetration by. `found` is that
-// penetration as they're cut now.
-pub fn leeway(limits: [Limit], faces: [Face], found: Worst, step: Integer) -> Integer {
+// `found` is the greatest penetration of `triangles`, which are the one cut that was searched.
+pub data Searched { triangles: List<Triangle>, found: Worst, leeway: Integer }
+
+// Searches a solid as it's cut now. Fails if another cut would change whether it clears the limits.
+pub fn search(limits: [Limit], solid: Solid, step: Integer) -> Searched {
+  require limits.size > 0, step.sign() > 0
+  claim if succeeds {
+    result.triangles == solid.surface()
+      and result.found == worst.find(limits, solid.surface(), step)
+  }
+
+  claim if every face in solid.faces { face.warp is none } { succeeds }
+
+  triangles = solid.triangles()
+  found = worst.find(limits, triangles, step)
+  leeway = greatest_leeway(limits, solid.faces, found, step)
+  if deciding_face(limits, solid.faces, found, step, leeway) is some(index) {
+    fail Mistake { line: solid.faces[index].written_on, message: undecided }
+  }
+
+  Searched { triangles, found, leeway }
+}
+
+// The leeway of all these faces together. `found` is their penetration as they're cut now.
+fn greatest_leeway(limits: [Limit], faces: [Face], found: Worst, step: Integer) -> Integer {
   claim if every face in faces { face.warp is none } { result.value() == 0 }
 
   var most = Integer.from_int(0)
@@ -26,7 +53,7 @@ pub fn leeway(limits: [Limit], faces: [Face], found: Worst, step: Integer) -> In
   // the figure. A roof's is the same under all of them.
   figure = found.depth.steps.mul(step)
   for face in faces {
-    if face.warp is none or face.warp?.axis == :z { continue }
+    if not (face.warp is some(warp) and warp.is_wall()) { continue }
     drum = Drum(face)
     for limit in limits {
       if drum.is_clear_of(limit, figure) { continue }
@@ -38,12 +65,12 @@ pub fn leeway(limits: [Limit], faces: [Face], found: Worst, step: Integer) -> In
   most
 }
 
-// The same, for one face and one limit.
+// The leeway of one face under one limit.
 pub fn leeway_under(limit: Limit, face: Face) -> Integer {
   warp = face.warp else return Integer.from_int(0)
 
   // A wall's cuts are side by side, so they're under different parts of a limit.
-  if warp.axis == :z { warp.depth } else { warp.depth.mul(steepness(limit)) }
+  if warp.is_wall() { warp.depth.mul(steepness(limit)) } else { warp.depth }
 }
 
 // The most that a limit rises for each 1 in plan, by its slope and the ground's, rounded up.
@@ -60,28 +87,33 @@ fn may_exceed(limit: Limit, face: Face, margin: Integer) -> Bool {
 
   // That was quick, but a wall's leeway supposes that the limit is at its steepest all the way.
   warp = face.warp else return true
-  warp.axis == :z or worst.exceeds(limit, envelope.surface(face, warp), margin)
+  not warp.is_wall() or worst.exceeds(limit, envelope.surface(face, warp), margin)
 }
 
-// Returns the index of a face whose cut decides the solid's verdict. As the faces are cut now, its
-// penetration is more than `steps` - 1 steps, and no more than `steps`. `slack` is their leeway.
-pub fn deciding_face(
+// Returns the index of the first face whose cut decides whether these faces clear the limits.
+fn deciding_face(
   limits: [Limit],
   faces: [Face],
-  steps: Integer,
+  found: Worst,
   step: Integer,
-  slack: Integer,
+  leeway: Integer,
 ) -> Size? {
   claim if every face in faces { face.warp is none } { result is none }
 
-  if slack.is_zero() { return none }
-  if steps.mul(step).add(slack).sign() <= 0 { return none }
-  if steps.sub_int(1).mul(step).compare(slack) >= 0 { return none }
+  // Every cut has the same penetration, as when all the faces are flat.
+  if leeway.is_zero() { return none }
+
+  // Every cut passes, since this one's penetration is at most the figure.
+  figure = found.depth.steps.mul(step)
+  if figure.add(leeway).sign() <= 0 { return none }
+
+  // Every cut fails, since this one's is less than a step under the figure.
+  if figure.sub(step).compare(leeway) >= 0 { return none }
 
   var deciding: Size? = none
   for index, face in faces {
     outcomes = outcomes_of(limits, face)
-    if not outcomes.can_pass { return none }
+    if not outcomes.can_pass { return none }  // This face fails the solid, however any is cut.
     if outcomes.can_fail { deciding = deciding else index }
   }
 
@@ -90,6 +122,9 @@ pub fn deciding_face(
 
 // Whether any cut of the face pokes through the limit.
 pub fn can_poke(limit: Limit, face: Face) -> Bool { outcomes_of([limit], face).can_fail }
+
+// Whether some cut passes, and whether some cut fails. Neither is true if there's no cut.
+data Outcomes { can_pass: Bool, can_fail: Bool }
 
 fn outcomes_of(limits: [Limit], face: Face) -> Outcomes {
   near = limits.filter(limit => may_exceed(limit, face, Integer.from_int(0)))

@@ -16,19 +16,22 @@ test "a face is deciding exactly when two of its cuts disagree" (seed: u64) {
   expect figures.all(figure => figure.sub(own).abs().compare(leeway_under(drawn, face)) <= 0)
 
   // Raise the limit until each cut just fails, and just passes.
+  solid = Solid { name: "solid", faces: [face] }
   for lift in figures.flat_map(figure => [figure.sub_int(1), figure]) {
     limit = drawn.raised(lift)
     passes = figures.count(figure => figure.compare(lift) <= 0)
-    found = worst.find([limit], face.triangles(), step)
-    slack = leeway([limit], [face], found, step)
-    expect (deciding_face([limit], [face], found.depth.steps, step, slack) == 0)
-      == (0 < passes < figures.size)
+    if 0 < passes < figures.size {
+      expect search([limit], solid, step) fails Mistake { line: 1, .. }
+    } else {
+      expect search([limit], solid, step) succeeds
+    }
   }
 }
 
 fn leeway_of(limits: [Limit], faces: [Face]) -> Integer {
   step = Integer.from_int(1)
-  leeway(limits, faces, worst.find(limits, faces.flat_map(face => face.triangles()), step), step)
+  found = worst.find(limits, faces.flat_map(face => face.triangles()), step)
+  greatest_leeway(limits, faces, found, step)
 }
 
 test "a wall's leeway grows with the slopes of the limit and of the ground" {

@@ -1,13 +1,14 @@
 // Refuses a face that's out of flat, if its cut could change whether a solid is allowed.
 //
-// Heights and lines are settled exactly: a solid is allowed just when it clears the limits, each
-// raised by as much as its allowance lets it through. Lengths are only estimated, on the safe side.
+// Heights and lines are settled exactly, by the `cuts.search` that settles whether a solid passes:
+// it's allowed just when it clears the limits, each raised by as much as its allowance lets it
+// through. Lengths are only estimated, on the safe side.
 import big { Integer }
 import parallel
 import ./allowance { Terms }
 import ./building { Solid }
 import ./cuts
-import ./face { Face, Flaw }
+import ./face { Face }
 import ./geometry { Triangle, Vector }
 import ./limit { Limit }
 import ./number { larger, quotient_rounded_up, smaller }
@@ -16,7 +17,9 @@ import ./source { Mistake }
 import ./stretch { Stretch }
 import ./survey { Brief, Survey }
 import ./through
-import ./worst
+
+const unmeasured = "this face isn't flat, and may exceed an allowance's length by how it's cut, "
+  + "so split it into triangles"
 
 // What may become of one allowance's length on one line, over all cuts. A doubt has the line in the
 // building file of the face to blame.
@@ -52,20 +55,15 @@ fn check_solid(brief: Brief, solid: Solid, fits: [List<Fit>]) {
   }
 
   if doubts.is_empty() and not has_warp(solid.faces) { return }
-  if not ceilings.is_empty() {
-    found = worst.find(ceilings, solid.triangles(), brief.step)
-    leeway = cuts.leeway(ceilings, solid.faces, found, brief.step)
-    if cuts.deciding_face(ceilings, solid.faces, found.depth.steps, brief.step, leeway)
-        is some(index) {
-      fail Mistake { line: solid.faces[index].written_on, message: Flaw.undecided.message }
-    }
 
-    if not found.passes() { return }  // It fails however it's cut, and whatever the lengths.
+  // If it doesn't clear them, it fails however it's cut, and whatever the lengths.
+  if not ceilings.is_empty() and not cuts.search(ceilings, solid, brief.step).found.passes() {
+    return
   }
 
   for (line, blamed) in doubts {
     if solid.faces.any(face => cuts.can_poke(brief.limits[line], face)) {
-      fail Mistake { line: blamed, message: Flaw.unmeasured.message }
+      fail Mistake { line: blamed, message: unmeasured }
     }
   }
 }
@@ -155,7 +153,7 @@ fn fewest(limit: Limit, face: Face, step: Integer) -> List<Stretch> {
 
 // How many steps another cut could move a point in plan. A roof's cuts are above one another.
 fn drift(face: Face, step: Integer) -> Integer {
-  if face.warp is some(warp) and warp.axis != :z {
+  if face.warp is some(warp) and warp.is_wall() {
     quotient_rounded_up(warp.depth, step)
   } else {
     Integer.from_int(0)

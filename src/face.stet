@@ -9,8 +9,6 @@ import ./slab { Slab }
 pub table Flaw | message: Str {
   warped       | "this face isn't flat to within 0.001, so split it into triangles"
   tangled      | "this face crosses or touches itself, so split it into simpler ones"
-  undecided    | "this face isn't flat, and passes or fails by how it's cut, so split it into triangles"
-  unmeasured   | "this face isn't flat, and may exceed an allowance's length by how it's cut, so split it into triangles"
 }
 
 // Written corners are rounded, so a face may be out of flat by one part in this many of a length
@@ -20,6 +18,10 @@ const flatness = 1000
 // A face that's out of flat has no one surface. Seen along `axis`, which it most nearly faces, any
 // two ways of cutting it into triangles are at most `depth` apart.
 pub data Warp { axis: Axis, depth: Integer }
+
+// A wall faces more nearly along x or y than up, so its cuts are side by side. Any other face is a
+// roof, whose cuts are above one another.
+pub fn Warp.is_wall(self) -> Bool { @axis != :z }
 
 // `written_on` is its line in the file, and `ears` are the triangles that it's cut into.
 pub type Face {

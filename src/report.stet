@@ -313,7 +313,7 @@ pub spec fn Entry.warnings(self) -> [u8] {
     rows += row_wording("warning", "has a corner outside the lot")
   }
 
-  most = @verdict.leeway else return rows
+  most = @verdict.leeway_steps else return rows
   rows + row_wording(
     "warning",
     "has a face that isn't flat, so the figure may be " + shown(most.value()) + " further off",
@@ -379,7 +379,7 @@ fn Use.text(self, permitted: Integer?) -> Text {
 fn Entry.text(self) -> Text {
   claim result == @wording()
 
-  Verdict { passes, penetration, place, has_corner_outside, leeway, .. } = @verdict
+  Verdict { passes, penetration, place, has_corner_outside, leeway_steps, .. } = @verdict
   (word, label) = if passes {
     ("PASS", "least clearance")
   } else if @is_allowed() {
@@ -394,7 +394,7 @@ fn Entry.text(self) -> Text {
   text.add(row("lot line", printable(@line)))
   text.add(findings_text(@findings))
   if has_corner_outside { text.add(row("warning", "has a corner outside the lot")) }
-  if leeway is some(most) {
+  if leeway_steps is some(most) {
     text.add(
       row("warning", "has a face that isn't flat, so the figure may be {figure(most)} further off")
     )

@@ -1,15 +1,14 @@
 // Checks one solid against a lot's limits, and rounds what's found to the report's steps.
 import big { Integer }
 import ./building { Solid }
-import ./cuts
+import ./cuts { Searched }
 import ./exact { Place, Triple }
-import ./face { Face, Flaw }
+import ./face { Face }
 import ./geometry { Point, Triangle, Vector, has_place }
 import ./limit { Limit }
 import ./number { quotient_rounded_up }
 import ./outline
 import ./region { is_on_face }
-import ./source { Mistake }
 import ./worst { is_clear }
 
 // Its lengths are in steps.
@@ -19,7 +18,7 @@ pub data Verdict {
   place: Vector,
   line: Size,
   has_corner_outside: Bool,
-  leeway: Integer?,  // how much another cut could change the penetration, if that's a step or more
+  leeway_steps: Integer?,  // the solid's leeway, rounded up, if it's a step or more
 }
 
 pub spec fn Verdict.is_true_of(self, solid: Solid, limits: [Limit], step: Int) -> Bool {
@@ -71,17 +70,12 @@ pub proof fn Verdict.hides_nothing(
   worst.place_is_clear(limit, solid.surface(), place, @penetration.value() * step)
 }
 
+// Fails if the cut of a face that's out of flat decides whether the solid passes.
 pub fn judge(solid: Solid, limits: [Limit], boundary: [Vector], step: Integer) -> Verdict {
   claim if succeeds { result.is_true_of(solid, limits, step.value()) }
   claim if every face in solid.faces { face.warp is none } { succeeds }
 
-  triangles = solid.triangles()
-  found = worst.find(limits, triangles, step)
-  leeway = cuts.leeway(limits, solid.faces, found, step)
-  if cuts.deciding_face(limits, solid.faces, found.depth.steps, step, leeway) is some(index) {
-    fail Mistake { line: solid.faces[index].written_on, message: Flaw.undecided.message }
-  }
-
+  Searched { triangles, found, leeway } = cuts.search(limits, solid, step)
   place = rounded(triangles[found.triangle].at(found.depth.weights), step)
   Verdict {
     passes: found.passes(),
@@ -89,7 +83,7 @@ pub fn judge(solid: Solid, limits: [Limit], boundary: [Vector], step: Integer) -
     place,
     line: found.limit,
     has_corner_outside: has_corner_outside(solid, boundary),
-    leeway: if leeway.compare(step) >= 0 { quotient_rounded_up(leeway, step) } else { none },
+    leeway_steps: if leeway.compare(step) >= 0 { quotient_rounded_up(leeway, step) } else { none },
   }
 }
 

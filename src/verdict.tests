@@ -55,6 +55,6 @@ test "among steep limits, no cut changes a verdict, or moves the figure by more 
 
   expect (whole is none) == splits.any(split => split.passes != splits[0].passes)
   found = whole else return
-  most = found.leeway else Integer.from_int(1)
+  most = found.leeway_steps else Integer.from_int(1)
   expect splits.all(split => split.penetration.sub(found.penetration).abs().compare(most) <= 0)
 }
