@@ -1,5 +1,6 @@
 import random
 import ./geometry { vector }
+import ./inspection
 import ./lot
 import ./model
 import ./report { Report }
@@ -56,7 +57,7 @@ const corner_lot = """
 fn checked(terms: Str, file: Str) -> Report? {
   {
     site = lot.parse("{corner_lot}allowance x {terms}\nsolid face\nsolid post")
-    report.check(site, building.parse(file, 5))
+    inspection.check(site, building.parse(file, 5))
   } catch _ {
     none
   }

@@ -4,6 +4,7 @@ import io
 import system
 import ./building { Drawing }
 import ./conversion { Conversion, Unit }
+import ./inspection
 import ./lot
 import ./report { Report }
 import ./source { Mistake }
@@ -105,7 +106,7 @@ fn check(options: Options) -> Report {
   }
 
   site.allowances.check_names(proposal) catch mistake { fail located(options.lot, mistake) }
-  report.check(site, proposal, options.lines) catch mistake {
+  inspection.check(site, proposal, options.lines) catch mistake {
     fail located(options.building, mistake)
   }
 }

@@ -1,6 +1,7 @@
 // How the files are read, and which are refused.
 import server/scenarios
 import ../building
+import ../inspection
 import ../lot
 import ../main { checked, refused, reported, run_on }
 import ../report
@@ -103,7 +104,7 @@ test "damaged files don't crash or hang the program" (is_lot: Bool, at: u16, new
   building_text = if is_lot { copy house } else { damaged(house, at, new_byte) }
   site = lot.parse(lot_text) catch _ { return }
   proposal = building.parse(building_text, max(report.places, site.places())) catch _ { return }
-  outcome = report.check(site, proposal) catch _ { return }
+  outcome = inspection.check(site, proposal) catch _ { return }
   expect outcome.text().contains("Solids that fail")
 }
 
