@@ -39,18 +39,15 @@ pub spec fn Drawing.puts_at(self, vertex: Position, corner: Vector, grid: Grid) 
   @conversion.puts_at(vertex, as_drawn, grid)
 }
 
+type WrittenVertex { position: Position, written_on: Int }
+
 // `corners` are indexes of vertices.
 type WrittenFace { solid: Text, corners: List<Size>, written_on: Int }
 
 // An `o` line.
 type Object { name: Text, written_on: Int }
 
-type Draft {
-  vertices: List<Position>,
-  vertex_lines: List<Int>,  // where each vertex is written
-  faces: List<WrittenFace>,
-  objects: List<Object>,
-}
+type Draft { vertices: List<WrittenVertex>, faces: List<WrittenFace>, objects: List<Object> }
 
 const unnamed = "building"
 
@@ -196,7 +193,7 @@ fn read_draft(statements: [Statement]) -> Draft {
   }
 
   keyword = if statements.any(statement => statement.is_a("o")) { "o" } else { "g" }
-  var draft = Draft { vertices: [], vertex_lines: [], faces: [], objects: [] }
+  var draft = Draft { vertices: [], faces: [], objects: [] }
   var solid: Text = unnamed
   for at, statement in statements {
     // A face belongs to the solid that was named last.
@@ -209,10 +206,7 @@ fn read_draft(statements: [Statement]) -> Draft {
 
     if statement.is_a(keyword) { solid = name_in(statement) }
     match statement.words[0] {
-      "v" => {
-        draft.vertices.push(parse_vertex(statement))
-        draft.vertex_lines.push(statement.line)
-      }
+      "v" => draft.vertices.push(parse_vertex(statement))
       "f" => {
         corners = parse_corners(statement, draft.vertices.size)
         draft.faces.push(WrittenFace { solid, corners, written_on: statement.line })
@@ -234,13 +228,14 @@ fn read_draft(statements: [Statement]) -> Draft {
 }
 
 // A vertex may end with a weight, which only curves use, or with a color.
-fn parse_vertex(statement: Statement) -> Position {
-  claim if succeeds { spells(statement, result) }
+fn parse_vertex(statement: Statement) -> WrittenVertex {
+  claim if succeeds { spells(statement, result.position) }
 
   words = statement.words
   if words.size is not 4 | 5 | 7 { fail statement.mistake("expected `v X Y Z`") }
   for extra in words[4..] { _ = statement.number(extra) }
-  statement.position(words[1], words[2], words[3])
+  position = statement.position(words[1], words[2], words[3])
+  WrittenVertex { position, written_on: statement.line }
 }
 
 fn parse_corners(statement: Statement, vertex_count: Size) -> List<Size> {
@@ -295,56 +290,47 @@ fn Draft.finish(self, min_places: Size, drawing: Drawing) -> Building {
   claim if succeeds { result.grid.places >= min_places and @gives(result, drawing) }
   claim if succeeds { @uses_all_vertices() }
 
-  Measured { grid, vertices } = drawing.conversion.measure(@vertices, min_places)
-  one = grid.one()
+  measured = drawing.conversion.measure(@vertices.map(vertex => vertex.position), min_places)
 
-  var solids = Map<Text, List<Face>>()
+  // Each of these four can refuse the file, so their order decides which mistake is reported. A
+  // malformed face comes first, as a malformed line did. An unused vertex is next, since its
+  // message says that the file may be cut short, which would explain either of the last two.
+  by_solid = @faces_by_solid(measured, drawing)
+  @check_vertices_are_used()
+  @check_objects_have_faces(by_solid)
+  if by_solid.is_empty() {
+    fail Mistake { line: none, message: "the building has no faces" }
+  }
+
+  var solids = List<Solid>()
+  for name, faces in take by_solid { solids.push(Solid { name, faces }) }
+  Building { grid: measured.grid, solids }
+}
+
+// `measured` has the draft's vertices, in the lot's unit.
+fn Draft.faces_by_solid(self, measured: Measured, drawing: Drawing) -> Map<Text, List<Face>> {
+  proved require @is_measured_as(measured, drawing.conversion)
+  claim if succeeds { @sorts_into(result, @faces.size, measured.grid, drawing) }
+
+  one = measured.grid.one()
+  var by_solid = Map<Text, List<Face>>()
   for at, written in @faces {
-    invariant every done in @faces[..at] {
-      solids.get(done.solid) is some(faces)
-        and any face in faces { done.gives(face, @vertices, grid, drawing) }
-    }
+    invariant @sorts_into(by_solid, at, measured.grid, drawing)
 
-    invariant every name, faces in solids {
-      every face in faces {
-        any done in @faces {
-          done.solid == name and done.gives(face, @vertices, grid, drawing)
-        }
-      }
-    }
-
-    corners = written.corners.map(corner => upright(vertices[corner], drawing.up))
+    corners = written.corners.map(corner => upright(measured.vertices[corner], drawing.up))
     cut = Face(corners, one, written.written_on) catch flaw {
       fail Mistake { line: written.written_on, message: flaw.message }
     }
 
-    prove written.gives(cut, @vertices, grid, drawing)
-    solids.get_or_insert(written.solid, []).push(cut)
+    prove written.gives(cut, @vertices, measured.grid, drawing)
+    by_solid.get_or_insert(written.solid, []).push(cut)
   }
 
-  if @first_unused_vertex() is some(index) {
-    fail Mistake {
-      line: @vertex_lines[index],
-      message: "no face uses this vertex, so the file may have been joined to another or cut short",
-    }
-  }
-
-  // Exporters write empty groups, but an empty object is a solid that would go unchecked.
-  if @objects.first_where(object => not solids.has(object.name)) is some(empty) {
-    fail Mistake { line: empty.written_on, message: "\"{empty.name}\" has no faces" }
-  }
-
-  if solids.is_empty() {
-    fail Mistake { line: none, message: "the building has no faces" }
-  }
-
-  var listed = List<Solid>()
-  for name, faces in take solids { listed.push(Solid { name, faces }) }
-  Building { grid, solids: listed }
+  by_solid
 }
 
-fn Draft.first_unused_vertex(self) -> Size? {
-  claim (result is none) == @uses_all_vertices()
+fn Draft.check_vertices_are_used(self) {
+  claim succeeds == @uses_all_vertices()
 
   var is_used = List.filled(@vertices.size, false)
   for at, written in @faces {
@@ -356,5 +342,17 @@ fn Draft.first_unused_vertex(self) -> Size? {
     for corner in written.corners { is_used[corner] = true }
   }
 
-  is_used.find(false)
+  if is_used.find(false) is some(unused) {
+    fail Mistake {
+      line: @vertices[unused].written_on,
+      message: "no face uses this vertex, so the file may have been joined to another or cut short",
+    }
+  }
+}
+
+// Exporters write empty groups, but an empty object is a solid that would go unchecked.
+fn Draft.check_objects_have_faces(self, by_solid: Map<Text, List<Face>>) {
+  if @objects.first_where(object => not by_solid.has(object.name)) is some(empty) {
+    fail Mistake { line: empty.written_on, message: "\"{empty.name}\" has no faces" }
+  }
 }

@@ -93,7 +93,8 @@ fn without_repeats(written: [Vector]) -> List<Vector> {
   corners
 }
 
-// A face with no area is kept, since its edges can still poke through.
+// Joins the first corner to each of the other sides, with no checks. That's enough for any
+// triangle, and for a face with no area, which is kept since its edges can still poke through.
 fn fan(corners: [Vector], written_on: Int) -> Face {
   require corners.size >= 3
   claim result.written_on == written_on and result.written == corners

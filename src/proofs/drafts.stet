@@ -27,7 +27,7 @@ spec fn Draft.has_read(self, statements: [Statement], count: Int) -> Bool {
   if not (0 <= count <= statements.size) { return false }
   written = vertices_in(statements[..count])
   @vertices.size == written.size
-    and (every i, vertex in @vertices { spells(written[i], vertex) })
+    and (every i, vertex in @vertices { spells(written[i], vertex.position) })
     and (every at in 0..count {
       if statements[at].is_a("f") {
         any face in @faces { face.is_at(statements, at) }
@@ -41,7 +41,7 @@ spec fn Draft.has_read(self, statements: [Statement], count: Int) -> Bool {
 spec fn WrittenFace.gives(
   self,
   face: Face,
-  vertices: [Position],
+  vertices: [WrittenVertex],
   grid: Grid,
   drawing: Drawing,
 ) -> Bool {
@@ -49,7 +49,35 @@ spec fn WrittenFace.gives(
   face.written_on == @written_on
     and face.written.size == @corners.size
     and every i, index in @corners {
-      index < vertices.size and drawing.puts_at(vertices[index], face.written[i], grid)
+      index < vertices.size and drawing.puts_at(vertices[index].position, face.written[i], grid)
+    }
+}
+
+spec fn Draft.is_measured_as(self, measured: Measured, conversion: Conversion) -> Bool {
+  measured.vertices.size == @vertices.size and every i, vertex in measured.vertices {
+    conversion.puts_at(@vertices[i].position, vertex.value(), measured.grid)
+  }
+}
+
+// Each of the first `count` faces is under its solid's name, and no face that isn't written is.
+spec fn Draft.sorts_into(
+  self,
+  by_solid: Map<Text, List<Face>>,
+  count: Int,
+  grid: Grid,
+  drawing: Drawing,
+) -> Bool {
+  0 <= count <= @faces.size
+    and (every written in @faces[..count] {
+      by_solid.get(written.solid) is some(faces)
+        and any face in faces { written.gives(face, @vertices, grid, drawing) }
+    })
+    and every name, faces in by_solid {
+      every face in faces {
+        any written in @faces {
+          written.solid == name and written.gives(face, @vertices, grid, drawing)
+        }
+      }
     }
 }
 
@@ -113,7 +141,7 @@ proof fn Draft.face_is_written(
     0 <= index < earlier.size and is_vertex(earlier[index], corner, grid, drawing)
   } by {
     k = written.corners[i]
-    placed_is_vertex(earlier[k], @vertices[k], corner, grid, drawing)
+    placed_is_vertex(earlier[k], @vertices[k].position, corner, grid, drawing)
   }
 }
 
