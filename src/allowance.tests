@@ -63,6 +63,7 @@ test "a mistake in an allowance says where it is" {
     ("solid roof", "solid roof\nsolid roof", 16, "\"roof\" is already covered on \"south side\""),
     ("allowance side", "solid a\nallowance side", 7, "`solid` needs an allowance above it"),
     ("line east", "on west\nline east", 4, "`on` needs an allowance above it"),
+    ("corner 0 30 ground 0", "corner 0\nsolid a", 5, "expected `corner X Y ground HEIGHT`"),
     ("on east", "corner 1 1 ground 0", 18, too_late),
     ("line west", "allowance a height 1 length 1\nsolid b\nline west", 8, too_late),
     ("corner 0 0", "allowance a height 1 length 1\nsolid b\ncorner 0 0", 3, too_late),

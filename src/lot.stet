@@ -33,40 +33,12 @@ pub fn parse(file: Str) -> Lot {
   }
 
   statements = source.statements(file)
-  end = statements.find_where(statement => statement.is_a("allowance")) else statements.size
-  var lines = List<LotLine>(), corner: Position? = none, last_line = 0
-  for at, statement in statements[..end] {
-    invariant at == 2 * lines.size + if corner is none { 0 } else { 1 }
-    invariant if corner is some(from) { is_corner(statements[at - 1], from) }
-    invariant every i, line in lines {
-      is_corner(statements[2 * i], line.corner) and is_line(statements[2 * i + 1], line)
-    }
+  end = statements.find_where(statement => is_about_allowances(statement)) else statements.size
+  lines = parse_lines(statements[..end])
 
-    if statement.is_a("solid") or statement.is_a("on") {
-      fail statement.mistake("`{statement.words[0]}` needs an allowance above it")
-    }
-
-    last_line = statement.line
-    if corner.take() is some(from) {
-      line = parse_line(statement, from)
-      if lines.any(other => other.name == line.name) {
-        fail statement.mistake("there's already a line named \"{line.name}\"")
-      }
-
-      lines.push(line)
-    } else {
-      corner = parse_corner(statement)
-    }
-  }
-
-  if statements[end..].first_where(late => late.is_a("corner") or late.is_a("line")) is some(late) {
-    fail late.mistake("the lot's corners and lines have to come before its allowances")
-  }
-
-  if corner is not none {
-    fail Mistake { line: last_line, message: "this corner needs a line" }
-  }
-
+  // A misplaced statement cuts the outline short, so it's reported before what the outline lacks.
+  check_placement(statements[end..])
+  if end > 2 * lines.size { fail statements[end - 1].mistake("this corner needs a line") }
   if lines.size < 3 {
     fail Mistake { line: none, message: "a lot needs at least three corners" }
   }
@@ -81,6 +53,51 @@ pub fn parse(file: Str) -> Lot {
   }
 
   lot
+}
+
+fn is_about_allowances(statement: Statement) -> Bool {
+  statement.is_a("allowance") or statement.is_a("solid") or statement.is_a("on")
+}
+
+// Reads each corner with the line after it. A last corner that has no line is read, but left out.
+fn parse_lines(statements: [Statement]) -> List<LotLine> {
+  claim if succeeds {
+    result.size == statements.size / 2 and every i, line in result {
+      is_corner(statements[2 * i], line.corner) and is_line(statements[2 * i + 1], line)
+    }
+  }
+
+  var lines = List<LotLine>()
+  for at in 0..statements.size by 2 {
+    invariant at == 2 * lines.size
+
+    corner = parse_corner(statements[at])
+    statement = statements.get(at + 1) else break
+    line = parse_line(statement, corner)
+    if lines.any(other => other.name == line.name) {
+      fail statement.mistake("there's already a line named \"{line.name}\"")
+    }
+
+    lines.push(line)
+  }
+
+  lines
+}
+
+// What follows the outline has to begin with an allowance, and have no more of the outline.
+fn check_placement(rest: [Statement]) {
+  claim if succeeds { rest.is_empty() or rest[0].is_a("allowance") }
+  claim if succeeds {
+    every late in rest { not late.is_a("corner") and not late.is_a("line") }
+  }
+
+  if rest.first() is some(first) and not first.is_a("allowance") {
+    fail first.mistake("`{first.words[0]}` needs an allowance above it")
+  }
+
+  if rest.first_where(late => late.is_a("corner") or late.is_a("line")) is some(late) {
+    fail late.mistake("the lot's corners and lines have to come before its allowances")
+  }
 }
 
 // The lot has each corner that's written, with the line that's written after it, and no others.
