@@ -1,7 +1,7 @@
 #!/bin/sh
-# Runs the built program, $PROGRAM, on 50,000 faces that are all out of flat and all poke through.
-# They're one solid, and then each is a solid of its own. A run has to take under a minute.
-set -eu
+# Checks 50,000 faces that are all out of flat and all poke through.
+# They're one solid, and then each is a solid of its own.
+. "$(dirname "$0")/helpers.sh"
 
 cat > outline <<'END'
 corner 0 0 ground 0
@@ -28,17 +28,15 @@ fins() {
 }
 
 # Checks the fins against an allowance of the length $1, and expects the exit code $2.
-expect_exit() {
+check_fins() {
   { cat outline; echo "allowance fins height 3 length $1"; sed -n 's/^o /solid /p' fins.obj; } > lot
-  code=0
-  timeout 60 "$PROGRAM" lot fins.obj > out 2>&1 || code=$?
-  [ "$code" = "$2" ] || { echo "expected exit code $2, but got $code: $(tail -n 5 out)"; exit 1; }
-  grep -qF "length used           south: 40.0000 of $1" out || { tail -n 5 out; exit 1; }
+  expect_exit "$2" 60s lot fins.obj
+  expect_text out "length used           south: 40.0000 of $1"
 }
 
 fins 0
-expect_exit 39.0000 1
+check_fins 39.0000 1
 
 fins 1
-expect_exit 40.0000 0
-[ "$(grep -c '^ALLOWED' out)" = 50000 ]
+check_fins 40.0000 0
+[ "$(grep -c '^ALLOWED' out)" = 50000 ] || fail 'expected every fin to be allowed'

@@ -1,22 +1,20 @@
 #!/bin/sh
-# Runs the built program, $PROGRAM, on a wall that has many corners and is out of flat by rounding.
-# A line whose limit is far above it mustn't change its report, or have its cuts compared.
-set -eu
+# Checks faces that have many corners and are out of flat by rounding. A limit that's far above one
+# mustn't change its report, or have its cuts compared, which would take far too long.
+. "$(dirname "$0")/helpers.sh"
 
-# An arch with 3,000 corners, which is turned 20 degrees in plan and is 18 from the street.
-awk 'BEGIN {
-  n = 3000; pi = 4 * atan2(1, 1)
-  for (i = 0; i < n; i++) {
-    along = 2 + 2 * cos(pi * i / (n - 1)); up = 2 * sin(pi * i / (n - 1))
-    printf "v %.4f %.4f %.4f\n", 5 + along * cos(pi / 9), 18 + along * sin(pi / 9), up
-  }
-  printf "f"
-  for (i = 1; i <= n; i++) printf " %d", i
-  print ""
-}' > arch.obj
+# A tilted disc that's well clear of every limit.
+survey_lot > lot
+one_face 1000 6 'a = 2 * pi * i / n
+  x = 500020 + 9 * cos(a); y = 4000020 + 9 * sin(a); z = 5 + cos(a + 1)' > disc.obj
+expect_exit 0 30s lot disc.obj
 
-# Checks the arch against a lot whose street side is $2, and writes the report to the file $1.
-check() {
+# An arch, which is turned 20 degrees in plan and is 18 from the street.
+one_face 3000 4 'a = pi * i / (n - 1); along = 2 + 2 * cos(a)
+  x = 5 + along * cos(pi / 9); y = 18 + along * sin(pi / 9); z = 2 * sin(a)' > arch.obj
+
+# Checks the arch against a lot whose street side is $2, and keeps what's printed in the file $1.
+check_arch() {
   cat > lot <<END
 corner 0 0 ground 0
 $2
@@ -27,14 +25,17 @@ line rear start 3 slope 1:1
 corner 0 30 ground 0
 line west start 3 slope 1:1
 END
-  timeout 30 "$PROGRAM" lot arch.obj > "$1" 2>&1 || { echo "$1: exit code $?: $(cat "$1")"; exit 1; }
-  diff gentle "$1"
+  expect_exit 0 30s lot arch.obj
+  cat out err > "$1"
 }
 
-check gentle 'line street start 9 slope 1:1'
-check steep 'line street start 9 slope 1000000:1'
-check stepped 'line lower street start 9 slope 1:1
+check_arch gentle 'line street start 9 slope 1:1'
+check_arch steep 'line street start 9 slope 1000000:1'
+diff gentle steep
+
+check_arch stepped 'line lower street start 9 slope 1:1
 corner 15 0 ground 0
 line step start 9 slope 1:1
 corner 15.0001 0 ground 90
 line upper street start 9 slope 1:1'
+diff gentle stepped

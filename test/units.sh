@@ -1,6 +1,6 @@
 #!/bin/sh
-# Runs the built program, $PROGRAM, on 50,000 faces in inches, against a lot in feet.
-set -eu
+# Checks 50,000 faces in inches, against a lot in feet.
+. "$(dirname "$0")/helpers.sh"
 
 cat > lot <<'END'
 corner 0 0 ground 0
@@ -26,9 +26,9 @@ awk 'BEGIN {
 }' > fins.obj
 
 expect_allowed() {
-  timeout 60 "$PROGRAM" lot fins.obj --lot-unit ft --building-unit in > out
-  grep -qF 'greatest penetration  1.0000' out || { head -n 4 out; exit 1; }
-  grep -qF 'west: 25.0000 of 25.0000' out || { tail -n 5 out; exit 1; }
+  expect_exit 0 60s lot fins.obj --lot-unit ft --building-unit in
+  expect_text out 'greatest penetration  1.0000'
+  expect_text out 'west: 25.0000 of 25.0000'
 }
 
 expect_allowed
