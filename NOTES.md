@@ -52,5 +52,5 @@
 - Seen along the axis that a face most nearly faces, a cut's triangles have to stay inside it, but may be slivers with no area.
 - That axis is the one along which the face's outline shows the most area. But a dent can tip a narrow outline. So if its corners aren't within 0.001 of flat in the direction that shows the most area of all, it's the axis along which two planes that hold them can be closest.
 - Rules 3, 4 and 5 are about the one cut that's searched, which can depend on the corner that's written first. Another cut's stretches may differ with no warning, though never by enough to change a verdict.
-- A leeway is rounded up to the finest place in either file, and an allowance's height counts toward that. A converted coordinate is taken as written with the fewest places that hold it. If one has no end, as 1 inch in feet hasn't, that finest place is divided by 254 for a lot in inches, or 3,048 for one in feet.
+- An allowance's height counts toward the finest place, which a leeway is rounded up to. A converted coordinate is taken as written with the fewest places that hold it. If one has no end, as 1 inch in feet hasn't, that finest place is divided by 254 for a lot in inches, or 3,048 for one in feet.
 - The warning is the greatest leeway of any of a solid's faces under the named line, however far that face is from it. A wall's leeway under another line counts too if the wall, moved along its axis by up to how far it's out of flat, would be further through that limit than the figure.

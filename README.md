@@ -1,8 +1,9 @@
 # daylight
 
-Checks a proposed building against the daylight planes that rise from its lot's lines. For each solid, it says whether it passes, how far it pokes through at worst, where, and which lot line is responsible. Allowances can let a dormer or a chimney through, up to a height and a length. It checks every point of every face, and not only the corners.
+Some zoning rules protect a neighbor's sunlight with a *daylight plane*, which is a height limit that starts above a lot line and slopes up over the lot. This command checks a proposed building against those limits. For each solid in the building, it says whether it passes, how far it pokes through at worst, where that is, and which lot line is responsible. It checks every point of every face, and not only the corners.
 
-Build it with `stet build`, which writes tmp/main. In this example, every corner of the house passes, but the middle of a wall is too near an inward bend in the lot:
+## A first run
+Build the program with `stet build`, which writes tmp/main. Then give it a lot file and a building file. In this example, every corner of the house passes, but the middle of a wall is too near an inward bend in the lot:
 
     $ tmp/main examples/bent.lot examples/house.obj
     FAIL house
@@ -18,54 +19,73 @@ Build it with `stet build`, which writes tmp/main. In this example, every corner
     Solids that fail: 1 of 2.
     Figures are within 0.0001 of the true ones, on the safe side.
 
-It exits with 0 if every solid passes or is allowed, 1 if any fails, 2 if the command or a file can't be used, and 3 if the report can't be written.
+The program exits with 0 if every solid passes or is [allowed](#allowances), 1 if any fails, 2 if the command or a file can't be used, and 3 if the report can't be written.
 
-**The tolerance is 0.0001** of the lot's unit of length. A penetration is rounded up, and a clearance down. The verdict has no tolerance: a roof that touches a limit passes, and one that's above it by any amount fails, unless it's allowed. An angle other than 0 or 45 degrees is first lowered by about a part in 10^13, so a roof that's drawn right on such a limit may fail.
+**The tolerance is 0.0001** of the lot's unit of length. A penetration is rounded up, and a clearance is rounded down. The verdict has no tolerance: a roof that touches a limit passes, and one that's above it by any amount fails, unless it's allowed.
 
 ## The files
-Use the same origin and height datum in both, and the same unit unless you [name each one's](#units). Numbers are decimals, such as `12.5` or `1e-3`, and are read exactly. A word that begins with `#` starts a comment.
+Use the same origin and height datum in both files, and the same unit unless you [name each one's](#units). Numbers are decimals, such as `12.5` or `1e-3`, and are read exactly. A word that begins with `#` starts a comment.
 
-**The lot** lists its corners in order, either way around. After each comes the line that leads to the next corner, or back to the first.
+### The lot
+The lot file lists the lot's corners in order, either way around. After each comes the line that leads to the next corner, or back to the first.
 
+    $ cat examples/bent.lot
+    # An L-shaped lot, in meters. The neighbor's corner juts in at (12, 12).
     corner 0 0 ground 100
     line street start 9 slope 60deg
     corner 30 0 ground 100.4
-    line east side start 3 slope 6:12
-    corner 10 40 ground 101
-    line west side start 3 slope 45deg
+    line east start 3 slope 45deg
+    corner 30 12 ground 100.5
+    line neighbor south start 3 slope 1:1
+    corner 12 12 ground 100.5
+    line neighbor west start 3 slope 1:1
+    corner 12 30 ground 101
+    line rear start 3 slope 1:1
+    corner 0 30 ground 100.6
+    line west start 4 slope 1:1
 
-`start` is the limit's height above the ground at the line. `slope` is RISE:RUN, or an angle from `0deg` to `89deg`. At any point, a line's limit is the ground's height at the nearest point of that line, plus `start`, plus the slope times the distance in plan. The lowest limit governs.
+`start` is the limit's height above the ground at the line. `slope` is RISE:RUN, such as `6:12`, or an angle from `0deg` to `89deg`. At any point, a line's limit is the ground's height at the nearest point of that line, plus `start`, plus the slope times the distance in plan. The lowest limit governs.
 
-**The building** is a Wavefront OBJ file, which most CAD programs export. `v X Y Z` is a vertex, `f 1 2 3 4` is a face by its vertices' numbers, and `o NAME` begins a solid. If there's no `o`, groups (`g`) are the solids. z is up. For a file in which y is up, add `--up y`.
+An angle other than 0 or 45 degrees is first lowered by about a part in 10^13, so a roof that's drawn right on such a limit may fail.
+
+### The building
+The building is a Wavefront OBJ file, which most CAD programs export. `v X Y Z` is a vertex, `f 1 2 3 4` is a face by its vertices' numbers, and `o NAME` begins a solid. If there's no `o`, groups (`g`) are the solids. The z axis points up. For a file in which y is up, add `--up y`.
+
+A face may have any number of corners, and inward bends. One that crosses itself, or is too far [out of flat](#faces-that-are-out-of-flat), is refused with its line number.
 
 Every vertex has to be used by a face, of any solid. Otherwise the file is refused, with the line of the first that isn't, since it may have been joined to another or cut short. A malformed line or face is reported first. A file that's cut short may still go unnoticed, if the faces that are left use all the vertices that are left.
-
-A face may have any number of corners, and inward bends. One that crosses itself, or is more than 0.001 out of flat, is refused with its line number.
-
-A face is out of flat by the gap between the closest two parallel planes that hold its corners, whatever its outline. A refusal goes by a safe estimate, which is never less than that gap, and less than twice it. So a face that's within 0.0005 of flat is never refused as more than 0.001 out. Warnings and leeways go by the least distance between two such planes along the axis that the face most nearly faces, rounded up to the finest place in either file.
-
-A face that's slightly out of flat, as rounding leaves many, makes a different surface for each way of cutting it into triangles between its corners. If a solid would pass with one cut and fail with another, that face is refused too. Split it into triangles, to say which you mean. The figure, its tolerance and the place are for one cut. If another could change the penetration by 0.0001 or more, a warning says by how much. Without a warning, another cut's figure can still differ by 0.0001, either way.
-
-That warning is a safe estimate: the greatest of the faces' [leeways](#allowances). It goes by the lot line that's named, and any other whose limit a wall is about as near to. A line whose limit is far above the solid adds nothing to it, however steep that limit or its ground is.
-
-The time grows with faces times lot lines. 50,000 four-sided faces on a lot with 20 lines take about 8 seconds, or ten times that if any number has hundreds of places, as `1e-308` does. One face with 4,000 corners takes from under a second to about 10, by its outline. A face that's out of flat, and so near a limit that its cut could matter, takes about 3 seconds for 1,000 corners, or for 200 if it's also right above a corner of the lot. Either takes up to eight times as long for twice as many.
 
 ## Units
 If the building is drawn in another unit than the lot, name both:
 
-    tmp/main a.lot a.obj --lot-unit ft --building-unit in
+    $ tmp/main examples/feet.lot examples/inches.obj --lot-unit ft --building-unit in
+    FAIL roof
+      greatest penetration  0.7500
+      at                    x 5.5000, y 25.0000, z 16.2500
+      lot line              west
 
-Each takes `mm`, `cm`, `m`, `in` or `ft`. An inch is 25.4 mm, and a foot is 12 inches. One option without the other, or an unknown unit, is refused with exit code 2. With neither, the files are taken to share a unit, and nothing checks that they do.
+    Solids that fail: 1 of 1.
+    Figures are within 0.0001 of the true ones, on the safe side.
+
+Each option takes `mm`, `cm`, `m`, `in` or `ft`. An inch is 25.4 mm, and a foot is 12 inches. One option without the other, or an unknown unit, is refused with exit code 2. With neither, the files are taken to share a unit, and nothing checks that they do.
 
 All three coordinates of each vertex are converted, so the report and the exit code are those that the building would get if it were written in the lot's unit. Nothing is rounded, even where the decimal never ends, as for 1 inch in feet. So a roof that touches a limit still passes.
 
 Everything else is in the lot's unit: the whole lot file with its allowances, the report with its four places, and the 0.001 by which a face may be out of flat. The report names no unit. The options work with `--up y` and `--lines`.
 
-Converting can add about two thirds to the time, so the 50,000 faces above take up to about 14 seconds. Naming the same unit for both adds none.
+## Where a solid pokes through
+Add `--lines` to give each solid a `through` row for each line whose limit it pokes through. The row says by how much, and where along that line.
+
+    $ tmp/main examples/bent.lot examples/house.obj --lines | grep through
+      through               neighbor south by 0.6716: 18.5422 to 21.4578
+      through               neighbor west by 0.6716: -3.4578 to -0.5422
+
+A point's *position* is its distance in plan along a line, from the corner that's written before that line. It may be negative, or past the other end. A solid's *stretches* on a line are the positions of all its points above that line's limit, even where another limit is lower. Their ends are rounded outward to four places, and any that then touch or overlap are joined.
 
 ## Allowances
-They come at the end of the lot file:
+An allowance lets solids such as dormers or chimneys through a limit, up to a height and a length. Allowances come at the end of the lot file:
 
+    $ tail -n 4 examples/dormers.lot
     allowance side dormers height 1.5 length 4.5
     solid front dormer
     solid back dormer
@@ -73,10 +93,9 @@ They come at the end of the lot file:
 
 Either number may be `any`. Each `solid` names a solid that the allowance covers, spelled as in the building file, even past a `#`. Each `on` names a lot line that it covers, and with no `on` it covers all.
 
-A point's *position* is its distance in plan along a line, from the corner that's written before that line. It may be negative, or past the other end. A solid's *stretches* on a line are the positions of all its points above that line's limit, even where another limit is lower. Their ends are rounded outward to four places, and any that then touch or overlap are joined. An allowance's *length used* on a line is the total of all its solids' stretches there, joined likewise, whatever their verdicts.
+An allowance's *length used* on a line is the total of all its solids' stretches there, whatever their verdicts, with any overlap counted once. A solid that pokes through is **ALLOWED** if, on every line that it pokes through, an allowance covers it, its true penetration is at most that height, and the length used is at most that length. Otherwise it fails.
 
-A solid that pokes through is **ALLOWED** if, on every line that it pokes through, an allowance covers it, its true penetration is at most that height, and the length used is at most that length. Otherwise it fails.
-
+    $ tmp/main examples/dormers.lot examples/dormers.obj
     ALLOWED front dormer
       greatest penetration  1.0000
       at                    x 2.0000, y 10.0000, z 6.0000
@@ -92,21 +111,39 @@ A solid that pokes through is **ALLOWED** if, on every line that it pokes throug
     ALLOWANCE side dormers
       length used           west: 3.5000 of 4.5000
 
-A solid that an allowance names gets a `through` row for each line that it pokes through, with any reasons for failing there: `too high`, `too long`, both, or `not allowed here`. **`--lines`** gives all other solids these rows too, without reasons. Each allowance's block has a row for each covered line that its solids poke through, or else `none`. The permitted length is rounded down.
+    Solids that fail: 1 of 2.
+    Figures are within 0.0001 of the true ones, on the safe side.
+    A length used is a sum of stretches whose ends are rounded outward.
+
+A solid that an allowance names gets its `through` rows even without `--lines`. Only such a solid's rows give reasons for failing, which are `too high`, `too long`, both, or `not allowed here`. Each allowance's block has a row for each covered line that its solids poke through, or else says `none`. The permitted length is rounded down.
 
 The lot file is refused, with its line number, for a name that matches no solid or lot line, a solid that's covered twice on one line, a negative number, a repeated allowance name, an allowance with no solid, a `solid` or `on` before any allowance, or a corner or a line after one.
 
-**A face that's out of flat** is refused if its cut could change any solid's verdict. For a height, or a line that isn't covered, that's decided exactly. A length gets a safe estimate, from the face's *leeway*. For a roof, that's how far out of flat it is, measured upward. For a wall, which faces more nearly along x or y than up, it's that distance in plan, times the limit's slope and the ground's, each rounded up to a whole number and then added.
+## Faces that are out of flat
+Rounding leaves many faces slightly out of flat. A face is out of flat by the gap between the closest two parallel planes that hold its corners, whatever its outline. One that's more than 0.001 out is refused. That refusal goes by a safe estimate, which is never less than the gap, and is less than twice it. So a face that's within 0.0005 of flat is never refused as more than 0.001 out.
+
+**Cuts.** A *cut* is a way of splitting a face into triangles between its corners. A face that's out of flat makes a different surface for each cut, and the program searches only one of them. The figure, its tolerance, the place and the `through` rows are for that one. If another cut could change any solid's verdict, the face is refused. Split it into triangles yourself, to say which you mean. That's decided exactly for whether a solid passes, for an allowance's height, and for a line that an allowance doesn't cover. An allowance's length gets the estimate below.
+
+**Leeway.** A face's *leeway* is a safe estimate of how far another cut could change its penetration. It starts from the least distance between two parallel planes that hold the corners, measured along the axis that the face most nearly faces, and rounded up to the finest place in either file. For a roof, that distance is the leeway. For a wall, which faces more nearly along x or y than up, it's multiplied by the sum of the limit's slope and the ground's, each rounded up to a whole number.
+
+**The warning.** If another cut could change a solid's penetration by 0.0001 or more, a warning gives the greatest of its faces' leeways. That goes by the lot line that's named, and any other whose limit a wall is about as near to. A line whose limit is far above the solid adds nothing to it, however steep that limit or its ground is. Without a warning, another cut's figure can still differ by 0.0001, either way.
+
+**An allowance's length.** The length that a face uses is taken to be between two estimates:
 - At most, the face uses the stretches that it has with the limit lowered by its leeway, but none if no cut pokes through, and none beyond its corners.
 - At least, it uses the stretches of its sides, and those that it has with the limit raised by its leeway.
-- A wall's stretches are also widened for the first, and narrowed for the second, by how far it's out of flat.
 
-If the permitted length is between the two totals, and some solid's verdict depends on it, the face that tips the total is refused. The rows are for the one cut that's searched.
+A wall's stretches are also widened for the first, and narrowed for the second, by how far it's out of flat. If the permitted length is between the two totals, and some solid's verdict depends on it, the face that tips the total is refused.
 
-Each line that's poked through adds time, and the lines share your processor's cores. 50,000 faces that all poke through one line take about 10 seconds. If they all poke through 20 lines, it's 20 to 40 seconds on four cores.
+## How long it takes
+The time grows with the number of faces times the number of lot lines.
+- 50,000 four-sided faces on a lot with 20 lines take about 8 seconds, or ten times that if any number has hundreds of places, as `1e-308` does.
+- Converting units can add about two thirds, so those faces take up to about 14 seconds. Naming the same unit for both files adds nothing.
+- With allowances or `--lines`, each line that's poked through adds time, and the lines share your processor's cores. 50,000 faces that all poke through one line take about 10 seconds. If they all poke through 20 lines, they take 20 to 40 seconds on four cores.
+- One face with 4,000 corners takes from under a second to about 10, depending on its outline.
+- A face that's out of flat, and so near a limit that its cut could matter, takes about 3 seconds for 1,000 corners, or for 200 if it's also right above a corner of the lot. Either takes up to eight times as long for twice as many.
 
-## What's proved, and what's tested
-The program uses whole numbers of any size, so no coordinate is rounded until the report. It cuts each face into triangles, and searches those. Whenever it gives a report, these are **proved**:
+## What's proved
+The program uses whole numbers of any size, so no coordinate is rounded until the report. It cuts each face into triangles, and searches those. Whenever it gives a report, the following are proved:
 - **The limits are the lot file's.** Each line has one, which begins at its start above the ground at both its corners, and rises by its RISE:RUN. No decimal place of either file is lost. For the lot's numbers, that's checked on every call.
 - **Units are converted exactly.** Each coordinate is the one that's written, times the size of the building's unit over that of the lot's. Without the options, or with one unit for both, it's as written. The report's last decimal place is 0.0001 of the lot's unit.
 - **The allowances are the lot file's.** Each has its height and length, and covers just the solids that it names, on just its lines.
@@ -125,16 +162,21 @@ It's also proved that a refused file, an unknown unit, or one unit option withou
 
 The proofs take the rule from `Limit.is_exceeded_at` in src/limit.stet, a face's points from `is_on_face` in src/region.stet, and a position from `Stretch.holds` in src/stretch.stet. They don't say that a report is ever given, or how soon.
 
-These are **only tested**:
-- That valid files are accepted, that malformed ones are refused with the right line, and that the program finishes without a panic. That includes telling whether an outline touches itself, whether a face is flat or has any area, and whether damaged text could hide a corner or a face.
-- Reading the command line, such as which unit is the lot's and which is the building's.
-- Reading a number from its digits, and turning an angle into a ratio. Every half degree is compared with an exact series.
-- The five units' sizes, and that a converted building gets the very same report as one that's written in the lot's unit, down to its places, warnings and refusals.
-- That a face and its pieces get triangles with just the same points, and that the triangles of a face with no area stay on it.
-- That a solid within its allowance is ALLOWED, and isn't counted as failing. The proofs only rule out allowing too much.
-- That a stretch, and so a length used, is no longer than rounding makes it.
-- That splitting a face, or reordering the solids, never turns ALLOWED into FAIL or back.
-- Faces that are out of flat. The proofs cover their sides and the one cut that's searched. How far out of flat they are is compared with trying every pair of planes. When they're refused, how far another cut could move the figure, and that the estimates of a length are safe, are compared with trying every cut.
-- Which line is named in a tie, when a warning is given, and that different names are printed differently.
+## What's only tested
+- Tests check that valid files are accepted, that malformed ones are refused with the right line, and that the program finishes without a panic. That includes telling whether an outline touches itself, whether a face is flat or has any area, and whether damaged text could hide a corner or a face.
+- They check how the command line is read, such as which unit is the lot's and which is the building's.
+- They check reading a number from its digits, and turning an angle into a ratio. Every half degree is compared with an exact series.
+- They check the five units' sizes, and that a converted building gets the very same report as one that's written in the lot's unit, down to its places, warnings and refusals.
+- They check that a face and its pieces get triangles with just the same points, and that the triangles of a face with no area stay on it.
+- They check that a solid within its allowance is ALLOWED, and isn't counted as failing. The proofs only rule out allowing too much.
+- They check that a stretch, and so a length used, is no longer than rounding makes it.
+- They check that splitting a face, or reordering the solids, never turns ALLOWED into FAIL or back.
+- They check which line is named in a tie, when a warning is given, and that different names are printed differently.
+- For a face that's out of flat, the proofs cover only its sides and the one cut that's searched. Tests compare how far out of flat it is with trying every pair of planes. They compare its refusal, its leeway and the estimates of its length with trying every cut.
 
-Drawn lots, allowances and buildings, with faces of up to ten corners, also go through the whole program. Each report is compared with a separate model, and a face's report with that of its pieces.
+Random lots, allowances and buildings, with faces of up to ten corners, also go through the whole program. Each report is compared with a separate model, and a face's report is compared with that of its pieces.
+
+## Working on it
+`stet prove` proves the claims, and `stet test --scripts` runs the tests. NOTES.md has the rules that must always hold, and the smaller ones that this page leaves out.
+
+src/lot.stet and src/building.stet read the files, src/inspection.stet runs the check, src/report.stet says what makes a report true, and src/wording.stet prints it. The tests in src/command/ run the whole program, with a file for each subject. The scripts in test/ run the built program on large inputs, and on this page's examples.
