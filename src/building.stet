@@ -39,15 +39,13 @@ pub spec fn Drawing.puts_at(self, vertex: Position, corner: Vector, grid: Grid) 
   @conversion.puts_at(vertex, as_drawn, grid)
 }
 
-type WrittenVertex { position: Position, written_on: Int }
-
 // `corners` are indexes of vertices.
 type WrittenFace { solid: Text, corners: List<Size>, written_on: Int }
 
 // An `o` line.
 type Object { name: Text, written_on: Int }
 
-type Draft { vertices: List<WrittenVertex>, faces: List<WrittenFace>, objects: List<Object> }
+type Draft { vertices: List<Position>, faces: List<WrittenFace>, objects: List<Object> }
 
 const unnamed = "building"
 
@@ -150,7 +148,7 @@ spec fn is_vertex(statement: Statement, corner: Vector, grid: Grid, drawing: Dra
   [_, x_text, y_text, z_text, ..] = statement.words else return false
   (some(x), some(y), some(z)) =
     (Number.parse(x_text), Number.parse(y_text), Number.parse(z_text)) else return false
-  drawing.puts_at(Position { x, y, z }, corner, grid)
+  drawing.puts_at(Position { x, y, z, written_on: statement.line }, corner, grid)
 }
 
 // Objects are the solids, or groups are if there are none.
@@ -228,14 +226,13 @@ fn read_draft(statements: [Statement]) -> Draft {
 }
 
 // A vertex may end with a weight, which only curves use, or with a color.
-fn parse_vertex(statement: Statement) -> WrittenVertex {
-  claim if succeeds { spells(statement, result.position) }
+fn parse_vertex(statement: Statement) -> Position {
+  claim if succeeds { spells(statement, result) }
 
   words = statement.words
   if words.size is not 4 | 5 | 7 { fail statement.mistake("expected `v X Y Z`") }
   for extra in words[4..] { _ = statement.number(extra) }
-  position = statement.position(words[1], words[2], words[3])
-  WrittenVertex { position, written_on: statement.line }
+  statement.position(words[1], words[2], words[3])
 }
 
 fn parse_corners(statement: Statement, vertex_count: Size) -> List<Size> {
@@ -290,7 +287,7 @@ fn Draft.finish(self, min_places: Size, drawing: Drawing) -> Building {
   claim if succeeds { result.grid.places >= min_places and @gives(result, drawing) }
   claim if succeeds { @uses_all_vertices() }
 
-  measured = drawing.conversion.measure(@vertices.map(vertex => vertex.position), min_places)
+  measured = drawing.conversion.measure(@vertices, min_places)
 
   // Each of these four can refuse the file, so their order decides which mistake is reported. A
   // malformed face comes first, as a malformed line did. An unused vertex is next, since its

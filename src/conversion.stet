@@ -76,8 +76,8 @@ fn Conversion.positions(self, written: [Position]) -> List<Position>? {
 
   var converted = List<Position>()
   for position in written {
-    Position { x, y, z } = position
-    converted.push(Position { x: try @length(x), y: try @length(y), z: try @length(z) })
+    Position { x, y, z, written_on } = position
+    converted.push(Position { x: try @length(x), y: try @length(y), z: try @length(z), written_on })
   }
 
   converted

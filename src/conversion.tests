@@ -5,7 +5,7 @@ fn decimal(text: Str) -> Number { Number.parse(text) else panic("it's a number")
 fn between(from: Unit, to: Unit) -> Conversion { Conversion { from: from.size, to: to.size } }
 
 fn position(x: Str, y: Str, z: Str) -> Position {
-  Position { x: decimal(x), y: decimal(y), z: decimal(z) }
+  Position { x: decimal(x), y: decimal(y), z: decimal(z), written_on: 1 }
 }
 
 fn converted(text: Str, from: Unit, to: Unit) -> Text? {

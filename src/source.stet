@@ -79,13 +79,13 @@ pub fn Statement.number(self, word: Str) -> Number {
   Number.parse(word) else fail @mistake("expected a number, but found \"{word}\"")
 }
 
-// A position as it was written.
-pub data Position { x: Number, y: Number, z: Number }
+// A position as it was written. `written_on` is its line in the file.
+pub data Position { x: Number, y: Number, z: Number, written_on: Int }
 
 pub fn Statement.position(self, x: Str, y: Str, z: Str) -> Position {
-  claim if succeeds { result.is_spelled(x, y, z) }
+  claim if succeeds { result.is_spelled(x, y, z) and result.written_on == @line }
 
-  Position { x: @number(x), y: @number(y), z: @number(z) }
+  Position { x: @number(x), y: @number(y), z: @number(z), written_on: @line }
 }
 
 pub spec fn Position.is_spelled(self, x: Str, y: Str, z: Str) -> Bool {

@@ -4,7 +4,9 @@ part of building
 spec fn spells(statement: Statement, vertex: Position) -> Bool {
   opaque
   words = statement.words
-  words.size >= 4 and vertex.is_spelled(words[1], words[2], words[3])
+  words.size >= 4
+    and vertex.is_spelled(words[1], words[2], words[3])
+    and vertex.written_on == statement.line
 }
 
 spec fn names_corners(statement: Statement, corners: [Size], count: Int) -> Bool {
@@ -27,7 +29,7 @@ spec fn Draft.has_read(self, statements: [Statement], count: Int) -> Bool {
   if not (0 <= count <= statements.size) { return false }
   written = vertices_in(statements[..count])
   @vertices.size == written.size
-    and (every i, vertex in @vertices { spells(written[i], vertex.position) })
+    and (every i, vertex in @vertices { spells(written[i], vertex) })
     and (every at in 0..count {
       if statements[at].is_a("f") {
         any face in @faces { face.is_at(statements, at) }
@@ -41,7 +43,7 @@ spec fn Draft.has_read(self, statements: [Statement], count: Int) -> Bool {
 spec fn WrittenFace.gives(
   self,
   face: Face,
-  vertices: [WrittenVertex],
+  vertices: [Position],
   grid: Grid,
   drawing: Drawing,
 ) -> Bool {
@@ -49,13 +51,13 @@ spec fn WrittenFace.gives(
   face.written_on == @written_on
     and face.written.size == @corners.size
     and every i, index in @corners {
-      index < vertices.size and drawing.puts_at(vertices[index].position, face.written[i], grid)
+      index < vertices.size and drawing.puts_at(vertices[index], face.written[i], grid)
     }
 }
 
 spec fn Draft.is_measured_as(self, measured: Measured, conversion: Conversion) -> Bool {
   measured.vertices.size == @vertices.size and every i, vertex in measured.vertices {
-    conversion.puts_at(@vertices[i].position, vertex.value(), measured.grid)
+    conversion.puts_at(@vertices[i], vertex.value(), measured.grid)
   }
 }
 
@@ -141,7 +143,7 @@ proof fn Draft.face_is_written(
     0 <= index < earlier.size and is_vertex(earlier[index], corner, grid, drawing)
   } by {
     k = written.corners[i]
-    placed_is_vertex(earlier[k], @vertices[k].position, corner, grid, drawing)
+    placed_is_vertex(earlier[k], @vertices[k], corner, grid, drawing)
   }
 }
 
