@@ -2,16 +2,15 @@
 // subject, and they all use these helpers.
 import server/scenarios { CommandResult, run_command, write_file }
 
-// Runs a command line on a machine that has the files `lot` and `building`.
-pub fn run_on(arguments: Str, lot_file: [u8], building_file: [u8]) -> CommandResult {
-  var result = CommandResult {}
-  scenarios.run(main, autostart: false, () => {
-    write_file("lot", lot_file)
-    write_file("building", building_file)
-    result = run_command(arguments)
-  })
+// A test makes all its runs inside one call of this, since `stet test --thorough` only damages the
+// files and arguments on the first machine that a test starts.
+pub fn with_tool(scene: fn()) { scenarios.run(main, autostart: false, scene) }
 
-  result
+// Writes the files `lot` and `building`, and runs a command line.
+pub fn run_on(arguments: Str, lot_file: [u8], building_file: [u8]) -> CommandResult {
+  write_file("lot", lot_file)
+  write_file("building", building_file)
+  run_command(arguments)
 }
 
 pub fn checked(lot_file: [u8], building_file: [u8], options: Str = "") -> CommandResult {

@@ -1,6 +1,6 @@
 // Allowances, for solids whose faces are flat.
 import server/scenarios
-import ../main { checked, refused, reported }
+import ../main { checked, refused, reported, with_tool }
 import ./samples { dormer, plain_lot }
 
 with scenarios
@@ -40,8 +40,10 @@ test "dormers that just fill their allowance are allowed" {
       length used           west: 4.0000 of 4.0000
     """
 
-  expect checked(plain_lot + allowances, roof_with_dormers())
-    == reported(blocks, failing: 0, solids: 3)
+  with_tool(() => {
+    expect checked(plain_lot + allowances, roof_with_dormers())
+      == reported(blocks, failing: 0, solids: 3)
+  })
 }
 
 test "dormers that are too long together both fail" {
@@ -80,8 +82,10 @@ test "dormers that are too long together both fail" {
       length used           none
     """
 
-  expect checked(plain_lot + allowances, roof_with_dormers())
-    == reported(blocks, failing: 2, solids: 3)
+  with_tool(() => {
+    expect checked(plain_lot + allowances, roof_with_dormers())
+      == reported(blocks, failing: 2, solids: 3)
+  })
 }
 
 test "a height is compared with the true penetration, and a length with the rounded stretches" {
@@ -96,11 +100,13 @@ test "a height is compared with the true penetration, and a length with the roun
     ("height any length 2.00019", "6.00001", "18.9999 to 21.0001 (too long)"),
   )
 
-  result = checked(plain_lot + "allowance a {terms}\nsolid d", dormer("d", 10, peak))
-  is_failing = ending.ends_with(")")
-  expect result.stdout.contains(": {ending}\n")
-  expect result.stdout.starts_with(if is_failing { "FAIL d\n" } else { "ALLOWED d\n" })
-  expect result.exit_code == if is_failing { 1 } else { 0 }
+  with_tool(() => {
+    result = checked(plain_lot + "allowance a {terms}\nsolid d", dormer("d", 10, peak))
+    is_failing = ending.ends_with(")")
+    expect result.stdout.contains(": {ending}\n")
+    expect result.stdout.starts_with(if is_failing { "FAIL d\n" } else { "ALLOWED d\n" })
+    expect result.exit_code == if is_failing { 1 } else { 0 }
+  })
 }
 
 test "a solid that fails still uses up the length, in either order" {
@@ -108,8 +114,10 @@ test "a solid that fails still uses up the length, in either order" {
   file = each(low + high, high + low)
   (length, word) = each(("5", "ALLOWED"), ("4.9999", "FAIL"))
   allowance = "allowance a height 1 length {length}\nsolid low\nsolid high"
-  printed = checked(plain_lot + allowance, file).stdout
-  expect printed.contains("{word} low\n") and printed.contains("FAIL high\n")
+  with_tool(() => {
+    printed = checked(plain_lot + allowance, file).stdout
+    expect printed.contains("{word} low\n") and printed.contains("FAIL high\n")
+  })
 }
 
 test "stretches that overlap count once, and an unnamed solid's don't count" {
@@ -142,7 +150,9 @@ test "stretches that overlap count once, and an unnamed solid's don't count" {
       length used           west: 3.5000 of 4.0000
     """
 
-  expect checked(plain_lot + allowances, file) == reported(blocks, failing: 2, solids: 3)
+  with_tool(() => {
+    expect checked(plain_lot + allowances, file) == reported(blocks, failing: 2, solids: 3)
+  })
 }
 
 test "a solid needs an allowance on each line that it pokes through" {
@@ -193,7 +203,9 @@ test "a solid needs an allowance on each line that it pokes through" {
       length used           rear: 0.6667 of any
     """
 
-  expect checked(plain_lot + allowances, file) == reported(blocks, failing: 1, solids: 2)
+  with_tool(() => {
+    expect checked(plain_lot + allowances, file) == reported(blocks, failing: 1, solids: 2)
+  })
 }
 
 test "stretches are measured along a line that slants and climbs" {
@@ -233,7 +245,9 @@ test "stretches are measured along a line that slants and climbs" {
       length used           south side: 4.6673 of 4.5000
     """
 
-  expect checked(lot_file, file, "--up y") == reported(blocks, failing: 1, solids: 1)
+  with_tool(() => {
+    expect checked(lot_file, file, "--up y") == reported(blocks, failing: 1, solids: 1)
+  })
 }
 
 test "a mistake in an allowance is blamed on the lot file" {
@@ -246,5 +260,7 @@ test "a mistake in an allowance is blamed on the lot file" {
   )
 
   allowances = "allowance dormers height 1 length 4\nsolid front dormer\n{rest}\n"
-  expect checked(plain_lot + allowances, dormer("front dormer", 10)) == refused(message)
+  with_tool(() => {
+    expect checked(plain_lot + allowances, dormer("front dormer", 10)) == refused(message)
+  })
 }

@@ -2,7 +2,7 @@
 // the same faces in pieces.
 import random
 import server/scenarios
-import ../main { checked }
+import ../main { checked, with_tool }
 import ../sketch { Line, Panel, Permit, Project }
 import ../sketch_files
 import ../sketch_model { distance, greatest_penetration, penetration, positions_through }
@@ -115,11 +115,13 @@ test "the report on drawn files agrees with the model" (seed: u64, is_y_up: Bool
   var rng = random.new(seed)
   Project { lines, panels, .. } = sketch.draw_project(edit rng, most_panels: 4)
   file = sketch_files.building_file(edit rng, panels, is_y_up)
-  entries = entries_for(lines, file, is_y_up)
-  expect entries.map(entry => entry.name) == sketch.solids_of(panels)
-  for entry in entries {
-    expect_true_of(entry, lines, panels.filter(panel => panel.solid == entry.name))
-  }
+  with_tool(() => {
+    entries = entries_for(lines, file, is_y_up)
+    expect entries.map(entry => entry.name) == sketch.solids_of(panels)
+    for entry in entries {
+      expect_true_of(entry, lines, panels.filter(panel => panel.solid == entry.name))
+    }
+  })
 }
 
 test "the report on drawn allowances agrees with the model" (seed: u64) {
@@ -128,27 +130,29 @@ test "the report on drawn allowances agrees with the model" (seed: u64) {
   Project { lines, panels, permits } = sketch.draw_project(edit rng, most_panels: 4)
   solids = sketch.solids_of(panels)
   file = sketch_files.building_file(edit rng, panels, false)
-  result = checked(sketch_files.lot_file(lines, permits), file, "--lines")
+  with_tool(() => {
+    result = checked(sketch_files.lot_file(lines, permits), file, "--lines")
 
-  blocks = result.stdout.split_text("\n\n").list()
-  var rows = List<Row>(), failures = 0
-  for at, solid in solids {
-    own = blocks[at].lines().filter_map(text => read_row(solid, text))
-    is_allowed =
-      permits.any(permit => permit.solids.has(solid)) and own.all(row => row.reasons == "")
-    word = if own.is_empty() { "PASS" } else if is_allowed { "ALLOWED" } else { "FAIL" }
-    expect blocks[at].starts_with("{word} {solid}\n") and own.map(row => row.line).is_sorted()
-    if word == "FAIL" { failures += 1 }
-    rows.append(own)
-  }
+    blocks = result.stdout.split_text("\n\n").list()
+    var rows = List<Row>(), failures = 0
+    for at, solid in solids {
+      own = blocks[at].lines().filter_map(text => read_row(solid, text))
+      is_allowed =
+        permits.any(permit => permit.solids.has(solid)) and own.all(row => row.reasons == "")
+      word = if own.is_empty() { "PASS" } else if is_allowed { "ALLOWED" } else { "FAIL" }
+      expect blocks[at].starts_with("{word} {solid}\n") and own.map(row => row.line).is_sorted()
+      if word == "FAIL" { failures += 1 }
+      rows.append(own)
+    }
 
-  for solid in solids { expect_rows_of(solid, lines, panels, permits, rows) }
-  for index in 0..permits.size {
-    expect blocks[solids.size + index] == expected_block(permits, index, lines.size, rows)
-  }
+    for solid in solids { expect_rows_of(solid, lines, panels, permits, rows) }
+    for index in 0..permits.size {
+      expect blocks[solids.size + index] == expected_block(permits, index, lines.size, rows)
+    }
 
-  expect blocks[solids.size + permits.size].starts_with("Solids that fail: {failures} of ")
-  expect result.exit_code == min(failures, 1)
+    expect blocks[solids.size + permits.size].starts_with("Solids that fail: {failures} of ")
+    expect result.exit_code == min(failures, 1)
+  })
 }
 
 test "splitting a drawn face changes no verdict, figure or line" (seed: u64) {
@@ -164,9 +168,11 @@ test "splitting a drawn face changes no verdict, figure or line" (seed: u64) {
   pieces = panel.pieces(edit rng)
   whole_file = sketch_files.building_file(edit rng, [panel], false)
   split_file = sketch_files.building_file(edit rng, pieces, false)
-  (whole, split) = (entries_for(lines, whole_file), entries_for(lines, split_file))
-  expect_true_of(whole[0], lines, [panel])
-  expect split == [Entry { ..whole[0], at: split[0].at }]
+  with_tool(() => {
+    (whole, split) = (entries_for(lines, whole_file), entries_for(lines, split_file))
+    expect_true_of(whole[0], lines, [panel])
+    expect split == [Entry { ..whole[0], at: split[0].at }]
+  })
 }
 
 test "splitting faces and reordering solids changes no verdict, stretch or length" (seed: u64) {
@@ -175,8 +181,10 @@ test "splitting faces and reordering solids changes no verdict, stretch or lengt
   Project { lines, panels, permits } = sketch.draw_project(edit rng, most_panels: 3)
   pieces = panels.reversed().flat_map(panel => panel.pieces(edit rng))
   lot_file = sketch_files.lot_file(lines, permits)
-  whole = checked(lot_file, sketch_files.building_file(edit rng, panels, false))
-  split = checked(lot_file, sketch_files.building_file(edit rng, pieces, false))
-  expect whole.exit_code < 2 and split.exit_code == whole.exit_code
-  expect parts_of(split.stdout) == parts_of(whole.stdout)
+  with_tool(() => {
+    whole = checked(lot_file, sketch_files.building_file(edit rng, panels, false))
+    split = checked(lot_file, sketch_files.building_file(edit rng, pieces, false))
+    expect whole.exit_code < 2 and split.exit_code == whole.exit_code
+    expect parts_of(split.stdout) == parts_of(whole.stdout)
+  })
 }

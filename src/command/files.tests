@@ -3,7 +3,7 @@ import server/scenarios
 import ../building
 import ../inspection
 import ../lot
-import ../main { checked, refused, reported, run_on }
+import ../main { checked, refused, reported, run_on, with_tool }
 import ../report
 import ./samples { bent_lot, house, plain_lot }
 
@@ -60,27 +60,35 @@ test "with no objects, groups are the solids, and those with one name are one" {
       lot line              rear
     """
 
-  expect checked(plain_lot, file) == reported(blocks, failing: 1, solids: 3)
+  with_tool(() => {
+    expect checked(plain_lot, file) == reported(blocks, failing: 1, solids: 3)
+  })
 }
 
 test "a file with y up gives the same report" {
-  upright = checked(bent_lot, "v 4 4 107\nv 16 4 107\nv 5 16 108\nf 1 2 3")
-  turned = "v 4 107 -4\nv 16 107 -4\nv 5 108 -16\nf 1 2 3"
-  expect upright.exit_code == 1
-  expect run_on("--up y lot building", bent_lot, turned) == upright
+  with_tool(() => {
+    upright = checked(bent_lot, "v 4 4 107\nv 16 4 107\nv 5 16 108\nf 1 2 3")
+    turned = "v 4 107 -4\nv 16 107 -4\nv 5 108 -16\nf 1 2 3"
+    expect upright.exit_code == 1
+    expect run_on("--up y lot building", bent_lot, turned) == upright
+  })
 }
 
 test "a file that can't be used gets no verdict" {
-  expect run_on("lot x", bent_lot, house) == refused("x: no such file or folder")
-  expect run_on("building lot", bent_lot, house)
-    == refused("building:3: expected `corner X Y ground HEIGHT`")
-  expect checked(bent_lot, "") == refused("building: the building has no faces")
-  expect run_on("lot", bent_lot, house).exit_code == 2
+  with_tool(() => {
+    expect run_on("lot x", bent_lot, house) == refused("x: no such file or folder")
+    expect run_on("building lot", bent_lot, house)
+      == refused("building:3: expected `corner X Y ground HEIGHT`")
+    expect checked(bent_lot, "") == refused("building: the building has no faces")
+    expect run_on("lot", bent_lot, house).exit_code == 2
+  })
 }
 
 test "a face that crosses itself is refused" {
-  expect checked(plain_lot, "o roof\nv 4 10 4\nv 8 10 4\nv 8 20 4\nv 4 20 4\nf 1 3 2 4\n")
-    == refused("building:6: this face crosses or touches itself, so split it into simpler ones")
+  with_tool(() => {
+    expect checked(plain_lot, "o roof\nv 4 10 4\nv 8 10 4\nv 8 20 4\nv 4 20 4\nf 1 3 2 4\n")
+      == refused("building:6: this face crosses or touches itself, so split it into simpler ones")
+  })
 }
 
 test "a lot whose lines cross is refused" {
@@ -95,8 +103,10 @@ test "a lot whose lines cross is refused" {
     line west start 3 slope 45deg
     """
 
-  expect checked(crossed, "v 4 10 4\nv 8 10 4\nv 8 20 4\nf 1 2 3\n")
-    == refused("lot:8: \"east\" and \"west\" cross or overlap, or a corner is repeated")
+  with_tool(() => {
+    expect checked(crossed, "v 4 10 4\nv 8 10 4\nv 8 20 4\nf 1 2 3\n")
+      == refused("lot:8: \"east\" and \"west\" cross or overlap, or a corner is repeated")
+  })
 }
 
 test "damaged files don't crash or hang the program" (is_lot: Bool, at: u16, new_byte: u8?) {
@@ -111,17 +121,24 @@ test "damaged files don't crash or hang the program" (is_lot: Bool, at: u16, new
 test "two files that are joined end to end get no verdict" {
   shed = "o shed\nv 22 4 100\nv 26 4 100\nv 26 8 103\nf 1 2 3\n"
   tower = "o tower\nv 5 5 100\nv 8 5 100\nv 8 8 160\nf 1 2 3\n"
-  expect checked(bent_lot, shed + tower) == refused("building:7: {unused_vertex}")
+  with_tool(() => {
+    expect checked(bent_lot, shed + tower) == refused("building:7: {unused_vertex}")
+  })
 }
 
 test "a file that's cut short among its faces gets no verdict" {
   vertices = "v 4 4 100\nv 16 4 100\nv 4 16 100\nv 4 4 107\nv 16 4 107\nv 4 16 107\n"
-  expect checked(bent_lot, "o house\n{vertices}f 3 2 1\n") == refused("building:5: {unused_vertex}")
+  with_tool(() => {
+    expect checked(bent_lot, "o house\n{vertices}f 3 2 1\n")
+      == refused("building:5: {unused_vertex}")
+  })
 }
 
 test "in a file that's cut short among an object's vertices, the first of them is blamed" {
   file = "o house\nv 4 10 4\nv 8 10 4\nv 8 20 4\nf 1 2 3\no tower\nv 5 5 0\nv 5 5 60\n"
-  expect checked(plain_lot, file) == refused("building:7: {unused_vertex}")
+  with_tool(() => {
+    expect checked(plain_lot, file) == refused("building:7: {unused_vertex}")
+  })
 }
 
 test "a vertex may be used by a face of another solid" {
@@ -139,5 +156,7 @@ test "a vertex may be used by a face of another solid" {
       lot line              neighbor south
     """
 
-  expect checked(bent_lot, shed + tower) == reported(blocks, failing: 1, solids: 2)
+  with_tool(() => {
+    expect checked(bent_lot, shed + tower) == reported(blocks, failing: 1, solids: 2)
+  })
 }

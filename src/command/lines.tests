@@ -1,6 +1,6 @@
 // The `through` rows that --lines adds.
 import server/scenarios
-import ../main { checked, reported, run_on }
+import ../main { checked, reported, run_on, with_tool }
 import ./samples { dormer, plain_lot, sloping_lot }
 
 with scenarios
@@ -31,20 +31,26 @@ test "--lines lists each line that a solid pokes through, and where along it" {
     """
 
   file = "o house\nv 5 11 6\nv 11 5 6\nv 4 4 6\nf 1 2 3\n"
-  expect checked(lot_file, file, "--lines") == reported(blocks, failing: 1, solids: 1)
+  with_tool(() => {
+    expect checked(lot_file, file, "--lines") == reported(blocks, failing: 1, solids: 1)
+  })
 }
 
 test "a line's row comes before any warning, and a solid that passes has none" {
   file = "v 22 22 7\nv 5 5 0\no outside\nf 1 1 1\no low\nf 2 2 2"
-  rows = run_on("--lines lot building", sloping_lot, file).stdout
-  expect rows.contains("bend south by 1.5000: 18.0000 to 18.0000\n  through ")
-  expect rows.contains("bend west by 1.5000: 2.0000 to 2.0000\n  warning ")
-  expect rows.count("through") == 2
+  with_tool(() => {
+    rows = run_on("--lines lot building", sloping_lot, file).stdout
+    expect rows.contains("bend south by 1.5000: 18.0000 to 18.0000\n  through ")
+    expect rows.contains("bend west by 1.5000: 2.0000 to 2.0000\n  warning ")
+    expect rows.count("through") == 2
+  })
 }
 
 test "--lines gives no reasons for a solid that no allowance names" {
   lot_file = plain_lot + "allowance a height 1 length 2\nsolid named\non east"
-  printed = checked(lot_file, dormer("named", 10) + dormer("other", 18), "--lines").stdout
-  expect printed.contains("west by 1.0000: 19.0000 to 21.0000 (not allowed here)\n\nFAIL other")
-  expect printed.contains("west by 1.0000: 11.0000 to 13.0000\n")
+  with_tool(() => {
+    printed = checked(lot_file, dormer("named", 10) + dormer("other", 18), "--lines").stdout
+    expect printed.contains("west by 1.0000: 19.0000 to 21.0000 (not allowed here)\n\nFAIL other")
+    expect printed.contains("west by 1.0000: 11.0000 to 13.0000\n")
+  })
 }

@@ -1,13 +1,15 @@
 // Names of solids and lines, which can have any bytes.
 import server/scenarios
-import ../main { checked }
+import ../main { checked, with_tool }
 import ./samples { bent_lot, house }
 
 with scenarios
 
 test "a name can't put control characters in the report" {
-  result = checked(bent_lot, "o a\u{1b}[1Gb\nv 5 5 200\nf 1 1 1")
-  expect result.stdout.starts_with(`FAIL a\u{1b}[1Gb` + "\n")
+  with_tool(() => {
+    result = checked(bent_lot, "o a\u{1b}[1Gb\nv 5 5 200\nf 1 1 1")
+    expect result.stdout.starts_with(`FAIL a\u{1b}[1Gb` + "\n")
+  })
 }
 
 test "names that aren't UTF-8 stay apart" {
@@ -15,14 +17,17 @@ test "names that aren't UTF-8 stay apart" {
   (first, second): ([u8; 3], [u8; 3]) = ([0xe4, 0xee, 0xec], [0xf1, 0xe0, 0xe4])
   vertices = "v 5 5 101\nv 5 5 200\n"
   two = concat([vertices, "o ", first, "\nf 1 1 1\no ", second, "\nf 2 2 2"])
-  printed = checked(bent_lot, two).stdout
-  expect printed.contains(`PASS \x{e4}\x{ee}\x{ec}`) and printed.contains(`FAIL \x{f1}\x{e0}\x{e4}`)
+  with_tool(() => {
+    printed = checked(bent_lot, two).stdout
+    expect printed.contains(`PASS \x{e4}\x{ee}\x{ec}`)
+      and printed.contains(`FAIL \x{f1}\x{e0}\x{e4}`)
 
-  empty = concat([vertices, "o ", first, "\nf 1 1 2\no ", second])
-  expect checked(bent_lot, empty).stderr.contains("has no faces")
+    empty = concat([vertices, "o ", first, "\nf 1 1 2\no ", second])
+    expect checked(bent_lot, empty).stderr.contains("has no faces")
 
-  renamed = bent_lot.bytes.replace("street", first).replace("east", second)
-  expect checked(renamed, house).stdout.contains(`lot line              \x{f1}\x{e0}\x{e4}`)
+    renamed = bent_lot.bytes.replace("street", first).replace("east", second)
+    expect checked(renamed, house).stdout.contains(`lot line              \x{f1}\x{e0}\x{e4}`)
+  })
 }
 
 test "each byte of a name tells its solid from the others, and is safe to print" {
@@ -37,7 +42,9 @@ test "each byte of a name tells its solid from the others, and is safe to print"
     }
   }
 
-  rows = checked(bent_lot, file).stdout.lines().map(row => copy row)
-  expect Set.of(rows.filter(row => row.starts_with("PASS "))).size == count
-  expect rows.all(row => not row.chars.any(char => char.is_unsafe_to_print()))
+  with_tool(() => {
+    rows = checked(bent_lot, file).stdout.lines().map(row => copy row)
+    expect Set.of(rows.filter(row => row.starts_with("PASS "))).size == count
+    expect rows.all(row => not row.chars.any(char => char.is_unsafe_to_print()))
+  })
 }

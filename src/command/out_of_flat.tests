@@ -1,7 +1,7 @@
 // Faces that are slightly out of flat: how flat they have to be, their warnings, and when their cut
 // decides a verdict.
 import server/scenarios
-import ../main { checked, refused, reported }
+import ../main { checked, refused, reported, with_tool }
 import ./samples { bent_lot, dormer, lot_in_feet, plain_lot, sloping_lot }
 
 with scenarios
@@ -59,9 +59,11 @@ test "a face may be out of flat by 0.001 of the lot's unit" {
   )
   (high, is_refused) = each(("{most}", false), ("{most}00001", true))
   file = "v 1 1 {high}\nv 5 1 0\nv 5 5 {high}\nv 1 5 0\nf 1 2 3 4"
-  result = checked(lot_in_feet, file, "--lot-unit {lot_unit} --building-unit {unit}")
-  expect result.stderr.contains("building:5: this face isn't flat to within 0.001") == is_refused
-  expect result.stdout.contains("may be 0.0010 further off") != is_refused
+  with_tool(() => {
+    result = checked(lot_in_feet, file, "--lot-unit {lot_unit} --building-unit {unit}")
+    expect result.stderr.contains("building:5: this face isn't flat to within 0.001") == is_refused
+    expect result.stdout.contains("may be 0.0010 further off") != is_refused
+  })
 }
 
 test "a narrow L-shaped face that's flat but for rounding is accepted" {
@@ -72,10 +74,12 @@ test "a narrow L-shaped face that's flat but for rounding is accepted" {
       lot line              east
     """
 
-  expect checked(bent_lot, parapet("5.2", "103", "103.0167", "104.6667")).stdout
-    .starts_with("PASS building\n  least clearance       3.7749\n")
-  expect checked(bent_lot, parapet("5.02", "103", "103.00167", "104.66667"))
-    == reported(blocks, failing: 0, solids: 1)
+  with_tool(() => {
+    expect checked(bent_lot, parapet("5.2", "103", "103.0167", "104.6667")).stdout
+      .starts_with("PASS building\n  least clearance       3.7749\n")
+    expect checked(bent_lot, parapet("5.02", "103", "103.00167", "104.66667"))
+      == reported(blocks, failing: 0, solids: 1)
+  })
 }
 
 // Warnings and leeways.
@@ -88,9 +92,11 @@ test "a warning says how much another cut could change the figure, if that's a s
     ("4.0001", "4", "f 1 2 3 4", "0.0001"),
   )
 
-  expect checked(sloping_lot, saddle(high, low) + face).stdout
-    .contains("{warning} {figure} further off\n")
-  expect not checked(sloping_lot, saddle("4.00009", "4") + "f 1 2 3 4").stdout.contains(warning)
+  with_tool(() => {
+    expect checked(sloping_lot, saddle(high, low) + face).stdout
+      .contains("{warning} {figure} further off\n")
+    expect not checked(sloping_lot, saddle("4.00009", "4") + "f 1 2 3 4").stdout.contains(warning)
+  })
 }
 
 test "the warning about a face that isn't flat comes last" {
@@ -117,7 +123,9 @@ test "the warning about a face that isn't flat comes last" {
       warning               has a face that isn't flat, so the figure may be 0.0004 further off
     """
 
-  expect checked(plain_lot, file, "--lines") == reported(blocks, failing: 1, solids: 1)
+  with_tool(() => {
+    expect checked(plain_lot, file, "--lines") == reported(blocks, failing: 1, solids: 1)
+  })
 }
 
 test "a narrow L-shaped face gets no more leeway than it's out of flat" {
@@ -136,11 +144,13 @@ test "a narrow L-shaped face gets no more leeway than it's out of flat" {
       length used           west: 10.0000 of 10.0050
     """
 
-  low = checked(bent_lot, level_parapet("103.0"))
-  expect low.exit_code == 0 and not low.stdout.contains("warning")
+  with_tool(() => {
+    low = checked(bent_lot, level_parapet("103.0"))
+    expect low.exit_code == 0 and not low.stdout.contains("warning")
 
-  lot_file = bent_lot + "allowance parapets height any length 10.005\nsolid building"
-  expect checked(lot_file, level_parapet("109.3")) == reported(blocks, failing: 0, solids: 1)
+    lot_file = bent_lot + "allowance parapets height any length 10.005\nsolid building"
+    expect checked(lot_file, level_parapet("109.3")) == reported(blocks, failing: 0, solids: 1)
+  })
 }
 
 test "a steep limit, or a step in the ground, adds nothing to a distant wall's warning" {
@@ -158,13 +168,16 @@ test "a steep limit, or a step in the ground, adds nothing to a distant wall's w
     """
 
   steep_lot = bent_lot.replace("slope 60deg", street)
-  expect checked(steep_lot, turned_gable) == reported(blocks, failing: 0, solids: 1)
+  with_tool(() => {
+    expect checked(steep_lot, turned_gable) == reported(blocks, failing: 0, solids: 1)
 
-  rounded = turned_gable
-    .replace("8.75877 19.368081", "8.7588 19.3681")
-    .replace("6.409539 18.51303", "6.4095 18.513")
-  usual = checked(bent_lot, rounded)
-  expect checked(steep_lot, rounded) == usual and usual.stdout.contains("may be 0.0002 further off")
+    rounded = turned_gable
+      .replace("8.75877 19.368081", "8.7588 19.3681")
+      .replace("6.409539 18.51303", "6.4095 18.513")
+    usual = checked(bent_lot, rounded)
+    expect checked(steep_lot, rounded) == usual
+      and usual.stdout.contains("may be 0.0002 further off")
+  })
 }
 
 // When the cut decides whether a solid passes.
@@ -172,45 +185,56 @@ test "a steep limit, or a step in the ground, adds nothing to a distant wall's w
 test "a face gets no verdict if that depends on how it's cut" {
   whole = each("f 1 2 3 4", "f 2 3 4 1", "f 4 3 2 1", "f 3 2 1 4")
   vertices = saddle("3.0004", "2.9996")
-  expect checked(sloping_lot, vertices + along_high).exit_code == 1
-  expect checked(sloping_lot, vertices + along_low).exit_code == 0
-  expect checked(sloping_lot, vertices + whole) == refused("building:5: {undecided}")
+  with_tool(() => {
+    expect checked(sloping_lot, vertices + along_high).exit_code == 1
+    expect checked(sloping_lot, vertices + along_low).exit_code == 0
+    expect checked(sloping_lot, vertices + whole) == refused("building:5: {undecided}")
+  })
 }
 
 test "a face gets no verdict if its diagonals are 0.0003 either side of a limit" {
-  expect checked(sloping_lot, saddle("3.0003", "2.9997") + "f 1 2 3 4\n")
-    == refused("building:5: {undecided}")
+  with_tool(() => {
+    expect checked(sloping_lot, saddle("3.0003", "2.9997") + "f 1 2 3 4\n")
+      == refused("building:5: {undecided}")
+  })
 }
 
 test "a cut along a straight side counts too" {
   // In plan, corner 2 is halfway from 1 to 3, and 5 from the bend, where the limit is 8.
   vertices = "v 13 19 8.0003\nv 17 16 7.9997\nv 21 13 8.0003\nv 14 12 8\n"
-  expect checked(sloping_lot, vertices + "f 1 2 3\nf 1 3 4").exit_code == 1
-  expect checked(sloping_lot, vertices + "f 1 2 4\nf 2 3 4").exit_code == 0
-  expect checked(sloping_lot, vertices + "f 1 2 3 4") == refused("building:5: {undecided}")
+  with_tool(() => {
+    expect checked(sloping_lot, vertices + "f 1 2 3\nf 1 3 4").exit_code == 1
+    expect checked(sloping_lot, vertices + "f 1 2 4\nf 2 3 4").exit_code == 0
+    expect checked(sloping_lot, vertices + "f 1 2 3 4") == refused("building:5: {undecided}")
+  })
 }
 
 test "a face that's out of flat gets the verdict that all its cuts have" {
   whole = each("f 1 2 3 4", "f 2 3 4 1")
-  expect checked(sloping_lot, saddle("3", "2.9992") + whole).exit_code == 0
-  expect checked(sloping_lot, saddle("3.0008", "3.000000001") + whole).exit_code == 1
+  with_tool(() => {
+    expect checked(sloping_lot, saddle("3", "2.9992") + whole).exit_code == 0
+    expect checked(sloping_lot, saddle("3.0008", "3.000000001") + whole).exit_code == 1
 
-  // Of two faces that could each decide it, the first is named.
-  vertices = saddle("3.0004", "2.9996")
-  expect checked(sloping_lot, "{vertices}f 2 3 4\n{whole}\n{whole}")
-    == refused("building:6: {undecided}")
+    // Of two faces that could each decide it, the first is named.
+    vertices = saddle("3.0004", "2.9996")
+    expect checked(sloping_lot, "{vertices}f 2 3 4\n{whole}\n{whole}")
+      == refused("building:6: {undecided}")
 
-  // Another face settles it, but only for its own solid.
-  spike = "v 20 20 3.0001\nf 5 5 5"
-  expect checked(sloping_lot, "{vertices}{whole}\n{spike}").exit_code == 1
-  expect checked(sloping_lot, "{vertices}{whole}\no other\n{spike}").exit_code == 2
+    // Another face settles it, but only for its own solid.
+    spike = "v 20 20 3.0001\nf 5 5 5"
+    expect checked(sloping_lot, "{vertices}{whole}\n{spike}").exit_code == 1
+    expect checked(sloping_lot, "{vertices}{whole}\no other\n{spike}").exit_code == 2
+  })
 }
 
 test "a cut fails if it's through any one of the limits that it's near" {
   // The second limit at the bend is higher, and neither cut reaches it.
   lot_file = sloping_lot.replace("bend west start 3", "bend west start 3.0004")
   whole = each("f 1 2 3 4", "f 2 3 4 1")
-  expect checked(lot_file, saddle("3.0004", "2.9999") + whole) == refused("building:5: {undecided}")
+  with_tool(() => {
+    expect checked(lot_file, saddle("3.0004", "2.9999") + whole)
+      == refused("building:5: {undecided}")
+  })
 }
 
 // When the cut decides whether a solid is allowed.
@@ -219,16 +243,18 @@ test "a face gets no verdict if its cut decides whether it's too high" {
   whole = each("f 1 2 3 4", "f 2 3 4 1")
   vertices = saddle("4.0004", "3.9996")
   tight = sloping_lot + "allowance a height 1 length any\nsolid building"
-  expect checked(tight, vertices + along_high).exit_code == 1
-  expect checked(tight, vertices + along_low).exit_code == 0
-  expect checked(tight, vertices + whole) == refused("building:5: {undecided}")
+  with_tool(() => {
+    expect checked(tight, vertices + along_high).exit_code == 1
+    expect checked(tight, vertices + along_low).exit_code == 0
+    expect checked(tight, vertices + whole) == refused("building:5: {undecided}")
 
-  expect checked(tight.replace("height 1", "height 1.0004"), vertices + whole).exit_code == 0
-  expect checked(tight.replace("height 1", "height 0.9995"), vertices + whole).exit_code == 1
+    expect checked(tight.replace("height 1", "height 1.0004"), vertices + whole).exit_code == 0
+    expect checked(tight.replace("height 1", "height 0.9995"), vertices + whole).exit_code == 1
 
-  // It fails for another reason anyway.
-  expect checked(tight.replace("length any", "length 0.5"), vertices + whole).exit_code == 1
-  expect checked("{tight}\non bend west", vertices + whole).exit_code == 1
+    // It fails for another reason anyway.
+    expect checked(tight.replace("length any", "length 0.5"), vertices + whole).exit_code == 1
+    expect checked("{tight}\non bend west", vertices + whole).exit_code == 1
+  })
 }
 
 test "a face gets no verdict if its cut decides whether it's through a line that isn't covered" {
@@ -236,13 +262,17 @@ test "a face gets no verdict if its cut decides whether it's through a line that
   whole = each("f 1 2 3 4", "f 2 3 4 1")
   lot_file = sloping_lot.replace("bend west start 3", "bend west start {start}")
     + "allowance a height any length any\nsolid building\non bend south"
-  expect checked(lot_file, saddle("4.0004", "3.9996") + whole).exit_code == exit_code
+  with_tool(() => {
+    expect checked(lot_file, saddle("4.0004", "3.9996") + whole).exit_code == exit_code
+  })
 }
 
 test "a face gets no verdict if its cut decides whether its own solid is too long" {
   lot_file = sloping_lot + "allowance lantern height any length 1.5\nsolid lantern\n"
-  expect checked(lot_file, "o lantern\n" + saddle("3.5004", "3.4996") + "f 1 2 3 4\n")
-    == refused("building:6: {unmeasured}")
+  with_tool(() => {
+    expect checked(lot_file, "o lantern\n" + saddle("3.5004", "3.4996") + "f 1 2 3 4\n")
+      == refused("building:6: {unmeasured}")
+  })
 }
 
 test "a face gets no verdict if its cut decides a length, even for another solid" {
@@ -251,35 +281,43 @@ test "a face gets no verdict if its cut decides a length, even for another solid
   // The saddle is too high however it's cut. The post is flat, and adds no length.
   tight = sloping_lot + "allowance a height 0.1 length 1.5\nsolid saddle\nsolid post"
   post = "\no post\nv 20 20 3.05\nf 5 5 5"
-  expect checked(tight, long_saddle + along_high + post).stdout.contains("FAIL post")
-  expect checked(tight, long_saddle + along_low + post).stdout.contains("ALLOWED post")
-  expect checked(tight, long_saddle + whole + post) == refused("building:6: {unmeasured}")
+  with_tool(() => {
+    expect checked(tight, long_saddle + along_high + post).stdout.contains("FAIL post")
+    expect checked(tight, long_saddle + along_low + post).stdout.contains("ALLOWED post")
+    expect checked(tight, long_saddle + whole + post) == refused("building:6: {unmeasured}")
 
-  // No verdict is in doubt if the post is clear, or is too high as well.
-  expect checked(tight, long_saddle + whole + post.replace("3.05", "3")).exit_code == 1
-  expect checked(tight, long_saddle + whole + post.replace("3.05", "4")).exit_code == 1
+    // No verdict is in doubt if the post is clear, or is too high as well.
+    expect checked(tight, long_saddle + whole + post.replace("3.05", "3")).exit_code == 1
+    expect checked(tight, long_saddle + whole + post.replace("3.05", "4")).exit_code == 1
 
-  for (length, word) in [("1.498", "FAIL"), ("1.502", "ALLOWED")] {
-    lot_file = tight.replace("length 1.5", "length {length}")
-    expect checked(lot_file, long_saddle + whole + post).stdout.contains("{word} post")
-  }
+    for (length, word) in [("1.498", "FAIL"), ("1.502", "ALLOWED")] {
+      lot_file = tight.replace("length 1.5", "length {length}")
+      expect checked(lot_file, long_saddle + whole + post).stdout.contains("{word} post")
+    }
+  })
 }
 
 test "a long roof that's just under a limit uses no length, though it's out of flat" {
   roof = "v 1 5 4\nv 1 25 3.9995\nv 2 25 5\nv 2 5 5\nf -4 -3 -2 -1\n"
-  result = checked(plain_lot + "allowance a height 1 length 2\nsolid d", dormer("d", 10) + roof)
-  expect result.exit_code == 0 and result.stdout.contains("west: 2.0000 of 2.0000")
+  with_tool(() => {
+    result = checked(plain_lot + "allowance a height 1 length 2\nsolid d", dormer("d", 10) + roof)
+    expect result.exit_code == 0 and result.stdout.contains("west: 2.0000 of 2.0000")
+  })
 }
 
 test "a long roof that's barely through is too long, though it's out of flat" {
   roof = "o roof\nv 1 5 4.0001\nv 1 25 4.0001\nv 2 25 4.9995\nv 2 5 5\nf 1 2 3 4\n"
-  expect checked(plain_lot + "allowance a height 1 length 19.9\nsolid roof", roof).exit_code == 1
-  expect checked(plain_lot + "allowance a height 1 length 20\nsolid roof", roof).exit_code == 0
+  with_tool(() => {
+    expect checked(plain_lot + "allowance a height 1 length 19.9\nsolid roof", roof).exit_code == 1
+    expect checked(plain_lot + "allowance a height 1 length 20\nsolid roof", roof).exit_code == 0
+  })
 }
 
 test "of several faces that are out of flat, the one that decides a length is named" {
   small = "v 5 5 1\nv 6 5 1\nv 6 6 1\nv 5 6 1.0001\nf -4 -3 -2 -1\n"
   lot_file = sloping_lot + "allowance a height any length 1.5\nsolid saddle"
-  expect checked(lot_file, long_saddle + small + "f 1 2 3 4\n" + small)
-    == refused("building:11: {unmeasured}")
+  with_tool(() => {
+    expect checked(lot_file, long_saddle + small + "f 1 2 3 4\n" + small)
+      == refused("building:11: {unmeasured}")
+  })
 }

@@ -2,7 +2,7 @@
 import random
 import server/scenarios
 import ../conversion { Unit }
-import ../main { checked, refused, reported, run_on }
+import ../main { checked, refused, reported, run_on, with_tool }
 import ../number { Number }
 import ../sketch { Project }
 import ../sketch_files
@@ -64,9 +64,11 @@ fn dented(edit rng: random.Rng, file: Str) -> Text {
 }
 
 test "the help describes both options, and lists every unit" {
-  help = run_on("--help", "", "").stdout
-  expect help.contains("--lot-unit UNIT") and help.contains("--building-unit UNIT")
-  expect Unit.all.all(unit => help.replace(",", "").words().has(unit.symbol))
+  with_tool(() => {
+    help = run_on("--help", "", "").stdout
+    expect help.contains("--lot-unit UNIT") and help.contains("--building-unit UNIT")
+    expect Unit.all.all(unit => help.replace(",", "").words().has(unit.symbol))
+  })
 }
 
 test "one unit without the other is refused, and so is an unknown one" {
@@ -80,7 +82,9 @@ test "one unit without the other is refused, and so is an unknown one" {
     ("--lot-unit= --building-unit=", "--lot-unit {unknown} \"\""),
   )
 
-  expect checked(lot_in_feet, house_in_inches, options) == refused(message)
+  with_tool(() => {
+    expect checked(lot_in_feet, house_in_inches, options) == refused(message)
+  })
 }
 
 test "a building in inches is reported in its lot's feet" {
@@ -96,8 +100,10 @@ test "a building in inches is reported in its lot's feet" {
       lot line              east
     """
 
-  expect checked(lot_in_feet, house_in_inches, inches_to_feet)
-    == reported(blocks, failing: 1, solids: 2)
+  with_tool(() => {
+    expect checked(lot_in_feet, house_in_inches, inches_to_feet)
+      == reported(blocks, failing: 1, solids: 2)
+  })
 }
 
 test "a building in feet is reported in its lot's meters" {
@@ -109,8 +115,10 @@ test "a building in feet is reported in its lot's meters" {
       lot line              west
     """
 
-  expect checked(plain_lot, file, "--lot-unit m --building-unit ft")
-    == reported(blocks, failing: 0, solids: 1)
+  with_tool(() => {
+    expect checked(plain_lot, file, "--lot-unit m --building-unit ft")
+      == reported(blocks, failing: 0, solids: 1)
+  })
 }
 
 test "a building in centimeters is reported in its lot's meters" {
@@ -122,8 +130,10 @@ test "a building in centimeters is reported in its lot's meters" {
       lot line              east
     """
 
-  expect checked(plain_lot, file, "--lot-unit m --building-unit cm")
-    == reported(blocks, failing: 1, solids: 1)
+  with_tool(() => {
+    expect checked(plain_lot, file, "--lot-unit m --building-unit cm")
+      == reported(blocks, failing: 1, solids: 1)
+  })
 }
 
 test "the same unit for both converts nothing" {
@@ -150,8 +160,10 @@ test "the same unit for both converts nothing" {
       lot line              east
     """
 
-  expect checked(lot_file, house_in_inches, "--lot-unit in --building-unit in")
-    == reported(blocks, failing: 1, solids: 2)
+  with_tool(() => {
+    expect checked(lot_file, house_in_inches, "--lot-unit in --building-unit in")
+      == reported(blocks, failing: 1, solids: 2)
+  })
 }
 
 test "units work with --up y and --lines" {
@@ -171,8 +183,10 @@ test "units work with --up y and --lines" {
       through               west by 5.0000: 55.0000 to 65.0000
     """
 
-  expect checked(lot_in_feet, file, "--lot-unit ft --building-unit m --up y --lines")
-    == reported(blocks, failing: 1, solids: 1)
+  with_tool(() => {
+    expect checked(lot_in_feet, file, "--lot-unit ft --building-unit m --up y --lines")
+      == reported(blocks, failing: 1, solids: 1)
+  })
 }
 
 test "an allowance is in the lot's unit" {
@@ -200,18 +214,22 @@ test "an allowance is in the lot's unit" {
       length used           west: 2.0000 of 4.5000
     """
 
-  expect checked(lot_file, file, "--lot-unit m --building-unit mm")
-    == reported(blocks, failing: 0, solids: 1)
+  with_tool(() => {
+    expect checked(lot_file, file, "--lot-unit m --building-unit mm")
+      == reported(blocks, failing: 0, solids: 1)
+  })
 }
 
 test "the verdict is exact, though a converted length never ends" {
   // The west limit is 10 feet plus x.
   (unit, x, z) = each(("in", "61", "181."), ("in", "62", "182."), ("m", "1", "4.048"))
   options = "--lot-unit ft --building-unit {unit}"
-  touching = checked(lot_in_feet, "v {x} 20 {z}\nf 1 1 1", options)
-  expect touching.exit_code == 0 and touching.stdout.contains("least clearance       0.0000")
-  above = checked(lot_in_feet, "v {x} 20 {z}{"0".repeat(60)}1\nf 1 1 1", options)
-  expect above.exit_code == 1 and above.stdout.contains("greatest penetration  0.0001")
+  with_tool(() => {
+    touching = checked(lot_in_feet, "v {x} 20 {z}\nf 1 1 1", options)
+    expect touching.exit_code == 0 and touching.stdout.contains("least clearance       0.0000")
+    above = checked(lot_in_feet, "v {x} 20 {z}{"0".repeat(60)}1\nf 1 1 1", options)
+    expect above.exit_code == 1 and above.stdout.contains("greatest penetration  0.0001")
+  })
 }
 
 test "a converted roof that's right on a limit passes, whole or split" {
@@ -219,8 +237,10 @@ test "a converted roof that's right on a limit passes, whole or split" {
   lot_file = lot_in_feet.replace("west start 10 slope 45deg", "west start 10 slope 1:2")
   vertices = "v 4 200 122\nv 8 200 124\nv 8 400 124\nv 4 400 122\n"
   faces = each("f 1 2 3 4", "v 7 301 123.5\nf 1 2 5\nf 2 3 5\nf 3 4 1 5")
-  result = checked(lot_file, vertices + faces, inches_to_feet)
-  expect result.exit_code == 0 and result.stdout.contains("least clearance       0.0000")
+  with_tool(() => {
+    result = checked(lot_file, vertices + faces, inches_to_feet)
+    expect result.exit_code == 0 and result.stdout.contains("least clearance       0.0000")
+  })
 }
 
 test "a converted solid can just fill its allowance" {
@@ -233,8 +253,10 @@ test "a converted solid can just fill its allowance" {
   )
 
   lot_file = lot_in_feet + "allowance a {terms}\nsolid building"
-  expect checked(lot_file, gable, inches_to_feet).stdout
-    .contains("west by 1.0000: 73.9166 to 75.9167{reasons}\n")
+  with_tool(() => {
+    expect checked(lot_file, gable, inches_to_feet).stdout
+      .contains("west by 1.0000: 73.9166 to 75.9167{reasons}\n")
+  })
 }
 
 test "a drawn building gets the very report that it would in the lot's unit" (seed: u64) {
@@ -253,9 +275,11 @@ test "a drawn building gets the very report that it would in the lot's unit" (se
   lot_file =
     magnified(sketch_files.lot_file(lines, permits), ["corner", "line", "allowance"], in_to)
   units = "--lot-unit {to.symbol} --building-unit {from.symbol}"
-  expected = checked(lot_file, magnified(file, ["v"], in_to), options)
-  expect expected.exit_code < 2 or expected.stderr.contains("this face")
-  expect checked(lot_file, magnified(file, ["v"], in_from), "{options} {units}") == expected
+  with_tool(() => {
+    expected = checked(lot_file, magnified(file, ["v"], in_to), options)
+    expect expected.exit_code < 2 or expected.stderr.contains("this face")
+    expect checked(lot_file, magnified(file, ["v"], in_from), "{options} {units}") == expected
+  })
 }
 
 test "a drawn building whose lengths never end in feet agrees with its report in inches" (
@@ -266,11 +290,13 @@ test "a drawn building whose lengths never end in feet agrees with its report in
   lot_file = sketch_files.lot_file(sketch.draw_lot(edit rng))
   panel = sketch.draw_panel(edit rng)
   file = magnified(sketch_files.building_file(edit rng, [panel], false), ["v"], 13)
-  feet = read_entry(checked(lot_file, file, inches_to_feet).stdout) else panic("it's unreadable")
-  inches = read_entry(checked(magnified(lot_file, ["corner", "line"], 12), file).stdout)
-    else panic("it's unreadable")
+  with_tool(() => {
+    feet = read_entry(checked(lot_file, file, inches_to_feet).stdout) else panic("it's unreadable")
+    inches = read_entry(checked(magnified(lot_file, ["corner", "line"], 12), file).stdout)
+      else panic("it's unreadable")
 
-  // Rounding up to a step in inches, and then to one in feet, is the same as rounding once.
-  expect feet.passes == inches.passes
-  expect (feet.penetration * 1e4).round() == ((inches.penetration * 1e4).round() / 12.0).ceil()
+    // Rounding up to a step in inches, and then to one in feet, is the same as rounding once.
+    expect feet.passes == inches.passes
+    expect (feet.penetration * 1e4).round() == ((inches.penetration * 1e4).round() / 12.0).ceil()
+  })
 }

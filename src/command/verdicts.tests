@@ -1,6 +1,6 @@
 // The verdict, the figure, the place and the line that a solid with flat faces gets.
 import server/scenarios
-import ../main { checked, reported }
+import ../main { checked, reported, with_tool }
 import ./samples { bent_lot, house, plain_lot }
 
 with scenarios
@@ -19,12 +19,14 @@ test "a roof fails beside an inward bend" {
       lot line              east
     """
 
-  expect checked(bent_lot, house) == reported(blocks, failing: 1, solids: 2)
+  with_tool(() => {
+    expect checked(bent_lot, house) == reported(blocks, failing: 1, solids: 2)
+  })
 }
 
 test "each corner of that roof passes by itself" {
   corners = "v 4 4 107\nv 16 4 107\nv 4 16 107\nf 1 1 1\nf 2 2 2\nf 3 3 3"
-  expect checked(bent_lot, corners).exit_code == 0
+  with_tool(() => { expect checked(bent_lot, corners).exit_code == 0 })
 }
 
 test "the verdict is exact, far below the tolerance" {
@@ -34,23 +36,29 @@ test "the verdict is exact, far below the tolerance" {
     ("106.32842712474619009761", 1, "greatest penetration  0.0001"),
   )
 
-  result = checked(bent_lot, "v 4 4 {height}\nv 16 4 {height}\nv 4 16 {height}\nf 1 2 3")
-  expect result.exit_code == exit_code and result.stdout.contains(line)
+  with_tool(() => {
+    result = checked(bent_lot, "v 4 4 {height}\nv 16 4 {height}\nv 4 16 {height}\nf 1 2 3")
+    expect result.exit_code == exit_code and result.stdout.contains(line)
+  })
 }
 
 test "a roof that's built right on a limit passes, whole or split" {
   vertices = "v 14 11.9 103.6\nv 20 11.9 103.6\nv 20 9.3 106.2\nv 14 9.3 106.2\n"
   faces = each("f 1 2 3 4", "f 1 2 4\nf 2 3 4", "v 17.1 10.7 104.8\nf 1 2 5\nf 2 3 5\nf 3 4 1 5")
-  result = checked(bent_lot, vertices + faces)
-  expect result.exit_code == 0 and result.stdout.contains("least clearance       0.0000")
+  with_tool(() => {
+    result = checked(bent_lot, vertices + faces)
+    expect result.exit_code == 0 and result.stdout.contains("least clearance       0.0000")
+  })
 }
 
 test "a solid outside the lot is checked, with a warning" {
   (corner, is_outside) = each(("20 20", true), ("20 12", false))
   faces = each("f 1 1 2", "f 1 2 1", "f 2 1 1", "f 1 1 1\nf 2 2 2")
-  result = checked(bent_lot, "v 5 5 101\nv {corner} 101\n{faces}")
-  expect result.exit_code == 0
-  expect result.stdout.contains("has a corner outside the lot") == is_outside
+  with_tool(() => {
+    result = checked(bent_lot, "v 5 5 101\nv {corner} 101\n{faces}")
+    expect result.exit_code == 0
+    expect result.stdout.contains("has a corner outside the lot") == is_outside
+  })
 }
 
 test "an eave that overhangs the lot passes, with a warning" {
@@ -72,5 +80,7 @@ test "an eave that overhangs the lot passes, with a warning" {
       warning               has a corner outside the lot
     """
 
-  expect checked(plain_lot, file) == reported(blocks, failing: 0, solids: 1)
+  with_tool(() => {
+    expect checked(plain_lot, file) == reported(blocks, failing: 0, solids: 1)
+  })
 }
